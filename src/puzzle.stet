@@ -1,0 +1,68 @@
+// The puzzle file, which has the solution and the terms of the contest.
+import ./grid { BadGrid, Grid }
+
+// What each thing is worth, in points.
+pub data Rates {
+  word: u32 = 10,
+  // For each full minute that's left.
+  minute: u32 = 25,
+  // Taken out of the time bonus, for each wrong square.
+  letter_error: u32 = 25,
+  perfect_grid: u32 = 150,
+}
+
+pub data Puzzle { title: Text, minutes: u32, rates: Rates, prizes: List<Text>, grid: Grid }
+
+pub data BadPuzzle { message: Text }
+
+// A line is a setting, such as "minutes: 15", if it has a colon, and otherwise a row of the grid.
+pub fn Puzzle.parse(text: Str) -> Puzzle {
+  var title = "Crossword", minutes: u32? = none, rates = Rates {}
+  var prizes: List<Text> = ["First", "Second", "Third"]
+  var rows = List<Str>(), seen = Set<Text>()
+
+  for line in text.trim_prefix("\u{feff}").lines() {
+    (before, after) = line.cut(':')
+    if after is some(untrimmed) {
+      name = before.trim().lower_ascii()
+      value = untrimmed.trim()
+      if not seen.add(name) { fail BadPuzzle { message: "\"{name}\" is set twice" } }
+
+      match name {
+        "title" => title = value
+        "minutes" => minutes = whole_number(name, value)
+        "prizes" => prizes = prize_names(value)
+        "points per word" => rates.word = whole_number(name, value)
+        "points per minute" => rates.minute = whole_number(name, value)
+        "points per letter error" => rates.letter_error = whole_number(name, value)
+        "points for a perfect grid" => rates.perfect_grid = whole_number(name, value)
+        else => fail BadPuzzle { message: "there's no setting named \"{name}\"" }
+      }
+    } else if not line.is_blank() {
+      rows.push(line)
+    }
+  }
+
+  Puzzle {
+    title,
+    minutes: minutes
+      else fail BadPuzzle { message: "it needs a time limit, as in \"minutes: 15\"" },
+    rates,
+    prizes,
+    grid: Grid.parse(rows) catch BadGrid { message } { fail BadPuzzle { message } },
+  }
+}
+
+fn whole_number(name: Str, value: Str) -> u32 {
+  if value.to_int() is some(number) and u32.of(number) is some(fitting) { return fitting }
+  fail BadPuzzle { message: "\"{name}\" needs a whole number from 0 to {u32.max_value()}" }
+}
+
+fn prize_names(value: Str) -> List<Text> {
+  names: List<Text> = value.split(',').map(name => copy name.trim())
+  if names.has("") {
+    fail BadPuzzle { message: "\"prizes\" needs names with commas between them" }
+  }
+
+  names
+}

@@ -1,0 +1,36 @@
+test "a puzzle needs only a time limit and a grid" {
+  puzzle = Puzzle.parse("\u{feff}Minutes: 15\r\n\r\n#AT\r\nON#\r\n")
+  expect puzzle.minutes == 15 and puzzle.grid.lines() == ["#AT", "ON#"]
+  expect puzzle.rates == Rates { word: 10, minute: 25, letter_error: 25, perfect_grid: 150 }
+  expect puzzle.prizes == ["First", "Second", "Third"]
+}
+
+test "a puzzle can set its own terms" {
+  puzzle = Puzzle.parse("""
+    title: Round 2: Themeless
+    minutes: 20
+    prizes: Cup, Book token
+    points per word: 1
+    points per minute: 2
+    points per letter error: 3
+    points for a perfect grid: 4
+    AT
+    """)
+
+  expect puzzle.title == "Round 2: Themeless" and puzzle.prizes == ["Cup", "Book token"]
+  expect puzzle.rates == Rates { word: 1, minute: 2, letter_error: 3, perfect_grid: 4 }
+}
+
+fn refusal(text: Str) -> Text {
+  _ = Puzzle.parse(text) catch e { return e.message }
+  "accepted"
+}
+
+expect refusal("AT") == `it needs a time limit, as in "minutes: 15"`
+expect refusal("minutes: -1\nAT") == `"minutes" needs a whole number from 0 to 4294967295`
+expect refusal("minutes: 1\nminutes: 2\nAT") == `"minutes" is set twice`
+expect refusal("minuets: 1\nAT") == `there's no setting named "minuets"`
+expect refusal("minutes: 1\nprizes: A,,B\nAT") == `"prizes" needs names with commas between them`
+expect refusal("minutes: 1") == "there's no grid"
+
+test "any text is read or refused" (text: Text) { _ = refusal("minutes: 1\n{text}") }
