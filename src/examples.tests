@@ -1,0 +1,38 @@
+// A small puzzle, and short ways to write papers and alternatives for it.
+import ./paper { Mark, Paper }
+import ./puzzle { Puzzle }
+import ./scoring { Alternative, Entry }
+
+// It has eight words, so a perfect paper at 10:00 scores 80 + 125 + 150 = 355.
+pub const puzzle_text = "title: Warm-up\nminutes: 15\nCAT#\nARE#\nBEND\n##SO\n"
+
+pub fn small_puzzle() -> Puzzle {
+  Puzzle.parse(puzzle_text) catch e { panic("{e.message}") }
+}
+
+// In a picture, spaces separate the rows and . is the solution's square.
+fn squares_of(picture: Str) -> List<Char> { picture.replace(" ", "").char_list() }
+
+// In this picture, _ is a blank and ? is a doubt.
+pub fn paper_of(picture: Str, seconds: u32 = 600, solver: Str = "Ann") -> Paper {
+  var marks = Map<Size, Mark>()
+  for square, char in squares_of(picture) {
+    match char {
+      '.' => {}
+      '_' => marks[square] = :blank
+      '?' => marks[square] = :doubtful
+      else => marks[square] = :written(char)
+    }
+  }
+
+  Paper { solver, seconds, marks }
+}
+
+pub fn alternative_of(picture: Str) -> Alternative {
+  var entries = List<Entry>()
+  for square, letter in squares_of(picture) {
+    if letter != '.' { entries.push(Entry { square, letter }) }
+  }
+
+  Alternative { entries }
+}

@@ -1,0 +1,60 @@
+// One solver's paper, as a judge has typed it in.
+import ./grid { Square }
+
+// What a square holds in place of the solution's letter.
+pub type Mark =
+  | written(Char)
+  | blank
+  // The judge couldn't read it, and nobody has ruled on it yet.
+  | doubtful
+  // A doubt that's been ruled to be this letter, which may be the right one.
+  | read_as(Char)
+  // A doubt that's been ruled to be no letter at all.
+  | illegible
+
+// A square with no mark holds the solution's letter.
+pub data Paper { solver: Text, seconds: u32, marks: Map<Square, Mark> = Map() }
+
+// How to count the doubts that are still open: against the solver, or for them.
+pub type Outlook = worst | best
+
+// Whether a square counts as holding `wanted`, given the solution's letter there.
+pub fn Paper.shows(self, square: Square, solution: Char?, wanted: Char?, outlook: Outlook) -> Bool {
+  mark = @marks.get(square) else return solution == wanted
+  match mark {
+    :written(letter) | :read_as(letter) => wanted == some(letter)
+    :blank | :illegible => false
+    :doubtful => outlook is :best
+  }
+}
+
+pub fn Paper.is_doubtful(self, square: Square) -> Bool { @marks.get(square) is some(:doubtful) }
+
+// In reading order.
+pub fn Paper.doubts(self) -> List<Square> {
+  @marks.keys().filter(square => @is_doubtful(square)).sorted()
+}
+
+// Whether `later` is this paper after any rulings at all on some of its doubts.
+pub spec fn Paper.may_become(self, later: Paper) -> Bool {
+  later.seconds == @seconds and every square: Square {
+    @is_doubtful(square) or later.marks.get(square) == @marks.get(square)
+  }
+}
+
+// Reads a solving time such as 12:05, or 12 for whole minutes, and returns it in seconds.
+pub fn parse_time(text: Str) -> u32? {
+  (before, after) = text.trim().cut(':')
+  minutes = try u32.of(try before.parse_digits(10))
+  digits = after else "00"
+  seconds = try digits.parse_digits(10)
+  if digits.size != 2 or seconds >= 60 { return none }
+  u32.of(Int(minutes) * 60 + Int(seconds))
+}
+
+pub fn time_text(seconds: u32) -> Text { "{seconds / 60}:{Int(seconds % 60).zero_pad(2)}" }
+
+expect parse_time(" 12:05 ") == 725 and parse_time("12") == 720
+expect parse_time(each("", "12:5", "12:60", "-1", "1:00:00", ":30", "12.5", "99999999")) is none
+
+test "a time reads back" (seconds: u32) { expect parse_time(time_text(seconds)) == seconds }
