@@ -21,6 +21,9 @@ pub type Grid {
   // In the order of their numbers, with Across before Down.
   pub readonly words: List<Word>,
 }
+  claim every word in @words {
+    every square in word.squares { square < @letters.size }
+  }
 
 pub data BadGrid { message: Text }
 
@@ -65,6 +68,10 @@ pub fn Grid.parse(lines: [Str]) -> Grid {
 }
 
 fn Grid.find_words(self) -> List<Word> {
+  claim every word in result {
+    every square in word.squares { square < @letters.size }
+  }
+
   var words = List<Word>()
   for square in 0..@letters.size {
     number = (words.last()?.number else 0) + 1

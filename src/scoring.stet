@@ -34,15 +34,6 @@ pub fn AnswerKey.is_wrong(self, paper: Paper, square: Square, outlook: Outlook) 
   not @alternatives.any(other => other.spans(square) and @has_whole(paper, other, outlook))
 }
 
-// Returns whether each square is wrong.
-pub fn AnswerKey.wrong_squares(self, paper: Paper, outlook: Outlook) -> List<Bool> {
-  List.filled_by(@puzzle.grid.letters.size, square => @is_wrong(paper, square, outlook))
-}
-
-pub fn AnswerKey.score(self, paper: Paper, outlook: Outlook) -> Score {
-  tally(@puzzle, @wrong_squares(paper, outlook), paper.seconds)
-}
-
 pub data Score {
   complete_words: Size,
   letter_errors: Size,
@@ -56,8 +47,19 @@ pub data Score {
 
 pub fn Score.total(self) -> Int { @word_points + @time_points - @penalty + @perfect_points }
 
-// Scores a paper from which of its squares are wrong.
+pub fn AnswerKey.score(self, paper: Paper, outlook: Outlook) -> Score {
+  claim result.letter_errors == wrong_square_count(self, paper, outlook)
+  claim result.complete_words == unspoiled_word_count(self, paper, outlook)
+  claim result.total() == worth(self, paper, outlook)
+
+  wrong = List.filled_by(@puzzle.grid.letters.size, square => @is_wrong(paper, square, outlook))
+  tally(@puzzle, wrong, paper.seconds)
+}
+
+// Scores a paper from whether each of its squares is wrong.
 pub fn tally(puzzle: Puzzle, wrong: [Bool], seconds: u32) -> Score {
+  require wrong.size == puzzle.grid.letters.size
+
   rates = puzzle.rates
   complete_words = puzzle.grid.words.count(word => word.squares.all(square => not wrong[square]))
   letter_errors = wrong.count(is_wrong => is_wrong)
@@ -73,4 +75,104 @@ pub fn tally(puzzle: Puzzle, wrong: [Bool], seconds: u32) -> Score {
     penalty: min(letter_errors * rates.letter_error, time_points),
     perfect_points: if letter_errors == 0 { rates.perfect_grid } else { 0 },
   }
+}
+
+// The rest of this file states the rules of scoring, and what follows from them.
+
+spec fn wrong_square_count(key: AnswerKey, paper: Paper, outlook: Outlook) -> Int {
+  range_list(0, key.puzzle.grid.letters.size).count(square => key.is_wrong(paper, square, outlook))
+}
+
+spec fn unspoiled_word_count(key: AnswerKey, paper: Paper, outlook: Outlook) -> Int {
+  key.puzzle.grid.words.count(word => every square in word.squares {
+    not key.is_wrong(paper, square, outlook)
+  })
+}
+
+spec fn points_for(puzzle: Puzzle, words: Int, errors: Int, seconds: Int) -> Int {
+  rates = puzzle.rates
+  minutes_left = puzzle.minutes - seconds.ceil_div(60)
+  time_bonus = if minutes_left < 0 {
+    0
+  } else {
+    max(minutes_left * rates.minute - errors * rates.letter_error, 0)
+  }
+
+  words * rates.word + time_bonus + if errors == 0 { rates.perfect_grid } else { 0 }
+}
+
+pub spec fn worth(key: AnswerKey, paper: Paper, outlook: Outlook) -> Int {
+  words = unspoiled_word_count(key, paper, outlook)
+  points_for(key.puzzle, words, wrong_square_count(key, paper, outlook), paper.seconds)
+}
+
+// The letter that a paper is known to have in a square.
+spec fn known_letter(key: AnswerKey, paper: Paper, square: Square) -> Char? {
+  mark = paper.marks.get(square) else return try key.puzzle.grid.letters.get(square)
+  match mark {
+    :written(letter) | :read_as(letter) => letter
+    :blank | :doubtful | :illegible => none
+  }
+}
+
+// A square is right only if it has the solution's letter, or is in an alternative of which the
+// paper has every letter. So part of an alternative earns nothing.
+pub proof fn alternatives_count_only_whole(key: AnswerKey, paper: Paper, square: Square) {
+  require key.puzzle.grid.is_open(square)
+
+  claim key.is_wrong(paper, square, :worst)
+    == (known_letter(key, paper, square) != key.puzzle.grid.letters[square]
+      and every alternative in key.alternatives {
+        (every entry in alternative.entries { entry.square != square })
+          or any entry in alternative.entries {
+            known_letter(key, paper, entry.square) != some(entry.letter)
+          }
+      })
+}
+
+// Putting squares right never lowers a score.
+proof fn fewer_errors_are_worth_no_less(
+  key: AnswerKey,
+  paper: Paper,
+  outlook: Outlook,
+  better_key: AnswerKey,
+  better: Paper,
+  better_outlook: Outlook,
+) {
+  require better_key.puzzle == key.puzzle, better.seconds == paper.seconds
+  require every square: Square {
+    if better_key.is_wrong(better, square, better_outlook) { key.is_wrong(paper, square, outlook) }
+  }
+
+  claim worth(key, paper, outlook) <= worth(better_key, better, better_outlook)
+
+  prove unspoiled_word_count(key, paper, outlook)
+    <= unspoiled_word_count(better_key, better, better_outlook)
+  prove wrong_square_count(key, paper, outlook)
+    >= wrong_square_count(better_key, better, better_outlook)
+}
+
+// However a paper's doubts are ruled, its score stays between its worst and its best.
+pub proof fn rulings_stay_in_range(key: AnswerKey, paper: Paper, later: Paper, outlook: Outlook) {
+  require paper.may_become(later)
+
+  claim worth(key, paper, :worst) <= worth(key, later, outlook) <= worth(key, paper, :best)
+
+  fewer_errors_are_worth_no_less(key, paper, :worst, key, later, outlook)
+  fewer_errors_are_worth_no_less(key, later, outlook, key, paper, :best)
+}
+
+// Accepting more alternatives never costs a solver points.
+pub proof fn accepting_never_costs(
+  before: AnswerKey,
+  after: AnswerKey,
+  paper: Paper,
+  outlook: Outlook,
+) {
+  require after.puzzle == before.puzzle
+  require every alternative in before.alternatives { after.alternatives.has(alternative) }
+
+  claim worth(before, paper, outlook) <= worth(after, paper, outlook)
+
+  fewer_errors_are_worth_no_less(before, paper, outlook, after, paper, outlook)
 }
