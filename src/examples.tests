@@ -1,4 +1,5 @@
 // A small puzzle, and short ways to write papers and alternatives for it.
+import ./desk { Change, Desk }
 import ./paper { Mark, Paper }
 import ./puzzle { Puzzle }
 import ./scoring { Alternative, Entry }
@@ -36,3 +37,15 @@ pub fn alternative_of(picture: Str) -> Alternative {
 
   Alternative { entries }
 }
+
+pub fn desk_after(changes: [Change]) -> Desk {
+  var desk = Desk.empty(small_puzzle())
+  for change in changes { desk = desk.after(change) }
+  desk
+}
+
+pub fn add(solver: Str, picture: Str, seconds: u32 = 600) -> Change {
+  :add_paper(paper_of(picture, seconds, solver))
+}
+
+pub fn accept(picture: Str) -> Change { :accept(alternative_of(picture)) }

@@ -18,6 +18,11 @@ pub fn Alternative.spans(self, square: Square) -> Bool {
 // Returns the solution's letter, or none for a block.
 pub fn AnswerKey.solution(self, square: Square) -> Char? { try @puzzle.grid.letters.get(square) }
 
+// Returns the entries that differ from the solution.
+pub fn AnswerKey.changes_in(self, alternative: Alternative) -> List<Entry> {
+  alternative.entries.filter(entry => @solution(entry.square) != some(entry.letter))
+}
+
 pub fn AnswerKey.has_entry(self, paper: Paper, entry: Entry, outlook: Outlook) -> Bool {
   paper.shows(entry.square, @solution(entry.square), entry.letter, outlook)
 }

@@ -1,0 +1,100 @@
+// Everything that the judges and the editor have entered, and each way to change it. Scores aren't
+// kept here, so no ruling can leave one behind.
+import unicode
+import ./grid { Square }
+import ./paper { Paper }
+import ./puzzle { Puzzle }
+import ./scoring { Alternative, AnswerKey }
+
+pub type Desk {
+  pub readonly key: AnswerKey,
+  // They're shared, so that keeping an earlier desk for undo is cheap.
+  pub readonly papers: List<Frozen<Paper>>,
+  // Until the judges say so, a paper that's still in the pile could win any prize.
+  pub readonly has_every_paper: Bool,
+}
+
+// Papers and alternatives are named by their positions.
+pub type Change =
+  | add_paper(Paper)
+  | correct_paper(Size, Paper)
+  | remove_paper(Size)
+  // With no letter, the square is ruled illegible.
+  | rule(paper: Size, square: Square, letter: Char?)
+  | accept(Alternative)
+  | withdraw(Size)
+  | close_entries
+  | reopen_entries
+
+pub table Refusal  | message: Str {
+  no_name          | "A paper needs a solver's name or number."
+  name_taken       | "That solver already has a paper."
+  not_a_square     | "A mark is outside the grid's squares."
+  not_a_doubt      | "That square isn't in doubt."
+  square_repeated  | "An alternative has two letters for one square."
+  same_as_solution | "An alternative has to differ from the solution."
+  already_accepted | "That alternative is already accepted."
+}
+
+pub fn Desk.empty(puzzle: Puzzle) -> Desk {
+  Desk { key: AnswerKey { puzzle }, papers: [], has_every_paper: false }
+}
+
+// Each change and each saved desk comes through here, so they all meet the same checks.
+pub fn Desk.new(
+  take key: AnswerKey,
+  take papers: List<Frozen<Paper>>,
+  has_every_paper: Bool,
+) -> Desk {
+  grid = key.puzzle.grid
+  var names = Set<Text>()
+  for paper in papers {
+    name = unicode.name_key(paper.solver)
+    if name.is_empty() { fail Refusal.no_name }
+    if not names.add(name) { fail Refusal.name_taken }
+    if paper.marks.any((square, _) => not grid.is_open(square)) { fail Refusal.not_a_square }
+  }
+
+  for index, alternative in key.alternatives {
+    entries = alternative.entries
+    if entries.any(entry => not grid.is_open(entry.square)) { fail Refusal.not_a_square }
+    if Set.of(entries.map(entry => entry.square)).size < entries.size {
+      fail Refusal.square_repeated
+    }
+
+    if key.changes_in(alternative).is_empty() { fail Refusal.same_as_solution }
+    if key.alternatives[..index].has(alternative) { fail Refusal.already_accepted }
+  }
+
+  Desk { key, papers, has_every_paper }
+}
+
+pub fn Desk.after(self, change: Change) -> Desk {
+  var key = @key, papers = @papers, has_every_paper = @has_every_paper
+  match change {
+    :add_paper(paper) => {
+      papers.push(Frozen.of(paper))
+
+      // If one paper was overlooked, there may be more.
+      has_every_paper = false
+    }
+    :correct_paper(index, paper) => papers[index] = Frozen.of(paper)
+    :remove_paper(index) => papers.remove(index)
+    :rule(index, square, letter) => {
+      var paper = papers[index].value
+      if not paper.is_doubtful(square) { fail Refusal.not_a_doubt }
+      paper.marks[square] = if letter is some(read) { :read_as(read) } else { :illegible }
+      papers[index] = Frozen.of(paper)
+    }
+    :accept(alternative) => {
+      key.alternatives.push(Alternative {
+        entries: alternative.entries.sorted_by(entry => entry.square),
+      })
+    }
+    :withdraw(index) => key.alternatives.remove(index)
+    :close_entries => has_every_paper = true
+    :reopen_entries => has_every_paper = false
+  }
+
+  Desk.new(key, papers, has_every_paper)
+}
