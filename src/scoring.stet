@@ -23,6 +23,10 @@ pub fn AnswerKey.changes_in(self, alternative: Alternative) -> List<Entry> {
   alternative.entries.filter(entry => @solution(entry.square) != some(entry.letter))
 }
 
+pub fn AnswerKey.has_solution(self, paper: Paper, square: Square, outlook: Outlook) -> Bool {
+  paper.shows(square, @solution(square), @solution(square), outlook)
+}
+
 pub fn AnswerKey.has_entry(self, paper: Paper, entry: Entry, outlook: Outlook) -> Bool {
   paper.shows(entry.square, @solution(entry.square), entry.letter, outlook)
 }
@@ -34,9 +38,13 @@ pub fn AnswerKey.has_whole(self, paper: Paper, alternative: Alternative, outlook
 // At best, a doubt stands for whichever letter each alternative needs. If two alternatives need
 // different letters there, that's more than any ruling could give, which errs on the safe side.
 pub fn AnswerKey.is_wrong(self, paper: Paper, square: Square, outlook: Outlook) -> Bool {
-  solution = @solution(square)
-  if paper.shows(square, solution, solution, outlook) { return false }
+  if @has_solution(paper, square, outlook) { return false }
   not @alternatives.any(other => other.spans(square) and @has_whole(paper, other, outlook))
+}
+
+// Returns whether each square is wrong.
+pub fn AnswerKey.wrong_squares(self, paper: Paper, outlook: Outlook) -> List<Bool> {
+  List.filled_by(@puzzle.grid.letters.size, square => @is_wrong(paper, square, outlook))
 }
 
 pub data Score {
@@ -57,8 +65,7 @@ pub fn AnswerKey.score(self, paper: Paper, outlook: Outlook) -> Score {
   claim result.complete_words == unspoiled_word_count(self, paper, outlook)
   claim result.total() == worth(self, paper, outlook)
 
-  wrong = List.filled_by(@puzzle.grid.letters.size, square => @is_wrong(paper, square, outlook))
-  tally(@puzzle, wrong, paper.seconds)
+  tally(@puzzle, @wrong_squares(paper, outlook), paper.seconds)
 }
 
 // Scores a paper from whether each of its squares is wrong.

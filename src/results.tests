@@ -1,0 +1,77 @@
+import ./desk { Change }
+import ./examples { accept, add, desk_after }
+
+fn results_after(changes: [Change]) -> Results { Results.of(desk_after(changes)) }
+
+fn Results.totals(self) -> List<Int> { @standings.map(standing => standing.worst.total()) }
+
+fn Results.certainties(self) -> List<Certainty> { @awards.map(each => each.certainty) }
+
+fn Results.queued(self) -> List<(Size, Square)> { @queue.map(doubt => (doubt.paper, doubt.square)) }
+
+test "an alternative reaches papers marked before it and after it, until it's withdrawn" {
+  desk = desk_after([add("Ann", ".OG"), add("Bo", ".O."), accept("COG"), add("Cy", ".OG")])
+  expect Results.of(desk).totals() == [355, 160, 355]
+  expect Results.of(desk.after(:withdraw(0))).totals() == [125, 160, 125]
+}
+
+test "no prize is settled until every paper is in" {
+  desk = desk_after([add("Ann", "X"), add("Bo", "")])
+  expect Results.of(desk).certainties() == [:provisional, :provisional, :provisional]
+
+  closed = Results.of(desk.after(:close_entries))
+  expect closed.certainties() == [:settled, :settled, :settled]
+  expect closed.awards.map(each => each.papers) == [[1], [0], []] and closed.ranking == [1, 0]
+}
+
+test "a doubt holds up a prize until it's ruled" {
+  desk = desk_after([add("Ann", "?", 540), add("Bo", ""), :close_entries])
+  expect Results.of(desk).certainties() == [:in_doubt, :in_doubt, :settled]
+  expect Results.of(desk).queue == [Doubt { paper: 0, square: 0, stake: 195 }]
+  expect Results.of(desk.after(:rule(0, 0, 'C'))).awards[0]
+    == Award { certainty: :settled, papers: [0] }
+  expect Results.of(desk.after(:rule(0, 0, 'G'))).awards[0]
+    == Award { certainty: :settled, papers: [1] }
+}
+
+test "accepting an alternative can unsettle a prize" {
+  desk = desk_after([add("Ann", ".O?", 540), add("Bo", ""), :close_entries])
+  expect Results.of(desk).awards[0].certainty == :settled and Results.of(desk).queue.is_empty()
+
+  after = Results.of(desk.after(accept("COG")))
+  expect after.awards[0].certainty == :in_doubt and after.queued() == [(0, 2)]
+}
+
+test "a doubt far from the prizes isn't queued" {
+  results =
+    results_after([add("A", ""), add("B", ""), add("C", ""), add("D", "?", 700), add("E", "X")])
+  expect results.queue.is_empty() and results.other_doubts.size == 1
+}
+
+test "a doubt that's worth nothing isn't queued, even on a contender's paper" {
+  // Both of the first square's words are spoiled, and there's no time bonus to lose.
+  results =
+    results_after([add("Ann", "?X.. X... .... ...?", 900), add("Bo", "XX.. X... .... ....", 901)])
+  expect results.queued() == [(0, 15)]
+}
+
+test "two doubts that cover for each other are both queued" {
+  // Either doubt could rescue the Z, and so 3-Down. Their own words are spoiled whatever they are.
+  results = results_after([
+    add("Ann", "XX.. .... ??ZX", 900),
+    add("Bo", "XX.. .... XXZX", 899),
+    accept(".... .... Q.Z."),
+    accept(".... .... .QZ."),
+  ])
+
+  expect results.awards[0].certainty == :in_doubt and results.queued() == [(0, 8), (0, 9)]
+}
+
+test "the queue begins with the highest prize, and then the largest stake" {
+  results = results_after([
+    add("Ann", "X... .... .... ...?"),
+    add("Bo", "X.?. .... .... ...?", 420),
+    add("Cy", "?", 420),
+  ])
+  expect results.queued() == [(2, 0), (1, 15), (1, 2), (0, 15)]
+}
