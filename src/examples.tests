@@ -1,4 +1,5 @@
 // A small puzzle, and short ways to write papers and alternatives for it.
+import system { FakeDisk }
 import ./desk { Change, Desk }
 import ./paper { Mark, Paper }
 import ./puzzle { Puzzle }
@@ -49,3 +50,10 @@ pub fn add(solver: Str, picture: Str, seconds: u32 = 600) -> Change {
 }
 
 pub fn accept(picture: Str) -> Change { :accept(alternative_of(picture)) }
+
+// The puzzle is in the folder "cup".
+pub fn disk_with_puzzle() -> FakeDisk {
+  var disk = FakeDisk.new()
+  disk.files["cup/puzzle.txt"] = copy puzzle_text.bytes
+  disk
+}

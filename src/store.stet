@@ -1,0 +1,98 @@
+// A desk's folder. A change is saved there before it's shown.
+import io
+import json { Json }
+import ./desk { Change, Desk }
+import ./paper { Paper }
+import ./puzzle { Puzzle }
+import ./results { Results }
+import ./scoring { Alternative, AnswerKey }
+
+// The interface copies this for every key, so its large parts are shared.
+pub type Store {
+  folder: Path,
+  pub readonly desk: Frozen<Desk>,
+  pub readonly results: Frozen<Results>,
+  earlier: List<Version> = [],
+}
+  // The results on the screen are never out of date.
+  claim identical(@results.value, Results.of(@desk.value))
+
+// A desk as it was before the change that's described.
+data Version { desk: Frozen<Desk>, description: Text }
+
+pub data Unusable { message: Text }
+
+data Saved {
+  // Marks only say how a paper differs from the solution, so they mean nothing without it.
+  solution: List<Text>,
+  alternatives: List<Alternative>,
+  papers: List<Paper>,
+  has_every_paper: Bool,
+}
+
+Saved is Json { is_saved = true }
+
+pub fn Store.open(folder: Path) -> Store {
+  puzzle = Puzzle.parse(io.read_text("{folder}/puzzle.txt")) catch puzzle.BadPuzzle { message } {
+    fail Unusable { message: "puzzle.txt: {message}" }
+  }
+
+  desk = load(folder, puzzle)
+  Store { folder, results: Frozen.of(Results.of(desk)), desk: Frozen.of(desk) }
+}
+
+fn load(folder: Path, puzzle: Puzzle) -> Desk {
+  bytes = io.read("{folder}/desk.json") catch io.Error { reason: :missing, .. } {
+    return Desk.empty(puzzle)
+  }
+
+  saved = json.decode_saved<Saved>(bytes) catch e { fail Unusable { message: "desk.json: {e}" } }
+  has_marks = not saved.papers.is_empty() or not saved.alternatives.is_empty()
+  if has_marks and saved.solution != puzzle.grid.lines() {
+    fail Unusable {
+      message: "the papers in desk.json were marked against another grid than puzzle.txt has",
+    }
+  }
+
+  key = AnswerKey { puzzle, alternatives: saved.alternatives }
+  Desk.new(key, saved.papers.map(paper => Frozen.of(paper)), saved.has_every_paper) catch refusal {
+    fail Unusable { message: "desk.json: {refusal.message}" }
+  }
+}
+
+fn encode(desk: Desk) -> Text {
+  json.encode(Saved {
+    solution: desk.key.puzzle.grid.lines(),
+    alternatives: desk.key.alternatives,
+    papers: desk.papers.map(paper => paper.value),
+    has_every_paper: desk.has_every_paper,
+  })
+}
+
+// `description` is what `undo` will return.
+pub fn Store.apply(edit self, change: Change, description: Str) {
+  claim if fails { identical(self, old self) }
+
+  before = @desk
+  @replace_desk(Frozen.of(@desk.value.after(change)))
+  @earlier.push(Version { desk: before, description })
+}
+
+// Takes back the latest change since the desk was opened, and returns its description.
+pub fn Store.undo(edit self) -> Text? {
+  claim if fails { identical(self, old self) }
+
+  version = copy try @earlier.last()
+  @replace_desk(version.desk)
+  _ = @earlier.pop()
+  version.description
+}
+
+fn Store.replace_desk(edit self, take desk: Frozen<Desk>) {
+  claim if succeeds { io.save returned _ } else { identical(self, old self) }
+
+  results = Frozen.of(Results.of(desk.value))
+  io.save("{@folder}/desk.json", encode(desk.value))
+  @desk = desk
+  @results = results
+}

@@ -1,0 +1,66 @@
+import ./examples { accept, add, puzzle_text }
+
+with Fs, Disk, FileInfo, FileControl = examples.disk_with_puzzle()
+
+fn busy_store() -> Store {
+  var store = Store.open("cup")
+  changes = [
+    add("Zoë", "Ñ_?. ??"),
+    add("Bo", ".OG"),
+    :rule(0, 2, 'T'),
+    :rule(0, 4, none),
+    accept("COG"),
+    :close_entries,
+  ]
+  for index, change in changes { store.apply(change, "change {index}") }
+  store
+}
+
+fn complaint() -> Text {
+  _ = Store.open("cup") catch Unusable { message } { return message }
+  "none"
+}
+
+test "a desk reopens as it was left" {
+  store = busy_store()
+  expect Store.open("cup").desk.value == store.desk.value
+}
+
+test "undo goes back a change at a time, and is saved too" {
+  var store = busy_store()
+  expect store.undo() == "change 5" and store.undo() == "change 4"
+  expect store.results.standings[1].worst.total() == 125
+  expect Store.open("cup").desk.value == store.desk.value
+
+  for _ in 0..4 { expect store.undo() is not none }
+  expect store.undo() is none and store.desk.papers.is_empty()
+}
+
+test "a change that can't be saved isn't made" {
+  var store = busy_store()
+  Fs.free_bytes = 0
+  expect store.apply(add("Cy", ""), "") fails io.Error { reason: :full, .. }
+  expect store.desk.papers.size == 2 and Store.open("cup").desk.value == store.desk.value
+}
+
+test "the terms can change after papers are marked, but the grid can't" {
+  _ = busy_store()
+  io.save("cup/puzzle.txt", puzzle_text.replace("15", "16"))
+  expect Store.open("cup").results.standings[1].worst.total() == 380
+
+  io.save("cup/puzzle.txt", puzzle_text.replace("CAT", "BAT"))
+  expect complaint().contains("marked against another grid")
+}
+
+test "a damaged file is refused" {
+  _ = busy_store()
+  saved = io.read_text("cup/desk.json")
+  io.save("cup/desk.json", saved.replace("Bo", "zoë"))
+  expect complaint() == "desk.json: That solver already has a paper."
+
+  io.save("cup/desk.json", saved.first_bytes(each(0, 40)))
+  expect complaint().starts_with("desk.json: ")
+
+  io.save("cup/puzzle.txt", "minutes: 5")
+  expect complaint() == "puzzle.txt: there's no grid"
+}
