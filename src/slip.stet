@@ -1,0 +1,153 @@
+// The slip that tells a solver how their score came about.
+import unicode
+import ./desk { Desk }
+import ./grid { Square }
+import ./paper { Mark, Paper, time_text }
+import ./puzzle { Puzzle }
+import ./results { Results }
+import ./scoring { AnswerKey, Score }
+import ./wording
+
+// Returns the slip's lines, which aren't wrapped.
+pub fn lines(desk: Desk, results: Results, index: Size) -> List<Text> {
+  paper = desk.papers[index].value
+  standing = results.standings[index]
+  puzzle = desk.key.puzzle
+
+  var slip: List<Text> = [
+    paper.solver,
+    "{puzzle.title}, handed in at {time_text(paper.seconds)}",
+    "",
+  ]
+  slip.extend(score_table(puzzle, standing.worst, standing.best))
+
+  for section in [
+    place_lines(desk, results, index),
+    alternative_lines(desk.key, paper),
+    square_lines(desk.key, paper),
+  ] {
+    if not section.is_empty() { slip.append([""] + section) }
+  }
+
+  slip
+}
+
+data Item { reason: Text, points: Int }
+
+fn items(puzzle: Puzzle, score: Score) -> List<Item> {
+  // The items add up to the score that the solver is ranked by.
+  claim result.sum(item => item.points) == score.total()
+
+  rates = puzzle.rates
+  is_capped = score.penalty < score.letter_errors * rates.letter_error
+  errors = score.letter_errors.with_noun("letter error")
+
+  [
+    Item {
+      reason: "{score.complete_words} of {puzzle.grid.words.size} words × {rates.word}",
+      points: score.word_points,
+    },
+    Item {
+      reason: "{score.minutes_left.with_noun("full minute")} left × {rates.minute}",
+      points: score.time_points,
+    },
+    Item {
+      reason: if is_capped {
+        "{errors}, up to time bonus"
+      } else {
+        "{errors} × {rates.letter_error}"
+      },
+      points: -score.penalty,
+    },
+    Item {
+      reason: if score.letter_errors == 0 { "Perfect grid" } else { "No perfect-grid bonus" },
+      points: score.perfect_points,
+    },
+  ]
+}
+
+pub fn score_table(puzzle: Puzzle, worst: Score, best: Score) -> List<Text> {
+  var rows: List<List<Text>> = items(puzzle, worst).map(item => [item.reason, "{item.points}"])
+  if best.total() == worst.total() {
+    rows.push(["Total", "{worst.total()}"])
+  } else {
+    rows.push(["Total so far", "{worst.total()}"])
+    rows.push(["At most, after rulings", "{best.total()}"])
+  }
+
+  unicode.format_table(rows, [:left, :right]).lines().map(line => copy line)
+}
+
+fn place_lines(desk: Desk, results: Results, index: Size) -> List<Text> {
+  place = wording.place(results.standings[index].places)
+  so_far = if desk.has_every_paper { "" } else { " marked so far" }
+  var section: List<Text> = ["Place {place} of {desk.papers.size}{so_far}."]
+
+  for position, award in results.awards {
+    if not award.papers.has(index) { continue }
+
+    prize = desk.key.puzzle.prizes[position]
+    wins = if award.papers.size > 1 { "shared" } else { "won" }
+    section.push(match award.certainty {
+      :settled => "{prize}: {wins}, and settled."
+      :provisional => "{prize}: provisional until every paper is in."
+      :in_doubt => "{prize}: possible, but in doubt."
+    })
+  }
+
+  section
+}
+
+fn alternative_lines(key: AnswerKey, paper: Paper) -> List<Text> {
+  var section = List<Text>()
+  for alternative in key.alternatives {
+    accepted = "The editor accepted {wording.alternative_name(key, alternative)}"
+    if key.has_whole(paper, alternative, :worst) {
+      section.push("{accepted}, which you have.")
+    } else if key.has_whole(paper, alternative, :best) {
+      section.push("{accepted}. Whether you have all of it depends on a ruling.")
+    } else if key.changes_in(alternative).any(entry => key.has_entry(paper, entry, :worst)) {
+      section.push("{accepted}, but only as a whole. You have just part of it.")
+    }
+  }
+
+  without = AnswerKey { puzzle: key.puzzle }.score(paper, :worst).total()
+  total = key.score(paper, :worst).total()
+  if total > without {
+    section.push("Accepted answers raised your score from {without} to {total}.")
+  }
+
+  section
+}
+
+fn square_lines(key: AnswerKey, paper: Paper) -> List<Text> {
+  paper.marks.keys().sorted().filter_map(square => square_line(key, paper, square))
+}
+
+// It's none for a square that's right, unless that took a ruling.
+fn square_line(key: AnswerKey, paper: Paper, square: Square) -> Text? {
+  grid = key.puzzle.grid
+  mark = paper.marks[square]
+  start = "At {grid.position_name(square)}: {describe(mark)}"
+  if not key.is_wrong(paper, square, :worst) {
+    return if mark is :read_as(_) { "{start}, which is right." } else { none }
+  }
+
+  words = wording.listed(grid.words_through(square).map(word => word.name()))
+  if mark is :doubtful {
+    return "{start}. Until it's ruled on, it's an error that spoils {words}."
+  }
+
+  solution = key.solution(square) else panic("a desk has no marks on blocks")
+  "{start} in place of {solution}, which spoils {words}."
+}
+
+fn describe(mark: Mark) -> Text {
+  match mark {
+    :written(letter) => "{letter}"
+    :blank => "a blank"
+    :doubtful => "hard to read"
+    :read_as(letter) => "ruled to be {letter}"
+    :illegible => "a mark ruled illegible"
+  }
+}

@@ -1,0 +1,70 @@
+import ./desk { Change }
+import ./examples { accept, add, desk_after }
+
+fn first_slip(changes: [Change]) -> Text {
+  desk = desk_after(changes)
+  lines(desk, Results.of(desk), 0).join("\n")
+}
+
+test "a slip explains the score, the place and each square" {
+  changes = [
+    add("Ann", ".OG. ?... .... .._?"),
+    add("Bo", ""),
+    accept("COG"),
+    :rule(0, 4, 'A'),
+    :rule(0, 15, 'Q'),
+    :close_entries,
+  ]
+  expect first_slip(changes) == """
+    Ann
+    Warm-up, handed in at 10:00
+
+    5 of 8 words × 10          50
+    5 full minutes left × 25  125
+    2 letter errors × 25      -50
+    No perfect-grid bonus       0
+    Total                     125
+
+    Place 2 of 2.
+    Second: won, and settled.
+
+    The editor accepted COG at 1-Across, ORE at 2-Down and GENS at 3-Down, which you have.
+    Accepted answers raised your score from 55 to 125.
+
+    At row 2, column 1: ruled to be A, which is right.
+    At row 4, column 3: a blank in place of S, which spoils 3-Down and 7-Across.
+    At row 4, column 4: ruled to be Q in place of O, which spoils 6-Down and 7-Across.
+    """
+}
+
+test "a slip says why part of an alternative earned nothing" {
+  slip = first_slip([add("Ann", ".O."), accept("COG")])
+  expect slip.contains("but only as a whole. You have just part of it.")
+    and not slip.contains("raised")
+  expect not first_slip([add("Ann", ""), accept("COG")]).contains("editor")
+}
+
+test "a slip with an open doubt promises nothing" {
+  slip = first_slip([add("Ann", ".O?", 540), add("Bo", ""), accept("COG"), :close_entries])
+  expect slip.contains("Total so far              150\nAt most, after rulings    380")
+  expect slip.contains("Place 1–2 of 2.\nFirst: possible, but in doubt.")
+  expect slip.contains("depends on a ruling") and not slip.contains("settled")
+}
+
+test "a slip says when a prize is shared, or waits for other papers" {
+  tie = [add("Ann", ""), add("Bo", "")]
+  expect first_slip(tie).contains("Place 1= of 2 marked so far.\nFirst: provisional")
+  expect first_slip(tie + [:close_entries])
+    .ends_with("First: shared, and settled.\nSecond: shared, and settled.")
+}
+
+type Seconds = u32 where it <= 1000
+
+test "the printed points add up to the score in the standings" (marks: [u8; 3], seconds: Seconds) {
+  picture = marks.map(mark => "{Char(".X_?OG"[mark % 6])}").join("")
+  desk = desk_after([add("Ann", picture, seconds), accept("COG")])
+  found = Results.of(desk)
+  printed =
+    lines(desk, found, 0)[3..8].map(line => line.words().last()?.to_int() else panic("no points"))
+  expect printed[..4].sum() == printed[4] and printed[4] == found.standings[0].worst.total()
+}
