@@ -1,0 +1,86 @@
+// The list of papers, with the selected solver's slip.
+import unicode
+import extra/term_ui as ui
+import extra/tui { Style }
+import ./app { App, Search }
+import ./desk { Desk }
+import ./paper { time_text }
+import ./slip
+import ./wording
+
+const columns = [
+  ui.TableColumn { title: "Solver" },
+  ui.TableColumn { title: "Time", width: :fixed(5), align: :right },
+  ui.TableColumn { title: "Score", width: :fixed(9), align: :right },
+]
+
+pub fn show(edit app: App) {
+  if app.store.desk.papers.is_empty() {
+    return ui.panel("Papers", height: :fill, () => ui.text("No papers are marked yet."))
+  }
+
+  ui.row(height: :fill, () => {
+    ui.panel("Papers", width: :percent(48), () => paper_list(edit app))
+    ui.panel("Slip", width: :fill, () => ui.scroll("slip {app.paper}", () => {
+      for line in slip.lines(app.store.desk.value, app.store.results.value, app.paper) {
+        ui.text(line)
+      }
+    }))
+  })
+
+  if ui.is_pressed(:char('/'), help: "find") { app.mode = :finding(Search {}) }
+}
+
+fn paper_list(edit app: App) {
+  papers = app.store.desk.papers
+  selected = ui.table_list("papers", columns, papers.size, app.paper, (row, column) => {
+    standing = app.store.results.standings[row]
+    is_open = standing.best.letter_errors < standing.worst.letter_errors
+    match column {
+      0 => ui.label(papers[row].solver)
+      1 => ui.label(time_text(papers[row].seconds), align: :right)
+      else => ui.label(
+        wording.points(standing),
+        style: Style { color: if is_open { :yellow } else { :usual } },
+        align: :right,
+      )
+    }
+  })
+
+  app.paper = selected
+}
+
+pub fn search_dialog(edit app: App) {
+  :finding(opened) = app.mode else return
+  var search = opened, is_done = false
+
+  ui.dialog("find", "Find a solver", () => {
+    is_chosen = ui.text_input("name", edit search.text, placeholder: "any part of the name")
+    if ui.has_changed("typed", search.text) { search.row = 0 }
+
+    found = matching(app.store.desk.value, search.text)
+    search.row = ui.list(
+      "found",
+      found.size,
+      search.row,
+      takes_focus: false,
+      height: :fixed(8),
+      row => { ui.label(app.store.desk.papers[found[row]].solver) },
+    )
+
+    if is_chosen and found.get(search.row) is some(paper) { (app.paper, is_done) = (paper, true) }
+    if ui.is_pressed(:escape, help: "cancel") { is_done = true }
+    ui.key_help()
+  })
+
+  app.mode = if is_done { :browsing } else { :finding(search) }
+}
+
+// The shortest names come first, so that a search for 12 finds solver 12 before solver 112.
+fn matching(desk: Desk, text: Str) -> List<Size> {
+  wanted = unicode.name_key(text)
+  List
+    .filled_by(desk.papers.size, index => Size(index))
+    .filter(index => unicode.name_key(desk.papers[index].solver).contains(wanted))
+    .sorted_by(index => desk.papers[index].solver.size)
+}
