@@ -1,0 +1,78 @@
+// A grid that's being typed on, with its cursor.
+import ./grid { Direction, Grid, Square, Word }
+import ./paper { Mark }
+
+pub type Sheet {
+  pub readonly marks: Map<Square, Mark>,
+  pub readonly cursor: Square,
+  // Typing goes this way, wherever there's a word that does.
+  direction: Direction,
+  // The digits typed so far of a clue number, or 0.
+  number: Size = 0,
+}
+
+pub fn Sheet.new(start: Word, take marks: Map<Square, Mark>) -> Sheet {
+  Sheet { marks, cursor: start.squares[0], direction: start.direction }
+}
+
+// Returns the word that's being typed.
+pub fn Sheet.word(self, grid: Grid) -> Word {
+  words = grid.words_through(@cursor)
+  words.first_where(word => word.direction == @direction) else words[0]
+}
+
+// Moves to the nearest open square that way, jumping over blocks. `sign` is 1 or -1.
+pub fn Sheet.move(edit self, grid: Grid, direction: Direction, sign: Int) {
+  @number = 0
+  for distance in 1..max(grid.rows, grid.columns) {
+    if grid.step(@cursor, direction, sign * distance) is some(square) {
+      @cursor = square
+      return
+    }
+  }
+}
+
+pub fn Sheet.turn(edit self, grid: Grid) {
+  @number = 0
+  @direction = if @word(grid).direction is :across { :down } else { :across }
+}
+
+// Goes to the clue number that's typed so far. A digit that can't extend it starts another.
+pub fn Sheet.type_digit(edit self, grid: Grid, digit: Size) {
+  extended = @number * 10 + digit
+  @number = if grid.words.any(word => word.number == extended) { extended } else { digit }
+
+  starting = grid.words.filter(word => word.number == @number)
+  word =
+    starting.first_where(word => word.direction == @direction) else starting.first() else return
+  @cursor = word.squares[0]
+  @direction = word.direction
+}
+
+// Sets or clears the square's mark, and moves on to the next square of the word.
+pub fn Sheet.put(edit self, grid: Grid, mark: Mark?) {
+  if mark is some(new) { @marks[@cursor] = new } else { @erase() }
+  @step_in_word(grid, 1)
+}
+
+pub fn Sheet.blank_word(edit self, grid: Grid) {
+  @number = 0
+  for square in @word(grid).squares { @marks[square] = :blank }
+}
+
+pub fn Sheet.erase(edit self) {
+  @number = 0
+  _ = @marks.swap_remove(@cursor)
+}
+
+pub fn Sheet.backspace(edit self, grid: Grid) {
+  if not @marks.has(@cursor) { @step_in_word(grid, -1) }
+  @erase()
+}
+
+// A word that's typed through a crossing keeps its direction.
+fn Sheet.step_in_word(edit self, grid: Grid, distance: Int) {
+  @number = 0
+  @direction = @word(grid).direction
+  if grid.step(@cursor, @direction, distance) is some(next) { @cursor = next }
+}

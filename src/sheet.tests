@@ -1,0 +1,54 @@
+fn sheet_for(grid: Grid) -> Sheet { Sheet.new(grid.words[0], Map()) }
+
+fn ring() -> Grid { Grid.parse(["CAT", "U#O", "POP"]) }
+
+test "typing runs along the word, and stops at its end" {
+  grid = ring()
+  var sheet = sheet_for(grid)
+  sheet.turn(grid)
+  for mark in [some(Mark.blank), none, some(:doubtful)] { sheet.put(grid, mark) }
+  expect sheet.marks == Map.of_pairs([(0, :blank), (6, :doubtful)]) and sheet.cursor == 6
+}
+
+test "typing in a square with one word follows that word through a crossing" {
+  grid = Grid.parse(["#A#", "#BC", "#D#"])
+  var sheet = Sheet.new(grid.words[1], Map())
+  sheet.move(grid, :down, -1)
+  for _ in 0..3 { sheet.put(grid, :blank) }
+  expect sheet.marks.keys() == [1, 4, 7]
+}
+
+test "the arrows jump over blocks, and stop at the edge" {
+  grid = ring()
+  var sheet = sheet_for(grid)
+  sheet.move(grid, :across, 1)
+  for _ in 0..2 { sheet.move(grid, :down, 1) }
+  expect sheet.cursor == 7
+}
+
+test "Backspace takes back what was just typed" {
+  grid = ring()
+  var sheet = sheet_for(grid)
+  for _ in 0..each(2, 3) { sheet.put(grid, :blank) }
+  while sheet.marks.size > 1 { sheet.backspace(grid) }
+  expect sheet.marks.keys() == [0] and sheet.cursor == 1
+}
+
+test "digits go to a clue number" {
+  grid = Grid.parse(["ABCDEFGHIJKL", "ABCDEFGHIJKL"])
+  var sheet = sheet_for(grid), visited = List<Text>()
+  for digit in [1, 3, 1, 2, 0, 7] {
+    sheet.type_digit(grid, digit)
+    visited.push(sheet.word(grid).name())
+  }
+
+  expect visited == ["1-Across", "13-Across", "1-Across", "12-Down", "12-Down", "7-Down"]
+}
+
+test "a whole word can be left blank at once" {
+  grid = ring()
+  var sheet = sheet_for(grid)
+  sheet.move(grid, :across, 1)
+  sheet.blank_word(grid)
+  expect sheet.marks.keys() == [0, 1, 2]
+}
