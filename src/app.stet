@@ -1,4 +1,8 @@
 // The state of the interface that all of its screens share.
+import io
+import ./desk { Change, Refusal }
+import ./paper { Paper }
+import ./sheet { Sheet }
 import ./store { Store }
 
 pub data App {
@@ -6,8 +10,46 @@ pub data App {
   mode: Mode = :browsing,
   // The selected paper's position on the desk.
   paper: Size = 0,
+  // It stays until the next key.
+  notice: Notice? = none,
 }
 
-pub type Mode = browsing | finding(Search)
+pub type Notice = done(Text) | problem(Text)
+
+pub type Mode = browsing | finding(Search) | removing | naming(Details) | marking(Marking)
 
 pub data Search { text: Text = "", row: Size = 0 }
+
+// `paper` is none for a new one.
+pub data Details { paper: Size? = none, solver: Text = "", time: Text = "" }
+
+// A paper that counts for nothing until it's filed. `index` is none for a new one.
+pub data Marking { index: Size?, started_as: Paper, sheet: Sheet, is_leaving: Bool = false }
+
+// Saves a change and says so, or else says why it wasn't made and returns false.
+pub fn App.change(edit self, change: Change, description: Str) -> Bool {
+  @store.apply(change, description) catch e {
+    @notice = :problem(match e {
+      Refusal(refusal) => refusal.message
+      io.Error(reason) => "Not saved, so not done: {reason}"
+    })
+
+    return false
+  }
+
+  @notice = :done(description)
+  true
+}
+
+pub fn App.undo(edit self) {
+  undone = @store.undo() catch e {
+    @notice = :problem("Not saved, so not undone: {e}")
+    return
+  }
+
+  @notice = if undone is some(description) {
+    :done("Undone: {description}")
+  } else {
+    :problem("There's nothing to undo.")
+  }
+}

@@ -2,8 +2,9 @@
 import unicode
 import extra/term_ui as ui
 import extra/tui { Style }
-import ./app { App, Search }
+import ./app { App, Details, Search }
 import ./desk { Desk }
+import ./marking_view
 import ./paper { time_text }
 import ./slip
 import ./wording
@@ -15,8 +16,13 @@ const columns = [
 ]
 
 pub fn show(edit app: App) {
+  if ui.is_pressed(:char('n'), help: "new") { app.mode = :naming(Details {}) }
   if app.store.desk.papers.is_empty() {
-    return ui.panel("Papers", height: :fill, () => ui.text("No papers are marked yet."))
+    return ui.panel(
+      "Papers",
+      height: :fill,
+      () => ui.text("No papers are marked yet. Press n to begin."),
+    )
   }
 
   ui.row(height: :fill, () => {
@@ -28,6 +34,14 @@ pub fn show(edit app: App) {
     }))
   })
 
+  paper = copy app.store.desk.papers[app.paper].value
+  if ui.is_pressed(:enter, help: "mark") { marking_view.start(edit app, app.paper, paper) }
+  if ui.is_pressed(:char('e'), help: "name/time") {
+    app.mode =
+      :naming(Details { paper: app.paper, solver: paper.solver, time: time_text(paper.seconds) })
+  }
+
+  if ui.is_pressed(:char('x'), help: "remove") { app.mode = :removing }
   if ui.is_pressed(:char('/'), help: "find") { app.mode = :finding(Search {}) }
 }
 
@@ -48,6 +62,19 @@ fn paper_list(edit app: App) {
   })
 
   app.paper = selected
+}
+
+pub fn removal_dialog(edit app: App) {
+  solver = app.store.desk.papers[app.paper].solver
+  ui.dialog("remove", "Remove the paper of {solver}?", () => {
+    if ui.is_pressed(:char('y'), help: "remove") {
+      _ = app.change(:remove_paper(app.paper), "Removed the paper of {solver}.")
+      app.mode = :browsing
+    }
+
+    if ui.is_pressed(:escape, help: "keep") { app.mode = :browsing }
+    ui.key_help()
+  })
 }
 
 pub fn search_dialog(edit app: App) {

@@ -1,6 +1,7 @@
 // A Session runs the view with no terminal.
 import ./desk { Change }
-import ./examples { add }
+import ./examples { add, paper_of }
+import ./paper { Paper }
 import ./store { Store }
 
 with Fs, Disk, FileInfo, FileControl = examples.disk_with_puzzle()
@@ -25,6 +26,8 @@ fn Judge.press(edit self, keys: Str) -> Text {
   @session.render((edit provider) => with ui.View = edit provider { show(edit @app) }).text()
 }
 
+fn Judge.papers(self) -> List<Paper> { @app.store.desk.papers.map(paper => paper.value) }
+
 test "the selected paper's slip is beside the list" {
   var judge = judge_at([add("Ann", ""), add("Bo", "X")])
   expect judge.press("").contains("Perfect grid")
@@ -39,4 +42,60 @@ test "a search finds a paper by part of its name" {
   expect judge.app.paper == 3
   _ = judge.press("/nobody\r{escape}")
   expect judge.app.paper == 3 and judge.app.mode is :browsing
+}
+
+test "a judge types only the squares that differ" {
+  var judge = judge_at([])
+  screen = judge.press("nAnn\r10\rcx?5 ")
+  expect screen.contains(" C  [X] [?]") and screen.contains("3 of 8 words")
+  expect judge.papers().is_empty()
+
+  expect judge.press("\r").contains("Filed the paper of Ann.")
+  expect judge.papers() == [paper_of(".X?. .... _...")]
+}
+
+test "a bad time or a second paper is refused before any marking" {
+  var judge = judge_at([add("Ann", "")])
+  expect judge.press("nann\r9:6\r").contains("Give the time taken")
+  expect judge.press("\x7f06\r").contains("already has a paper")
+  expect judge.app.mode is :naming(_)
+}
+
+test "a filed paper can be corrected, renamed or removed, and each can be undone" {
+  var judge = judge_at([add("Ann", "XY")])
+  _ = judge.press("\rc\r")
+  expect judge.papers() == [paper_of(".Y")]
+  _ = judge.press("ee\r\x159:30\r")
+  expect judge.papers() == [paper_of(".Y", 570, "Anne")]
+  _ = judge.press("x{escape}")
+  expect judge.papers().size == 1
+  _ = judge.press("xy")
+  expect judge.papers().is_empty()
+
+  expect judge.press("uuu").contains("Undone: Filed the paper of Ann.")
+  expect judge.papers() == [paper_of("XY")]
+}
+
+test "Esc asks before it discards marks" {
+  var judge = judge_at([add("Ann", "")])
+  expect judge.press("\rx{escape}").contains("Discard what you've typed?")
+  expect judge.press("z{escape}").contains("[X]  A ")
+  _ = judge.press("{escape}y")
+  expect judge.app.mode is :browsing and judge.papers() == [paper_of("")]
+}
+
+test "a paper that can't be saved stays on the screen, to be filed again" {
+  var judge = judge_at([])
+  Fs.free_bytes = 0
+  expect judge.press("nAnn\r10\rx\r").contains("Not saved") and judge.papers().is_empty()
+
+  Fs.free_bytes = 1 << 20
+  _ = judge.press("\r")
+  expect judge.papers() == [paper_of("X")]
+}
+
+test "a grid that's too large for the screen scrolls to the cursor" {
+  var judge = judge_at([], size: (41, 8))
+  screen = judge.press("nAnn\r10\r7")
+  expect screen.contains(" 4 ███ S ") and not screen.contains(" C ")
 }

@@ -1,0 +1,154 @@
+// Typing in a paper: first whose it is, and then the squares that differ from the solution.
+import unicode
+import extra/term_ui as ui
+import extra/tui { Event, Style }
+import ./app { App, Details, Marking }
+import ./desk { Change }
+import ./grid { Grid }
+import ./grid_view
+import ./paper { Paper, parse_time, time_text }
+import ./sheet { Sheet }
+import ./wording
+
+pub fn start(edit app: App, index: Size?, paper: Paper) {
+  sheet = Sheet.new(app.store.desk.key.puzzle.grid.words[0], paper.marks)
+  app.mode = :marking(Marking { index, started_as: paper, sheet })
+}
+
+pub fn details_dialog(edit app: App) {
+  :naming(opened) = app.mode else return
+  var details = opened, is_entered = false, is_canceled = false
+
+  ui.dialog("details", if details.paper is none { "New paper" } else { "Name and time" }, () => {
+    ui.row(() => {
+      ui.label("Solver", width: :fixed(8))
+      if ui.text_input("solver", edit details.solver, placeholder: "a name or a number") {
+        ui.focus("time")
+      }
+    })
+
+    ui.row(() => {
+      ui.label("Time", width: :fixed(8))
+      is_entered =
+        ui.text_input("time", edit details.time, placeholder: "time taken, as 12:05 or 12")
+    })
+
+    ui.label("Enter next  Tab switch  Esc cancel", style: Style { dim: true })
+    is_canceled = ui.is_pressed(:escape)
+  })
+
+  app.mode = if is_canceled { :browsing } else { :naming(details) }
+  if is_entered { enter_details(edit app, details) }
+}
+
+fn enter_details(edit app: App, details: Details) {
+  seconds = parse_time(details.time) else {
+    app.notice = :problem("Give the time taken, as 12:05 or 12.")
+    return
+  }
+
+  solver: Text = unicode.trim(details.solver)
+  if details.paper is some(index) {
+    corrected = Paper { ..app.store.desk.papers[index].value, solver, seconds }
+    if app.change(:correct_paper(index, corrected), "Set {solver} at {time_text(seconds)}.") {
+      app.mode = :browsing
+    }
+
+    return
+  }
+
+  // A second paper for one solver is refused now, before its squares have been typed.
+  paper = Paper { solver, seconds }
+  _ = app.store.desk.value.after(:add_paper(paper)) catch refusal {
+    app.notice = :problem(refusal.message)
+    return
+  }
+
+  start(edit app, none, paper)
+}
+
+pub fn show(edit app: App) {
+  :marking(opened) = app.mode else return
+  var marking = opened
+  key = app.store.desk.key
+  grid = key.puzzle.grid
+  ui.on_event(
+    event => grid_view.steer(edit marking.sheet, grid, event)
+      or mark(edit marking.sheet, grid, event)
+  )
+
+  sheet = marking.sheet
+  paper = Paper { ..marking.started_as, marks: sheet.marks }
+  ui.row(height: :fill, () => {
+    ui.panel("{paper.solver}, {time_text(paper.seconds)}", width: :fill, () => {
+      grid_view.show(key, paper, sheet.cursor, sheet.word(grid).squares)
+    })
+
+    ui.panel("Marking", width: :fixed(30), () => {
+      grid_view.show_position(key, sheet.cursor)
+      ui.separator()
+      worst = key.score(paper, :worst)
+      ui.label("{worst.complete_words} of {grid.words.size} words")
+      ui.label("{worst.letter_errors.with_noun("letter error")}")
+      ui.label(
+        "{wording.range(worst.total(), key.score(paper, :best).total())} points",
+        style: Style { bold: true },
+      )
+      ui.separator()
+      grid_view.show_keys([
+        ("A–Z", "what they wrote"),
+        ("Space", "blank"),
+        ("-", "whole word blank"),
+        ("?", "can't read it"),
+        ("!", "not a letter"),
+      ])
+    })
+  })
+
+  var is_done = false
+  if ui.is_pressed(:enter, help: "file the paper") {
+    is_done = file(edit app, marking.index, paper)
+  }
+
+  if ui.is_pressed(:escape, help: "discard") {
+    if paper == marking.started_as { is_done = true } else { marking.is_leaving = true }
+  }
+
+  if marking.is_leaving {
+    ui.dialog("discard", "Discard what you've typed?", () => {
+      if ui.is_pressed(:char('y'), help: "discard") { is_done = true }
+      if ui.is_pressed(:escape, help: "keep marking") { marking.is_leaving = false }
+      ui.key_help()
+    })
+  }
+
+  app.mode = if is_done { :browsing } else { :marking(marking) }
+}
+
+fn mark(edit sheet: Sheet, grid: Grid, event: Event) -> Bool {
+  match event {
+    :key(:char(' '), :plain) => sheet.put(grid, :blank)
+    :key(:char('?'), :plain) => sheet.put(grid, :doubtful)
+    :key(:char('!'), :plain) => sheet.put(grid, :illegible)
+    :key(:char('-'), :plain) => sheet.blank_word(grid)
+    else => {
+      letter = grid_view.typed_letter(event) else return false
+      sheet.put(grid, if grid.letters[sheet.cursor] == letter { none } else { :written(letter) })
+    }
+  }
+
+  true
+}
+
+fn file(edit app: App, index: Size?, paper: Paper) -> Bool {
+  change: Change = if index is some(filed) {
+    :correct_paper(filed, paper)
+  } else {
+    :add_paper(paper)
+  }
+
+  if not app.change(change, "Filed the paper of {paper.solver}.") { return false }
+
+  app.paper = index else (app.store.desk.papers.size - 1)
+  true
+}
