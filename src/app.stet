@@ -2,21 +2,39 @@
 import io
 import ./desk { Change, Refusal }
 import ./paper { Paper }
+import ./results { Doubt }
 import ./sheet { Sheet }
 import ./store { Store }
 
 pub data App {
   store: Store,
+  tab: Tab = :papers,
   mode: Mode = :browsing,
   // The selected paper's position on the desk.
   paper: Size = 0,
+  // The selected rows of the other lists.
+  doubt: Size = 0,
+  rank: Size = 0,
+  shows_all_doubts: Bool = false,
   // It stays until the next key.
   notice: Notice? = none,
 }
 
+pub table Tab | key: Char | title: Str {
+  papers      | '1'       | "Papers"
+  doubts      | '2'       | "Doubts"
+  prizes      | '3'       | "Prizes"
+}
+
 pub type Notice = done(Text) | problem(Text)
 
-pub type Mode = browsing | finding(Search) | removing | naming(Details) | marking(Marking)
+pub type Mode =
+  | browsing
+  | finding(Search)
+  | removing
+  | naming(Details)
+  | marking(Marking)
+  | ruling(Doubt)
 
 pub data Search { text: Text = "", row: Size = 0 }
 

@@ -1,9 +1,11 @@
 // The frame around every screen.
 import extra/term_ui as ui
 import extra/tui { Style }
-import ./app { App }
+import ./app { App, Tab }
+import ./doubts_view
 import ./marking_view
 import ./papers_view
+import ./prizes_view
 
 // This runs several times for each key, so the state may change only inside a handler.
 pub fn show(edit app: App) {
@@ -20,12 +22,22 @@ pub fn show(edit app: App) {
     :finding(_) => papers_view.search_dialog(edit app)
     :removing => papers_view.removal_dialog(edit app)
     :naming(_) => marking_view.details_dialog(edit app)
+    :ruling(doubt) => doubts_view.ruling_dialog(edit app, doubt)
     :browsing | :marking(_) => {}
   }
 }
 
 fn browse(edit app: App) {
-  papers_view.show(edit app)
+  match app.tab {
+    :papers => papers_view.show(edit app)
+    :doubts => doubts_view.show(edit app)
+    :prizes => prizes_view.show(edit app)
+  }
+
+  for tab in Tab.all {
+    if ui.is_pressed(:char(tab.key)) { app.tab = tab }
+  }
+
   if ui.is_pressed(:char('u'), help: "undo") { app.undo() }
   if ui.is_pressed(:char('q'), help: "quit") { ui.quit() }
 }
@@ -41,9 +53,22 @@ fn footer(app: App) {
 }
 
 fn heading(app: App) {
-  desk = app.store.desk
-  ui.row(gap: 2, padding: (1, 0), style: Style { reverse: true }, () => {
-    ui.label(desk.key.puzzle.title, style: Style { reverse: true, bold: true }, width: :fill)
-    ui.label(desk.papers.size.with_noun("paper"), style: Style { reverse: true })
+  ui.row(gap: 1, () => {
+    ui.label(" {app.store.desk.key.puzzle.title}", style: Style { bold: true }, width: :fill)
+    if app.mode is :marking(_) { return }
+    for tab in Tab.all {
+      ui.label(" {tab.key} {tab.title} ({tab_count(app, tab)}) ", style: Style {
+        reverse: tab == app.tab,
+      })
+    }
   })
+}
+
+fn tab_count(app: App, tab: Tab) -> Text {
+  awards = app.store.results.awards
+  match tab {
+    :papers => "{app.store.desk.papers.size}"
+    :doubts => "{app.store.results.queue.size}"
+    :prizes => "{awards.count(award => award.certainty is :settled)}/{awards.size}"
+  }
 }

@@ -99,3 +99,32 @@ test "a grid that's too large for the screen scrolls to the cursor" {
   screen = judge.press("nAnn\r10\r7")
   expect screen.contains(" 4 ███ S ") and not screen.contains(" C ")
 }
+
+test "a prize is settled once every paper is in and its doubts are ruled" {
+  var judge = judge_at([add("Ann", "?", 540), add("Bo", "")])
+  expect judge.press("3").contains("First   in doubt     between Bo and Ann")
+  expect judge.press("2\rc").contains("No doubt could change a prize.")
+  expect judge.press("3").contains("First   provisional  Ann")
+  expect judge.press("c").contains("First   settled      Ann")
+  expect judge.press("o").contains("First   provisional  Ann")
+  expect judge.press("uuu2\r!3c").contains("First   settled      Bo")
+}
+
+test "a ruling can be a letter that's also a shortcut, or be put off" {
+  var judge = judge_at([add("Ann", "?", 540), add("Bo", "")])
+  expect judge.press("2\r{escape}").contains("Doubts (1)")
+  _ = judge.press("\r{each("q", "u", "a")}")
+  expect judge.papers()[0].marks[0] is :read_as(_) and not judge.session.has_quit()
+}
+
+test "the doubts that can't change a prize are a key away" {
+  var judge = judge_at([add("Ann", "?")])
+  expect judge.press("2").contains("Press a to see the 1 that can't.")
+  expect judge.press("a").contains("It can't change a prize.")
+  expect judge.press("\rc3\r").contains("ruled to be C")
+}
+
+test "a tie is shown as a shared prize" {
+  var judge = judge_at("A B C D E".words().map(name => add(name, "")) + [:close_entries])
+  expect judge.press("3").contains("Third   settled      shared by A, B, C and 2 others")
+}

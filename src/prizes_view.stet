@@ -1,0 +1,101 @@
+// The prizes, and the standings below them.
+import extra/term_ui as ui
+import extra/tui { Color, Style }
+import ./app { App }
+import ./paper { time_text }
+import ./results { Award, Certainty }
+import ./wording
+
+const columns = [
+  ui.TableColumn { title: "Place", width: :fixed(9), align: :right },
+  ui.TableColumn { title: "Solver" },
+  ui.TableColumn { title: "Time", width: :fixed(6), align: :right },
+  ui.TableColumn { title: "Errors", width: :fixed(7), align: :right },
+  ui.TableColumn { title: "Score", width: :fixed(11), align: :right },
+]
+
+// A longer list of names ends with a count, so that it fits on a line.
+const max_names = 3
+
+table color_of(certainty: Certainty) -> Color {
+  :settled     => :green
+  :provisional => :cyan
+  :in_doubt    => :yellow
+}
+
+pub fn show(edit app: App) {
+  ui.panel(
+    "Prizes",
+    height: :at_most(10),
+    () => ui.scroll("prizes", height: :fit, () => prize_list(app)),
+  )
+  ui.panel("Standings", height: :fill, () => standings(edit app))
+  ui.autofocus("standings")
+
+  if app.store.results.ranking.get(app.rank) is some(paper)
+      and ui.is_pressed(:enter, help: "slip") {
+    (app.tab, app.paper) = (:papers, paper)
+  }
+
+  if not app.store.desk.has_every_paper {
+    if ui.is_pressed(:char('c'), help: "every paper is in") {
+      _ = app.change(:close_entries, "Every paper is in.")
+    }
+  } else if ui.is_pressed(:char('o'), help: "more papers to come") {
+    _ = app.change(:reopen_entries, "More papers are to come.")
+  }
+}
+
+fn prize_list(app: App) {
+  names = app.store.desk.key.puzzle.prizes
+  width = names.map(name => tui.display_width(name)).max() else 0
+
+  for index, award in app.store.results.awards {
+    ui.row(gap: 2, () => {
+      ui.label(names[index], style: Style { bold: true }, width: :fixed(width))
+      ui.label(
+        award.certainty.title,
+        style: Style { color: color_of(award.certainty) },
+        width: :fixed(11),
+      )
+      ui.label(winners(app, award), width: :fill)
+    })
+  }
+
+  if not app.store.desk.has_every_paper {
+    ui.text("No prize is settled until you press c to say that every paper is in.", style: Style {
+      dim: true,
+    })
+  }
+}
+
+fn winners(app: App, award: Award) -> Text {
+  ranked = app.store.results.ranking.filter(paper => award.papers.has(paper))
+  var names: List<Text> =
+    ranked.first_items(max_names).map(paper => app.store.desk.papers[paper].solver)
+  if ranked.size > max_names { names.push((ranked.size - max_names).with_noun("other")) }
+
+  if award.certainty is :in_doubt { return "between {wording.listed(names)}" }
+  match ranked.size {
+    0 => "nobody"
+    1 => names[0]
+    else => "shared by {wording.listed(names)}"
+  }
+}
+
+fn standings(edit app: App) {
+  ranking = app.store.results.ranking
+  app.rank = ui.table_list("standings", columns, ranking.size, app.rank, (row, column) => {
+    paper = app.store.desk.papers[ranking[row]].value
+    standing = app.store.results.standings[ranking[row]]
+    text = match column {
+      0 => wording.place(standing.places)
+      1 => paper.solver
+      2 => time_text(paper.seconds)
+      3 => wording.range(standing.best.letter_errors, standing.worst.letter_errors)
+      else => wording.points(standing)
+    }
+
+    ui.label(text, align: columns[column].align)
+  })
+}
