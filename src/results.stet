@@ -1,4 +1,5 @@
 // All that follows from a desk: the standings, the prizes and the queue of doubts.
+import ./answers { WrongAnswer }
 import ./desk { Desk }
 import ./grid { Square }
 import ./paper { Paper }
@@ -16,6 +17,7 @@ pub data Results {
   // The doubts that could change a prize, with the highest prize and then the largest stake first.
   queue: List<Doubt>,
   other_doubts: List<Doubt>,
+  wrong_answers: List<WrongAnswer>,
 }
 
 pub data Standing { worst: Score, best: Score, places: Places }
@@ -75,6 +77,7 @@ pub fn Results.of(desk: Desk) -> Results {
     awards,
     queue,
     other_doubts,
+    wrong_answers: answers.wrong_answers(desk),
   }
 }
 
