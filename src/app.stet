@@ -14,6 +14,7 @@ pub data App {
   paper: Size = 0,
   // The selected rows of the other lists.
   doubt: Size = 0,
+  answer: Size = 0,
   rank: Size = 0,
   shows_all_doubts: Bool = false,
   // It stays until the next key.
@@ -23,7 +24,8 @@ pub data App {
 pub table Tab | key: Char | title: Str {
   papers      | '1'       | "Papers"
   doubts      | '2'       | "Doubts"
-  prizes      | '3'       | "Prizes"
+  answers     | '3'       | "Answers"
+  prizes      | '4'       | "Prizes"
 }
 
 pub type Notice = done(Text) | problem(Text)
@@ -35,6 +37,8 @@ pub type Mode =
   | naming(Details)
   | marking(Marking)
   | ruling(Doubt)
+  | proposing(Sheet)
+  | rescored(Rescoring)
 
 pub data Search { text: Text = "", row: Size = 0 }
 
@@ -43,6 +47,9 @@ pub data Details { paper: Size? = none, solver: Text = "", time: Text = "" }
 
 // A paper that counts for nothing until it's filed. `index` is none for a new one.
 pub data Marking { index: Size?, started_as: Paper, sheet: Sheet, is_leaving: Bool = false }
+
+// What a ruling on an answer changed: each solver with their scores, and the names of the prizes.
+pub data Rescoring { papers: List<(Text, Text)> = [], prizes: List<Text> = [] }
 
 // Saves a change and says so, or else says why it wasn't made and returns false.
 pub fn App.change(edit self, change: Change, description: Str) -> Bool {

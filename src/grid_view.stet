@@ -22,16 +22,21 @@ const cursor_color: Color = :numbered(26)
 // The width of the row numbers.
 const margin = 3
 
-// `word` is the squares to highlight around the cursor.
-pub fn show(key: AnswerKey, paper: Paper, cursor: Square?, word: [Square] = []) {
+// `focus` is kept in view, and `word` is the squares to highlight around it.
+pub fn show(
+  key: AnswerKey,
+  paper: Paper,
+  focus: Square,
+  word: [Square] = [],
+  has_cursor: Bool = true,
+) {
   grid = key.puzzle.grid
   ui.canvas((edit frame) => {
     // A large square has a line above its letter for the clue number.
     is_large = margin + grid.columns * 4 <= frame.columns and 1 + grid.rows * 2 <= frame.rows
     (width, height) = if is_large { (4, 2) } else { (3, 1) }
-    (top, bottom) = window((cursor else 0) / grid.columns, grid.rows, (frame.rows - 1) / height)
-    (left, right) =
-      window((cursor else 0) % grid.columns, grid.columns, (frame.columns - margin) / width)
+    (top, bottom) = window(focus / grid.columns, grid.rows, (frame.rows - 1) / height)
+    (left, right) = window(focus % grid.columns, grid.columns, (frame.columns - margin) / width)
 
     for column in left..right {
       frame.put(margin + (column - left) * width, 0, "{column + 1}".pad_start(2), Style {
@@ -55,7 +60,8 @@ pub fn show(key: AnswerKey, paper: Paper, cursor: Square?, word: [Square] = []) 
         }
 
         look = look_of(key, paper, square)
-        style = if cursor == square {
+        is_cursor = has_cursor and square == focus
+        style = if is_cursor {
           Style { color: cursor_color, background: :numbered(231), reverse: true, bold: true }
         } else {
           Style {
@@ -67,7 +73,7 @@ pub fn show(key: AnswerKey, paper: Paper, cursor: Square?, word: [Square] = []) 
         frame.put(x, y, "{look.left}{symbol(key, paper, square)}{look.right}".pad_end(width), style)
         if is_large {
           number = if grid.number_at(square) is some(printed) { "{printed}" } else { "" }
-          frame.put(x, y - 1, number.pad_end(width), Style { ..style, dim: cursor != square })
+          frame.put(x, y - 1, number.pad_end(width), Style { ..style, dim: not is_cursor })
         }
       }
     }

@@ -1,6 +1,7 @@
 // The frame around every screen.
 import extra/term_ui as ui
 import extra/tui { Style }
+import ./answers_view
 import ./app { App, Tab }
 import ./doubts_view
 import ./marking_view
@@ -15,7 +16,12 @@ pub fn show(edit app: App) {
   })
 
   heading(app)
-  if app.mode is :marking(_) { marking_view.show(edit app) } else { browse(edit app) }
+  match app.mode {
+    :marking(_) => marking_view.show(edit app)
+    :proposing(_) => answers_view.show_proposal(edit app)
+    else => browse(edit app)
+  }
+
   footer(app)
 
   match app.mode {
@@ -23,7 +29,8 @@ pub fn show(edit app: App) {
     :removing => papers_view.removal_dialog(edit app)
     :naming(_) => marking_view.details_dialog(edit app)
     :ruling(doubt) => doubts_view.ruling_dialog(edit app, doubt)
-    :browsing | :marking(_) => {}
+    :rescored(report) => answers_view.rescoring_dialog(edit app, report)
+    :browsing | :marking(_) | :proposing(_) => {}
   }
 }
 
@@ -31,6 +38,7 @@ fn browse(edit app: App) {
   match app.tab {
     :papers => papers_view.show(edit app)
     :doubts => doubts_view.show(edit app)
+    :answers => answers_view.show(edit app)
     :prizes => prizes_view.show(edit app)
   }
 
@@ -55,7 +63,7 @@ fn footer(app: App) {
 fn heading(app: App) {
   ui.row(gap: 1, () => {
     ui.label(" {app.store.desk.key.puzzle.title}", style: Style { bold: true }, width: :fill)
-    if app.mode is :marking(_) { return }
+    if app.mode is :marking(_) | :proposing(_) { return }
     for tab in Tab.all {
       ui.label(" {tab.key} {tab.title} ({tab_count(app, tab)}) ", style: Style {
         reverse: tab == app.tab,
@@ -69,6 +77,7 @@ fn tab_count(app: App, tab: Tab) -> Text {
   match tab {
     :papers => "{app.store.desk.papers.size}"
     :doubts => "{app.store.results.queue.size}"
+    :answers => "{app.store.desk.key.alternatives.size}"
     :prizes => "{awards.count(award => award.certainty is :settled)}/{awards.size}"
   }
 }

@@ -1,6 +1,6 @@
 // A Session runs the view with no terminal.
 import ./desk { Change }
-import ./examples { add, paper_of }
+import ./examples { accept, add, paper_of }
 import ./paper { Paper }
 import ./store { Store }
 
@@ -102,12 +102,12 @@ test "a grid that's too large for the screen scrolls to the cursor" {
 
 test "a prize is settled once every paper is in and its doubts are ruled" {
   var judge = judge_at([add("Ann", "?", 540), add("Bo", "")])
-  expect judge.press("3").contains("First   in doubt     between Bo and Ann")
+  expect judge.press("4").contains("First   in doubt     between Bo and Ann")
   expect judge.press("2\rc").contains("No doubt could change a prize.")
-  expect judge.press("3").contains("First   provisional  Ann")
+  expect judge.press("4").contains("First   provisional  Ann")
   expect judge.press("c").contains("First   settled      Ann")
   expect judge.press("o").contains("First   provisional  Ann")
-  expect judge.press("uuu2\r!3c").contains("First   settled      Bo")
+  expect judge.press("uuu2\r!4c").contains("First   settled      Bo")
 }
 
 test "a ruling can be a letter that's also a shortcut, or be put off" {
@@ -121,10 +121,68 @@ test "the doubts that can't change a prize are a key away" {
   var judge = judge_at([add("Ann", "?")])
   expect judge.press("2").contains("Press a to see the 1 that can't.")
   expect judge.press("a").contains("It can't change a prize.")
-  expect judge.press("\rc3\r").contains("ruled to be C")
+  expect judge.press("\rc4\r").contains("ruled to be C")
 }
 
 test "a tie is shown as a shared prize" {
   var judge = judge_at("A B C D E".words().map(name => add(name, "")) + [:close_entries])
-  expect judge.press("3").contains("Third   settled      shared by A, B, C and 2 others")
+  expect judge.press("4").contains("Third   settled      shared by A, B, C and 2 others")
+}
+
+test "the editor accepts a common answer, sees who it reaches, and can withdraw it" {
+  var judge = judge_at([add("Ann", ".O.", 540), add("Bo", ".O."), add("Cy", ""), add("Di", "X")])
+  expect judge.press("3").contains("COT at 1-Across         2")
+  expect judge.press("\r").contains("That's 2 papers so far.")
+
+  report = judge.press("\r")
+  expect report.contains("2 scores changed.") and report.contains("185 → 380")
+  expect report.contains("It affects First, Second and Third.")
+  expect judge.press("\r").contains("✓ COT at 1-Across")
+
+  expect judge.press("x").contains("380 → 185")
+  expect judge.app.store.desk.key.alternatives.is_empty()
+}
+
+test "the editor can type an alternative that spans several words" {
+  var judge = judge_at([add("Ann", "B... I"), add("Bo", "B")])
+  expect judge.press("3n\r").contains("has to differ from the solution")
+  expect judge.press("bat4ire\r").contains("1 score changed.")
+  expect judge.press("\r1").contains("The editor accepted BAT at 1-Across")
+  expect judge.app.store.results.standings.map(each => each.worst.total()) == [355, 160]
+}
+
+test "no keys or screen size make the view panic" (choices: List<u8>, columns: u8, rows: u8) {
+  keys = [
+    "\r",
+    "\r",
+    escape,
+    down,
+    "\x1b[A",
+    "\x1b[C",
+    "\x1b[F",
+    "\t",
+    "\x7f",
+    "1",
+    "2",
+    "3",
+    "4",
+    "n",
+    "x",
+    "y",
+    "u",
+    "a",
+    "c",
+    "e",
+    "/",
+    "?",
+    "!",
+    " ",
+    "-",
+    "nEve\r9\r",
+  ]
+
+  var judge =
+    judge_at([add("Ann", "?O?"), add("Bo", ".O."), accept("COG")], (Int(columns), Int(rows)))
+  for choice in choices.first_items(60) { _ = judge.press(keys[choice % keys.size]) }
+  expect Store.open("cup").desk.value == judge.app.store.desk.value
 }
