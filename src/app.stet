@@ -78,3 +78,13 @@ pub fn App.undo(edit self) {
     :problem("There's nothing to undo.")
   }
 }
+
+pub fn App.write_slips(edit self) {
+  @store.write_slips() catch e {
+    @notice = :problem("The slips weren't written: {e}")
+    return
+  }
+
+  @notice =
+    :done("Wrote {@store.desk.papers.size.with_noun("slip")} to slips.txt in the desk's folder.")
+}

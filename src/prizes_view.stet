@@ -33,7 +33,7 @@ pub fn show(edit app: App) {
   ui.autofocus("standings")
 
   if app.store.results.ranking.get(app.rank) is some(paper)
-      and ui.is_pressed(:enter, help: "slip") {
+      and ui.is_pressed(:enter, help: "see paper") {
     (app.tab, app.paper) = (:papers, paper)
   }
 

@@ -1,4 +1,5 @@
 // The slip that tells a solver how their score came about.
+import printf
 import unicode
 import ./desk { Desk }
 import ./grid { Square }
@@ -31,6 +32,18 @@ pub fn lines(desk: Desk, results: Results, index: Size) -> List<Text> {
 
   slip
 }
+
+const cut_line = "- ".repeat(35) + "-\n"
+
+// Returns every slip in the order of the papers, to be printed and cut apart.
+pub fn all(desk: Desk, results: Results) -> Text {
+  List
+    .filled_by(desk.papers.size, index => lines(desk, results, index).map(printable).join(""))
+    .join("\n{cut_line}\n")
+}
+
+// A name from a file that was edited by hand may have control characters.
+fn printable(line: Text) -> Text { printf.replace_control_chars(line) + "\n" }
 
 data Item { reason: Text, points: Int }
 

@@ -6,6 +6,7 @@ import ./paper { Paper }
 import ./puzzle { Puzzle }
 import ./results { Results }
 import ./scoring { Alternative, AnswerKey }
+import ./slip
 
 // The interface copies this for every key, so its large parts are shared.
 pub type Store {
@@ -86,6 +87,10 @@ pub fn Store.undo(edit self) -> Text? {
   @replace_desk(version.desk)
   _ = @earlier.pop()
   version.description
+}
+
+pub fn Store.write_slips(self) {
+  io.save("{@folder}/slips.txt", slip.all(@desk.value, @results.value))
 }
 
 fn Store.replace_desk(edit self, take desk: Frozen<Desk>) {

@@ -46,6 +46,7 @@ fn browse(edit app: App) {
     if ui.is_pressed(:char(tab.key)) { app.tab = tab }
   }
 
+  if ui.is_pressed(:char('w'), help: "slips") { app.write_slips() }
   if ui.is_pressed(:char('u'), help: "undo") { app.undo() }
   if ui.is_pressed(:char('q'), help: "quit") { ui.quit() }
 }

@@ -1,4 +1,5 @@
 // A Session runs the view with no terminal.
+import io
 import ./desk { Change }
 import ./examples { accept, add, paper_of }
 import ./paper { Paper }
@@ -149,6 +150,18 @@ test "the editor can type an alternative that spans several words" {
   expect judge.press("bat4ire\r").contains("1 score changed.")
   expect judge.press("\r1").contains("The editor accepted BAT at 1-Across")
   expect judge.app.store.results.standings.map(each => each.worst.total()) == [355, 160]
+}
+
+test "w writes every solver's slip to a file" {
+  var judge = judge_at([add("Ann", ".O."), add("Bo\x1b", ""), accept("COT")])
+  expect judge.press("w").contains("Wrote 2 slips")
+
+  slips = io.read_text("cup/slips.txt")
+  expect slips.starts_with("Ann\n") and slips.contains("from 160 to 355.\n\n- - -")
+  expect slips.contains("-\n\nBo\u{fffd}\n")
+
+  Fs.free_bytes = 0
+  expect judge.press("w").contains("The slips weren't written")
 }
 
 test "no keys or screen size make the view panic" (choices: List<u8>, columns: u8, rows: u8) {
