@@ -6,7 +6,7 @@ import ./app { App, Details, Marking }
 import ./desk { Change }
 import ./grid { Grid }
 import ./grid_view
-import ./paper { Paper, parse_time, time_text }
+import ./paper { Paper, parse_time }
 import ./sheet { Sheet }
 import ./wording
 
@@ -50,7 +50,8 @@ fn enter_details(edit app: App, details: Details) {
   solver: Text = unicode.trim(details.solver)
   if details.paper is some(index) {
     corrected = Paper { ..app.store.desk.papers[index].value, solver, seconds }
-    if app.change(:correct_paper(index, corrected), "Set {solver} at {time_text(seconds)}.") {
+    time = wording.time_taken(app.store.desk.key.puzzle, seconds)
+    if app.change(:correct_paper(index, corrected), "Set {solver} at {time}.") {
       app.mode = :browsing
     }
 
@@ -80,9 +81,13 @@ pub fn show(edit app: App) {
   sheet = marking.sheet
   paper = Paper { ..marking.started_as, marks: sheet.marks }
   ui.row(height: :fill, () => {
-    ui.panel("{paper.solver}, {time_text(paper.seconds)}", width: :fill, () => {
-      grid_view.show(key, paper, sheet.cursor, sheet.word(grid).squares)
-    })
+    ui.panel(
+      "{paper.solver}, {wording.time_taken(key.puzzle, paper.seconds)}",
+      width: :fill,
+      () => {
+        grid_view.show(key, paper, sheet.cursor, sheet.word(grid).squares)
+      },
+    )
 
     ui.panel("Marking", width: :fixed(30), () => {
       grid_view.show_position(key, sheet.cursor)

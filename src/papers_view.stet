@@ -27,7 +27,7 @@ pub fn show(edit app: App) {
 
   ui.row(height: :fill, () => {
     ui.panel("Papers", width: :percent(48), () => paper_list(edit app))
-    ui.panel("Slip", width: :fill, () => ui.scroll("slip {app.paper}", () => {
+    ui.panel("Slip (Tab to scroll)", width: :fill, () => ui.scroll("slip {app.paper}", () => {
       for line in slip.lines(app.store.desk.value, app.store.results.value, app.paper) {
         ui.text(line)
       }

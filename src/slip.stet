@@ -3,7 +3,7 @@ import printf
 import unicode
 import ./desk { Desk }
 import ./grid { Square }
-import ./paper { Mark, Paper, time_text }
+import ./paper { Mark, Paper }
 import ./puzzle { Puzzle }
 import ./results { Results }
 import ./scoring { AnswerKey, Score }
@@ -17,7 +17,7 @@ pub fn lines(desk: Desk, results: Results, index: Size) -> List<Text> {
 
   var slip: List<Text> = [
     paper.solver,
-    "{puzzle.title}, handed in at {time_text(paper.seconds)}",
+    "{puzzle.title}, handed in at {wording.time_taken(puzzle, paper.seconds)}",
     "",
   ]
   slip.extend(score_table(puzzle, standing.worst, standing.best))

@@ -62,6 +62,12 @@ test "a bad time or a second paper is refused before any marking" {
   expect judge.app.mode is :naming(_)
 }
 
+test "a time over the limit is pointed out" {
+  var judge = judge_at([])
+  expect judge.press("nAnn\r410\r").contains("Ann, 410:00 (over the limit)")
+  expect judge.press("\re\r\x1515\r").contains("Set Ann at 15:00.")
+}
+
 test "a filed paper can be corrected, renamed or removed, and each can be undone" {
   var judge = judge_at([add("Ann", "XY")])
   _ = judge.press("\rc\r")

@@ -1,6 +1,8 @@
 // Phrases that the slips and the screens share.
 import ./grid { Word }
+import ./paper { time_text }
 import ./prizes { Places }
+import ./puzzle { Puzzle }
 import ./results { Standing }
 import ./scoring { Alternative, AnswerKey }
 
@@ -12,6 +14,12 @@ pub fn listed(items: [Text]) -> Text {
 
 pub fn range(low: Int, high: Int) -> Text {
   if low == high { "{low}" } else { "{low}–{high}" }
+}
+
+// A late paper is pointed out, since its time may be a slip such as 410 for 4:10.
+pub fn time_taken(puzzle: Puzzle, seconds: u32) -> Text {
+  is_late = seconds > Int(puzzle.minutes) * 60
+  time_text(seconds) + if is_late { " (over the limit)" } else { "" }
 }
 
 pub fn points(standing: Standing) -> Text { range(standing.worst.total(), standing.best.total()) }
