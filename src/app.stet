@@ -85,6 +85,7 @@ pub fn App.write_slips(edit self) {
     return
   }
 
-  @notice =
-    :done("Wrote {@store.desk.papers.size.with_noun("slip")} to slips.txt in the desk's folder.")
+  @notice = :done(
+    "Wrote {@store.desk.papers.size.with_noun("slip")} to slips.txt, which lasts until the next change."
+  )
 }

@@ -97,6 +97,9 @@ fn Store.replace_desk(edit self, take desk: Frozen<Desk>) {
   claim if succeeds { io.save returned _ } else { identical(self, old self) }
 
   results = Frozen.of(Results.of(desk.value))
+
+  // Slips from before this change could show an old score, or a prize that's no longer settled.
+  io.remove("{@folder}/slips.txt")
   io.save("{@folder}/desk.json", encode(desk.value))
   @desk = desk
   @results = results

@@ -43,6 +43,17 @@ test "a change that can't be saved isn't made" {
   expect store.desk.papers.size == 2 and Store.open("cup").desk.value == store.desk.value
 }
 
+test "slips that are out of date can't be printed" {
+  var store = busy_store()
+  store.write_slips()
+  expect io.read_text("cup/slips.txt").contains("settled")
+  expect store.apply(add("Bo", ""), "") fails desk.Refusal.name_taken
+  expect io.exists("cup/slips.txt")
+
+  store.apply(:withdraw(0), "")
+  expect not io.exists("cup/slips.txt")
+}
+
 test "the terms can change after papers are marked, but the grid can't" {
   _ = busy_store()
   io.save("cup/puzzle.txt", puzzle_text.replace("15", "16"))
