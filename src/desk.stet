@@ -70,6 +70,20 @@ pub fn Desk.new(
 }
 
 pub fn Desk.after(self, change: Change) -> Desk {
+  // Accepting an alternative leaves the papers as they were, and costs none of them points.
+  claim if succeeds and change is :accept(_) {
+    identical(result.papers, @papers) and every paper in @papers {
+      scoring.worth(@key, paper.value, :worst) <= scoring.worth(result.key, paper.value, :worst)
+    }
+  }
+
+  // A ruling on a doubt changes nothing but doubts, which is what a settled prize allows for.
+  claim if succeeds and change is :rule(_, _, _) {
+    identical(result.key, @key)
+      and result.papers.size == @papers.size
+      and every index, paper in @papers { paper.value.may_become(result.papers[index].value) }
+  }
+
   var key = @key, papers = @papers, has_every_paper = @has_every_paper
   match change {
     :add_paper(paper) => {
@@ -90,6 +104,12 @@ pub fn Desk.after(self, change: Change) -> Desk {
       key.alternatives.push(Alternative {
         entries: alternative.entries.sorted_by(entry => entry.square),
       })
+
+      prove every paper in papers {
+        scoring.worth(@key, paper.value, :worst) <= scoring.worth(key, paper.value, :worst)
+      } by {
+        scoring.accepting_never_costs(@key, key, paper.value, :worst)
+      }
     }
     :withdraw(index) => key.alternatives.remove(index)
     :close_entries => has_every_paper = true
