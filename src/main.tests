@@ -1,6 +1,8 @@
 // These tests run the real main on a simulated machine.
 import extra/tui
-import server/scenarios { HostProcess, becomes_true, run_command, start_command, write_file }
+import server/scenarios {
+  HostProcess, becomes_true, power_loss, run_command, start_command, write_file,
+}
 import ./examples { puzzle_text }
 
 fn with_puzzle(scene: fn()) {
@@ -52,5 +54,27 @@ test "it says why it can't start" with scenarios {
     write_file("cup/puzzle.txt", "CAT")
     broken = run_command("cup")
     expect broken.exit_code == 1 and broken.stderr.contains("puzzle.txt: it needs a time limit")
+  })
+}
+
+test "whatever fails, a paper that was shown as filed is kept" with scenarios {
+  with_puzzle(() => {
+    var filed = List<Text>()
+    simulate(() => {
+      desk = start_command("cup", has_terminal: true)
+      if not shows(desk, "Warm-up") { return }
+
+      for solver in ["Ann", "Bob"] {
+        desk.type_text("n{solver}\r10\rx\r")
+        if not shows(desk, "Filed the paper of {solver}") { return }
+        filed.push(solver)
+      }
+    })
+
+    power_loss()
+    reopened = open_desk()
+    for solver in filed {
+      expect shows(reopened, "{solver}                 10:00       160")
+    }
   })
 }

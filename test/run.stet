@@ -32,6 +32,8 @@ fn main() {
   terminal = Exec.stream(child, :input) else panic("it has no terminal")
   var screen = tui.Pane.new(80, 24, 0)
   wait_for(terminal, edit screen, "No papers")
+  terminal.add("nAnn\r10\rx\r".bytes)
+  wait_for(terminal, edit screen, "X in place of C")
   terminal.add("q".bytes)
 
   // Read to the end, since it can't end while the terminal's buffer is full.
