@@ -37,14 +37,13 @@ pub fn Sheet.turn(edit self, grid: Grid) {
   @direction = if @word(grid).direction is :across { :down } else { :across }
 }
 
-// Goes to the clue number that's typed so far. A digit that can't extend it starts another.
+// Goes to the clue number that's typed so far, and to its Across word if it has one. A digit that
+// can't extend the number starts another.
 pub fn Sheet.type_digit(edit self, grid: Grid, digit: Size) {
   extended = @number * 10 + digit
   @number = if grid.words.any(word => word.number == extended) { extended } else { digit }
 
-  starting = grid.words.filter(word => word.number == @number)
-  word =
-    starting.first_where(word => word.direction == @direction) else starting.first() else return
+  word = grid.words.first_where(word => word.number == @number) else return
   @cursor = word.squares[0]
   @direction = word.direction
 }

@@ -45,6 +45,13 @@ test "digits go to a clue number" {
   expect visited == ["1-Across", "13-Across", "1-Across", "12-Down", "12-Down", "7-Down"]
 }
 
+test "a clue number goes to the same word, wherever the cursor was" {
+  grid = ring()
+  var sheet = sheet_for(grid)
+  for digit in [each(2, 3), 1] { sheet.type_digit(grid, digit) }
+  expect sheet.word(grid).name() == "1-Across"
+}
+
 test "a whole word can be left blank at once" {
   grid = ring()
   var sheet = sheet_for(grid)
