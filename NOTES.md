@@ -19,3 +19,25 @@
 5. Every doubt that could change a prize is in the queue.
 6. A solver's slip adds up to the score that they're ranked by.
 7. Nothing that the desk shows as filed or ruled is lost, even in a crash.
+
+## Other rules
+- An open doubt counts as a wrong square in the points that a paper is sure of, and the standings
+  are listed by those points.
+- The queue errs toward asking. It has each doubt that's worth points on a paper that could pass a
+  rival for a prize, with the highest prize and then the largest stake first. A small doubt may drop
+  out once a larger one is ruled.
+- Where two alternatives need different letters from one doubt, the paper's best score counts both
+  until it's ruled.
+- A ruling on a doubt is about one paper. To reopen it, mark the square with `?` again. A letter
+  that's typed over a doubt on the marking grid is a correction, and the slip doesn't call it a ruling.
+- A paper counts only once it's filed. Ctrl-C or a crash loses the one that's being typed.
+- Filing a new paper takes back "every paper is in". Correcting or removing one doesn't.
+- A solver has one paper. Names that differ only in case are the same solver.
+- A paper over the time limit is pointed out, and scored with no time bonus.
+- A square holds one letter, of any alphabet. Digits and squares with several letters aren't supported.
+- A word is two or more squares in a line, and every letter of the grid has to be in one.
+- Once there are papers or alternatives, the desk won't open with a different grid. The other
+  settings may change between runs, and the papers are rescored by them.
+- Only one copy of the program can have a desk open.
+- Undo reaches back to when the desk was opened.
+- `slips.txt` is removed at the next change on the desk, so that old slips aren't printed.
