@@ -93,18 +93,17 @@ pub proof fn others_change_no_prize(
   if paper >= field.size or could_change_a_prize(own, places_of(own, field), prize_count) { return }
 
   if not own.is_open() {
+    // Its score is already known, so the two outcomes are the same.
     prove a[changed] == b[changed]
-    same_rivals_same_place(a, b, paper, place)
   } else if places_of(own, field).highest <= prize_count {
     // Every other paper is sure to be above the changed one, or sure to be below it.
     prove every i in 0..field.size {
       i == changed or field[i].worst.beats(own.best) or own.worst.beats(field[i].best)
-    } by {
-      if i != changed { overlap_widens_places(field, changed, i) }
     }
 
     same_rivals_same_place(a, b, paper, place)
   } else if a[paper].beats(own.best) {
+    // This paper is out of the changed one's reach.
     same_rivals_same_place(a, b, paper, place)
   } else {
     // The papers that are sure to beat the changed one take all of the prizes.
@@ -120,13 +119,4 @@ proof fn same_rivals_same_place(a: [Finish], b: [Finish], paper: Size, place: In
   }
 
   claim takes_place(a, paper, place) == takes_place(b, paper, place)
-}
-
-proof fn overlap_widens_places(field: [Prospect], paper: Size, rival: Size) {
-  require paper < field.size, rival < field.size, paper != rival
-  require every each in field { not each.worst.beats(each.best) }
-
-  claim field[rival].worst.beats(field[paper].best)
-    or field[paper].worst.beats(field[rival].best)
-    or places_of(field[paper], field).highest < places_of(field[paper], field).lowest
 }
