@@ -28,7 +28,7 @@ test "a slip explains the score, the place and each square" {
     Place 2 of 2.
     Second: won, and settled.
 
-    The editor accepted COG at 1-Across, ORE at 2-Down and GENS at 3-Down, which you have.
+    The editor accepted COG at 1-Across, which you have.
     Accepted answers raised your score from 55 to 125.
 
     At row 2, column 1: ruled to be A, which is right.
@@ -49,6 +49,61 @@ test "a slip with an open doubt promises nothing" {
   expect slip.contains("Total so far              150\nAt most, after rulings    380")
   expect slip.contains("Place 1–2 of 2.\nFirst: possible, but in doubt.")
   expect slip.contains("depends on a ruling") and not slip.contains("settled")
+}
+
+// The slip of a paper that's handed in at 5:00, with single spaces in its table.
+fn slip_for(picture: Str, alternatives: [Str]) -> Text {
+  slip = first_slip([add("Ann", picture, 300)] + alternatives.map(other => accept(other)))
+  slip.lines().map(line => line.words().list().join(" ")).join("\n")
+}
+
+test "a slip doesn't say that a solver has a crossing word" {
+  slip = slip_for(".O.. .... .X..", ["COT"])
+  expect slip.contains("The editor accepted COT at 1-Across, which you have.")
+  expect not slip.contains("ORE") and slip.contains("Total 285")
+}
+
+test "an alternative has the same name on a slip that lacks it, or may" {
+  part = slip_for("COX", ["COT"])
+  expect part.contains(
+    "The editor accepted COT at 1-Across, but only as a whole. You have just part of it."
+  )
+  expect part.contains("Total 250")
+
+  doubt = slip_for("CO?", ["COT"])
+  expect doubt.contains(
+    "The editor accepted COT at 1-Across. Whether you have all of it depends on a ruling."
+  )
+  expect doubt.contains("Total so far 250\nAt most, after rulings 480")
+}
+
+test "a word that crosses two alternatives is named by neither" {
+  slip = slip_for(".O.. .... .A..", ["COT", ".... .... BAND"])
+  expect slip.contains("The editor accepted COT at 1-Across, which you have.")
+  expect slip.contains("The editor accepted BAND at 5-Across, which you have.")
+  expect not slip.contains("ORE") and not slip.contains("ARA") and slip.contains("Total 480")
+}
+
+test "an alternative of one square is named by that square" {
+  slip = slip_for("_O_", [".O."])
+  expect slip.contains("The editor accepted O at row 1, column 2, which you have.")
+  expect not slip.contains("COT") and slip.contains("Total 250")
+}
+
+test "a crossing word is named if the alternative spans all of it" {
+  slip = slip_for(".O.. .... .X..", ["COT. .R.. .E.."])
+  expect slip.contains(
+    "The editor accepted COT at 1-Across and ORE at 2-Down, but only as a whole. You have just part of it."
+  )
+  expect slip.contains("Total 250")
+}
+
+test "a square outside the alternative's words is named after them" {
+  slip = slip_for(".O.. .... .A..", ["COT. .... .A.."])
+  expect slip.contains(
+    "The editor accepted COT at 1-Across and A at row 3, column 2, which you have."
+  )
+  expect slip.contains("Total 480")
 }
 
 test "a slip says when a prize is shared, or waits for other papers" {

@@ -8,6 +8,7 @@ import ./store { Store }
 with Fs, Disk, FileInfo, FileControl = examples.disk_with_puzzle()
 
 const down = "\x1b[B"
+const right = "\x1b[C"
 const escape = "\x1b"
 
 type Judge { app: App, session: ui.Session }
@@ -158,6 +159,31 @@ test "the editor can type an alternative that spans several words" {
   expect judge.app.store.results.standings.map(each => each.worst.total()) == [355, 160]
 }
 
+test "an alternative is named by the squares that the editor typed" {
+  (keys, name) = each(
+    ("cot", "COT at 1-Across"),
+    ("{right}o", "O at row 1, column 2"),
+    ("cot2ore", "COT at 1-Across and ORE at 2-Down"),
+  )
+  var judge = judge_at([add("Ann", ".O.")], size: (160, 24))
+  expect judge.press("3n{keys}\r").contains("Accepted {name}.")
+  expect judge.press("\r").contains("✓ {name.first_bytes(20)}")
+
+  sentence = "The editor accepted {name}, which you have."
+  expect judge.press("1w").contains(sentence) and io.read_text("cup/slips.txt").contains(sentence)
+  expect judge.press("u").contains("Undone: Accepted {name}.")
+}
+
+test "an alternative is withdrawn by the name that it was accepted by" {
+  name = "COT at 1-Across and A at row 3, column 2"
+  var judge = judge_at([add("Di", ".O.. .... .A..", 300)])
+  expect judge.press("3ncot5{right}a\r").contains("Accepted {name}.")
+
+  withdrawn = judge.press("\rx")
+  expect withdrawn.contains("Withdrew {name}.") and withdrawn.contains("480 → 250")
+  expect judge.press("\ru").contains("Undone: Withdrew {name}.")
+}
+
 test "w writes every solver's slip to a file" {
   var judge = judge_at([add("Ann", ".O."), add("Bo\x1b", ""), accept("COT")])
   expect judge.press("w").contains("Wrote 2 slips")
@@ -177,7 +203,7 @@ test "no keys or screen size make the view panic" (choices: List<u8>, columns: u
     escape,
     down,
     "\x1b[A",
-    "\x1b[C",
+    right,
     "\x1b[F",
     "\t",
     "\x7f",
