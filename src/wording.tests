@@ -1,0 +1,118 @@
+// Reads the names of alternatives back from slips, as a solver would, and holds them to the paper.
+import random
+import ./desk { Desk }
+import ./examples { alternative_of, paper_of }
+import ./grid { Grid }
+import ./results { Results }
+import ./slip
+
+// In the second, some squares are in just one word.
+const grids: List<Text> = ["CAT#\nARE#\nBEND\n##SO", "CATER\nU#O#A\nPOPPY"]
+
+// Returns a picture, as in examples.tests, of every word and letter that a name mentions.
+fn read_name(grid: Grid, name: Str) -> List<u8> {
+  var picture = List.filled(grid.letters.size, u8('.'))
+  for part in name.replace(", column", "").replace(" and ", ", ").split_text(", ") {
+    (letters, squares) = match part.words().list() {
+      [letter, "at", "row", row, column] =>
+        (letter, List.filled(1, Size((number(row) - 1) * grid.columns + number(column) - 1)))
+      [spelled, "at", clue] => {
+        word = grid.words.first_where(word => word.name() == clue) else panic("no {clue}")
+        (spelled, word.squares)
+      }
+      else => panic("can't read {part}")
+    }
+
+    expect letters.size == squares.size
+    for at, square in squares {
+      expect picture[square] == '.' or picture[square] == letters[at]
+      picture[square] = letters[at]
+    }
+  }
+
+  picture
+}
+
+fn number(digits: Str) -> Int { digits.to_int() else panic("{digits} isn't a number") }
+
+// It spans some whole words and some other squares, and changes at least one of them.
+fn draw_alternative(edit rng: random.Rng, grid: Grid, solution: Str) -> List<u8> {
+  var span = List<Size>()
+  for _ in 0..=rng.below(4) {
+    squares = grid.words[rng.below(grid.words.size)].squares
+    if rng.chance(0.5) { span.extend(squares) } else { span.push(squares[rng.below(squares.size)]) }
+  }
+
+  var picture = List.filled(solution.size, u8('.'))
+  for square in span { picture[square] = solution[square] }
+  for _ in 0..=rng.below(3) { picture[span[rng.below(span.size)]] = "XZ"[rng.below(2)] }
+  picture
+}
+
+// It has some of the alternatives, and then a few slips of the pen.
+fn draw_paper(edit rng: random.Rng, solution: Str, alternatives: [List<u8>]) -> List<u8> {
+  var picture = copy solution.bytes
+  for other in alternatives {
+    if rng.chance(0.3) { continue }
+    for square, letter in other {
+      if letter != '.' { picture[square] = letter }
+    }
+  }
+
+  for _ in 0..rng.below(4) {
+    square = rng.below(solution.size)
+    if solution[square] != '#' { picture[square] = "XZ_?"[rng.below(4)] }
+  }
+
+  picture
+}
+
+// The slip of a paper with these letters, of which the judge has typed only those that differ.
+fn slip_of(puzzle: Puzzle, solution: Str, written: [u8], alternatives: [List<u8>]) -> List<Text> {
+  typed = List.filled_by(written.size, at => if written[at] == solution[at] {
+    u8('.')
+  } else {
+    written[at]
+  })
+
+  key = AnswerKey {
+    puzzle,
+    alternatives: alternatives.map(other => alternative_of(other.utf8_lossy())),
+  }
+
+  desk = Desk.new(key, [Frozen.of(paper_of(typed.utf8_lossy()))], true)
+  slip.lines(desk, Results.of(desk), 0)
+}
+
+fn has_all(written: [u8], needed: [u8]) -> Bool {
+  List.filled_by(needed.size, at => needed[at] == '.' or needed[at] == written[at]).all(has => has)
+}
+
+test "a slip says \"which you have\" of exactly the alternatives that the paper has" (seed: u64) {
+  var rng = random.new(seed)
+  puzzle = Puzzle.parse("minutes: 15\n{grids[rng.below(grids.size)]}")
+  solution = puzzle.grid.lines().join("")
+
+  var alternatives = List<List<u8>>()
+  for _ in 0..=rng.below(3) {
+    alternatives.push_unique(draw_alternative(edit rng, puzzle.grid, solution))
+  }
+
+  written = draw_paper(edit rng, solution, alternatives)
+
+  var said_to_have = List<List<u8>>()
+  for line in slip_of(puzzle, solution, written, alternatives) {
+    sentence = line.strip_prefix("The editor accepted ") else continue
+    name = sentence.cut('.').0.trim_suffix(", which you have").trim_suffix(", but only as a whole")
+    named = read_name(puzzle.grid, name)
+    if sentence.contains("which you have") {
+      expect has_all(written, named)
+      said_to_have.push(named)
+    }
+
+    // Whatever the slip says of it, a name asks for no more and no less than the editor typed.
+    expect alternatives.has(named)
+  }
+
+  expect said_to_have == alternatives.filter(other => has_all(written, other))
+}
