@@ -19,8 +19,15 @@
 5. Every doubt that could change a prize is in the queue.
 6. A solver's slip adds up to the score that they're ranked by.
 7. Nothing that the desk shows as filed or ruled is lost, even in a crash.
+8. When a slip says "which you have", the paper has every word and letter that the sentence names.
 
 ## Other rules
+- An alternative is named by exactly what a paper needs in order to have it. First comes each word
+  whose every square it spans, as "COT at 1-Across", by clue number with Across before Down. Then
+  comes each of its squares outside those words, as "O at row 1, column 2", in reading order. The
+  slips, the list of accepted answers and the messages all use that name.
+- A word that an alternative spans only in part isn't in its name. If the alternative changes that
+  word, the Answers screen shows what it becomes, under the name.
 - An open doubt counts as a wrong square in the points that a paper is sure of, and the standings
   are listed by those points.
 - The queue errs toward asking. It has each doubt that's worth points on a paper that could pass a

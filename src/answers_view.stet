@@ -33,7 +33,7 @@ pub fn show(edit app: App) {
     ui.panel("Answers, and papers", width: :fixed(30), () => {
       app.answer = ui.list("answers", count, app.answer, row => answer_row(app, row))
       ui.separator()
-      ui.text(wording.alternative_name(desk.key, answer_at(app, app.answer)))
+      describe(desk.key, answer_at(app, app.answer))
     })
 
     ui.panel(
@@ -62,6 +62,16 @@ pub fn show(edit app: App) {
   }
 }
 
+fn describe(key: AnswerKey, answer: Alternative) {
+  ui.text(wording.alternative_name(key, answer))
+
+  crossing = wording.crossing_words(key, answer)
+  if not crossing.is_empty() {
+    ui.separator()
+    ui.text("Crossing it: {wording.listed(crossing)}")
+  }
+}
+
 fn answer_at(app: App, row: Size) -> Alternative {
   accepted = app.store.desk.key.alternatives
   if row < accepted.size {
@@ -83,10 +93,7 @@ fn answer_row(app: App, row: Size) {
       ui.label("{papers_with(app.store.desk.value, accepted)}")
     } else {
       wrong = app.store.results.wrong_answers[row - key.alternatives.size]
-      ui.label(
-        "  {wording.spelling(key, wrong.word, wrong.answer)} at {wrong.word.name()}",
-        width: :fill,
-      )
+      ui.label("  {wording.word_at_clue(key, wrong.word, wrong.answer)}", width: :fill)
       ui.label("{wrong.paper_count}")
     }
   })

@@ -1,5 +1,5 @@
 // Which squares of a paper are wrong, and what the paper is worth.
-import ./grid { Square }
+import ./grid { Square, Word }
 import ./paper { Outlook, Paper }
 import ./puzzle { Puzzle }
 
@@ -13,6 +13,10 @@ pub data Alternative { entries: List<Entry> }
 
 pub fn Alternative.spans(self, square: Square) -> Bool {
   @entries.any(entry => entry.square == square)
+}
+
+pub fn Alternative.spans_word(self, word: Word) -> Bool {
+  word.squares.all(square => @spans(square))
 }
 
 // Returns the solution's letter, or none for a block.

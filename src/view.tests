@@ -184,6 +184,17 @@ test "an alternative is withdrawn by the name that it was accepted by" {
   expect judge.press("\ru").contains("Undone: Withdrew {name}.")
 }
 
+test "the editor sees what the crossing words become, apart from the name" {
+  var judge = judge_at([add("Ann", ".O.")])
+  for keys in ["3", "\r\r\r"] {
+    screen = judge.press(keys)
+    expect screen.contains("│{"COT at 1-Across".pad_end(28)}│")
+    expect screen.contains("Crossing it: ORE at 2-Down")
+  }
+
+  expect not judge.press("x\rncot2ore\r\r").contains("Crossing")
+}
+
 test "w writes every solver's slip to a file" {
   var judge = judge_at([add("Ann", ".O."), add("Bo\x1b", ""), accept("COT")])
   expect judge.press("w").contains("Wrote 2 slips")

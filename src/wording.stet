@@ -44,13 +44,35 @@ pub fn spelling(
     .join("")
 }
 
-// Names each word that the alternative changes, beginning with those that it spans in full.
+// Names exactly what a paper needs in order to have the alternative: the words that it spans in
+// full, and then its other squares in reading order.
 pub fn alternative_name(key: AnswerKey, alternative: Alternative) -> Text {
+  grid = key.puzzle.grid
+  words = grid.words.filter(word => alternative.spans_word(word))
+  others = alternative.entries
+    .filter(entry => not words.any(word => word.squares.has(entry.square)))
+    .sorted_by(entry => entry.square)
+  listed(
+    words.map(word => word_at_clue(key, word, alternative))
+      + others.map(entry => "{entry.letter} at {grid.position_name(entry.square)}")
+  )
+}
+
+// What becomes of each word that the alternative changes but spans only in part. A paper can have
+// the alternative without them, so they're never part of its name.
+pub fn crossing_words(key: AnswerKey, alternative: Alternative) -> List<Text> {
   changes = key.changes_in(alternative)
-  var words =
-    key.puzzle.grid.words.filter(word => changes.any(entry => word.squares.has(entry.square)))
-  words.sort_by(word => not word.squares.all(square => alternative.spans(square)))
-  listed(words.map(word => "{spelling(key, word, alternative)} at {word.name()}"))
+  key.puzzle.grid.words
+    .filter(
+      word => changes.any(entry => word.squares.has(entry.square))
+        and not alternative.spans_word(word)
+    )
+    .map(word => word_at_clue(key, word, alternative))
+}
+
+// As in "COT at 1-Across".
+pub fn word_at_clue(key: AnswerKey, word: Word, alternative: Alternative) -> Text {
+  "{spelling(key, word, alternative)} at {word.name()}"
 }
 
 expect listed(["a", "b", "c"]) == "a, b and c" and listed(["a"]) == "a"

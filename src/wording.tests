@@ -1,12 +1,26 @@
-// Reads the names of alternatives back from slips, as a solver would, and holds them to the paper.
 import random
 import ./desk { Desk }
-import ./examples { alternative_of, paper_of }
+import ./examples { alternative_of, paper_of, small_puzzle }
 import ./grid { Grid }
 import ./results { Results }
 import ./slip
 
-// In the second, some squares are in just one word.
+fn name_of(picture: Str) -> Text {
+  // Entries come in the order that they were typed.
+  backward = Alternative { entries: alternative_of(picture).entries.reversed() }
+  alternative_name(AnswerKey { puzzle: small_puzzle() }, backward)
+}
+
+test name_of {
+  "BAT. A... B..."      => "BAT at 1-Across and BAB at 1-Down"
+  ".O.. ARE. .E.."      => "ORE at 2-Down and ARE at 4-Across"
+  "CO.. .... ...D ..SO" => "DO at 6-Down, SO at 7-Across, C at row 1, column 1 and O at row 1, column 2"
+}
+
+// The rest of this file reads names back from slips, as a solver would, and holds them to the
+// paper.
+
+// In the second grid, some squares are in just one word.
 const grids: List<Text> = ["CAT#\nARE#\nBEND\n##SO", "CATER\nU#O#A\nPOPPY"]
 
 // Returns a picture, as in examples.tests, of every word and letter that a name mentions.
