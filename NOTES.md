@@ -1,15 +1,5 @@
 # Notes
 
-## Open questions about the spec
-- **What is each thing worth?** The spec gives no numbers, so the defaults are the usual tournament
-  ones (10 a word, 25 a minute, 25 a letter error, 150 for a perfect grid). A puzzle can set others.
-- **How is a tie broken?** The earlier paper wins. Papers level on both points and time share the
-  prizes for the places that they cover, so two who tie at the top share first and second.
-- **Is a tournament one puzzle?** A desk has one puzzle and one list of prizes. It doesn't add up
-  several rounds, and has no divisions.
-- **Which squares does an alternative span?** Every square that the editor types, including those
-  that agree with the solution. So accepting COT and CAB for CAT doesn't accept COB.
-
 ## Rules that must always hold
 1. A wrong square counts once as a letter error, and spoils each word that passes through it.
 2. An alternative is accepted only as a whole. Part of one earns nothing.
@@ -22,6 +12,13 @@
 8. When a slip says "which you have", the paper has every word and letter that the sentence names.
 
 ## Other rules
+- The default points are 10 a word, 25 a minute, 25 a letter error and 150 for a perfect grid. A
+  puzzle can set others.
+- The earlier paper wins a tie. Papers level on both points and time share the prizes for the places
+  that they cover, so two who tie at the top share first and second.
+- A desk has one puzzle and one list of prizes. It doesn't add up several rounds, and has no divisions.
+- An alternative spans every square that the editor types, including those that agree with the
+  solution. So accepting COT and CAB for CAT doesn't accept COB.
 - An alternative is named by exactly what a paper needs in order to have it. First comes each word
   whose every square it spans, as "COT at 1-Across", by clue number with Across before Down. Then
   comes each of its squares outside those words, as "O at row 1, column 2", in reading order. The
