@@ -35,10 +35,11 @@ pub fn Paper.doubts(self) -> List<Square> {
   @marks.keys().filter(square => @is_doubtful(square)).sorted()
 }
 
-// Whether `later` is this paper after any rulings at all on some of its doubts.
+// Whether `later` is this paper after any rulings at all on some of its doubts. It doesn't call
+// `is_doubtful`, since a slip there would hide a doubt from both the code and its claims.
 pub spec fn Paper.may_become(self, later: Paper) -> Bool {
   later.seconds == @seconds and every square: Square {
-    @is_doubtful(square) or later.marks.get(square) == @marks.get(square)
+    @marks.get(square) is some(:doubtful) or later.marks.get(square) == @marks.get(square)
   }
 }
 

@@ -4,6 +4,8 @@ pub data Finish { points: Int, seconds: u32 }
 
 // More points win, and then the earlier paper.
 pub fn Finish.beats(self, other: Finish) -> Bool {
+  claim result == is_ahead(self, other)
+
   @points > other.points or (@points == other.points and @seconds < other.seconds)
 }
 
@@ -50,17 +52,36 @@ pub fn could_change_a_prize(own: Prospect, places: Places, prize_count: Size) ->
 
 // The rest of this file shows that those answers hold however the doubts are ruled.
 
+// The order of the contest. Claims use this and not `beats`, so that a slip there can't change
+// them.
+pub spec fn is_ahead(a: Finish, b: Finish) -> Bool {
+  if a.points == b.points { b.seconds > a.seconds } else { b.points < a.points }
+}
+
 // Whether a paper wins or shares a place, once every score is known.
 pub spec fn takes_place(finishes: [Finish], paper: Int, place: Int) -> Bool {
   0 <= paper < finishes.size
-    and finishes.count(other => other.beats(finishes[paper])) < place
-    and place <= finishes.count(other => not finishes[paper].beats(other))
+    and finishes.count(other => is_ahead(other, finishes[paper])) < place
+    and place <= finishes.count(other => not is_ahead(finishes[paper], other))
 }
 
 pub spec fn is_possible(finishes: [Finish], field: [Prospect]) -> Bool {
   finishes.size == field.size and every i in 0..field.size {
-    not field[i].worst.beats(finishes[i]) and not finishes[i].beats(field[i].best)
+    not is_ahead(field[i].worst, finishes[i]) and not is_ahead(finishes[i], field[i].best)
   }
+}
+
+// Nobody loses a place to a paper that did worse, and papers that did equally well are treated
+// alike.
+pub proof fn places_go_by_merit(finishes: [Finish], a: Size, b: Size, a_place: Int, b_place: Int) {
+  require takes_place(finishes, a, a_place), takes_place(finishes, b, b_place)
+
+  claim if finishes[a].points > finishes[b].points { a_place < b_place }
+  claim if finishes[a].points == finishes[b].points and finishes[a].seconds < finishes[b].seconds {
+    a_place < b_place
+  }
+
+  claim if finishes[a] == finishes[b] { takes_place(finishes, b, a_place) }
 }
 
 pub proof fn places_are_sound(field: [Prospect], finishes: [Finish], paper: Size, place: Int) {
