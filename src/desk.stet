@@ -70,6 +70,17 @@ pub fn Desk.new(
 }
 
 pub fn Desk.after(self, change: Change) -> Desk {
+  // Each change does what it says, and leaves the rest of the desk alone.
+  claim if succeeds { papers_follow(@papers, change, result.papers) }
+  claim if succeeds { key_follows(@key, change, result.key) }
+  claim if succeeds {
+    result.has_every_paper == match change {
+      :close_entries => true
+      :add_paper(_) | :reopen_entries => false
+      else => @has_every_paper
+    }
+  }
+
   // Accepting an alternative leaves the papers as they were, and costs none of them points.
   claim if succeeds and change is :accept(_) {
     identical(result.papers, @papers) and every paper in @papers {
@@ -117,4 +128,52 @@ pub fn Desk.after(self, change: Change) -> Desk {
   }
 
   Desk.new(key, papers, has_every_paper)
+}
+
+// The rest of this file states what each change does.
+
+spec fn papers_follow(before: [Frozen<Paper>], change: Change, after: [Frozen<Paper>]) -> Bool {
+  match change {
+    :add_paper(paper) => after.size == before.size + 1
+      and identical(after[..before.size], before)
+      and identical(after[before.size].value, paper)
+    :correct_paper(index, paper) =>
+      differs_only_at(before, index, after) and identical(after[index].value, paper)
+    :remove_paper(index) => index < before.size and identical(after, before.without(index))
+    :rule(index, square, letter) => differs_only_at(before, index, after)
+      and is_ruled(before[index].value, square, letter, after[index].value)
+    else => identical(after, before)
+  }
+}
+
+spec fn differs_only_at(before: [Frozen<Paper>], index: Size, after: [Frozen<Paper>]) -> Bool {
+  index < before.size
+    and after.size == before.size
+    and every other in 0..before.size { other == index or identical(after[other], before[other]) }
+}
+
+// Whether this one doubt became what was ruled, and all else stayed, including the other doubts.
+spec fn is_ruled(before: Paper, square: Square, letter: Char?, after: Paper) -> Bool {
+  before.marks.get(square) is some(:doubtful)
+    and match after.marks.get(square) {
+      some(:read_as(read)) => letter == some(read)
+      some(:illegible) => letter is none
+      else => false
+    }
+    and after.solver == before.solver
+    and after.seconds == before.seconds
+    and every other: Square {
+      other == square or after.marks.get(other) == before.marks.get(other)
+    }
+}
+
+spec fn key_follows(before: AnswerKey, change: Change, after: AnswerKey) -> Bool {
+  count = before.alternatives.size
+  after.puzzle == before.puzzle and match change {
+    :accept(alternative) => after.alternatives.size == count + 1
+      and after.alternatives[..count] == before.alternatives
+      and is_permutation(after.alternatives[count].entries, alternative.entries)
+    :withdraw(index) => index < count and after.alternatives == before.alternatives.without(index)
+    else => after.alternatives == before.alternatives
+  }
 }
