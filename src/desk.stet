@@ -1,7 +1,7 @@
 // Everything that the judges and the editor have entered, and each way to change it. Scores aren't
 // kept here, so no ruling can leave one behind.
 import unicode
-import ./grid { Square }
+import ./grid { Grid, Square }
 import ./paper { Paper }
 import ./puzzle { Puzzle }
 import ./scoring { Alternative, AnswerKey }
@@ -13,6 +13,8 @@ pub type Desk {
   // Until the judges say so, a paper that's still in the pile could win any prize.
   pub readonly has_every_paper: Bool,
 }
+  claim are_valid_papers(@key.puzzle.grid, @papers)
+  claim are_valid_alternatives(@key.puzzle.grid, @key.alternatives)
 
 // Papers and alternatives are named by their positions.
 pub type Change =
@@ -46,9 +48,18 @@ pub fn Desk.new(
   take papers: List<Frozen<Paper>>,
   has_every_paper: Bool,
 ) -> Desk {
+  claim succeeds
+    == (are_valid_papers(key.puzzle.grid, papers)
+      and are_valid_alternatives(key.puzzle.grid, key.alternatives))
+
   grid = key.puzzle.grid
   var names = Set<Text>()
-  for paper in papers {
+  for index, paper in papers {
+    invariant are_valid_papers(grid, papers[..index])
+    invariant every name: Text {
+      names.has(name) == any i in 0..index { unicode.name_key(papers[i].solver) == name }
+    }
+
     name = unicode.name_key(paper.solver)
     if name.is_empty() { fail Refusal.no_name }
     if not names.add(name) { fail Refusal.name_taken }
@@ -56,6 +67,8 @@ pub fn Desk.new(
   }
 
   for index, alternative in key.alternatives {
+    invariant are_valid_alternatives(grid, key.alternatives[..index])
+
     entries = alternative.entries
     if entries.any(entry => not grid.is_open(entry.square)) { fail Refusal.not_a_square }
     if Set.of(entries.map(entry => entry.square)).size < entries.size {
@@ -79,6 +92,24 @@ pub fn Desk.after(self, change: Change) -> Desk {
       :add_paper(_) | :reopen_entries => false
       else => @has_every_paper
     }
+  }
+
+  // No fair change is refused. In particular, a doubt can always be ruled.
+  claim match change {
+    :rule(index, square, _) => succeeds == (@papers[index].marks.get(square) is some(:doubtful))
+    :add_paper(paper) => succeeds
+      == (is_valid_paper(@key.puzzle.grid, paper)
+        and every other in @papers { not is_same_solver(other.value, paper) })
+    :correct_paper(index, paper) => succeeds
+      == (is_valid_paper(@key.puzzle.grid, paper)
+        and every i, other in @papers { i == index or not is_same_solver(other.value, paper) })
+    :accept(alternative) => if is_valid_alternative(@key.puzzle.grid, alternative)
+        and every other in @key.alternatives {
+          not is_permutation(other.entries, alternative.entries)
+        } {
+      succeeds
+    }
+    :remove_paper(_) | :withdraw(_) | :close_entries | :reopen_entries => succeeds
   }
 
   // Accepting an alternative leaves the papers as they were, and costs none of them points.
@@ -130,7 +161,37 @@ pub fn Desk.after(self, change: Change) -> Desk {
   Desk.new(key, papers, has_every_paper)
 }
 
-// The rest of this file states what each change does.
+// The rest of this file states what a desk may hold, and what each change does.
+
+spec fn are_valid_papers(grid: Grid, papers: [Frozen<Paper>]) -> Bool {
+  every i in 0..papers.size {
+    is_valid_paper(grid, papers[i].value)
+      and every j in 0..i { not is_same_solver(papers[j].value, papers[i].value) }
+  }
+}
+
+spec fn is_valid_paper(grid: Grid, paper: Paper) -> Bool {
+  not unicode.name_key(paper.solver).is_empty()
+    and every square, _ in paper.marks { grid.is_open(square) }
+}
+
+spec fn is_same_solver(a: Paper, b: Paper) -> Bool {
+  unicode.name_key(a.solver) == unicode.name_key(b.solver)
+}
+
+spec fn are_valid_alternatives(grid: Grid, alternatives: [Alternative]) -> Bool {
+  every i in 0..alternatives.size {
+    is_valid_alternative(grid, alternatives[i])
+      and every j in 0..i { alternatives[j] != alternatives[i] }
+  }
+}
+
+spec fn is_valid_alternative(grid: Grid, alternative: Alternative) -> Bool {
+  entries = alternative.entries
+  (every i, entry in entries {
+    grid.is_open(entry.square) and every j in 0..i { entries[j].square != entry.square }
+  }) and any entry in entries { grid.letters.get(entry.square) != some(some(entry.letter)) }
+}
 
 spec fn papers_follow(before: [Frozen<Paper>], change: Change, after: [Frozen<Paper>]) -> Bool {
   match change {
