@@ -1,4 +1,6 @@
 // All that follows from a desk: the standings, the prizes and the queue of doubts.
+part proofs/results
+
 import ./answers { WrongAnswer }
 import ./desk { Desk }
 import ./grid { Square }
@@ -40,11 +42,31 @@ pub fn Results.of(desk: Desk) -> Results {
   claim result.standings.size == desk.papers.size
   claim every index, standing in result.standings {
     standing.worst.total() == scoring.worth(desk.key, desk.papers[index].value, :worst)
+      and standing.best.total() == scoring.worth(desk.key, desk.papers[index].value, :best)
   }
 
-  // A settled prize has the same winners however the open doubts are ruled.
+  // However the open doubts are ruled, a paper's score and place are within what's shown.
+  claim every index, standing in result.standings { is_borne_out(desk, standing, index) }
+
+  // The standings list each paper once, and never below one that's sure of less.
+  claim is_permutation(result.ranking, positions(desk.papers.size))
+  claim is_ranked(desk, result.ranking)
+
+  // A settled or provisional prize has the same winners however the open doubts are ruled, and one
+  // that's in doubt names all who could win it.
+  claim result.awards.size == desk.key.puzzle.prizes.size
   claim every index, award in result.awards {
-    if award.certainty is :settled { desk.has_every_paper and is_final(desk, award, index + 1) }
+    match award.certainty {
+      :settled => desk.has_every_paper and is_final(desk, award, index + 1)
+      :provisional => not desk.has_every_paper and is_final(desk, award, index + 1)
+      :in_doubt => names_every_contender(desk, award, index + 1)
+    }
+  }
+
+  // Once every doubt is ruled, no prize is held up, and each paper's places are known.
+  claim if has_no_doubts(desk) {
+    (every award in result.awards { award.certainty is not :in_doubt })
+      and every standing in result.standings { is_exact(standing.places) }
   }
 
   worst = desk.papers.map(paper => desk.key.score(paper.value, :worst))
@@ -60,18 +82,32 @@ pub fn Results.of(desk: Desk) -> Results {
   )
   (queue, other_doubts) = sort_doubts(desk, field, places)
 
+  standings = List.filled_by(desk.papers.size, index => Standing {
+    worst: worst[index],
+    best: best[index],
+    places: places[index],
+  })
+
+  prove is_field_of(desk, field) and are_places_of(field, places)
   prove every index, award in awards {
-    if award.certainty is :settled { is_final(desk, award, index + 1) }
+    names_every_contender(desk, award, index + 1)
+      and (award.certainty is :in_doubt or is_final(desk, award, index + 1))
   } by {
-    settled_is_final(desk, field, places, award, index + 1)
+    award_is_sound(desk, field, places, award, index + 1)
+  }
+
+  prove every index, standing in standings { is_borne_out(desk, standing, index) } by {
+    standing_is_sound(desk, field, standing, index)
+  }
+
+  prove if has_no_doubts(desk) {
+    every each in places { is_exact(each) }
+  } by {
+    no_doubts_leave_exact_places(desk, field, places)
   }
 
   Results {
-    standings: List.filled_by(desk.papers.size, index => Standing {
-      worst: worst[index],
-      best: best[index],
-      places: places[index],
-    }),
+    standings,
     ranking: positions(field.size)
       .sorted_by(index => (-field[index].worst.points, field[index].worst.seconds)),
     awards,
@@ -97,7 +133,11 @@ fn sort_doubts(desk: Desk, field: [Prospect], places: [Places]) -> (List<Doubt>,
   (queue, others)
 }
 
-fn positions(count: Size) -> List<Size> { List.filled_by(count, index => Size(index)) }
+fn positions(count: Size) -> List<Size> {
+  claim result.size == count and every index, position in result { position == index }
+
+  List.filled_by(count, index => Size(index))
+}
 
 fn prospect(worst: Score, best: Score, seconds: u32) -> Prospect {
   Prospect {
@@ -136,6 +176,8 @@ fn stake(key: AnswerKey, paper: Paper, doubt: Square) -> Int {
   at_best - scoring.tally(key.puzzle, wrong, paper.seconds).total()
 }
 
+// The rest of this file defines the terms of the claims above. Their proofs are in proofs/.
+
 // Whether `finishes` is how the papers would finish, if rulings turned them into `ruled`.
 spec fn is_outcome(desk: Desk, ruled: [Paper], finishes: [Finish]) -> Bool {
   ruled.size == desk.papers.size
@@ -156,49 +198,52 @@ spec fn is_final(desk: Desk, award: Award, place: Int) -> Bool {
   }
 }
 
-spec fn is_field_of(desk: Desk, field: [Prospect]) -> Bool {
-  field.size == desk.papers.size and every i in 0..field.size {
-    field[i].worst.points == scoring.worth(desk.key, desk.papers[i].value, :worst)
-      and field[i].best.points == scoring.worth(desk.key, desk.papers[i].value, :best)
-      and field[i].worst.seconds == desk.papers[i].seconds
-      and field[i].best.seconds == desk.papers[i].seconds
-  }
-}
-
-proof fn outcome_is_possible(desk: Desk, field: [Prospect], ruled: [Paper], finishes: [Finish]) {
-  require is_field_of(desk, field), is_outcome(desk, ruled, finishes)
-
-  claim prizes.is_possible(finishes, field)
-
-  prove every i in 0..field.size {
-    field[i].worst.points <= finishes[i].points <= field[i].best.points
-  } by {
-    scoring.rulings_stay_in_range(desk.key, desk.papers[i].value, ruled[i], :worst)
-  }
-}
-
-proof fn settled_is_final(
-  desk: Desk,
-  field: [Prospect],
-  places: [Places],
-  award: Award,
-  place: Int,
-) {
-  require is_field_of(desk, field), places.size == field.size
-  require every i in 0..field.size { places[i] == prizes.places_of(field[i], field) }
-  require prizes.is_decided(places, place)
-  require every paper: Size {
-    award.papers.has(paper) == (paper < places.size and places[paper].may_take(place))
-  }
-
-  claim is_final(desk, award, place)
-
-  prove every ruled: List<Paper>, finishes: List<Finish>, paper: Size {
-    if is_outcome(desk, ruled, finishes) {
-      award.papers.has(paper) == prizes.takes_place(finishes, paper, place)
+spec fn names_every_contender(desk: Desk, award: Award, place: Int) -> Bool {
+  every ruled: List<Paper>, finishes: List<Finish>, paper: Size {
+    if is_outcome(desk, ruled, finishes) and prizes.takes_place(finishes, paper, place) {
+      award.papers.has(paper)
     }
-  } by {
-    outcome_is_possible(desk, field, ruled, finishes)
-    if paper < field.size { prizes.places_are_sound(field, finishes, paper, place) }
   }
+}
+
+spec fn is_borne_out(desk: Desk, standing: Standing, paper: Size) -> Bool {
+  every ruled: List<Paper>, finishes: List<Finish>, place: Int {
+    if is_outcome(desk, ruled, finishes) and paper < finishes.size {
+      fits(standing, finishes, paper, place)
+    }
+  }
+}
+
+spec fn fits(standing: Standing, finishes: [Finish], paper: Size, place: Int) -> Bool {
+  shown = standing.places
+  paper < finishes.size
+    and scoring.sum_of(standing.worst) <= finishes[paper].points <= scoring.sum_of(standing.best)
+    and if prizes.takes_place(finishes, paper, place) {
+      shown.highest <= place <= shown.lowest
+    } else {
+      place < shown.highest_sure or place > shown.lowest_sure
+    }
+}
+
+spec fn is_ranked(desk: Desk, ranking: [Size]) -> Bool {
+  every i in 0..ranking.size, j in 0..i {
+    ranking[i] < desk.papers.size
+      and ranking[j] < desk.papers.size
+      and is_no_worse(desk.key, desk.papers[ranking[j]].value, desk.papers[ranking[i]].value)
+  }
+}
+
+spec fn is_no_worse(key: AnswerKey, a: Paper, b: Paper) -> Bool {
+  lead = scoring.worth(key, a, :worst) - scoring.worth(key, b, :worst)
+  lead > 0 or (lead == 0 and a.seconds <= b.seconds)
+}
+
+spec fn has_no_doubts(desk: Desk) -> Bool {
+  every paper in desk.papers {
+    every square: Square { paper.marks.get(square) is not some(:doubtful) }
+  }
+}
+
+spec fn is_exact(places: Places) -> Bool {
+  places.highest == places.highest_sure and places.lowest == places.lowest_sure
 }

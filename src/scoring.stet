@@ -95,6 +95,11 @@ pub fn tally(puzzle: Puzzle, wrong: [Bool], seconds: u32) -> Score {
 
 // The rest of this file states the rules of scoring, and what follows from them.
 
+// What `Score.total` returns, for a claim that can't suppose that it fits in an Int.
+pub spec fn sum_of(score: Score) -> Int {
+  score.word_points + score.time_points + score.perfect_points - score.penalty
+}
+
 spec fn wrong_square_count(key: AnswerKey, paper: Paper, outlook: Outlook) -> Int {
   range_list(0, key.puzzle.grid.letters.size).count(square => key.is_wrong(paper, square, outlook))
 }
@@ -176,6 +181,15 @@ pub proof fn rulings_stay_in_range(key: AnswerKey, paper: Paper, later: Paper, o
 
   fewer_errors_are_worth_no_less(key, paper, :worst, key, later, outlook)
   fewer_errors_are_worth_no_less(key, later, outlook, key, paper, :best)
+}
+
+pub proof fn no_doubts_no_range(key: AnswerKey, paper: Paper) {
+  require every square: Square { paper.marks.get(square) is not some(:doubtful) }
+
+  claim worth(key, paper, :worst) == worth(key, paper, :best)
+
+  fewer_errors_are_worth_no_less(key, paper, :worst, key, paper, :best)
+  fewer_errors_are_worth_no_less(key, paper, :best, key, paper, :worst)
 }
 
 // Accepting more alternatives never costs a solver points.
