@@ -43,6 +43,11 @@ pub spec fn Paper.may_become(self, later: Paper) -> Bool {
   }
 }
 
+// Whether two papers have the same marks, except perhaps in one square.
+pub spec fn Paper.agrees_except(self, other: Paper, square: Square) -> Bool {
+  every each: Square { each == square or other.marks.get(each) == @marks.get(each) }
+}
+
 // Reads a solving time such as 12:05, or 12 for whole minutes, and returns it in seconds.
 pub fn parse_time(text: Str) -> u32? {
   (before, after) = text.trim().cut(':')

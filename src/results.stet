@@ -7,6 +7,7 @@ import ./grid { Square }
 import ./paper { Paper }
 import ./prizes { Finish, Places, Prospect }
 import ./scoring { AnswerKey, Score }
+import ./stakes
 
 // Papers are named by their positions on the desk.
 pub data Results {
@@ -124,7 +125,7 @@ fn sort_doubts(desk: Desk, field: [Prospect], places: [Places]) -> (List<Doubt>,
   for index, paper in desk.papers {
     is_contending = prizes.could_change_a_prize(field[index], places[index], prize_count)
     for square in paper.value.doubts() {
-      doubt = Doubt { paper: index, square, stake: stake(desk.key, paper.value, square) }
+      doubt = Doubt { paper: index, square, stake: stakes.stake(desk.key, paper.value, square) }
       if is_contending and doubt.stake > 0 { queue.push(doubt) } else { others.push(doubt) }
     }
   }
@@ -156,24 +157,6 @@ fn award_for(field: [Places], place: Int, has_every_paper: Bool) -> Award {
   }
 
   Award { certainty, papers: positions(field.size).filter(paper => field[paper].may_take(place)) }
-}
-
-// A wrong square costs most when all else is right, so this supposes that the other doubts go well.
-// It also fails each square that leans on an alternative through this one, even if a second
-// alternative might rescue it. Otherwise two doubts that cover for each other would both look idle.
-fn stake(key: AnswerKey, paper: Paper, doubt: Square) -> Int {
-  var wrong = key.wrong_squares(paper, :best)
-  at_best = scoring.tally(key.puzzle, wrong, paper.seconds).total()
-
-  wrong[doubt] = true
-  for alternative in key.alternatives {
-    if not alternative.spans(doubt) or not key.has_whole(paper, alternative, :best) { continue }
-    for entry in alternative.entries {
-      if not key.has_solution(paper, entry.square, :worst) { wrong[entry.square] = true }
-    }
-  }
-
-  at_best - scoring.tally(key.puzzle, wrong, paper.seconds).total()
 }
 
 // The rest of this file defines the terms of the claims above. Their proofs are in proofs/.

@@ -76,6 +76,8 @@ pub fn AnswerKey.score(self, paper: Paper, outlook: Outlook) -> Score {
 pub fn tally(puzzle: Puzzle, wrong: [Bool], seconds: u32) -> Score {
   require wrong.size == puzzle.grid.letters.size
 
+  claim sum_of(result) == points_for(puzzle, result.complete_words, result.letter_errors, seconds)
+
   rates = puzzle.rates
   complete_words = puzzle.grid.words.count(word => word.squares.all(square => not wrong[square]))
   letter_errors = wrong.count(is_wrong => is_wrong)
@@ -100,17 +102,17 @@ pub spec fn sum_of(score: Score) -> Int {
   score.word_points + score.time_points + score.perfect_points - score.penalty
 }
 
-spec fn wrong_square_count(key: AnswerKey, paper: Paper, outlook: Outlook) -> Int {
+pub spec fn wrong_square_count(key: AnswerKey, paper: Paper, outlook: Outlook) -> Int {
   range_list(0, key.puzzle.grid.letters.size).count(square => key.is_wrong(paper, square, outlook))
 }
 
-spec fn unspoiled_word_count(key: AnswerKey, paper: Paper, outlook: Outlook) -> Int {
+pub spec fn unspoiled_word_count(key: AnswerKey, paper: Paper, outlook: Outlook) -> Int {
   key.puzzle.grid.words.count(word => every square in word.squares {
     not key.is_wrong(paper, square, outlook)
   })
 }
 
-spec fn points_for(puzzle: Puzzle, words: Int, errors: Int, seconds: Int) -> Int {
+pub spec fn points_for(puzzle: Puzzle, words: Int, errors: Int, seconds: Int) -> Int {
   rates = puzzle.rates
   minutes_left = puzzle.minutes - seconds.ceil_div(60)
   time_bonus = if minutes_left < 0 {
