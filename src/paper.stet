@@ -32,6 +32,10 @@ pub fn Paper.is_doubtful(self, square: Square) -> Bool { @marks.get(square) is s
 
 // In reading order.
 pub fn Paper.doubts(self) -> List<Square> {
+  claim every square: Square {
+    result.has(square) == (@marks.get(square) is some(:doubtful))
+  }
+
   @marks.keys().filter(square => @is_doubtful(square)).sorted()
 }
 

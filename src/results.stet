@@ -70,6 +70,15 @@ pub fn Results.of(desk: Desk) -> Results {
       and every standing in result.standings { is_exact(standing.places) }
   }
 
+  // Every doubt that could change a prize is in the queue.
+  claim every paper in 0..desk.papers.size, square: Square {
+    is_listed(result.queue, paper, square) or changes_no_prize(desk, paper, square)
+  }
+
+  // The two lists have every open doubt and nothing else, and no ruling exceeds its stake.
+  claim lists_every_doubt(desk, result.queue, result.other_doubts)
+  claim are_doubts(desk, result.queue) and are_doubts(desk, result.other_doubts)
+
   worst = desk.papers.map(paper => desk.key.score(paper.value, :worst))
   best = desk.papers.map(paper => desk.key.score(paper.value, :best))
   field = List.filled_by(
@@ -101,6 +110,12 @@ pub fn Results.of(desk: Desk) -> Results {
     standing_is_sound(desk, field, standing, index)
   }
 
+  prove every paper in 0..desk.papers.size, square: Square {
+    if not is_listed(queue, paper, square) { changes_no_prize(desk, paper, square) }
+  } by {
+    unqueued_changes_no_prize(desk, field, places, queue, other_doubts, paper, square)
+  }
+
   prove if has_no_doubts(desk) {
     every each in places { is_exact(each) }
   } by {
@@ -120,11 +135,27 @@ pub fn Results.of(desk: Desk) -> Results {
 
 // Returns the doubts that could change a prize, and the rest.
 fn sort_doubts(desk: Desk, field: [Prospect], places: [Places]) -> (List<Doubt>, List<Doubt>) {
+  claim are_doubts(desk, result.0) and are_doubts(desk, result.1)
+  claim lists_every_doubt(desk, result.0, result.1)
+  claim every doubt in result.1 { is_idle(desk, field, places, doubt) }
+
   prize_count = desk.key.puzzle.prizes.size
   var queue = List<Doubt>(), others = List<Doubt>()
   for index, paper in desk.papers {
+    invariant are_doubts(desk, queue) and are_doubts(desk, others)
+    invariant every doubt in others { is_idle(desk, field, places, doubt) }
+    invariant every i in 0..index { lists_doubts_of(desk, i, queue, others) }
+
     is_contending = prizes.could_change_a_prize(field[index], places[index], prize_count)
-    for square in paper.value.doubts() {
+    squares = paper.value.doubts()
+    for at, square in squares {
+      invariant are_doubts(desk, queue) and are_doubts(desk, others)
+      invariant every doubt in others { is_idle(desk, field, places, doubt) }
+      invariant every i in 0..index { lists_doubts_of(desk, i, queue, others) }
+      invariant every i in 0..at {
+        is_listed(queue, index, squares[i]) or is_listed(others, index, squares[i])
+      }
+
       doubt = Doubt { paper: index, square, stake: stakes.stake(desk.key, paper.value, square) }
       if is_contending and doubt.stake > 0 { queue.push(doubt) } else { others.push(doubt) }
     }
@@ -206,6 +237,58 @@ spec fn fits(standing: Standing, finishes: [Finish], paper: Size, place: Int) ->
     } else {
       place < shown.highest_sure or place > shown.lowest_sure
     }
+}
+
+// Whether two outcomes that differ only in how this square is ruled have the same prize winners.
+spec fn changes_no_prize(desk: Desk, paper: Int, square: Square) -> Bool {
+  every a: List<Paper>, b: List<Paper>, in_a: List<Finish>, in_b: List<Finish> {
+    if is_outcome(desk, a, in_a)
+        and is_outcome(desk, b, in_b)
+        and differ_only_at(a, b, paper, square) {
+      have_same_winners(in_a, in_b, desk.key.puzzle.prizes.size)
+    }
+  }
+}
+
+spec fn differ_only_at(a: [Paper], b: [Paper], paper: Int, square: Square) -> Bool {
+  a.size == b.size and every i in 0..a.size {
+    if i == paper { a[i].agrees_except(b[i], square) } else { identical(a[i], b[i]) }
+  }
+}
+
+spec fn have_same_winners(a: [Finish], b: [Finish], prize_count: Int) -> Bool {
+  every place in 1..prize_count + 1, paper: Size {
+    prizes.takes_place(a, paper, place) == prizes.takes_place(b, paper, place)
+  }
+}
+
+spec fn is_listed(doubts: [Doubt], paper: Int, square: Square) -> Bool {
+  any doubt in doubts { doubt.paper == paper and doubt.square == square }
+}
+
+spec fn lists_every_doubt(desk: Desk, queue: [Doubt], others: [Doubt]) -> Bool {
+  every paper in 0..desk.papers.size { lists_doubts_of(desk, paper, queue, others) }
+}
+
+spec fn lists_doubts_of(desk: Desk, paper: Int, queue: [Doubt], others: [Doubt]) -> Bool {
+  0 <= paper < desk.papers.size and every square: Square {
+    if desk.papers[paper].marks.get(square) is some(:doubtful) {
+      is_listed(queue, paper, square) or is_listed(others, paper, square)
+    }
+  }
+}
+
+spec fn are_doubts(desk: Desk, doubts: [Doubt]) -> Bool {
+  every doubt in doubts {
+    doubt.paper < desk.papers.size
+      and desk.papers[doubt.paper].marks.get(doubt.square) is some(:doubtful)
+      and stakes.is_worth_at_most(
+        desk.key,
+        desk.papers[doubt.paper].value,
+        doubt.square,
+        doubt.stake,
+      )
+  }
 }
 
 spec fn is_ranked(desk: Desk, ranking: [Size]) -> Bool {

@@ -59,6 +59,20 @@ pub spec fn is_worth_at_most(key: AnswerKey, paper: Paper, doubt: Square, points
   }
 }
 
+pub proof fn sure_square_is_worth_nothing(key: AnswerKey, paper: Paper, square: Square) {
+  require paper.marks.get(square) is not some(:doubtful)
+
+  claim is_worth_at_most(key, paper, square, 0)
+
+  prove every a: Paper, b: Paper {
+    if paper.may_become(a) and paper.may_become(b) and a.agrees_except(b, square) {
+      worth(key, a, :worst) <= worth(key, b, :worst)
+    }
+  } by {
+    scoring.rulings_stay_in_range(key, a, b, :worst)
+  }
+}
+
 // The rest of this file is the proof.
 
 // Whether a square is wrong in the case that `stake` works out, looking only at these alternatives.

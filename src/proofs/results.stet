@@ -75,3 +75,82 @@ proof fn no_doubts_leave_exact_places(desk: Desk, field: [Prospect], places: [Pl
     scoring.no_doubts_no_range(desk.key, desk.papers[i].value)
   }
 }
+
+// Whether the doubt is worth nothing, or is on a paper that's out of contention.
+spec fn is_idle(desk: Desk, field: [Prospect], places: [Places], doubt: Doubt) -> Bool {
+  doubt.paper < field.size
+    and doubt.paper < places.size
+    and (doubt.stake <= 0
+      or not prizes.could_change_a_prize(
+        field[doubt.paper],
+        places[doubt.paper],
+        desk.key.puzzle.prizes.size,
+      ))
+}
+
+proof fn unqueued_changes_no_prize(
+  desk: Desk,
+  field: [Prospect],
+  places: [Places],
+  queue: [Doubt],
+  others: [Doubt],
+  paper: Size,
+  square: Square,
+) {
+  require is_field_of(desk, field), are_places_of(field, places), paper < desk.papers.size
+  require lists_every_doubt(desk, queue, others), are_doubts(desk, others)
+  require every doubt in others { is_idle(desk, field, places, doubt) }
+  require not is_listed(queue, paper, square)
+
+  claim changes_no_prize(desk, paper, square)
+
+  if desk.papers[paper].marks.get(square) is not some(:doubtful) {
+    stakes.sure_square_is_worth_nothing(desk.key, desk.papers[paper].value, square)
+  }
+
+  prove stakes.is_worth_at_most(desk.key, desk.papers[paper].value, square, 0)
+    or not prizes.could_change_a_prize(field[paper], places[paper], desk.key.puzzle.prizes.size)
+
+  prove every a: List<Paper>, b: List<Paper>, in_a: List<Finish>, in_b: List<Finish> {
+    if is_outcome(desk, a, in_a)
+        and is_outcome(desk, b, in_b)
+        and differ_only_at(a, b, paper, square) {
+      have_same_winners(in_a, in_b, desk.key.puzzle.prizes.size)
+    }
+  } by {
+    prove every i in 0..field.size { i == paper or in_a[i] == in_b[i] }
+    if stakes.is_worth_at_most(desk.key, desk.papers[paper].value, square, 0) {
+      prove a[paper].agrees_except(b[paper], square) and b[paper].agrees_except(a[paper], square)
+      prove in_a[paper] == in_b[paper]
+      prove in_a == in_b
+    } else {
+      outcome_is_possible(desk, field, a, in_a)
+      outcome_is_possible(desk, field, b, in_b)
+      bystander_changes_no_prize(field, in_a, in_b, paper, desk.key.puzzle.prizes.size)
+    }
+  }
+}
+
+proof fn bystander_changes_no_prize(
+  field: [Prospect],
+  a: [Finish],
+  b: [Finish],
+  changed: Size,
+  prize_count: Size,
+) {
+  require prizes.is_possible(a, field), prizes.is_possible(b, field), changed < field.size
+  require every i in 0..field.size { i == changed or a[i] == b[i] }
+  require not prizes.could_change_a_prize(
+    field[changed],
+    prizes.places_of(field[changed], field),
+    prize_count,
+  )
+
+  claim have_same_winners(a, b, prize_count)
+
+  prove every place in 1..prize_count + 1, paper: Size {
+    prizes.takes_place(a, paper, place) == prizes.takes_place(b, paper, place)
+  } by {
+    prizes.others_change_no_prize(field, a, b, changed, prize_count, paper, place)
+  }
+}
