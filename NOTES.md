@@ -35,6 +35,9 @@
 - A ruling on a doubt is about one paper. To reopen it, mark the square with `?` again. A letter
   that's typed over a doubt on the marking grid is a correction, and the slip doesn't call it a ruling.
 - A paper counts only once it's filed. Ctrl-C or a crash loses the one that's being typed.
+- A change that the desk calls "Not saved" isn't there at the next run. If the disk fails again while
+  the change is being taken back out, the desk says that it may have been kept. The next change that
+  saves makes the file agree with the screen.
 - Filing a new paper takes back "every paper is in". Correcting or removing one doesn't.
 - A solver has one paper. Names that differ only in case are the same solver.
 - A paper over the time limit is pointed out, and scored with no time bonus.

@@ -4,7 +4,7 @@ import ./desk { Change, Refusal }
 import ./paper { Paper }
 import ./results { Doubt }
 import ./sheet { Sheet }
-import ./store { Store }
+import ./store { MaybeSaved, Store }
 
 pub data App {
   store: Store,
@@ -57,6 +57,7 @@ pub fn App.change(edit self, change: Change, description: Str) -> Bool {
     @notice = :problem(match e {
       Refusal(refusal) => refusal.message
       io.Error(reason) => "Not saved, so not done: {reason}"
+      MaybeSaved { cause } => "Not done, but the disk is failing and may have kept it: {cause}"
     })
 
     return false
@@ -68,7 +69,12 @@ pub fn App.change(edit self, change: Change, description: Str) -> Bool {
 
 pub fn App.undo(edit self) {
   undone = @store.undo() catch e {
-    @notice = :problem("Not saved, so not undone: {e}")
+    @notice = :problem(match e {
+      io.Error(reason) => "Not saved, so not undone: {reason}"
+      MaybeSaved { cause } =>
+        "Not undone, but the disk is failing and may have kept the undo: {cause}"
+    })
+
     return
   }
 

@@ -78,3 +78,111 @@ test "whatever fails, a paper that was shown as filed is kept" with scenarios {
     }
   })
 }
+
+// `notice` is what the desk says once `keys` have been saved, and `leaves` is the `summary` then.
+data Step { keys: Text, notice: Text, leaves: Text }
+
+const filing = Step { keys: "nAnn\r10\r?o\r", notice: "Filed the", leaves: "125–160; 0; 0/3" }
+
+// Reads the one paper's score, the number of alternatives and the settled prizes from the screen.
+fn summary(desk: HostProcess) -> Text {
+  text = screen(desk)
+  score = between(text, "10:00 ", "│")?.trim() else "no paper"
+  "{score}; {between(text, "Answers (", ")") else ""}; {between(text, "Prizes (", ")") else ""}"
+}
+
+fn between(text: Str, start: Str, end: Str) -> Str? { (try text.cut_text(start).1).cut_text(end).0 }
+
+fn stop(desk: HostProcess) {
+  desk.signal(:kill)
+  _ = desk.wait_for_exit(1s)
+}
+
+// Returns the screen once the desk has answered the step's keys, or has crashed.
+fn answer_to(desk: HostProcess, step: Step) -> Text {
+  // The last is the terminal library's, for a panic that the simulation causes.
+  answers: List<Text> = [step.notice, "Not saved", "may have kept", "A bug stopped"]
+  desk.type_text(step.keys)
+  expect becomes_true(20m, () => {
+    text = screen(desk)
+    desk.exit_code() is not none or answers.any(answer => text.contains(answer))
+  })
+
+  screen(desk)
+}
+
+// Takes the steps in order, with faults in the last. The desk has to reopen with a change that it
+// showed as made, and without one that it said wasn't saved.
+fn check_faults_in_last(steps: [Step]) {
+  with_puzzle(() => {
+    desk = open_desk()
+    var before = "no paper; 0; 0/3"
+    for step in steps[..steps.size - 1] {
+      expect answer_to(desk, step).contains(step.notice)
+      before = step.leaves
+    }
+
+    last = steps[steps.size - 1]
+    answer = simulate(() => answer_to(desk, last))
+    stop(desk)
+    if each(false, true) { power_loss() }
+
+    reopened = summary(open_desk())
+    if answer.contains(last.notice) {
+      expect reopened == last.leaves
+    } else if answer.contains("Not saved") {
+      expect reopened == before
+    } else {
+      // It crashed or panicked first, or said that it couldn't tell.
+      expect reopened == before or reopened == last.leaves
+    }
+  })
+}
+
+test "whatever fails, a paper is filed or corrected as the desk says" with scenarios {
+  steps = [
+    filing,
+    // The new name tells the second filing's notice from the first's.
+    Step { keys: "e\x15Bo\r\r", notice: "Set Bo", leaves: filing.leaves },
+    Step { keys: "\rc\r", notice: "Filed the paper of Bo", leaves: "160; 0; 0/3" },
+  ]
+  check_faults_in_last(steps[..each(1, 3)])
+}
+
+test "whatever fails, a paper is removed or brought back as the desk says" with scenarios {
+  steps = [
+    filing,
+    Step { keys: "xy", notice: "Removed the", leaves: "no paper; 0; 0/3" },
+    Step { keys: "u", notice: "Undone: Removed", leaves: filing.leaves },
+  ]
+  check_faults_in_last(steps[..each(2, 3)])
+}
+
+test "whatever fails, a ruling is made or undone as the desk says" with scenarios {
+  steps = [
+    filing,
+    Step { keys: "2a\rc", notice: "Ruled C", leaves: "160; 0; 0/3" },
+    Step { keys: "u", notice: "Undone: Ruled C", leaves: filing.leaves },
+  ]
+  check_faults_in_last(steps[..each(2, 3)])
+}
+
+test "whatever fails, an alternative is accepted, withdrawn or undone as the desk says"
+    with scenarios {
+  steps = [
+    filing,
+    Step { keys: "3ncot\r", notice: "Accepted COT", leaves: "125–355; 1; 0/3" },
+    Step { keys: "\rx", notice: "Withdrew COT", leaves: filing.leaves },
+    Step { keys: "\ru", notice: "Undone: Withdrew", leaves: "125–355; 1; 0/3" },
+  ]
+  check_faults_in_last(steps[..each(2, 3, 4)])
+}
+
+test "whatever fails, the entries are closed or reopened as the desk says" with scenarios {
+  steps = [
+    filing,
+    Step { keys: "4c", notice: "Every paper is in", leaves: "125–160; 0; 3/3" },
+    Step { keys: "o", notice: "More papers are", leaves: filing.leaves },
+  ]
+  check_faults_in_last(steps[..each(2, 3)])
+}

@@ -23,6 +23,9 @@ data Version { desk: Frozen<Desk>, description: Text }
 
 pub data Unusable { message: Text }
 
+// A change failed to save, and the disk then failed again as it was being taken out of desk.json.
+pub data MaybeSaved { cause: io.Error }
+
 data Saved {
   // Marks only say how a paper differs from the solution, so they mean nothing without it.
   solution: List<Text>,
@@ -100,7 +103,25 @@ fn Store.replace_desk(edit self, take desk: Frozen<Desk>) {
 
   // Slips from before this change could show an old score, or a prize that's no longer settled.
   io.remove("{@folder}/slips.txt")
-  io.save("{@folder}/desk.json", encode(desk.value))
+  save("{@folder}/desk.json", desk.value, @desk.value)
   @desk = desk
   @results = results
+}
+
+// A save can fail once the new file is in place. The screen goes on showing `previous`, so that's
+// put back, or the next run would lack a paper whose removal was refused.
+fn save(file: Path, desk: Desk, previous: Desk) {
+  contents = encode(desk)
+  io.save(file, contents) catch cause {
+    if may_hold(file, contents) {
+      io.save(file, encode(previous)) catch _ { fail MaybeSaved { cause } }
+    }
+
+    fail cause
+  }
+}
+
+fn may_hold(file: Path, contents: Str) -> Bool {
+  found = io.read_text(file) catch e { return e.reason is not :missing }
+  found == contents
 }

@@ -242,3 +242,16 @@ test "no keys or screen size make the view panic" (choices: List<u8>, columns: u
   for choice in choices.first_items(60) { _ = judge.press(keys[choice % keys.size]) }
   expect Store.open("cup").desk.value == judge.app.store.desk.value
 }
+
+test "a change that may be in the file isn't called unsaved, and the next save clears it up" {
+  var judge = judge_at([add("Ann", "")])
+
+  // The third sync is the folder's, once the new file is in place.
+  Fs.syncs_before_failure = 2
+  expect judge.press(each("xy", "u")).contains("the disk is failing and may have kept")
+  expect judge.papers() == [paper_of("")]
+
+  Fs.syncs_before_failure = none
+  _ = judge.press("4c")
+  expect Store.open("cup").desk.papers.size == 1
+}
