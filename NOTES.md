@@ -38,6 +38,7 @@
 - A change that the desk calls "Not saved" isn't there at the next run. If the disk fails again while
   the change is being taken back out, the desk says that it may have been kept. The next change that
   saves makes the file agree with the screen.
+- A desk won't open if the disk reports an error as `desk.json` is made safe against a power cut.
 - Filing a new paper takes back "every paper is in". Correcting or removing one doesn't.
 - A solver has one paper. Names that differ only in case are the same solver.
 - A paper over the time limit is pointed out, and scored with no time bonus.

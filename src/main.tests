@@ -127,7 +127,8 @@ fn check_faults_in_last(steps: [Step]) {
     stop(desk)
     if each(false, true) { power_loss() }
 
-    reopened = summary(open_desk())
+    again = open_desk()
+    reopened = summary(again)
     if answer.contains(last.notice) {
       expect reopened == last.leaves
     } else if answer.contains("Not saved") {
@@ -136,6 +137,11 @@ fn check_faults_in_last(steps: [Step]) {
       // It crashed or panicked first, or said that it couldn't tell.
       expect reopened == before or reopened == last.leaves
     }
+
+    // What the reopened desk shows is as safe as what was filed on it.
+    stop(again)
+    power_loss()
+    expect summary(open_desk()) == reopened
   })
 }
 

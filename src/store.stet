@@ -50,6 +50,9 @@ fn load(folder: Path, puzzle: Puzzle) -> Desk {
     return Desk.empty(puzzle)
   }
 
+  // A run that crashed as it saved may have left a file that a power cut would still undo.
+  io.sync_parent("{folder}/desk.json")
+
   saved = json.decode_saved<Saved>(bytes) catch e { fail Unusable { message: "desk.json: {e}" } }
   has_marks = not saved.papers.is_empty() or not saved.alternatives.is_empty()
   if has_marks and saved.solution != puzzle.grid.lines() {
