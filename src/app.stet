@@ -53,6 +53,9 @@ pub data Rescoring { papers: List<(Text, Text)> = [], prizes: List<Text> = [] }
 
 // Saves a change and says so, or else says why it wasn't made and returns false.
 pub fn App.change(edit self, change: Change, description: Str) -> Bool {
+  claim result == (@notice is some(:done(_)))
+  claim if result { Store.apply returned _ } else { identical(@store, old @store) }
+
   @store.apply(change, description) catch e {
     @notice = :problem(match e {
       Refusal(refusal) => refusal.message
@@ -68,6 +71,12 @@ pub fn App.change(edit self, change: Change, description: Str) -> Bool {
 }
 
 pub fn App.undo(edit self) {
+  claim if @notice is some(:done(_)) {
+    Store.undo returned some(_)
+  } else {
+    identical(@store, old @store)
+  }
+
   undone = @store.undo() catch e {
     @notice = :problem(match e {
       io.Error(reason) => "Not saved, so not undone: {reason}"

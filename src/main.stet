@@ -11,6 +11,15 @@ import ./app { App }
 import ./store { Store, Unusable }
 import ./view
 
+// No screen can write the desk's files and bypass the store's claims.
+claim never uses files except [
+  files.read,
+  io.lock,
+  io.sync_parent,
+  Store.replace_desk,
+  Store.write_slips,
+]
+
 // Marks crossword papers against the solution in FOLDER/puzzle.txt.
 data Options { folder: cli.File }
 

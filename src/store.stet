@@ -68,17 +68,47 @@ fn load(folder: Path, puzzle: Puzzle) -> Desk {
 }
 
 fn encode(desk: Desk) -> Text {
-  json.encode(Saved {
+  claim is_file_of(result, desk)
+
+  saved = Saved {
     solution: desk.key.puzzle.grid.lines(),
     alternatives: desk.key.alternatives,
     papers: desk.papers.map(paper => paper.value),
     has_every_paper: desk.has_every_paper,
-  })
+  }
+
+  contents = json.encode(saved)
+  prove json.spells(contents, saved) and has_all_of(saved, desk)
+  contents
+}
+
+// Whether a reader of `contents` gets all that was entered on the desk.
+spec fn is_file_of(contents: [u8], desk: Desk) -> Bool {
+  any saved: Saved { json.spells(contents, saved) and has_all_of(saved, desk) }
+}
+
+spec fn has_all_of(saved: Saved, desk: Desk) -> Bool {
+  saved.alternatives == desk.key.alternatives
+    and saved.has_every_paper == desk.has_every_paper
+    and saved.papers.size == desk.papers.size
+    and every index, paper in saved.papers { identical(paper, desk.papers[index].value) }
 }
 
 // `description` is what `undo` will return.
 pub fn Store.apply(edit self, change: Change, description: Str) {
   claim if fails { identical(self, old self) }
+
+  // The change is made and saved, and the desk from before it is kept for undo.
+  claim if succeeds {
+    identical(@desk.value, (old self).desk.value.after(change))
+      and @earlier.size == old @earlier.size + 1
+      and identical(@earlier[..@earlier.size - 1], old @earlier)
+      and identical(@earlier[@earlier.size - 1].desk, old @desk)
+  }
+
+  claim if succeeds {
+    last save(desk: saved) returned _ and identical(saved, @desk.value)
+  }
 
   before = @desk
   @replace_desk(Frozen.of(@desk.value.after(change)))
@@ -87,7 +117,14 @@ pub fn Store.apply(edit self, change: Change, description: Str) {
 
 // Takes back the latest change since the desk was opened, and returns its description.
 pub fn Store.undo(edit self) -> Text? {
-  claim if fails { identical(self, old self) }
+  claim if fails or (old @earlier).is_empty() { identical(self, old self) }
+  claim if succeeds and (old @earlier).last() is some(version) {
+    result == version.description
+      and identical(@desk, version.desk)
+      and identical(@earlier, (old @earlier)[..old @earlier.size - 1])
+      and last save(desk: saved) returned _
+      and identical(saved, @desk.value)
+  }
 
   version = copy try @earlier.last()
   @replace_desk(version.desk)
@@ -100,7 +137,15 @@ pub fn Store.write_slips(self) {
 }
 
 fn Store.replace_desk(edit self, take desk: Frozen<Desk>) {
-  claim if succeeds { io.save returned _ } else { identical(self, old self) }
+  claim if fails { identical(self, old self) }
+  claim if succeeds {
+    identical(@desk, old desk)
+      and identical(@earlier, old @earlier)
+      and last save(desk: saved) returned _
+      and identical(saved, @desk.value)
+  }
+
+  claim before save(_, _, _) { io.remove returned _ }
 
   results = Frozen.of(Results.of(desk.value))
 
@@ -114,6 +159,10 @@ fn Store.replace_desk(edit self, take desk: Frozen<Desk>) {
 // A save can fail once the new file is in place. The screen goes on showing `previous`, so that's
 // put back, or the next run would lack a paper whose removal was refused.
 fn save(file: Path, desk: Desk, previous: Desk) {
+  claim if succeeds {
+    last io.save(_, contents, is_durable) returned _ and is_durable and is_file_of(contents, desk)
+  }
+
   contents = encode(desk)
   io.save(file, contents) catch cause {
     if may_hold(file, contents) {

@@ -43,6 +43,16 @@ test "a change that can't be saved isn't made" {
   expect store.desk.papers.size == 2 and Store.open("cup").desk.value == store.desk.value
 }
 
+test "an undo that can't be saved isn't made, and can be tried again" {
+  var store = busy_store()
+  Fs.free_bytes = 0
+  expect store.undo() fails io.Error { reason: :full, .. }
+  expect store.desk.has_every_paper and Store.open("cup").desk.value == store.desk.value
+
+  Fs.free_bytes = 1 << 20
+  expect store.undo() == "change 5"
+}
+
 test "slips that are out of date can't be printed" {
   var store = busy_store()
   store.write_slips()
@@ -61,6 +71,16 @@ test "the terms can change after papers are marked, but the grid can't" {
 
   io.save("cup/puzzle.txt", puzzle_text.replace("CAT", "BAT"))
   expect complaint().contains("marked against another grid")
+}
+
+test "an alternative alone fixes the grid, and an empty desk doesn't" {
+  var store = Store.open("cup")
+  store.apply(accept("COG"), "")
+  io.save("cup/puzzle.txt", puzzle_text.replace("CAT", "BAT"))
+  expect complaint().contains("marked against another grid")
+
+  store.apply(:withdraw(0), "")
+  expect complaint() == "none"
 }
 
 test "a damaged file is refused" {
