@@ -1,14 +1,55 @@
 // Compares the results with a slow model, which tries every way to rule the doubts. The model works
 // on whole grids of characters, and calls none of the program's code.
 import random
-import ./desk { Change }
-import ./examples { accept, add, desk_after }
+import ./desk { Desk }
+import ./examples { accept, add }
+import ./puzzle { Puzzle }
 import ./results { Results }
 
-const solution = "CAT#ARE#BEND##SO"
-const open_squares = [0, 1, 2, 4, 5, 6, 8, 9, 10, 11, 14, 15]
+// A puzzle, and where and when its papers go wrong. No solution has an X or a Y.
+data Terms {
+  solution: Text,
+  columns: Int,
+  minutes: Int = 15,
+  prize_count: Int = 3,
+  per_word: Int = 10,
+  per_minute: Int = 25,
+  per_error: Int = 25,
+  for_perfect: Int = 150,
+  // Marks fall in a few squares, from a few letters, so that they often meet an alternative.
+  busy: List<Int>,
+  times: List<Int>,
+}
 
-const words: List<List<Int>> = [
+const warm_up = Terms {
+  solution: "CAT#ARE#BEND##SO",
+  columns: 4,
+  busy: [0, 1, 2, 4, 5, 15],
+  times: [540, 600, 601, 840, 900, 900],
+}
+
+fn open_squares(solution: Str) -> List<Int> {
+  List.filled_by(solution.size, square => square).filter(square => solution[square] != '#')
+}
+
+// Cuts each row and column at its blocks.
+fn words_of(solution: Str, columns: Int) -> List<List<Int>> {
+  rows = solution.size / columns
+  lines = List.filled_by(rows, row => List.filled_by(columns, column => row * columns + column))
+    + List.filled_by(columns, column => List.filled_by(rows, row => row * columns + column))
+
+  var words = List<List<Int>>()
+  for line in lines {
+    words.push([])
+    for square in line {
+      if solution[square] == '#' { words.push([]) } else { words[words.size - 1].push(square) }
+    }
+  }
+
+  words.filter(word => word.size > 1)
+}
+
+expect words_of(warm_up.solution, 4) == [
   [0, 1, 2],
   [4, 5, 6],
   [8, 9, 10, 11],
@@ -23,26 +64,35 @@ const words: List<List<Int>> = [
 const max_doubts = 4
 
 // The grids are pictures, as in examples.tests.
-data Contest { grids: List<List<u8>>, times: List<Int>, alternatives: List<List<u8>> }
-
-fn letter_at(picture: [u8], square: Int) -> u8 {
-  if picture[square] == '.' { solution[square] } else { picture[square] }
+data Contest {
+  terms: Terms,
+  words: List<List<Int>>,
+  grids: List<List<u8>> = [],
+  times: List<Int> = [],
+  alternatives: List<List<u8>> = [],
 }
 
-fn model_score(grid: [u8], seconds: Int, alternatives: [List<u8>]) -> Int {
-  var wrong = open_squares.filter(square => letter_at(grid, square) != solution[square])
-  for other in alternatives {
-    span = open_squares.filter(square => other[square] != '.')
-    if span.all(square => letter_at(grid, square) == other[square]) {
+fn model_score(contest: Contest, grid: [u8], seconds: Int) -> Int {
+  terms = contest.terms
+  solution = terms.solution
+  letters = List.filled_by(grid.size, at => if grid[at] == '.' { solution[at] } else { grid[at] })
+  open = open_squares(solution)
+
+  var wrong = open.filter(square => letters[square] != solution[square])
+  for other in contest.alternatives {
+    span = open.filter(square => other[square] != '.')
+    if span.all(square => letters[square] == other[square]) {
       wrong.retain(square => not span.has(square))
     }
   }
 
   var minutes = 0
-  while seconds + (minutes + 1) * 60 <= 900 { minutes += 1 }
+  while seconds + (minutes + 1) * 60 <= terms.minutes * 60 { minutes += 1 }
 
-  complete = words.count(word => not word.any(square => wrong.has(square)))
-  complete * 10 + max(25 * (minutes - wrong.size), 0) + if wrong.is_empty() { 150 } else { 0 }
+  complete = contest.words.count(word => not word.any(square => wrong.has(square)))
+  complete * terms.per_word
+    + max(minutes * terms.per_minute - wrong.size * terms.per_error, 0)
+    + if wrong.is_empty() { terms.for_perfect } else { 0 }
 }
 
 data Outcome { scores: List<Int>, winners: List<List<Int>> }
@@ -53,24 +103,55 @@ fn outcome(contest: Contest, doubts: [(Int, Int)], number: Int) -> Outcome {
   for digit, (paper, square) in doubts { grids[paper][square] = "_.XY"[number / 4.pow(digit) % 4] }
 
   papers = List.filled_by(grids.size, paper => paper)
-  scores =
-    papers.map(paper => model_score(grids[paper], contest.times[paper], contest.alternatives))
+  scores = papers.map(paper => model_score(contest, grids[paper], contest.times[paper]))
   merits = papers.map(paper => (-scores[paper], contest.times[paper]))
   order = merits.sorted()
   Outcome {
     scores,
-    winners: List.filled_by(3, place => papers.filter(paper => order.get(place) == merits[paper])),
+    winners: List.filled_by(
+      contest.terms.prize_count,
+      place => papers.filter(paper => order.get(place) == merits[paper]),
+    ),
   }
 }
 
-// Marks fall in a few squares, from a few letters, so that they often meet an alternative.
-fn draw_contest(seed: u64) -> Contest {
-  var rng = random.new(seed), doubts = 0
-  var contest = Contest { grids: [], times: [], alternatives: [] }
-  busy = [0, 1, 2, 4, 5, 15]
+// The grid may be a single row or column, and any rate may be 0.
+fn draw_terms(edit rng: random.Rng) -> Terms {
+  columns = 1 + rng.below(5)
+  rows = (if columns == 1 { 2 } else { 1 }) + rng.below(4)
+  var drawn = List.filled_by(rows * columns, _ => "ABC#"[rng.below(4)])
+
+  // The first two squares make a word, and a letter that's in no word becomes a block.
+  (drawn[0], drawn[1]) = ('A', 'B')
+  words = words_of(drawn.utf8_lossy(), columns)
+  for square, edit letter in drawn {
+    if not words.any(word => word.has(square)) { letter = '#' }
+  }
+
+  solution: Text = drawn.utf8_lossy()
+  open = open_squares(solution)
+  minutes = rng.below(7)
+  rates = [0, 1, 2, 7, 25, 150]
+  Terms {
+    solution,
+    columns,
+    minutes,
+    prize_count: 1 + rng.below(7),
+    per_word: rates[rng.below(rates.size)],
+    per_minute: rates[rng.below(rates.size)],
+    per_error: rates[rng.below(rates.size)],
+    for_perfect: rates[rng.below(rates.size)],
+    busy: List.filled_by(6, _ => open[rng.below(open.size)]),
+    times: List.filled_by(4, _ => rng.below(minutes + 2) * 60 + rng.below(2)),
+  }
+}
+
+fn draw_contest(edit rng: random.Rng, terms: Terms) -> Contest {
+  (solution, busy) = (terms.solution, terms.busy)
+  var contest = Contest { terms, words: words_of(solution, terms.columns) }, doubts = 0
 
   for _ in 0..rng.below(4) {
-    var picture = List.filled(16, u8('.'))
+    var picture = List.filled(solution.size, u8('.'))
     for _ in 0..rng.below(3) {
       square = busy[rng.below(busy.size)]
       picture[square] = solution[square]
@@ -81,7 +162,7 @@ fn draw_contest(seed: u64) -> Contest {
   }
 
   for _ in 0..rng.below(7) {
-    var picture = List.filled(16, u8('.'))
+    var picture = List.filled(solution.size, u8('.'))
     if contest.alternatives.get(rng.below(4)) is some(other) { picture = other }
     for _ in 0..rng.below(4) {
       mark = "XY_??"[rng.below(if doubts < max_doubts { 5 } else { 3 })]
@@ -90,26 +171,48 @@ fn draw_contest(seed: u64) -> Contest {
     }
 
     contest.grids.push(picture)
-    contest.times.push([540, 600, 601, 840, 900, 900][rng.below(6)])
+    contest.times.push(terms.times[rng.below(terms.times.size)])
   }
 
   contest
 }
 
-fn results_of(contest: Contest) -> Results {
-  var changes = List<Change>()
+fn puzzle_file(terms: Terms) -> Text {
+  """
+    minutes: {terms.minutes}
+    prizes: {List.filled_by(terms.prize_count, place => "Prize {place + 1}").join(", ")}
+    points per word: {terms.per_word}
+    points per minute: {terms.per_minute}
+    points per letter error: {terms.per_error}
+    points for a perfect grid: {terms.for_perfect}
+    {terms.solution.bytes.chunks(terms.columns).map(row => row.utf8_lossy()).join("\n")}
+    """
+}
+
+fn desk_of(contest: Contest) -> Desk {
+  var desk = Desk.empty(Puzzle.parse(puzzle_file(contest.terms)))
   for paper, grid in contest.grids {
-    changes.push(add("{paper}", grid.utf8_lossy(), u32(contest.times[paper])))
+    desk = desk.after(add("{paper}", grid.utf8_lossy(), u32(contest.times[paper])))
   }
 
-  for other in contest.alternatives { changes.push(accept(other.utf8_lossy())) }
-  changes.push(:close_entries)
-  Results.of(desk_after(changes))
+  for other in contest.alternatives { desk = desk.after(accept(other.utf8_lossy())) }
+  desk.after(:close_entries)
 }
 
 test "scores, prizes and the queue agree with trying every ruling" (seed: u64) {
-  contest = draw_contest(seed)
-  found = results_of(contest)
+  var rng = random.new(seed)
+  check_results(draw_contest(edit rng, warm_up))
+}
+
+test "they agree on any grid, with any points and any number of prizes" (seed: u64) {
+  var rng = random.new(seed)
+  terms = draw_terms(edit rng)
+  check_results(draw_contest(edit rng, terms))
+}
+
+fn check_results(contest: Contest) {
+  found = Results.of(desk_of(contest))
+  solution = contest.terms.solution
 
   var doubts = List<(Int, Int)>()
   for paper, grid in contest.grids {
