@@ -5,6 +5,7 @@ import ./desk { Desk }
 import ./examples { accept, add }
 import ./puzzle { Puzzle }
 import ./results { Results }
+import ./slip
 
 // A puzzle, and where and when its papers go wrong. No solution has an X or a Y.
 data Terms {
@@ -115,6 +116,22 @@ fn outcome(contest: Contest, doubts: [(Int, Int)], number: Int) -> Outcome {
   }
 }
 
+fn every_outcome(contest: Contest, doubts: [(Int, Int)]) -> List<Outcome> {
+  List.filled_by(4.pow(doubts.size), number => outcome(contest, doubts, number))
+}
+
+// Returns each doubt's paper and square.
+fn doubts_of(contest: Contest) -> List<(Int, Int)> {
+  var doubts = List<(Int, Int)>()
+  for paper, grid in contest.grids {
+    for square, mark in grid {
+      if mark == '?' { doubts.push((paper, square)) }
+    }
+  }
+
+  doubts
+}
+
 // The grid may be a single row or column, and any rate may be 0.
 fn draw_terms(edit rng: random.Rng) -> Terms {
   columns = 1 + rng.below(5)
@@ -213,15 +230,8 @@ test "they agree on any grid, with any points and any number of prizes" (seed: u
 fn check_results(contest: Contest) {
   found = Results.of(desk_of(contest))
   solution = contest.terms.solution
-
-  var doubts = List<(Int, Int)>()
-  for paper, grid in contest.grids {
-    for square, mark in grid {
-      if mark == '?' { doubts.push((paper, square)) }
-    }
-  }
-
-  outcomes = List.filled_by(4.pow(doubts.size), number => outcome(contest, doubts, number))
+  doubts = doubts_of(contest)
+  outcomes = every_outcome(contest, doubts)
 
   // The best score is exact, unless two alternatives need different letters from one doubt.
   is_contested = doubts.any(((_, square)) => {
@@ -258,4 +268,72 @@ fn check_results(contest: Contest) {
       expect each.winners == outcomes[as_illegible].winners
     }
   }
+}
+
+// The claims end at the results, so this holds the words that a solver reads to the model.
+test "a slip promises only what every ruling bears out, and all of it once they're made" (
+  seed: u64,
+) {
+  var rng = random.new(seed)
+  terms = draw_terms(edit rng)
+  contest = draw_contest(edit rng, terms)
+  doubts = doubts_of(contest)
+  outcomes = every_outcome(contest, doubts)
+
+  var desk = desk_of(contest)
+  for paper in 0..contest.grids.size {
+    lines = slip.lines(desk, Results.of(desk), paper)
+    scores = outcomes.map(each => each.scores[paper])
+    expect printed_total(lines) == scores.min()
+
+    ceiling = lines.first_where(line => line.starts_with("At most")) else lines[7]
+    expect scores.all(score => score <= last_number(ceiling))
+
+    for place in 0..terms.prize_count {
+      said = prize_sentence(lines, place)
+      expect said == "possible, but in doubt."
+        or outcomes.all(each => said == settled_sentence(each.winners[place], paper))
+    }
+  }
+
+  number = rng.below(outcomes.size)
+  for digit, (paper, square) in doubts {
+    letters: [Char?] = [none, Char(terms.solution[square]), 'X', 'Y']
+    desk = desk.after(:rule(paper, square, letters[number / 4.pow(digit) % 4]))
+  }
+
+  ruled = outcomes[number]
+  merits = List.filled_by(ruled.scores.size, paper => (-ruled.scores[paper], contest.times[paper]))
+  for paper, merit in merits {
+    lines = slip.lines(desk, Results.of(desk), paper)
+    expect printed_total(lines) == ruled.scores[paper]
+
+    tie = if merits.count(other => other == merit) > 1 { "=" } else { "" }
+    expect lines.has("Place {1 + merits.count(other => other < merit)}{tie} of {merits.size}.")
+    for place, winners in ruled.winners {
+      expect prize_sentence(lines, place) == settled_sentence(winners, paper)
+    }
+  }
+}
+
+fn last_number(line: Str) -> Int {
+  line.words().last()?.to_int() else panic("no points in {line}")
+}
+
+// Returns a slip's total, which has to be the sum of the four lines above it.
+fn printed_total(lines: [Text]) -> Int {
+  expect lines[7].starts_with("Total")
+  expect lines[3..7].sum(line => last_number(line)) == last_number(lines[7])
+  last_number(lines[7])
+}
+
+// It's empty if the slip doesn't mention this prize.
+fn prize_sentence(lines: [Text], place: Int) -> Text {
+  start = "Prize {place + 1}: "
+  lines.filter(line => line.starts_with(start)).join("").trim_prefix(start)
+}
+
+fn settled_sentence(winners: [Int], paper: Int) -> Str {
+  if not winners.has(paper) { return "" }
+  if winners.size == 1 { "won, and settled." } else { "shared, and settled." }
 }

@@ -132,6 +132,45 @@ test "the doubts that can't change a prize are a key away" {
   expect judge.press("\rc4\r").contains("ruled to be C")
 }
 
+// Returns what's between the borders on each row of the screen, with single spaces.
+fn rows_of(screen: Str) -> List<Text> {
+  screen.lines().map(line => line.replace("│", " ").words().list().join(" "))
+}
+
+test "the standings show each paper's own place, time, errors and score, best first" {
+  var judge = judge_at([
+    add("Ann", "X"),
+    add("Bo", "?X", 540),
+    add("Cy", ""),
+    add("Di", ""),
+    add("Ed", "XXX"),
+    :close_entries,
+  ])
+  rows = rows_of(judge.press("4"))
+  expect rows[2..5] == [
+    "First settled shared by Cy and Di",
+    "Second settled shared by Cy and Di",
+    "Third in doubt between Ann and Bo",
+  ]
+  expect rows.filter(row => row.contains(":00")) == [
+    "1= Cy 10:00 0 355",
+    "1= Di 10:00 0 355",
+    "3–4 Ann 10:00 1 160",
+    "3–4 Bo 9:00 1–2 150–185",
+    "5 Ed 10:00 3 90",
+  ]
+  expect rows[0].contains("Doubts (1)") and rows[0].contains("Prizes (2/3)")
+}
+
+test "a ruling goes to the doubt that's selected, and the list has the whole queue" {
+  var judge = judge_at([add("Ann", "X... .... .... ...?"), add("Bo", "?..."), add("Cy", "", 660)])
+  rows = rows_of(judge.press("2"))
+  expect rows[2].contains("Bo r1 c1") and rows[3].contains("Ann r4 c4")
+  expect judge.press("{down}\rz").contains("Ruled Z for Ann at row 4, column 4.")
+  expect judge.papers()[0].marks[15] == :read_as('Z')
+    and judge.papers()[1] == paper_of("?", 600, "Bo")
+}
+
 test "a tie is shown as a shared prize" {
   var judge = judge_at("A B C D E".words().map(name => add(name, "")) + [:close_entries])
   expect judge.press("4").contains("Third   settled      shared by A, B, C and 2 others")

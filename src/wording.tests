@@ -81,8 +81,15 @@ fn draw_paper(edit rng: random.Rng, solution: Str, alternatives: [List<u8>]) -> 
   picture
 }
 
-// The slip of a paper with these letters, of which the judge has typed only those that differ.
-fn slip_of(puzzle: Puzzle, solution: Str, written: [u8], alternatives: [List<u8>]) -> List<Text> {
+// The slip of a paper with these letters, of which the judge has typed only those that differ. The
+// square `ruled` was a doubt at first.
+fn slip_of(
+  puzzle: Puzzle,
+  solution: Str,
+  written: [u8],
+  alternatives: [List<u8>],
+  ruled: Size,
+) -> List<Text> {
   typed = List.filled_by(written.size, at => if written[at] == solution[at] {
     u8('.')
   } else {
@@ -94,7 +101,14 @@ fn slip_of(puzzle: Puzzle, solution: Str, written: [u8], alternatives: [List<u8>
     alternatives: alternatives.map(other => alternative_of(other.utf8_lossy())),
   }
 
-  desk = Desk.new(key, [Frozen.of(paper_of(typed.utf8_lossy()))], true)
+  var paper = paper_of(typed.utf8_lossy())
+  match written[ruled] {
+    '#' | '?' => {}
+    '_' => paper.marks[ruled] = :illegible
+    else => paper.marks[ruled] = :read_as(Char(written[ruled]))
+  }
+
+  desk = Desk.new(key, [Frozen.of(paper)], true)
   slip.lines(desk, Results.of(desk), 0)
 }
 
@@ -115,7 +129,7 @@ test "a slip says \"which you have\" of exactly the alternatives that the paper 
   written = draw_paper(edit rng, solution, alternatives)
 
   var said_to_have = List<List<u8>>()
-  for line in slip_of(puzzle, solution, written, alternatives) {
+  for line in slip_of(puzzle, solution, written, alternatives, rng.below(solution.size)) {
     sentence = line.strip_prefix("The editor accepted ") else continue
     name = sentence.cut('.').0.trim_suffix(", which you have").trim_suffix(", but only as a whole")
     named = read_name(puzzle.grid, name)
