@@ -13,7 +13,7 @@
 
 ## Other rules
 - The default points are 10 a word, 25 a minute, 25 a letter error and 150 for a perfect grid. A
-  puzzle can set others.
+  puzzle can set others, unless a perfect paper would then score 2^63 points or more.
 - The earlier paper wins a tie. Papers level on both points and time share the prizes for the places
   that they cover, so two who tie at the top share first and second.
 - A desk has one puzzle and one list of prizes. It doesn't add up several rounds, and has no divisions.

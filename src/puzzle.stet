@@ -43,7 +43,7 @@ pub fn Puzzle.parse(text: Str) -> Puzzle {
     }
   }
 
-  Puzzle {
+  puzzle = Puzzle {
     title,
     minutes: minutes
       else fail BadPuzzle { message: "it needs a time limit, as in \"minutes: 15\"" },
@@ -51,6 +51,16 @@ pub fn Puzzle.parse(text: Str) -> Puzzle {
     prizes,
     grid: Grid.parse(rows) catch BadGrid { message } { fail BadPuzzle { message } },
   }
+
+  if puzzle.top_score() > Int.max_value() {
+    fail BadPuzzle { message: "a perfect paper would score too many points to add up" }
+  }
+
+  puzzle
+}
+
+fn Puzzle.top_score(self) -> i128 {
+  i128(@grid.words.size) * @rates.word + i128(@minutes) * @rates.minute + @rates.perfect_grid
 }
 
 fn whole_number(name: Str, value: Str) -> u32 {

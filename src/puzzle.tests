@@ -34,3 +34,9 @@ expect refusal("minutes: 1\nprizes: A,,B\nAT") == `"prizes" needs names with com
 expect refusal("minutes: 1") == "there's no grid"
 
 test "any text is read or refused" (text: Text) { _ = refusal("minutes: 1\n{text}") }
+
+test "a puzzle is refused if its top score is too large to add up" {
+  most = u32.max_value()
+  expect refusal("minutes: {most}\npoints per minute: {most}\nAT")
+    == "a perfect paper would score too many points to add up"
+}

@@ -1,5 +1,6 @@
 import ./desk { Change }
 import ./examples { accept, add, desk_after }
+import ./puzzle { Puzzle }
 
 fn results_after(changes: [Change]) -> Results { Results.of(desk_after(changes)) }
 
@@ -74,4 +75,21 @@ test "the queue begins with the highest prize, and then the largest stake" {
     add("Cy", "?", 420),
   ])
   expect results.queued() == [(2, 0), (1, 15), (1, 2), (0, 15)]
+}
+
+test "any terms that are accepted can be scored" {
+  largest = [0, 1 << 31, Int(u32.max_value())]
+  puzzle = Puzzle.parse("""
+    minutes: {each(largest)}
+    points per minute: {each(largest)}
+    points per word: {each(largest)}
+    points per letter error: {each(largest)}
+    points for a perfect grid: {each(largest)}
+    CAT
+    """) catch _ {
+    return
+  }
+
+  desk = Desk.empty(puzzle).after(add("Ann", "", 0)).after(add("Bo", "?X", 0))
+  expect Results.of(desk).ranking == [0, 1]
 }
