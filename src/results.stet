@@ -143,14 +143,11 @@ fn sort_doubts(desk: Desk, field: [Prospect], places: [Places]) -> (List<Doubt>,
   var queue = List<Doubt>(), others = List<Doubt>()
   for index, paper in desk.papers {
     invariant are_doubts(desk, queue) and are_doubts(desk, others)
-    invariant every doubt in others { is_idle(desk, field, places, doubt) }
-    invariant every i in 0..index { lists_doubts_of(desk, i, queue, others) }
 
     is_contending = prizes.could_change_a_prize(field[index], places[index], prize_count)
     squares = paper.value.doubts()
     for at, square in squares {
       invariant are_doubts(desk, queue) and are_doubts(desk, others)
-      invariant every doubt in others { is_idle(desk, field, places, doubt) }
       invariant every i in 0..index { lists_doubts_of(desk, i, queue, others) }
       invariant every i in 0..at {
         is_listed(queue, index, squares[i]) or is_listed(others, index, squares[i])

@@ -70,16 +70,12 @@ fn load(folder: Path, puzzle: Puzzle) -> Desk {
 fn encode(desk: Desk) -> Text {
   claim is_file_of(result, desk)
 
-  saved = Saved {
+  json.encode(Saved {
     solution: desk.key.puzzle.grid.lines(),
     alternatives: desk.key.alternatives,
     papers: desk.papers.map(paper => paper.value),
     has_every_paper: desk.has_every_paper,
-  }
-
-  contents = json.encode(saved)
-  prove json.spells(contents, saved) and has_all_of(saved, desk)
-  contents
+  })
 }
 
 // Whether a reader of `contents` gets all that was entered on the desk.

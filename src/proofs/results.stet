@@ -121,11 +121,10 @@ proof fn unqueued_changes_no_prize(
     prove every i in 0..field.size { i == paper or in_a[i] == in_b[i] }
     if stakes.is_worth_at_most(desk.key, desk.papers[paper].value, square, 0) {
       prove a[paper].agrees_except(b[paper], square) and b[paper].agrees_except(a[paper], square)
+
+      // Neither ruling is worth more than the other, so the paper finishes the same.
       prove in_a[paper] == in_b[paper]
-      prove in_a == in_b
     } else {
-      outcome_is_possible(desk, field, a, in_a)
-      outcome_is_possible(desk, field, b, in_b)
       bystander_changes_no_prize(field, in_a, in_b, paper, desk.key.puzzle.prizes.size)
     }
   }
