@@ -1,5 +1,9 @@
 # Notes
 
+## Open questions
+- Should opening a desk remove a `slips.txt` that was written before `puzzle.txt` was edited? Today
+  it stays until the next change or `w`, so it can show scores by the old settings.
+
 ## Rules that must always hold
 1. A wrong square counts once as a letter error, and spoils each word that passes through it.
 2. An alternative is accepted only as a whole. Part of one earns nothing.

@@ -187,7 +187,7 @@ fn award_for(field: [Places], place: Int, has_every_paper: Bool) -> Award {
   Award { certainty, papers: positions(field.size).filter(paper => field[paper].may_take(place)) }
 }
 
-// The rest of this file defines the terms of the claims above. Their proofs are in proofs/.
+// The rest of this file defines the terms of the claims above. proofs/results.stet has the lemmas.
 
 // Whether `finishes` is how the papers would finish, if rulings turned them into `ruled`.
 spec fn is_outcome(desk: Desk, ruled: [Paper], finishes: [Finish]) -> Bool {
