@@ -84,7 +84,7 @@ pub fn Desk.new(
 
 pub fn Desk.after(self, change: Change) -> Desk {
   // Each change does what it says, and leaves the rest of the desk alone.
-  claim if succeeds { papers_follow(@papers, change, result.papers) }
+  claim if succeeds { papers_follow(@papers, change, result.papers) } by { cases change }
   claim if succeeds { key_follows(@key, change, result.key) }
   claim if succeeds {
     result.has_every_paper == match change {
