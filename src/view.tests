@@ -84,6 +84,18 @@ test "a filed paper can be corrected, renamed or removed, and each can be undone
   expect judge.papers() == [paper_of("XY")]
 }
 
+test "Backspace takes back a mistyped letter, and not the doubt after it" {
+  var judge = judge_at([add("Ann", ".?")])
+  _ = judge.press("\rq\x7f\r")
+  expect judge.papers() == [paper_of(".?")]
+}
+
+test "Backspace after a word's last letter keeps the error before it" {
+  var judge = judge_at([])
+  _ = judge.press("nAnn\r10\rcot\x7f\r")
+  expect judge.papers() == [paper_of(".O.")]
+}
+
 test "Esc asks before it discards marks" {
   var judge = judge_at([add("Ann", "")])
   expect judge.press("\rx{escape}").contains("Discard what you've typed?")
