@@ -34,6 +34,46 @@ test "Backspace takes back what was just typed" {
   expect sheet.marks.keys() == [0] and sheet.cursor == 1
 }
 
+type Key = put(Mark?) | move(Direction, Bool) | turn | digit(u8) | blank_word | erase | backspace
+
+fn Sheet.press(edit self, grid: Grid, key: Key) {
+  match key {
+    :put(mark) => @put(grid, mark)
+    :move(direction, is_back) => @move(grid, direction, if is_back { -1 } else { 1 })
+    :turn => @turn(grid)
+    :digit(drawn) => @type_digit(grid, drawn % 10)
+    :blank_word => @blank_word(grid)
+    :erase => @erase()
+    :backspace => @backspace(grid)
+  }
+}
+
+test "whatever came before, typing and then Backspace restores that square and no other" (
+  earlier: List<Key>,
+  mark: Mark?,
+) {
+  grid = ring()
+  var sheet = sheet_for(grid)
+  for key in earlier { sheet.press(grid, key) }
+
+  typed = sheet.cursor
+  var others = copy sheet.marks
+  others.retain((square, _) => square != typed)
+
+  sheet.put(grid, mark)
+  sheet.backspace(grid)
+  expect sheet.marks == others and sheet.cursor == typed
+}
+
+test "after an arrow, Backspace restores the square that it led to" {
+  grid = ring()
+  var sheet = sheet_for(grid)
+  for _ in 0..3 { sheet.put(grid, :blank) }
+  sheet.move(grid, :across, -1)
+  sheet.backspace(grid)
+  expect sheet.marks.keys().sorted() == [0, 2] and sheet.cursor == 1
+}
+
 test "digits go to a clue number" {
   grid = Grid.parse(["ABCDEFGHIJKL", "ABCDEFGHIJKL"])
   var sheet = sheet_for(grid), visited = List<Text>()
