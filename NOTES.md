@@ -38,6 +38,8 @@
   until it's ruled.
 - A ruling on a doubt is about one paper. To reopen it, mark the square with `?` again. A letter
   that's typed over a doubt on the marking grid is a correction, and the slip doesn't call it a ruling.
+- Backspace straight after typing restores the solution in the square that was typed. At other times
+  it restores the cursor's square, or the one before it in the word if the cursor's has no mark.
 - A paper counts only once it's filed. Ctrl-C or a crash loses the one that's being typed.
 - A change that the desk calls "Not saved" isn't there at the next run. If the disk fails again while
   the change is being taken back out, the desk says that it may have been kept. The next change that

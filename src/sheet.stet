@@ -7,9 +7,15 @@ pub type Sheet {
   pub readonly cursor: Square,
   // Typing goes this way, wherever there's a word that does.
   direction: Direction,
-  // The digits typed so far of a clue number, or 0.
-  number: Size = 0,
+  latest: LatestKey = :other,
 }
+
+// What the latest key did, where the next one may carry on from it.
+type LatestKey =
+  // The digits typed so far of a clue number.
+  | digits(Size)
+  | typed_in(Square)
+  | other
 
 pub fn Sheet.new(start: Word, take marks: Map<Square, Mark>) -> Sheet {
   Sheet { marks, cursor: start.squares[0], direction: start.direction }
@@ -23,7 +29,7 @@ pub fn Sheet.word(self, grid: Grid) -> Word {
 
 // Moves to the nearest open square that way, jumping over blocks. `sign` is 1 or -1.
 pub fn Sheet.move(edit self, grid: Grid, direction: Direction, sign: Int) {
-  @number = 0
+  @latest = :other
   for distance in 1..max(grid.rows, grid.columns) {
     if grid.step(@cursor, direction, sign * distance) is some(square) {
       @cursor = square
@@ -33,17 +39,18 @@ pub fn Sheet.move(edit self, grid: Grid, direction: Direction, sign: Int) {
 }
 
 pub fn Sheet.turn(edit self, grid: Grid) {
-  @number = 0
+  @latest = :other
   @direction = if @word(grid).direction is :across { :down } else { :across }
 }
 
 // Goes to the clue number that's typed so far, and to its Across word if it has one. A digit that
 // can't extend the number starts another.
 pub fn Sheet.type_digit(edit self, grid: Grid, digit: Size) {
-  extended = @number * 10 + digit
-  @number = if grid.words.any(word => word.number == extended) { extended } else { digit }
+  extended = if @latest is :digits(so_far) { so_far * 10 + digit } else { digit }
+  number = if grid.words.any(word => word.number == extended) { extended } else { digit }
+  @latest = :digits(number)
 
-  word = grid.words.first_where(word => word.number == @number) else return
+  word = grid.words.first_where(word => word.number == number) else return
   @cursor = word.squares[0]
   @direction = word.direction
 }
@@ -51,27 +58,33 @@ pub fn Sheet.type_digit(edit self, grid: Grid, digit: Size) {
 // Sets or clears the square's mark, and moves on to the next square of the word.
 pub fn Sheet.put(edit self, grid: Grid, mark: Mark?) {
   if mark is some(new) { @marks[@cursor] = new } else { @erase() }
+  @latest = :typed_in(@cursor)
   @step_in_word(grid, 1)
 }
 
 pub fn Sheet.blank_word(edit self, grid: Grid) {
-  @number = 0
+  @latest = :other
   for square in @word(grid).squares { @marks[square] = :blank }
 }
 
 pub fn Sheet.erase(edit self) {
-  @number = 0
+  @latest = :other
   _ = @marks.swap_remove(@cursor)
 }
 
+// Erases the square that was just typed, or else the cursor's mark, or else the square before it.
 pub fn Sheet.backspace(edit self, grid: Grid) {
-  if not @marks.has(@cursor) { @step_in_word(grid, -1) }
+  if @latest is :typed_in(square) {
+    @cursor = square
+  } else if not @marks.has(@cursor) {
+    @step_in_word(grid, -1)
+  }
+
   @erase()
 }
 
 // A word that's typed through a crossing keeps its direction.
 fn Sheet.step_in_word(edit self, grid: Grid, distance: Int) {
-  @number = 0
   @direction = @word(grid).direction
   if grid.step(@cursor, @direction, distance) is some(next) { @cursor = next }
 }
