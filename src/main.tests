@@ -1,7 +1,7 @@
 // These tests run the real main on a simulated machine.
 import extra/tui
 import server/scenarios {
-  HostProcess, becomes_true, power_loss, run_command, start_command, write_file,
+  HostProcess, becomes_true, power_loss, read_file, run_command, start_command, write_file,
 }
 import ./examples { puzzle_text }
 
@@ -54,6 +54,23 @@ test "it says why it can't start" with scenarios {
     write_file("cup/puzzle.txt", "CAT")
     broken = run_command("cup")
     expect broken.exit_code == 1 and broken.stderr.contains("puzzle.txt: it needs a time limit")
+  })
+}
+
+test "slips by the old time limit are gone once the desk has rescored the papers" with scenarios {
+  with_puzzle(() => {
+    desk = open_desk()
+    desk.type_text("nAnn\r5\rx\rnBo\r14\r\r4cwq")
+    expect desk.wait_for_exit(1s) == 0
+    expect (read_file("cup/slips.txt") else "").contains("285\n\nPlace 1 of 2.\nFirst: won")
+
+    write_file("cup/puzzle.txt", puzzle_text.replace("15", "5"))
+    reopened = open_desk()
+    expect read_file("cup/slips.txt") is none
+    expect shows(reopened, "slips.txt was out of date")
+
+    reopened.type_text("4")
+    expect shows(reopened, "First   settled      Bo")
   })
 }
 
