@@ -74,6 +74,55 @@ test "slips by the old time limit are gone once the desk has rescored the papers
   })
 }
 
+// What may happen to the folder between two runs.
+type Edit = set(Setting, u8) | restore_backup
+
+table Setting | label: Str {
+  title       | "title"
+  minutes     | "minutes"
+  prizes      | "prizes"
+  per_word    | "points per word"
+  per_minute  | "points per minute"
+  per_error   | "points per letter error"
+  for_perfect | "points for a perfect grid"
+}
+
+// Opens the desk, presses the keys and quits. Returns the slips that are then there to be printed.
+fn slips_after(keys: Str) -> Text? {
+  desk = start_command("cup", has_terminal: true)
+  expect shows(desk, "Papers")
+  desk.type_text("{keys}q")
+  expect desk.wait_for_exit(1s) == 0
+  read_file("cup/slips.txt")
+}
+
+test "after any edits between runs, opening keeps the slips just if w would write the same" (
+  edits: [Edit?; 2],
+) with scenarios {
+  with_puzzle(() => {
+    _ = slips_after("nAnn\r5\rx\r")
+    backup = read_file("cup/desk.json") else panic("Ann is filed")
+    written = slips_after("nBo\r14\r\r4cw")
+
+    var lines: List<Text> = puzzle_text.lines().map(line => copy line)
+    for each_edit in edits {
+      match each_edit {
+        some(:set(setting, value)) => {
+          lines.retain(line => not line.starts_with(setting.label))
+          lines.push("{setting.label}: {value}")
+        }
+        some(:restore_backup) => write_file("cup/desk.json", backup)
+        none => {}
+      }
+    }
+
+    write_file("cup/puzzle.txt", lines.join("\n"))
+    kept = slips_after("")
+    fresh = slips_after("w")
+    expect fresh is not none and kept == if written == fresh { written } else { none }
+  })
+}
+
 test "whatever fails, a paper that was shown as filed is kept" with scenarios {
   with_puzzle(() => {
     var filed = List<Text>()
