@@ -1,9 +1,5 @@
 # Notes
 
-## Open questions
-- Should opening a desk remove a `slips.txt` that was written before `puzzle.txt` was edited? Today
-  it stays until the next change or `w`, so it can show scores by the old settings.
-
 ## Rules that must always hold
 1. A wrong square counts once as a letter error, and spoils each word that passes through it.
 2. An alternative is accepted only as a whole. Part of one earns nothing.
@@ -54,4 +50,6 @@
   settings may change between runs, and the papers are rescored by them.
 - Only one copy of the program can have a desk open.
 - Undo reaches back to when the desk was opened.
-- `slips.txt` is removed at the next change on the desk, so that old slips aren't printed.
+- `slips.txt` is removed at the next change on the desk, so that old slips aren't printed. Opening a
+  desk removes it too, and says so, unless it's exactly what `w` would write. If it can't be read or
+  removed then, the desk opens with a warning.

@@ -104,3 +104,14 @@ pub fn App.write_slips(edit self) {
     "Wrote {@store.desk.papers.size.with_noun("slip")} to slips.txt, which lasts until the next change."
   )
 }
+
+pub fn App.remove_stale_slips(edit self) {
+  were_stale = @store.remove_stale_slips() catch e {
+    @notice = :problem("Don't print slips.txt, which may be out of date: {e}")
+    return
+  }
+
+  if were_stale {
+    @notice = :problem("slips.txt was out of date, so it's removed. Press w for new slips.")
+  }
+}

@@ -16,6 +16,7 @@ claim never uses files except [
   files.read,
   io.lock,
   io.sync_parent,
+  Store.remove_stale_slips,
   Store.replace_desk,
   Store.write_slips,
 ]
@@ -65,6 +66,7 @@ fn main() -> u8 {
   }
 
   var app = App { store: opened }
+  app.remove_stale_slips()
   ending = run_on_screen(edit app) catch e {
     return io.report(1, "judges-desk: can't use the terminal: {e}")
   }

@@ -132,6 +132,19 @@ pub fn Store.write_slips(self) {
   io.save("{@folder}/slips.txt", slip.all(@desk.value, @results.value))
 }
 
+// Slips from an earlier run are out of date if the folder was edited since. Returns whether there
+// were any such slips.
+pub fn Store.remove_stale_slips(self) -> Bool {
+  claim never uses files except [files.read, io.remove]
+
+  file: Path = "{@folder}/slips.txt"
+  written = io.read(file) catch io.Error { reason: :missing, .. } { return false }
+  if written == slip.all(@desk.value, @results.value).bytes { return false }
+
+  io.remove(file)
+  true
+}
+
 fn Store.replace_desk(edit self, take desk: Frozen<Desk>) {
   claim if fails { identical(self, old self) }
   claim if succeeds {

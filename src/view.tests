@@ -258,6 +258,14 @@ test "w writes every solver's slip to a file" {
   expect judge.press("w").contains("The slips weren't written")
 }
 
+test "the judge is warned of slips that can't be checked" {
+  var judge = judge_at([add("Ann", "")])
+  _ = judge.press("w")
+  Fs.denied = ["cup/slips.txt"]
+  judge.app.remove_stale_slips()
+  expect judge.press("").contains("Don't print slips.txt")
+}
+
 test "no keys or screen size make the view panic" (choices: List<u8>, columns: u8, rows: u8) {
   keys = [
     "\r",
