@@ -174,6 +174,12 @@ test "the standings show each paper's own place, time, errors and score, best fi
   expect rows[0].contains("Doubts (1)") and rows[0].contains("Prizes (2/3)")
 }
 
+test "the list of papers shows all of a long time and a large score" {
+  io.save("cup/puzzle.txt", "minutes: 120\npoints per word: 10000\nCAT\nU#O\nPOP")
+  var judge = judge_at([add("Ann", "?", 6100)])
+  expect rows_of(judge.press(""))[3].starts_with("Ann 101:40 20425–40600 ")
+}
+
 test "a ruling goes to the doubt that's selected, and the list has the whole queue" {
   var judge = judge_at([add("Ann", "X... .... .... ...?"), add("Bo", "?..."), add("Cy", "", 660)])
   rows = rows_of(judge.press("2"))
