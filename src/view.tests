@@ -2,7 +2,7 @@
 import io
 import ./desk { Change }
 import ./examples { accept, add, paper_of }
-import ./paper { Paper }
+import ./paper { Paper, time_text }
 import ./store { Store }
 
 with Fs, Disk, FileInfo, FileControl = examples.disk_with_puzzle()
@@ -178,6 +178,23 @@ test "the list of papers shows all of a long time and a large score" {
   io.save("cup/puzzle.txt", "minutes: 120\npoints per word: 10000\nCAT\nU#O\nPOP")
   var judge = judge_at([add("Ann", "?", 6100)])
   expect rows_of(judge.press(""))[3].starts_with("Ann 101:40 20425–40600 ")
+}
+
+test "with room on the screen, both tables show any time and score in full" (
+  times: [u32; 2],
+  per_word: u32,
+) {
+  io.save("cup/puzzle.txt", "minutes: 0\npoints per word: {per_word}\nCAT")
+  var judge = judge_at([add("Ann", "X", times[0]), add("Bo", "?", times[1])], size: (120, 24))
+  (ann, bo) = (time_text(times[0]), time_text(times[1]))
+  best = Int(per_word) + 150
+
+  papers = rows_of(judge.press(""))
+  expect papers[3].starts_with("Ann {ann} 0") and papers[4].starts_with("Bo {bo} 0–{best}")
+
+  standings = rows_of(judge.press("4"))
+  expect standings.any(row => row.ends_with("Ann {ann} 1 0"))
+  expect standings.any(row => row.ends_with("Bo {bo} 0–1 0–{best}"))
 }
 
 test "a ruling goes to the doubt that's selected, and the list has the whole queue" {
