@@ -140,7 +140,7 @@ test "whatever fails, a paper that was shown as filed is kept" with scenarios {
     power_loss()
     reopened = open_desk()
     for solver in filed {
-      expect shows(reopened, "{solver}                 10:00       160")
+      expect shows(reopened, "{solver}                     10:00   160")
     }
   })
 }

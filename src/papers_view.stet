@@ -11,8 +11,8 @@ import ./wording
 
 const columns = [
   ui.TableColumn { title: "Solver" },
-  ui.TableColumn { title: "Time", width: :fixed(5), align: :right },
-  ui.TableColumn { title: "Score", width: :fixed(9), align: :right },
+  ui.TableColumn { title: "Time", width: :fit, align: :right },
+  ui.TableColumn { title: "Score", width: :fit, align: :right },
 ]
 
 pub fn show(edit app: App) {

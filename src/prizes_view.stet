@@ -7,11 +7,11 @@ import ./results { Award, Certainty }
 import ./wording
 
 const columns = [
-  ui.TableColumn { title: "Place", width: :fixed(9), align: :right },
+  ui.TableColumn { title: "Place", width: :fit, align: :right },
   ui.TableColumn { title: "Solver" },
-  ui.TableColumn { title: "Time", width: :fixed(6), align: :right },
-  ui.TableColumn { title: "Errors", width: :fixed(7), align: :right },
-  ui.TableColumn { title: "Score", width: :fixed(11), align: :right },
+  ui.TableColumn { title: "Time", width: :fit, align: :right },
+  ui.TableColumn { title: "Errors", width: :fit, align: :right },
+  ui.TableColumn { title: "Score", width: :fit, align: :right },
 ]
 
 // A longer list of names ends with a count, so that it fits on a line.
