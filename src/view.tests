@@ -120,6 +120,12 @@ test "a grid that's too large for the screen scrolls to the cursor" {
   expect screen.contains(" 4 ███ S ") and not screen.contains(" C ")
 }
 
+test "a wide letter keeps both of its brackets on a tall grid" {
+  io.save("cup/puzzle.txt", "minutes: 5\n" + "ねこねこ\n".repeat(13))
+  var judge = judge_at([])
+  expect judge.press("nAnn\r1\rいぬ").contains("[い][ぬ]")
+}
+
 test "a prize is settled once every paper is in and its doubts are ruled" {
   var judge = judge_at([add("Ann", "?", 540), add("Bo", "")])
   expect judge.press("4").contains("First   in doubt     between Bo and Ann")
