@@ -126,6 +126,18 @@ test "a wide letter keeps both of its brackets on a tall grid" {
   expect judge.press("nAnn\r1\rいぬ").contains("[い][ぬ]")
 }
 
+test "in either size of square, any mix of wide and narrow letters is drawn whole" (
+  are_wide: [(Bool, Bool); 3],
+) {
+  solution = are_wide.map(((is_wide, _)) => if is_wide { "ね" } else { "A" }).join("")
+  written = are_wide.map(((_, is_wide)) => if is_wide { "한" } else { "X" })
+  io.save("cup/puzzle.txt", "minutes: 5\n" + "{solution}#\n".repeat(each(2, 13)))
+
+  var judge = judge_at([add("Ann", written.join(""))])
+  drawn = written.map(letter => "[{letter}]").join("")
+  expect judge.press("\r").replace(" ", "").contains("│1{drawn}█")
+}
+
 test "a prize is settled once every paper is in and its doubts are ruled" {
   var judge = judge_at([add("Ann", "?", 540), add("Bo", "")])
   expect judge.press("4").contains("First   in doubt     between Bo and Ann")
