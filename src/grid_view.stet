@@ -1,4 +1,5 @@
 // Draws a paper on the grid. Each kind of square has its own brackets, for screens with no color.
+import unicode
 import extra/term_ui as ui
 import extra/tui { Color, Event, Frame, Style }
 import ./grid { Grid, Square }
@@ -34,7 +35,7 @@ pub fn show(
   ui.canvas((edit frame) => {
     // A large square has a line above its letter for the clue number.
     is_large = margin + grid.columns * 4 <= frame.columns and 1 + grid.rows * 2 <= frame.rows
-    (width, height) = if is_large { (4, 2) } else { (3, 1) }
+    (width, height) = if is_large { (4, 2) } else { (2 + letter_width(key, paper), 1) }
     (top, bottom) = window(focus / grid.columns, grid.rows, (frame.rows - 1) / height)
     (left, right) = window(focus % grid.columns, grid.columns, (frame.columns - margin) / width)
 
@@ -70,7 +71,8 @@ pub fn show(
           }
         }
 
-        frame.put(x, y, "{look.left}{symbol(key, paper, square)}{look.right}".pad_end(width), style)
+        cell = "{look.left}{symbol(key, paper, square)}{look.right}"
+        frame.put(x, y, unicode.pad_end(cell, width), style)
         if is_large {
           number = if grid.number_at(square) is some(printed) { "{printed}" } else { "" }
           frame.put(x, y - 1, number.pad_end(width), Style { ..style, dim: not is_cursor })
@@ -78,6 +80,16 @@ pub fn show(
       }
     }
   })
+}
+
+// Returns the columns that the widest letter on the paper takes.
+fn letter_width(key: AnswerKey, paper: Paper) -> Int {
+  grid = key.puzzle.grid
+  for square in 0..grid.letters.size {
+    if grid.is_open(square) and unicode.char_width(symbol(key, paper, square)) > 1 { return 2 }
+  }
+
+  1
 }
 
 // Returns the rows or columns to draw, which have the cursor's in the middle if they don't all fit.
