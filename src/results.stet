@@ -46,6 +46,12 @@ pub fn Results.of(desk: Desk) -> Results {
       and standing.best.total() == scoring.worth(desk.key, desk.papers[index].value, :best)
   }
 
+  // Its words, its letter errors and each part of its score are right too.
+  claim every index, standing in result.standings {
+    scoring.is_account_of(standing.worst, desk.key, desk.papers[index].value, :worst)
+      and scoring.is_account_of(standing.best, desk.key, desk.papers[index].value, :best)
+  }
+
   // However the open doubts are ruled, a paper's score and place are within what's shown.
   claim every index, standing in result.standings { is_borne_out(desk, standing, index) }
 

@@ -65,8 +65,7 @@ pub data Score {
 pub fn Score.total(self) -> Int { @word_points + @time_points - @penalty + @perfect_points }
 
 pub fn AnswerKey.score(self, paper: Paper, outlook: Outlook) -> Score {
-  claim result.letter_errors == wrong_square_count(self, paper, outlook)
-  claim result.complete_words == unspoiled_word_count(self, paper, outlook)
+  claim is_account_of(result, self, paper, outlook)
   claim result.total() == worth(self, paper, outlook)
 
   tally(@puzzle, @wrong_squares(paper, outlook), paper.seconds)
@@ -127,6 +126,18 @@ pub spec fn points_for(puzzle: Puzzle, words: Int, errors: Int, seconds: Int) ->
 pub spec fn worth(key: AnswerKey, paper: Paper, outlook: Outlook) -> Int {
   words = unspoiled_word_count(key, paper, outlook)
   points_for(key.puzzle, words, wrong_square_count(key, paper, outlook), paper.seconds)
+}
+
+// Whether each figure that explains a score is right, and not just their sum.
+pub spec fn is_account_of(score: Score, key: AnswerKey, paper: Paper, outlook: Outlook) -> Bool {
+  rates = key.puzzle.rates
+  score.letter_errors == wrong_square_count(key, paper, outlook)
+    and score.complete_words == unspoiled_word_count(key, paper, outlook)
+    and score.minutes_left == max(key.puzzle.minutes - Int(paper.seconds).ceil_div(60), 0)
+    and score.word_points == score.complete_words * rates.word
+    and score.time_points == score.minutes_left * rates.minute
+    and score.penalty == min(score.letter_errors * rates.letter_error, score.time_points)
+    and score.perfect_points == if score.letter_errors == 0 { rates.perfect_grid } else { 0 }
 }
 
 // The letter that a paper is known to have in a square.
