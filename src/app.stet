@@ -56,6 +56,13 @@ pub fn App.change(edit self, change: Change, description: Str) -> Bool {
   claim result == (@notice is some(:done(_)))
   claim if result { Store.apply returned _ } else { identical(@store, old @store) }
 
+  // It's this change that's made, and only the store can turn it down.
+  claim if result {
+    identical(@store.desk.value, (old self).store.desk.value.after(change))
+  } else {
+    Store.apply(change: change) failed _
+  }
+
   @store.apply(change, description) catch e {
     @notice = :problem(match e {
       Refusal(refusal) => refusal.message
@@ -74,7 +81,7 @@ pub fn App.undo(edit self) {
   claim if @notice is some(:done(_)) {
     Store.undo returned some(_)
   } else {
-    identical(@store, old @store)
+    identical(@store, old @store) and (Store.undo failed _ or Store.undo returned none)
   }
 
   undone = @store.undo() catch e {

@@ -90,6 +90,8 @@ spec fn has_all_of(saved: Saved, desk: Desk) -> Bool {
     and every index, paper in saved.papers { identical(paper, desk.papers[index].value) }
 }
 
+spec fn has_disk_failed() -> Bool { io.remove failed _ or io.save failed _ }
+
 // `description` is what `undo` will return.
 pub fn Store.apply(edit self, change: Change, description: Str) {
   claim if fails { identical(self, old self) }
@@ -106,6 +108,11 @@ pub fn Store.apply(edit self, change: Change, description: Str) {
     last save(desk: saved) returned _ and identical(saved, @desk.value)
   }
 
+  // Only the desk's rules or the disk can stop it.
+  claim if fails {
+    (old self).desk.value.after(change) fails _ or has_disk_failed()
+  }
+
   before = @desk
   @replace_desk(Frozen.of(@desk.value.after(change)))
   @earlier.push(Version { desk: before, description })
@@ -113,6 +120,7 @@ pub fn Store.apply(edit self, change: Change, description: Str) {
 
 // Takes back the latest change since the desk was opened, and returns its description.
 pub fn Store.undo(edit self) -> Text? {
+  claim if fails { has_disk_failed() }
   claim if fails or (old @earlier).is_empty() { identical(self, old self) }
   claim if succeeds and (old @earlier).last() is some(version) {
     result == version.description
@@ -146,7 +154,7 @@ pub fn Store.remove_stale_slips(self) -> Bool {
 }
 
 fn Store.replace_desk(edit self, take desk: Frozen<Desk>) {
-  claim if fails { identical(self, old self) }
+  claim if fails { identical(self, old self) and has_disk_failed() }
   claim if succeeds {
     identical(@desk, old desk)
       and identical(@earlier, old @earlier)
@@ -168,6 +176,7 @@ fn Store.replace_desk(edit self, take desk: Frozen<Desk>) {
 // A save can fail once the new file is in place. The screen goes on showing `previous`, so that's
 // put back, or the next run would lack a paper whose removal was refused.
 fn save(file: Path, desk: Desk, previous: Desk) {
+  claim if fails { has_disk_failed() }
   claim if succeeds {
     last io.save(_, contents, is_durable) returned _ and is_durable and is_file_of(contents, desk)
   }
