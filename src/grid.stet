@@ -92,6 +92,9 @@ fn Grid.find_words(self) -> List<Word> {
 }
 
 pub fn Grid.is_open(self, square: Square) -> Bool {
+  // The desk's checks and its claims both call this, so it needs a claim of its own.
+  claim result == (@letters.get(square) is some(some(_)))
+
   square < @letters.size and @letters[square] is not none
 }
 

@@ -84,7 +84,8 @@ spec fn is_file_of(contents: [u8], desk: Desk) -> Bool {
 }
 
 spec fn has_all_of(saved: Saved, desk: Desk) -> Bool {
-  saved.alternatives == desk.key.alternatives
+  saved.solution == desk.key.puzzle.grid.lines()
+    and saved.alternatives == desk.key.alternatives
     and saved.has_every_paper == desk.has_every_paper
     and saved.papers.size == desk.papers.size
     and every index, paper in saved.papers { identical(paper, desk.papers[index].value) }
