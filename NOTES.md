@@ -1,5 +1,15 @@
 # Notes
 
+## Open questions
+- Are "Ann Lee" with one space and with two the same solver? Today they're two, so a paper that's
+  entered both ways can take two prizes. A no-break space or an invisible character does the same.
+  If they were one, a saved desk that has both would have to be mended before it opened.
+- Are there puzzles in Turkish, or with ẞ? Today i and ı both become I, and ß stays ß, so typing i
+  for İ or ß for ẞ makes a letter error. Typing the capital itself works. The alternative is a
+  setting for the puzzle's language.
+- If COT and COG are both accepted, should a slip with COT mention COG? Today it says "You have just
+  part of it", though that cost nothing. It could say so only where that part is counted wrong.
+
 ## Rules that must always hold
 1. A wrong square counts once as a letter error, and spoils each word that passes through it.
 2. An alternative is accepted only as a whole. Part of one earns nothing.
@@ -44,7 +54,8 @@
 - Filing a new paper takes back "every paper is in". Correcting or removing one doesn't.
 - A solver has one paper. Names that differ only in case are the same solver.
 - A paper over the time limit is pointed out, and scored with no time bonus.
-- A square holds one letter, of any alphabet. Digits and squares with several letters aren't supported.
+- A square holds one letter, of any alphabet. Digits and squares with several letters aren't supported,
+  and a grid is refused if an accent is stored apart from its letter.
 - A word is two or more squares in a line, and every letter of the grid has to be in one.
 - Once there are papers or alternatives, the desk won't open with a different grid. The other
   settings may change between runs, and the papers are rescored by them.
