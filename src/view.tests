@@ -7,6 +7,7 @@ import ./store { Store }
 
 with Fs, Disk, FileInfo, FileControl = examples.disk_with_puzzle()
 
+const up = "\x1b[A"
 const down = "\x1b[B"
 const right = "\x1b[C"
 const escape = "\x1b"
@@ -354,4 +355,71 @@ test "a change that may be in the file isn't called unsaved, and the next save c
   Fs.syncs_before_failure = none
   _ = judge.press("4c")
   expect Store.open("cup").desk.papers.size == 1
+}
+
+// Each of these looks like "Ann Lee", apart from its case or spacing.
+const ann_lee_again: List<Text> = ["ann  lee", "Ann\u{a0}Lee", "Ann \u{200b} Lee"]
+
+fn judge_with_ann_lee() -> Judge {
+  judge_at([add("Ann Lee", "", 300), add("Bo", "", 360), add("Cy", "", 420)])
+}
+
+fn Judge.scores(self) -> List<Int> { @app.store.results.standings.map(each => each.worst.total()) }
+
+test "spacing or an invisible character doesn't get a solver a second prize" {
+  var judge = judge_with_ann_lee()
+  for name in ann_lee_again {
+    for start in ["n", "{down}e\x15"] {
+      expect judge.press("{start}{name}\r\x155\r").contains("That solver already has a paper.")
+      _ = judge.press("{escape}{up}")
+    }
+  }
+
+  expect judge.press("n\u{200b}\r5\r").contains("A paper needs a solver's name or number.")
+  expect rows_of(judge.press("{escape}4c"))[2..5]
+    == ["First settled Ann Lee", "Second settled Bo", "Third settled Cy"]
+  expect judge.scores() == [480, 455, 430]
+}
+
+test "a search finds a solver however the name is spaced" {
+  var judge = judge_with_ann_lee()
+  _ = judge.press("{down}/{ann_lee_again[each(0..3)]}\r")
+  expect judge.app.paper == 0 and judge.app.mode is :browsing
+}
+
+test "a solver's own name can be respaced, and a name with no space is another solver's" {
+  var judge = judge_with_ann_lee()
+  _ = judge.press("e\x15Ann  Lee\r\rnAnnLee\r5\r\r")
+  expect judge.papers().map(paper => paper.solver) == ["Ann  Lee", "Bo", "Cy", "AnnLee"]
+}
+
+// Opens a desk that was saved when spacing and invisible characters still told solvers apart.
+fn judge_at_old_desk(second_name: Str) -> Judge {
+  io.save(
+    "cup/desk.json",
+    `{"solution":["CAT#","ARE#","BEND","##SO"],"alternatives":[],"papers":[`
+      + `{"solver":"Ann Lee","seconds":300,"marks":[]},`
+      + `{"solver":"NAME","seconds":300,"marks":[]},`.replace("NAME", second_name)
+      + `{"solver":"Bo","seconds":360,"marks":[]}],"has_every_paper":false}`,
+  )
+  judge_at([])
+}
+
+test "a desk that was saved with a solver twice, or with an invisible name, still works" {
+  var judge = judge_at_old_desk(each("Ann  Lee", "Ann\u{200b} Lee", "\u{200b}", ` Ann\t Lee `))
+  expect judge.scores() == [480, 480, 455]
+  expect judge.press("nCy\r7\r\r").contains("Filed the paper of Cy.")
+
+  _ = judge.press("{up}{up}e\r\x158\r")
+  expect judge.scores() == [480, 405, 455, 430]
+  expect judge.press("nAnn   Lee\r5\r").contains("That solver already has a paper.")
+  expect judge.press("{escape}e\x15Ann   Lee\r\r").contains("That solver already has a paper.")
+
+  _ = judge.press("{escape}\rx\r")
+  expect judge.scores() == [480, 210, 455, 430]
+  papers = judge.papers()
+  expect judge.press("e\x15Di\r\r").contains("Set Di at 8:00.")
+  expect judge.press("uxy").contains("Removed the paper of") and judge.scores() == [480, 455, 430]
+  _ = judge.press("u")
+  expect judge_at([]).papers() == papers
 }
