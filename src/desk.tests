@@ -1,3 +1,4 @@
+import random
 import ./examples { accept, add, alternative_of, desk_after, paper_of }
 import ./scoring { Entry }
 
@@ -47,4 +48,70 @@ test "a late paper reopens the entries, and a correction doesn't" {
   closed = desk_after([add("Ann", ""), :close_entries])
   expect closed.after(:correct_paper(0, paper_of("X"))).has_every_paper
   expect not closed.after(each(add("Bo", ""), :reopen_entries)).has_every_paper
+}
+
+// These are different solvers, and the first is no name at all.
+const solvers: List<Text> = ["", "Zoë Lee", "ZoëLee", "Zoe Lee", "Z oë Lee", "12"]
+const spaces = " \t\n\u{85}\u{a0}\u{2003}\u{2028}\u{202f}\u{3000}"
+const invisibles = "\u{ad}\u{34f}\u{200b}\u{200d}\u{202e}\u{2060}\u{3164}\u{fe0f}\u{feff}\u{e0041}"
+
+fn draw_run(edit rng: random.Rng, chars: Str, count: Int) -> Text {
+  choices = chars.char_list()
+  List.filled_by(count, _ => "{choices[rng.below(choices.size)]}").join("")
+}
+
+// Returns one of the ways to type this name.
+fn draw_spelling(edit rng: random.Rng, name: Str) -> Text {
+  var spelling = draw_run(edit rng, spaces + invisibles, rng.below(3))
+  for char in (if rng.chance(0.5) { unicode.nfd(name) } else { copy name }).chars {
+    if char == ' ' {
+      spelling.add(draw_run(edit rng, spaces, 1))
+      spelling.add(draw_run(edit rng, spaces + invisibles, rng.below(3)))
+    } else {
+      spelling.push_char(if rng.chance(0.3) { unicode.upper_char(char) } else { char })
+      spelling.add(draw_run(edit rng, invisibles, Int(rng.chance(0.2))))
+    }
+  }
+
+  spelling + draw_run(edit rng, spaces + invisibles, rng.below(3))
+}
+
+test "however names are typed, one is refused just if it's empty or another paper's" (seed: u64) {
+  var rng = random.new(seed)
+
+  // A saved desk may already have a solver twice, or a name that can't be seen.
+  var owners = List.filled_by(rng.below(4), _ => rng.below(solvers.size))
+  saved = List.filled_by(owners.size, index => {
+    Frozen.of(paper_of("", solver: solvers[owners[index]] + "\u{200b}".repeat(index + 1)))
+  })
+
+  var desk = Desk.new(AnswerKey { puzzle: examples.small_puzzle() }, saved, false)
+
+  for _ in 0..12 {
+    owner = rng.below(solvers.size)
+    name = draw_spelling(edit rng, solvers[owner])
+    index = rng.below(owners.size + 1)
+    is_new = index == owners.size
+    if not is_new {
+      kept = copy desk.papers[index].solver
+      desk = desk.after(:correct_paper(index, paper_of("X", 60, kept)))
+      if unicode.trim(name) == unicode.trim(kept) { continue }
+    }
+
+    change: Change = if is_new {
+      add(name, "")
+    } else {
+      :correct_paper(index, paper_of("", 0, name))
+    }
+
+    if owner == 0 {
+      expect desk.after(change) fails :no_name
+    } else if owners[..index].has(owner) or (not is_new and owners[index + 1..].has(owner)) {
+      expect desk.after(change) fails :name_taken
+    } else {
+      desk = desk.after(change)
+      expect desk.papers[index].solver == name
+      if is_new { owners.push(owner) } else { owners[index] = owner }
+    }
+  }
 }
