@@ -1,9 +1,6 @@
 # Notes
 
 ## Open questions
-- Are "Ann Lee" with one space and with two the same solver? Today they're two, so a paper that's
-  entered both ways can take two prizes. A no-break space or an invisible character does the same.
-  If they were one, a saved desk that has both would have to be mended before it opened.
 - Are there puzzles in Turkish, or with ẞ? Today i and ı both become I, and ß stays ß, so typing i
   for İ or ß for ẞ makes a letter error. Typing the capital itself works. The alternative is a
   setting for the puzzle's language.
@@ -20,6 +17,8 @@
 6. A solver's slip adds up to the score that they're ranked by.
 7. Nothing that the desk shows as filed or ruled is lost, even in a crash.
 8. When a slip says "which you have", the paper has every word and letter that the sentence names.
+9. No new paper or change of name gives a solver a second paper.
+10. A desk that an earlier version opened still opens, with the same papers, scores and prizes.
 
 ## Other rules
 - The default points are 10 a word, 25 a minute, 25 a letter error and 150 for a perfect grid. A
@@ -52,7 +51,14 @@
   saves makes the file agree with the screen.
 - A desk won't open if the disk reports an error as `desk.json` is made safe against a power cut.
 - Filing a new paper takes back "every paper is in". Correcting or removing one doesn't.
-- A solver has one paper. Names that differ only in case are the same solver.
+- Two names are the same solver if they differ only in case, in how an accent is stored, in invisible
+  characters (Unicode's default-ignorable ones) or in spacing. With the invisible characters left
+  out, a run of white space is one space, and space at either end is none. A name that's then empty
+  is no name. Find compares in the same way, and lists a whole name first. A name is kept as it was
+  typed, less the space at its ends.
+- A saved desk may have a solver twice, under names that differ in spacing or invisible characters,
+  or a name that's only invisible characters. Those papers count, and every change works on them and
+  can be undone. But any new name for one, even a change of case, has to be free.
 - A paper over the time limit is pointed out, and scored with no time bonus.
 - A square holds one letter, of any alphabet. Digits and squares with several letters aren't supported,
   and a grid is refused if an accent is stored apart from its letter.

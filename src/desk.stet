@@ -2,7 +2,7 @@
 // kept here, so no ruling can leave one behind.
 import unicode
 import ./grid { Grid, Square }
-import ./paper { Paper }
+import ./paper { Paper, solver_key }
 import ./puzzle { Puzzle }
 import ./scoring { Alternative, AnswerKey }
 
@@ -42,7 +42,8 @@ pub fn Desk.empty(puzzle: Puzzle) -> Desk {
   Desk { key: AnswerKey { puzzle }, papers: [], has_every_paper: false }
 }
 
-// Each change and each saved desk comes through here, so they all meet the same checks.
+// Each change and each saved desk comes through here, so they all meet the same checks. The check
+// on names is weaker than `check_name`, since a desk may have been saved with a solver in it twice.
 pub fn Desk.new(
   take key: AnswerKey,
   take papers: List<Frozen<Paper>>,
@@ -94,15 +95,31 @@ pub fn Desk.after(self, change: Change) -> Desk {
     }
   }
 
+  // No change gives a solver a second paper. Two papers are one solver's only if they already were.
+  claim if succeeds and change is :add_paper(_) | :correct_paper(_, _) {
+    every i, a in result.papers {
+      every j, b in result.papers {
+        if i != j and solver_key(a.solver) == solver_key(b.solver) {
+          i < @papers.size
+            and j < @papers.size
+            and keeps_name(@papers[i].value, a.value)
+            and keeps_name(@papers[j].value, b.value)
+        }
+      }
+    }
+  }
+
   // No fair change is refused. In particular, a doubt can always be ruled.
   claim match change {
     :rule(index, square, _) => succeeds == (@papers[index].marks.get(square) is some(:doubtful))
     :add_paper(paper) => succeeds
       == (is_valid_paper(@key.puzzle.grid, paper)
-        and every other in @papers { not is_same_solver(other.value, paper) })
+        and is_free_name(@papers, paper.solver, none)
+        and every other in @papers { not is_same_name(other.value, paper) })
     :correct_paper(index, paper) => succeeds
       == (is_valid_paper(@key.puzzle.grid, paper)
-        and every i, other in @papers { i == index or not is_same_solver(other.value, paper) })
+        and (keeps_name(@papers[index].value, paper) or is_free_name(@papers, paper.solver, index))
+        and every i, other in @papers { i == index or not is_same_name(other.value, paper) })
     :accept(alternative) => if is_valid_alternative(@key.puzzle.grid, alternative)
         and every other in @key.alternatives {
           not is_permutation(other.entries, alternative.entries)
@@ -129,12 +146,20 @@ pub fn Desk.after(self, change: Change) -> Desk {
   var key = @key, papers = @papers, has_every_paper = @has_every_paper
   match change {
     :add_paper(paper) => {
+      @check_name(paper.solver, none)
       papers.push(Frozen.of(paper))
 
       // If one paper was overlooked, there may be more.
       has_every_paper = false
     }
-    :correct_paper(index, paper) => papers[index] = Frozen.of(paper)
+    :correct_paper(index, paper) => {
+      // The name and time are edited together, which trims a name that's left alone.
+      if unicode.trim(paper.solver) != unicode.trim(@papers[index].solver) {
+        @check_name(paper.solver, index)
+      }
+
+      papers[index] = Frozen.of(paper)
+    }
     :remove_paper(index) => papers.remove(index)
     :rule(index, square, letter) => {
       var paper = papers[index].value
@@ -161,12 +186,23 @@ pub fn Desk.after(self, change: Change) -> Desk {
   Desk.new(key, papers, has_every_paper)
 }
 
+// Refuses a name that's empty, or whose solver has a paper other than the one at `own`.
+fn Desk.check_name(self, name: Str, own: Size?) {
+  claim succeeds == is_free_name(@papers, name, own)
+
+  wanted = solver_key(name)
+  if wanted.is_empty() { fail Refusal.no_name }
+  for index, paper in @papers {
+    if own != some(index) and solver_key(paper.solver) == wanted { fail Refusal.name_taken }
+  }
+}
+
 // The rest of this file states what a desk may hold, and what each change does.
 
 spec fn are_valid_papers(grid: Grid, papers: [Frozen<Paper>]) -> Bool {
   every i in 0..papers.size {
     is_valid_paper(grid, papers[i].value)
-      and every j in 0..i { not is_same_solver(papers[j].value, papers[i].value) }
+      and every j in 0..i { not is_same_name(papers[j].value, papers[i].value) }
   }
 }
 
@@ -175,8 +211,18 @@ spec fn is_valid_paper(grid: Grid, paper: Paper) -> Bool {
     and every square, _ in paper.marks { grid.is_open(square) }
 }
 
-spec fn is_same_solver(a: Paper, b: Paper) -> Bool {
+spec fn is_same_name(a: Paper, b: Paper) -> Bool {
   unicode.name_key(a.solver) == unicode.name_key(b.solver)
+}
+
+spec fn keeps_name(before: Paper, after: Paper) -> Bool {
+  unicode.trim(after.solver) == unicode.trim(before.solver)
+}
+
+spec fn is_free_name(papers: [Frozen<Paper>], name: Str, own: Size?) -> Bool {
+  not solver_key(name).is_empty() and every i, paper in papers {
+    own == some(i) or solver_key(paper.solver) != solver_key(name)
+  }
 }
 
 spec fn are_valid_alternatives(grid: Grid, alternatives: [Alternative]) -> Bool {

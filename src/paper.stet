@@ -1,4 +1,5 @@
 // One solver's paper, as a judge has typed it in.
+import unicode
 import ./grid { Square }
 
 // What a square holds in place of the solution's letter.
@@ -14,6 +15,13 @@ pub type Mark =
 
 // A square with no mark holds the solution's letter.
 pub data Paper { solver: Text, seconds: u32, marks: Map<Square, Mark> = Map() }
+
+// Two names are the same solver if their keys are equal, and an empty key is no name. It ignores
+// case, spacing, invisible characters and how an accent is stored.
+pub fn solver_key(name: Str) -> Text {
+  visible = unicode.split_where(name, unicode.is_default_ignorable).join("")
+  unicode.name_key(unicode.words(visible).join(" "))
+}
 
 // How to count the doubts that are still open: against the solver, or for them.
 pub type Outlook = worst | best

@@ -1,11 +1,10 @@
 // The list of papers, with the selected solver's slip.
-import unicode
 import extra/term_ui as ui
 import extra/tui { Style }
 import ./app { App, Details, Search }
 import ./desk { Desk }
 import ./marking_view
-import ./paper { time_text }
+import ./paper { solver_key, time_text }
 import ./slip
 import ./wording
 
@@ -103,11 +102,13 @@ pub fn search_dialog(edit app: App) {
   app.mode = if is_done { :browsing } else { :finding(search) }
 }
 
-// The shortest names come first, so that a search for 12 finds solver 12 before solver 112.
+// The solver who's named in full comes first, and then the shortest names, so that a search for 12
+// finds solver 12 before solver 112.
 fn matching(desk: Desk, text: Str) -> List<Size> {
-  wanted = unicode.name_key(text)
+  wanted = solver_key(text)
+  keys = desk.papers.map(paper => solver_key(paper.solver))
   List
     .filled_by(desk.papers.size, index => Size(index))
-    .filter(index => unicode.name_key(desk.papers[index].solver).contains(wanted))
-    .sorted_by(index => desk.papers[index].solver.size)
+    .filter(index => keys[index].contains(wanted))
+    .sorted_by(index => (keys[index] != wanted, desk.papers[index].solver.size))
 }

@@ -387,6 +387,12 @@ test "a search finds a solver however the name is spaced" {
   expect judge.app.paper == 0 and judge.app.mode is :browsing
 }
 
+test "a search for a whole name finds that solver first, however it's padded" {
+  var judge = judge_at([add("112", ""), add("1\u{200b}2", "")])
+  _ = judge.press("/12\r")
+  expect judge.app.paper == 1
+}
+
 test "a solver's own name can be respaced, and a name with no space is another solver's" {
   var judge = judge_with_ann_lee()
   _ = judge.press("e\x15Ann  Lee\r\rnAnnLee\r5\r\r")
