@@ -123,3 +123,30 @@ test "the printed points add up to the score in the standings" (marks: [u8; 3], 
     lines(desk, found, 0)[3..8].map(line => line.words().last()?.to_int() else panic("no points"))
   expect printed[..4].sum() == printed[4] and printed[4] == found.standings[0].worst.total()
 }
+
+// What the slip says after the name of each alternative that it mentions.
+fn verdicts(desk: Desk, paper: Size) -> List<Text> {
+  lines(desk, Results.of(desk), paper)
+    .filter(line => line.starts_with("The editor accepted "))
+    .map(line => line.trim_prefix("The editor accepted ").replace(" at 1-Across", ""))
+}
+
+test "a slip speaks of part of an alternative only to explain an error" {
+  papers = [("Ann", ".O."), ("Ed", ".OG"), ("Bo", "..G"), ("Cy", ".OB"), ("Di", ".O?")]
+  desk = desk_after(
+    papers.map(((solver, picture)) => add(solver, picture, 300)) + [accept("COT"), accept("COG")]
+  )
+  expect Results.of(desk).standings.map(wording.points) == ["480", "480", "285", "250", "250–480"]
+
+  part = ", but only as a whole. You have just part of it."
+  depends = ". Whether you have all of it depends on a ruling."
+  expect verdicts(desk, 0) == ["COT, which you have."]
+  expect verdicts(desk, 1) == ["COG, which you have."]
+  expect verdicts(desk, 2) == ["COG{part}"]
+  expect verdicts(desk, 3) == ["COT{part}", "COG{part}"]
+  expect verdicts(desk, 4) == ["COT{depends}", "COG{depends}"]
+
+  ruled = desk.after(:rule(4, 2, 'G'))
+  expect wording.points(Results.of(ruled).standings[4]) == "480"
+  expect verdicts(ruled, 4) == ["COG, which you have."]
+}
