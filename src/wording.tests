@@ -116,7 +116,10 @@ fn has_all(written: [u8], needed: [u8]) -> Bool {
   List.filled_by(needed.size, at => needed[at] == '.' or needed[at] == written[at]).all(has => has)
 }
 
-test "a slip says \"which you have\" of exactly the alternatives that the paper has" (seed: u64) {
+// A paper and the accepted alternatives, as pictures, with the paper's slip.
+data Drawn { grid: Grid, written: List<u8>, alternatives: List<List<u8>>, slip: List<Text> }
+
+fn draw_slip(seed: u64) -> Drawn {
   var rng = random.new(seed)
   puzzle = Puzzle.parse("minutes: 15\n{grids[rng.below(grids.size)]}")
   solution = puzzle.grid.lines().join("")
@@ -127,20 +130,47 @@ test "a slip says \"which you have\" of exactly the alternatives that the paper 
   }
 
   written = draw_paper(edit rng, solution, alternatives)
+  printed = slip_of(puzzle, solution, written, alternatives, rng.below(solution.size))
+  Drawn { grid: puzzle.grid, written, alternatives, slip: printed }
+}
 
-  var said_to_have = List<List<u8>>()
-  for line in slip_of(puzzle, solution, written, alternatives, rng.below(solution.size)) {
+// Returns the alternatives that the slip names in a line with this phrase.
+fn Drawn.named_with(self, phrase: Str) -> List<List<u8>> {
+  var named = List<List<u8>>()
+  for line in @slip {
     sentence = line.strip_prefix("The editor accepted ") else continue
     name = sentence.cut('.').0.trim_suffix(", which you have").trim_suffix(", but only as a whole")
-    named = read_name(puzzle.grid, name)
-    if sentence.contains("which you have") {
-      expect has_all(written, named)
-      said_to_have.push(named)
-    }
-
-    // Whatever the slip says of it, a name asks for no more and no less than the editor typed.
-    expect alternatives.has(named)
+    if line.contains(phrase) { named.push(read_name(@grid, name)) }
   }
 
-  expect said_to_have == alternatives.filter(other => has_all(written, other))
+  named
+}
+
+test "a slip says \"which you have\" of exactly the alternatives that the paper has" (seed: u64) {
+  drawn = draw_slip(seed)
+  expect drawn.named_with("which you have")
+    == drawn.alternatives.filter(other => has_all(drawn.written, other))
+
+  // Whatever the slip says of it, a name asks for no more and no less than the editor typed.
+  expect drawn.named_with("The editor").all(named => drawn.alternatives.has(named))
+}
+
+test "a slip says \"just part of it\" exactly where it lists a letter of that part as an error" (
+  seed: u64,
+) {
+  drawn = draw_slip(seed)
+  squares = List.filled_by(drawn.written.size, square => Size(square))
+  errors = squares.filter(square => drawn.slip.any(line => {
+    line.starts_with("At {drawn.grid.position_name(square)}:") and line.contains("in place of")
+  }))
+
+  undecided = drawn.alternatives.filter(other => {
+    not has_all(drawn.written, other)
+      and squares.all(at => other[at] == '.' or [other[at], '?'].has(drawn.written[at]))
+  })
+
+  expect drawn.named_with("depends on a ruling") == undecided
+  expect drawn.named_with("just part of it") == drawn.alternatives.filter(other => {
+    errors.any(square => drawn.written[square] == other[square]) and not undecided.has(other)
+  })
 }
