@@ -4,8 +4,6 @@
 - Are there puzzles in Turkish, or with ẞ? Today i and ı both become I, and ß stays ß, so typing i
   for İ or ß for ẞ makes a letter error. Typing the capital itself works. The alternative is a
   setting for the puzzle's language.
-- If COT and COG are both accepted, should a slip with COT mention COG? Today it says "You have just
-  part of it", though that cost nothing. It could say so only where that part is counted wrong.
 
 ## Rules that must always hold
 1. A wrong square counts once as a letter error, and spoils each word that passes through it.
@@ -19,6 +17,7 @@
 8. When a slip says "which you have", the paper has every word and letter that the sentence names.
 9. No new paper or change of name gives a solver a second paper.
 10. A desk that an earlier version opened still opens, with the same papers, scores and prizes.
+11. A slip says "just part of it" only if a letter of that part is counted as an error on that slip.
 
 ## Other rules
 - The default points are 10 a word, 25 a minute, 25 a letter error and 150 for a perfect grid. A
@@ -34,6 +33,8 @@
   slips, the list of accepted answers and the messages all use that name.
 - A word that an alternative spans only in part isn't in its name. If the alternative changes that
   word, the Answers screen shows what it becomes, under the name.
+- A slip mentions an alternative that the paper has, or may have after a ruling. It mentions any other
+  only if the paper has a letter that it changes, in a square that's wrong in the points it's sure of.
 - An open doubt counts as a wrong square in the points that a paper is sure of, and the standings
   are listed by those points.
 - The queue errs toward asking. It has each doubt that's worth points on a paper that could pass a

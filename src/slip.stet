@@ -6,7 +6,7 @@ import ./grid { Square }
 import ./paper { Mark, Paper }
 import ./puzzle { Puzzle }
 import ./results { Results }
-import ./scoring { AnswerKey, Score }
+import ./scoring { Alternative, AnswerKey, Score }
 import ./wording
 
 // Returns the slip's lines, which aren't wrapped.
@@ -119,7 +119,7 @@ fn alternative_lines(key: AnswerKey, paper: Paper) -> List<Text> {
       section.push("{accepted}, which you have.")
     } else if key.has_whole(paper, alternative, :best) {
       section.push("{accepted}. Whether you have all of it depends on a ruling.")
-    } else if key.changes_in(alternative).any(entry => key.has_entry(paper, entry, :worst)) {
+    } else if explains_an_error(key, paper, alternative) {
       section.push("{accepted}, but only as a whole. You have just part of it.")
     }
   }
@@ -131,6 +131,14 @@ fn alternative_lines(key: AnswerKey, paper: Paper) -> List<Text> {
   }
 
   section
+}
+
+// Whether the paper has a letter that the alternative changes, in a square that's counted wrong.
+// Another alternative may have made that square right.
+fn explains_an_error(key: AnswerKey, paper: Paper, alternative: Alternative) -> Bool {
+  key.changes_in(alternative).any(entry => {
+    key.has_entry(paper, entry, :worst) and key.is_wrong(paper, entry.square, :worst)
+  })
 }
 
 fn square_lines(key: AnswerKey, paper: Paper) -> List<Text> {
