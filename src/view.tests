@@ -429,3 +429,24 @@ test "a desk that was saved with a solver twice, or with an invisible name, stil
   _ = judge.press("u")
   expect judge_at([]).papers() == papers
 }
+
+const long_names: List<Text> = [
+  "Margaret Okonkwo-Bell",
+  "Christopher Vanderbilt",
+  "Alexandra Fitzgerald",
+]
+
+test "a three-way tie shows every winner at 80 columns" {
+  var judge = judge_at(long_names.map(name => add(name, "", 300)))
+  screen = judge.press("4c")
+  expect screen.lines()[2..8].map(line => line.replace("│", "").trim_end() + "\n").join("") == """
+    First   settled      shared by Margaret Okonkwo-Bell, Christopher Vanderbilt
+                                   and Alexandra Fitzgerald
+    Second  settled      shared by Margaret Okonkwo-Bell, Christopher Vanderbilt
+                                   and Alexandra Fitzgerald
+    Third   settled      shared by Margaret Okonkwo-Bell, Christopher Vanderbilt
+                                   and Alexandra Fitzgerald
+
+    """
+  expect not screen.contains("…")
+}
