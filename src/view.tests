@@ -1,5 +1,7 @@
 // A Session runs the view with no terminal.
 import io
+import random
+import unicode
 import ./desk { Change }
 import ./examples { accept, add, paper_of }
 import ./paper { Paper, time_text }
@@ -449,4 +451,48 @@ test "a three-way tie shows every winner at 80 columns" {
 
     """
   expect not screen.contains("…")
+}
+
+test "at any width, a prize's names are all there, each line starting under the first" (seed: u64) {
+  var rng = random.new(seed)
+  io.save("cup/puzzle.txt", "minutes: 15\nprizes: Cup\nCAT")
+  parts = ["Al", "Okonkwo-Bell", "Zoë", "ねこ", "van der", "Vanderbilt"]
+  names = List.filled_by(2 + rng.below(4), index => {
+    List.filled_by(1 + rng.below(3), _ => parts[rng.below(parts.size)]).join(" ") + "{index}"
+  })
+
+  (picture, keys, start) = [
+    ("", "4c", "Cup  settled      shared by "),
+    ("", "4", "Cup  provisional  shared by "),
+    ("?", "4c", "Cup  in doubt     between "),
+  ][rng.below(3)]
+  columns = 55 + rng.below(60)
+  var judge = judge_at(names.map(name => add(name, picture)), size: (columns, 24))
+
+  lines = judge.press(keys).lines()[2..]
+  end = lines.find_where(line => line.starts_with("╰") or line.contains("No prize is"))
+  rows = lines[..end else panic("the list has no end")].map(line => line.replace("│", ""))
+  var shown = List<Text>()
+  for index, row in rows {
+    rest = row.strip_prefix(if index == 0 { copy start } else { " ".repeat(start.size) })
+    expect rest is some(text) and not text.starts_with(" ")
+    shown.push(row[start.size..].trim_end())
+  }
+
+  expected = match names.size {
+    2 => "{names[0]} and {names[1]}"
+    3 => "{names[0]}, {names[1]} and {names[2]}"
+    4 => "{names[..3].join(", ")} and 1 other"
+    else => "{names[..3].join(", ")} and 2 others"
+  }
+
+  expect shown.join("").replace(" ", "") == expected.replace(" ", "")
+
+  // The borders and the scroll bar take three columns.
+  room = columns - 3 - start.size
+  for name in names.first_items(3) {
+    expect shown.any(row => row.contains(name)) or unicode.display_width("and {name}") > room
+  }
+
+  expect (shown.size == 1) == (unicode.display_width(expected) <= room)
 }
