@@ -24,6 +24,9 @@
   puzzle can set others, unless a perfect paper would then score 2^63 points or more.
 - The earlier paper wins a tie. Papers level on both points and time share the prizes for the places
   that they cover, so two who tie at the top share first and second.
+- The prize list gives up to three names for a prize, and then a count of the others. Names that don't
+  fit go on to further lines, which start under the first name. A name is split only if it's too long
+  for a line of its own, with its comma or "and". A list that's too tall scrolls, after Tab.
 - A desk has one puzzle and one list of prizes. It doesn't add up several rounds, and has no divisions.
 - An alternative spans every square that the editor types, including those that agree with the
   solution. So accepting COT and CAB for CAT doesn't accept COB.

@@ -14,7 +14,7 @@ const columns = [
   ui.TableColumn { title: "Score", width: :fit, align: :right },
 ]
 
-// A longer list of names ends with a count, so that it fits on a line.
+// A longer list of names ends with a count.
 const max_names = 3
 
 table color_of(certainty: Certainty) -> Color {
@@ -58,7 +58,7 @@ fn prize_list(app: App) {
         style: Style { color: color_of(award.certainty) },
         width: :fixed(11),
       )
-      ui.label(winners(app, award), width: :fill)
+      winners(app, award)
     })
   }
 
@@ -69,18 +69,50 @@ fn prize_list(app: App) {
   }
 }
 
-fn winners(app: App, award: Award) -> Text {
+fn winners(app: App, award: Award) {
   ranked = app.store.results.ranking.filter(paper => award.papers.has(paper))
   var names: List<Text> =
     ranked.first_items(max_names).map(paper => app.store.desk.papers[paper].solver)
   if ranked.size > max_names { names.push((ranked.size - max_names).with_noun("other")) }
+  if ranked.is_empty() { names.push("nobody") }
 
-  if award.certainty is :in_doubt { return "between {wording.listed(names)}" }
-  match ranked.size {
-    0 => "nobody"
-    1 => names[0]
-    else => "shared by {wording.listed(names)}"
+  lead = if award.certainty is :in_doubt {
+    "between "
+  } else if ranked.size > 1 {
+    "shared by "
+  } else {
+    ""
   }
+
+  ui.row(width: :fill, () => {
+    ui.label(lead, width: :fixed(lead.size))
+    ui.with_size(height: :fit, (room, _) => {
+      for line in listed_in_lines(names, room) { ui.text(line) }
+    })
+  })
+}
+
+// As in "a, b and c", with lines that break only between names. A name that's wider than `room` has
+// a line of its own, which still has to be wrapped.
+fn listed_in_lines(names: [Text], room: Size) -> List<Text> {
+  var lines = List<Text>()
+  for index, name in names {
+    part: Text = if index + 2 < names.size {
+      "{name},"
+    } else if index + 1 == names.size and index > 0 {
+      "and {name}"
+    } else {
+      name
+    }
+
+    if edit lines.last() is some(line) and tui.display_width("{line} {part}") <= room {
+      line.add(" {part}")
+    } else {
+      lines.push(part)
+    }
+  }
+
+  lines
 }
 
 fn standings(edit app: App) {

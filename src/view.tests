@@ -496,3 +496,19 @@ test "at any width, a prize's names are all there, each line starting under the 
 
   expect (shown.size == 1) == (unicode.display_width(expected) <= room)
 }
+
+test "a lone winner's long name goes on to a second line, and an unclaimed prize is nobody's" {
+  var judge = judge_at([add(long_names.join(" "), "")])
+  expect rows_of(judge.press("4c"))[2..6] == [
+    "First settled Margaret Okonkwo-Bell Christopher Vanderbilt Alexandra",
+    "Fitzgerald",
+    "Second settled nobody",
+    "Third settled nobody",
+  ]
+}
+
+test "a prize list that's too tall scrolls to its last name" {
+  var judge = judge_at(long_names.map(name => add(name, "", 300)), size: (60, 24))
+  expect judge.press("4c").count("and Alexandra Fitzgerald") == 2
+  expect judge.press("\t{down}").count("and Alexandra Fitzgerald") == 3
+}
