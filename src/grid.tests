@@ -42,3 +42,7 @@ test "two neighboring letters are always in exactly one word" (open: [[Bool; 4];
     }
   }
 }
+
+expect Grid.parse(["CAQ\u{301}"]) fails BadGrid {
+  message: "row 1 has U+0301, which isn't a letter or a block",
+}

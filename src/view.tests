@@ -512,3 +512,14 @@ test "a prize list that's too tall scrolls to its last name" {
   expect judge.press("4c").count("and Alexandra Fitzgerald") == 2
   expect judge.press("\t{down}").count("and Alexandra Fitzgerald") == 3
 }
+
+test "a grid opens with its accent stored apart, and is the same grid with it joined" {
+  io.save("cup/puzzle.txt", "minutes: 5\nCAFE\u{301}")
+  var judge = judge_at([])
+  expect judge.app.store.desk.key.puzzle.grid.letters.size == 4
+  _ = judge.press("nAnn\r5\rcaf\u{e9}\rnBo\r5\rcafe\r")
+  expect judge.scores() == [160, 0]
+
+  io.save("cup/puzzle.txt", "minutes: 5\nCAF\u{c9}")
+  expect judge_at([]).scores() == [160, 0]
+}
