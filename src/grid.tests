@@ -46,3 +46,62 @@ test "two neighboring letters are always in exactly one word" (open: [[Bool; 4];
 expect Grid.parse(["CAQ\u{301}"]) fails BadGrid {
   message: "row 1 has U+0301, which isn't a letter or a block",
 }
+
+fn chars_where(is_wanted: fn(Char) -> Bool) -> List<Char> {
+  var chars = List<Char>()
+  for code in 0..=0x10ffff {
+    if Char.of(u32(code)) is some(char) and is_wanted(char) { chars.push(char) }
+  }
+
+  chars
+}
+
+fn is_mark(char: Char) -> Bool { unicode.category(char).label.starts_with("M") }
+
+// Returns what follows the A in a grid of one row.
+fn letters_after_a(row: Str) -> Text { Grid.parse(["A{row}"]).lines()[0][1..] }
+
+test "every letter that's stored whole is one square, and stays that letter" {
+  for letter in chars_where(unicode.is_letter) {
+    expect letters_after_a("{letter}") == "{unicode.upper_char(letter)}"
+  }
+
+  // Unicode would join these into a syllable, but they're letters and not accents.
+  expect letters_after_a("\u{1112}\u{1161}\u{11ab}") == "\u{1112}\u{1161}\u{11ab}"
+}
+
+test "every accented letter is the same square, however its accents are stored" {
+  for letter in chars_where(unicode.is_letter) {
+    apart = unicode.nfd("{letter}")
+    parts = apart.char_list()
+    if parts.size == 1 or not parts[1..].all(is_mark) { continue }
+
+    // Unicode has a few letters twice, and prefers one of each pair.
+    preferred = unicode.nfc(apart)
+    square = letters_after_a(if preferred.char_count() == 1 { preferred } else { "{letter}" })
+
+    for first in 1..parts.size {
+      start = "{parts[0]}{parts[first]}"
+      rest = (parts[1..first] + parts[first + 1..]).map(part => "{part}").join("")
+      for stored in [start + rest, unicode.nfc(start) + rest] {
+        if unicode.nfd(stored) == apart { expect letters_after_a(stored) == square }
+      }
+    }
+  }
+}
+
+test "any other accent or invisible character is refused by its code, in any row" {
+  spellings = Set.of(chars_where(unicode.is_letter).map(letter => unicode.nfd("{letter}")))
+  strays = chars_where(char => {
+    is_mark(char) or (unicode.is_default_ignorable(char) and not unicode.is_letter(char))
+  })
+
+  for stray in strays + ['\u{1}', '\u{1b}'] {
+    code = "U+{Int(stray).hex(4).upper_ascii()}, which isn't a letter or a block"
+    for before in ["", "E", "Q", "\u{c9}", "\u{915}", "E ", "#"] {
+      if spellings.has(unicode.nfd("{before}{stray}")) { continue }
+      expect Grid.parse(["{before}{stray}A"]) fails BadGrid { message: "row 1 has {code}" }
+      expect Grid.parse(["AB", "{before}{stray}A"]) fails BadGrid { message: "row 2 has {code}" }
+    }
+  }
+}
