@@ -1,9 +1,7 @@
 # Notes
 
 ## Open questions
-- Are there puzzles in Turkish, or with ẞ? Today i and ı both become I, and ß stays ß, so typing i
-  for İ or ß for ẞ makes a letter error. Typing the capital itself works. The alternative is a
-  setting for the puzzle's language.
+None.
 
 ## Rules that must always hold
 1. A wrong square counts once as a letter error, and spoils each word that passes through it.
@@ -64,8 +62,14 @@
   or a name that's only invisible characters. Those papers count, and every change works on them and
   can be undone. But any new name for one, even a change of case, has to be free.
 - A paper over the time limit is pointed out, and scored with no time bonus.
-- A square holds one letter, of any alphabet. Digits and squares with several letters aren't supported,
-  and a grid is refused if an accent is stored apart from its letter.
+- A square holds one letter, of any alphabet. Digits and squares with several letters aren't supported.
+- In puzzle.txt, a letter and the accents straight after it are one square, wherever Unicode has a
+  single letter for them. Any other accent is refused. A refused accent, invisible character or control
+  character is given by its code, as U+0301, even if it also makes its row too long.
+- A letter that's stored whole is never swapped for an equivalent. So Hangul that's stored as separate
+  jamo takes a square for each, and where Unicode has a letter twice, as with Greek ά, the second
+  (U+1F71) is another letter than the usual one (U+03AC), which is what α and an accent make.
+- On a grid, each key is one square, so an accented letter has to be typed as one character.
 - A word is two or more squares in a line, and every letter of the grid has to be in one.
 - Once there are papers or alternatives, the desk won't open with a different grid. The other
   settings may change between runs, and the papers are rescored by them.

@@ -1,5 +1,6 @@
 // The solution grid, and the numbered words in it.
 import unicode
+import ./accents
 
 // A square's position in reading order, from 0 at the top left.
 pub type Square = Size
@@ -34,12 +35,13 @@ pub fn letter_of(typed: Char) -> Char? {
 
 // Reads a line for each row, in which # or . is a block. Spaces between squares are ignored.
 pub fn Grid.parse(lines: [Str]) -> Grid {
-  rows = lines.map(line => line.char_list().filter(char => not char.is_space()))
+  rows = lines.map(line => accents.joined(line).filter(char => not char.is_space()))
   top = rows.first() else fail BadGrid { message: "there's no grid" }
 
   var letters = List<Char?>()
   for index, row in rows {
-    if row.size != top.size {
+    // A row with a stray accent may look the right length, so it's refused for the accent.
+    if row.size != top.size and not row.any(is_unseen_stray) {
       fail BadGrid {
         message: "row {index + 1} has {row.size.with_noun("square")}, but row 1 has {top.size}",
       }
@@ -47,7 +49,8 @@ pub fn Grid.parse(lines: [Str]) -> Grid {
 
     for char in row {
       if letter_of(char) is none and char is not '#' | '.' {
-        fail BadGrid { message: "row {index + 1} has {char}, which isn't a letter or a block" }
+        name = if is_unseen_stray(char) { "U+{Int(char).hex(4).upper_ascii()}" } else { "{char}" }
+        fail BadGrid { message: "row {index + 1} has {name}, which isn't a letter or a block" }
       }
 
       letters.push(letter_of(char))
@@ -65,6 +68,13 @@ pub fn Grid.parse(lines: [Str]) -> Grid {
   }
 
   grid
+}
+
+// Whether a character isn't a letter, and wouldn't show by itself in a message.
+fn is_unseen_stray(char: Char) -> Bool {
+  accents.is_accent(char)
+    or unicode.category(char) is :control | :format
+    or (unicode.is_default_ignorable(char) and not unicode.is_letter(char))
 }
 
 fn Grid.find_words(self) -> List<Word> {

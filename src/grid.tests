@@ -82,8 +82,9 @@ test "every accented letter is the same square, however its accents are stored" 
 
     for first in 1..parts.size {
       start = "{parts[0]}{parts[first]}"
-      rest = (parts[1..first] + parts[first + 1..]).map(part => "{part}").join("")
-      for stored in [start + rest, unicode.nfc(start) + rest] {
+      others = (parts[1..first] + parts[first + 1..]).map(part => "{part}")
+      (rest, backward) = (others.join(""), others.reversed().join(""))
+      for stored in [start + rest, start + backward, unicode.nfc(start) + rest] {
         if unicode.nfd(stored) == apart { expect letters_after_a(stored) == square }
       }
     }
@@ -104,4 +105,11 @@ test "any other accent or invisible character is refused by its code, in any row
       expect Grid.parse(["AB", "{before}{stray}A"]) fails BadGrid { message: "row 2 has {code}" }
     }
   }
+}
+
+expect letters_after_a("l\u{304}\u{323}") == "\u{1e38}"
+expect letters_after_a("\u{915}\u{93c}") == "\u{958}"
+
+expect Grid.parse(["AE\u{301}\u{302}"]) fails BadGrid {
+  message: "row 1 has U+0302, which isn't a letter or a block",
 }
