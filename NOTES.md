@@ -8,14 +8,17 @@ None.
 2. An alternative is accepted only as a whole. Part of one earns nothing.
 3. A ruling on an answer reaches every paper, whenever it was marked, and accepting one never costs
    a solver points.
-4. No prize is shown as settled while an unresolved square could change its winner.
-5. Every doubt that could change a prize is in the queue.
+4. No prize, in any list, is shown as settled while an unresolved square could change its winner.
+5. Every doubt that could change a prize, in any list, is in the queue.
 6. A solver's slip adds up to the score that they're ranked by.
 7. Nothing that the desk shows as filed or ruled is lost, even in a crash.
 8. When a slip says "which you have", the paper has every word and letter that the sentence names.
 9. No new paper or change of name gives a solver a second paper.
 10. A desk that an earlier version opened still opens, with the same papers, scores and prizes.
 11. A slip says "just part of it" only if a letter of that part is counted as an error on that slip.
+12. A division's prize goes only to papers in that division, and none of its papers is passed over for
+    one that did worse.
+13. Divisions never change a score, an overall place or an overall prize.
 
 ## Other rules
 - The default points are 10 a word, 25 a minute, 25 a letter error and 150 for a perfect grid. A
@@ -25,7 +28,18 @@ None.
 - The prize list gives up to three names for a prize, and then a count of the others. Names that don't
   fit go on to further lines, which start under the first name. A name is split only if it's too long
   for a line of its own, with its comma or "and". A list that's too tall scrolls, after Tab.
-- A desk has one puzzle and one list of prizes. It doesn't add up several rounds, and has no divisions.
+- A desk has one puzzle, and doesn't add up several rounds. Its lists of prizes are Overall and then
+  each division, in the puzzle's order. A paper can win in every list that it's in. Each prize is
+  settled, provisional or in doubt by itself, and the heading counts those of all the lists.
+- Divisions' names compare as solvers' names do, and are shown as the puzzle spells them now. The desk
+  won't open if one is empty, repeated, "Overall" or has a comma, or if a division has no prizes.
+- Divisions and their prizes may change between runs. But if a paper is in a division that's gone, the
+  desk won't open, and names it. A desk that was saved before there were divisions has no paper in any.
+- In the Divisions field, a whole name comes before the start of a longer one. Empty items and repeats
+  are ignored. Any other item that doesn't fit just one division is quoted and refused.
+- Changing a paper's divisions is a correction like any other.
+- After its overall place and prizes, a slip has the place and prizes in each of the paper's divisions.
+  There, and in the report on an alternative, a division's prize is named as in "Gold (Rookie)".
 - An alternative spans every square that the editor types, including those that agree with the
   solution. So accepting COT and CAB for CAT doesn't accept COB.
 - An alternative is named by exactly what a paper needs in order to have it. First comes each word
@@ -39,8 +53,11 @@ None.
 - An open doubt counts as a wrong square in the points that a paper is sure of, and the standings
   are listed by those points.
 - The queue errs toward asking. It has each doubt that's worth points on a paper that could pass a
-  rival for a prize, with the highest prize and then the largest stake first. A small doubt may drop
-  out once a larger one is ruled.
+  rival for a prize in any of its lists, once. Those for an overall prize come first, by the highest
+  overall prize and then the largest stake. The rest follow by the highest division prize at stake,
+  and then the largest stake. A small doubt may drop out once a larger one is ruled.
+- If the puzzle has divisions, the Doubts screen names each list that the selected doubt is queued
+  for, with the paper's places there. "Place" by itself is the overall place, as on a slip.
 - Where two alternatives need different letters from one doubt, the paper's best score counts both
   until it's ruled.
 - A ruling on a doubt is about one paper. To reopen it, mark the square with `?` again. A letter
