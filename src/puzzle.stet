@@ -1,5 +1,7 @@
 // The puzzle file, which has the solution and the terms of the contest.
+import unicode
 import ./grid { BadGrid, Grid }
+import ./paper { solver_key }
 
 // What each thing is worth, in points.
 pub data Rates {
@@ -11,7 +13,20 @@ pub data Rates {
   perfect_grid: u32 = 150,
 }
 
-pub data Puzzle { title: Text, minutes: u32, rates: Rates, prizes: List<Text>, grid: Grid }
+// Some of the papers, which also compete among themselves for these prizes.
+pub data Division { name: Text, prizes: List<Text> }
+
+// The name of the list that every paper is in.
+pub const overall_name = "Overall"
+
+pub data Puzzle {
+  title: Text,
+  minutes: u32,
+  rates: Rates,
+  prizes: List<Text>,
+  divisions: List<Division>,
+  grid: Grid,
+}
 
 pub data BadPuzzle { message: Text }
 
@@ -19,19 +34,25 @@ pub data BadPuzzle { message: Text }
 pub fn Puzzle.parse(text: Str) -> Puzzle {
   var title = "Crossword", minutes: u32? = none, rates = Rates {}
   var prizes: List<Text> = ["First", "Second", "Third"]
-  var rows = List<Str>(), seen = Set<Text>()
+  var divisions = List<Division>(), rows = List<Str>(), seen = Set<Text>()
 
   for line in text.trim_prefix("\u{feff}").lines() {
     (before, after) = line.cut(':')
     if after is some(untrimmed) {
       name = before.trim().lower_ascii()
       value = untrimmed.trim()
+      if division_name(before) is some(division) {
+        check_division_name(division, divisions)
+        divisions.push(Division { name: division, prizes: prize_names(before.trim(), value) })
+        continue
+      }
+
       if not seen.add(name) { fail BadPuzzle { message: "\"{name}\" is set twice" } }
 
       match name {
         "title" => title = value
         "minutes" => minutes = whole_number(name, value)
-        "prizes" => prizes = prize_names(value)
+        "prizes" => prizes = prize_names(name, value)
         "points per word" => rates.word = whole_number(name, value)
         "points per minute" => rates.minute = whole_number(name, value)
         "points per letter error" => rates.letter_error = whole_number(name, value)
@@ -49,6 +70,7 @@ pub fn Puzzle.parse(text: Str) -> Puzzle {
       else fail BadPuzzle { message: "it needs a time limit, as in \"minutes: 15\"" },
     rates,
     prizes,
+    divisions,
     grid: Grid.parse(rows) catch BadGrid { message } { fail BadPuzzle { message } },
   }
 
@@ -68,11 +90,38 @@ fn whole_number(name: Str, value: Str) -> u32 {
   fail BadPuzzle { message: "\"{name}\" needs a whole number from 0 to {u32.max_value()}" }
 }
 
-fn prize_names(value: Str) -> List<Text> {
+fn prize_names(setting: Str, value: Str) -> List<Text> {
   names: List<Text> = value.split(',').map(name => copy name.trim())
   if names.has("") {
-    fail BadPuzzle { message: "\"prizes\" needs names with commas between them" }
+    fail BadPuzzle { message: "\"{setting}\" needs names with commas between them" }
   }
 
   names
+}
+
+// Returns "Rookie" for "division Rookie", and none for any other kind of setting.
+fn division_name(setting: Str) -> Str? {
+  first = try unicode.words(setting).first()
+  if first.lower_ascii() != "division" { return none }
+  unicode.trim(unicode.trim(setting).trim_prefix(first))
+}
+
+fn check_division_name(name: Str, earlier: [Division]) {
+  key = solver_key(name)
+  if key.is_empty() {
+    fail BadPuzzle { message: "a division needs a name, as in \"division Rookie: Gold\"" }
+  }
+
+  if key == solver_key(overall_name) {
+    fail BadPuzzle { message: "a division can't be named \"{name}\", which is every paper's list" }
+  }
+
+  // Commas separate the divisions that are typed for a paper.
+  if name.has(',') {
+    fail BadPuzzle { message: "the division \"{name}\" has a comma in its name" }
+  }
+
+  if earlier.any(other => solver_key(other.name) == key) {
+    fail BadPuzzle { message: "the division \"{name}\" is set twice" }
+  }
 }

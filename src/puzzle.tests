@@ -40,3 +40,40 @@ test "a puzzle is refused if its top score is too large to add up" {
   expect refusal("minutes: {most}\npoints per minute: {most}\nAT")
     == "a perfect paper would score too many points to add up"
 }
+
+test "a puzzle can have divisions, each with its own prizes" {
+  puzzle = Puzzle.parse("""
+    division Rookie: Gold, Silver
+    minutes: 15
+    DIVISION\t Under  18 : Cup
+    division\u{a0}Division: Gold
+    AT
+    """)
+
+  expect puzzle.prizes == ["First", "Second", "Third"]
+  expect puzzle.divisions == [
+    Division { name: "Rookie", prizes: ["Gold", "Silver"] },
+    Division { name: "Under  18", prizes: ["Cup"] },
+    Division { name: "Division", prizes: ["Gold"] },
+  ]
+}
+
+test "a division needs prizes, and a name that can be typed and told from the others" {
+  no_name = `a division needs a name, as in "division Rookie: Gold"`
+  (line, reason) = each(
+    ("division : Cup", no_name),
+    ("division \u{200b}: Cup", no_name),
+    ("division rookie: Cup", `the division "rookie" is set twice`),
+    ("division Rookie: Cup", `the division "Rookie" is set twice`),
+    ("division top\u{a0} TEN: Cup", "the division \"top\u{a0} TEN\" is set twice"),
+    ("division overall: Cup", `a division can't be named "overall", which is every paper's list`),
+    ("division A, B: Cup", `the division "A, B" has a comma in its name`),
+    ("division Junior:", `"division Junior" needs names with commas between them`),
+    ("divisions: Junior", `there's no setting named "divisions"`),
+  )
+  expect refusal("minutes: 1\ndivision Rookie: Gold\ndivision Top ten: Pen\n{line}\nAT") == reason
+}
+
+test "any division line is read or refused" (name: Text, prizes: Text) {
+  _ = refusal("minutes: 1\nAT\ndivision{name}:{prizes}\ndivision {name}:{prizes}")
+}
