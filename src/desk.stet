@@ -13,7 +13,7 @@ pub type Desk {
   // Until the judges say so, a paper that's still in the pile could win any prize.
   pub readonly has_every_paper: Bool,
 }
-  claim are_valid_papers(@key.puzzle.grid, @papers)
+  claim are_valid_papers(@key.puzzle, @papers)
   claim are_valid_alternatives(@key.puzzle.grid, @key.alternatives)
 
 // Papers and alternatives are named by their positions.
@@ -32,6 +32,7 @@ pub table Refusal  | message: Str {
   no_name          | "A paper needs a solver's name or number."
   name_taken       | "That solver already has a paper."
   not_a_square     | "A mark is outside the grid's squares."
+  no_such_division | "A paper is in a division that the puzzle doesn't have."
   not_a_doubt      | "That square isn't in doubt."
   square_repeated  | "An alternative has two letters for one square."
   same_as_solution | "An alternative has to differ from the solution."
@@ -50,13 +51,13 @@ pub fn Desk.new(
   has_every_paper: Bool,
 ) -> Desk {
   claim succeeds
-    == (are_valid_papers(key.puzzle.grid, papers)
+    == (are_valid_papers(key.puzzle, papers)
       and are_valid_alternatives(key.puzzle.grid, key.alternatives))
 
   grid = key.puzzle.grid
   var names = Set<Text>()
   for index, paper in papers {
-    invariant are_valid_papers(grid, papers[..index])
+    invariant are_valid_papers(key.puzzle, papers[..index])
     invariant every name: Text {
       names.has(name) == any i in 0..index { unicode.name_key(papers[i].solver) == name }
     }
@@ -65,6 +66,9 @@ pub fn Desk.new(
     if name.is_empty() { fail Refusal.no_name }
     if not names.add(name) { fail Refusal.name_taken }
     if paper.marks.any((square, _) => not grid.is_open(square)) { fail Refusal.not_a_square }
+    if not paper.divisions.all(division => key.puzzle.has_division(division)) {
+      fail Refusal.no_such_division
+    }
   }
 
   for index, alternative in key.alternatives {
@@ -113,11 +117,11 @@ pub fn Desk.after(self, change: Change) -> Desk {
   claim match change {
     :rule(index, square, _) => succeeds == (@papers[index].marks.get(square) is some(:doubtful))
     :add_paper(paper) => succeeds
-      == (is_valid_paper(@key.puzzle.grid, paper)
+      == (is_valid_paper(@key.puzzle, paper)
         and is_free_name(@papers, paper.solver, none)
         and every other in @papers { not is_same_name(other.value, paper) })
     :correct_paper(index, paper) => succeeds
-      == (is_valid_paper(@key.puzzle.grid, paper)
+      == (is_valid_paper(@key.puzzle, paper)
         and (keeps_name(@papers[index].value, paper) or is_free_name(@papers, paper.solver, index))
         and every i, other in @papers { i == index or not is_same_name(other.value, paper) })
     :accept(alternative) => if is_valid_alternative(@key.puzzle.grid, alternative)
@@ -199,16 +203,19 @@ fn Desk.check_name(self, name: Str, own: Size?) {
 
 // The rest of this file states what a desk may hold, and what each change does.
 
-spec fn are_valid_papers(grid: Grid, papers: [Frozen<Paper>]) -> Bool {
+spec fn are_valid_papers(puzzle: Puzzle, papers: [Frozen<Paper>]) -> Bool {
   every i in 0..papers.size {
-    is_valid_paper(grid, papers[i].value)
+    is_valid_paper(puzzle, papers[i].value)
       and every j in 0..i { not is_same_name(papers[j].value, papers[i].value) }
   }
 }
 
-spec fn is_valid_paper(grid: Grid, paper: Paper) -> Bool {
+spec fn is_valid_paper(puzzle: Puzzle, paper: Paper) -> Bool {
   not unicode.name_key(paper.solver).is_empty()
-    and every square, _ in paper.marks { grid.is_open(square) }
+    and (every square, _ in paper.marks { puzzle.grid.is_open(square) })
+    and every name in paper.divisions {
+      any division in puzzle.divisions { division.name == name }
+    }
 }
 
 spec fn is_same_name(a: Paper, b: Paper) -> Bool {
@@ -269,6 +276,7 @@ spec fn is_ruled(before: Paper, square: Square, letter: Char?, after: Paper) -> 
     }
     and after.solver == before.solver
     and after.seconds == before.seconds
+    and after.divisions == before.divisions
     and every other: Square {
       other == square or after.marks.get(other) == before.marks.get(other)
     }

@@ -1,5 +1,5 @@
 import random
-import ./examples { accept, add, alternative_of, desk_after, paper_of }
+import ./examples { accept, add, add_to, alternative_of, desk_after, paper_of }
 import ./scoring { Entry }
 
 test "a solver has one paper, however the name is typed" {
@@ -22,6 +22,13 @@ test "nothing is marked on a block or beyond the grid" {
   picture = each("...X", ".... .... .... .... X")
   expect desk_after([add("Ann", picture)]) fails :not_a_square
   expect desk_after([accept(picture)]) fails :not_a_square
+}
+
+test "a paper can only be in the puzzle's divisions, and a ruling leaves it in them" {
+  desk = Desk.empty(Puzzle.parse(examples.with_divisions))
+  expect desk.after(add_to(["Rookie", "Junior"], "Ann", 5)) fails :no_such_division
+  expect desk.after(add_to(["Rookie"], "Ann", 5, "?")).after(:rule(0, 0, 'C')).papers[0].divisions
+    == ["Rookie"]
 }
 
 test "a ruling settles one doubt, once" {

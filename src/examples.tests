@@ -8,6 +8,10 @@ import ./scoring { Alternative, Entry }
 // It has eight words, so a perfect paper at 10:00 scores 80 + 125 + 150 = 355.
 pub const puzzle_text = "title: Warm-up\nminutes: 15\nCAT#\nARE#\nBEND\n##SO\n"
 
+pub const with_divisions = puzzle_text
+  + "prizes: First, Second\n"
+  + "division Rookie: Gold, Silver\ndivision Senior: Cup\ndivision Seaside: Shell\n"
+
 pub fn small_puzzle() -> Puzzle {
   Puzzle.parse(puzzle_text) catch e { panic("{e.message}") }
 }
@@ -47,6 +51,10 @@ pub fn desk_after(changes: [Change]) -> Desk {
 
 pub fn add(solver: Str, picture: Str, seconds: u32 = 600) -> Change {
   :add_paper(paper_of(picture, seconds, solver))
+}
+
+pub fn add_to(divisions: [Text], solver: Str, minutes: u32, picture: Str = "") -> Change {
+  :add_paper(Paper { ..paper_of(picture, minutes * 60, solver), divisions })
 }
 
 pub fn accept(picture: Str) -> Change { :accept(alternative_of(picture)) }

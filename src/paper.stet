@@ -13,8 +13,14 @@ pub type Mark =
   // A doubt that's been ruled to be no letter at all.
   | illegible
 
-// A square with no mark holds the solution's letter.
-pub data Paper { solver: Text, seconds: u32, marks: Map<Square, Mark> = Map() }
+pub data Paper {
+  solver: Text,
+  seconds: u32,
+  // A square with no mark holds the solution's letter.
+  marks: Map<Square, Mark> = Map(),
+  // On a desk, these are spelled exactly as the puzzle spells them.
+  divisions: List<Text> = [],
+}
 
 // Two names are the same solver if their keys are equal, and an empty key is no name. It ignores
 // case, spacing, invisible characters and how an accent is stored.

@@ -81,6 +81,10 @@ pub fn Puzzle.parse(text: Str) -> Puzzle {
   puzzle
 }
 
+pub fn Puzzle.has_division(self, name: Str) -> Bool {
+  @divisions.any(division => division.name == name)
+}
+
 fn Puzzle.top_score(self) -> i128 {
   i128(@grid.words.size) * @rates.word + i128(@minutes) * @rates.minute + @rates.perfect_grid
 }

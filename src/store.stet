@@ -2,6 +2,7 @@
 import io
 import json { Json }
 import ./desk { Change, Desk }
+import ./divisions { DivisionNames }
 import ./paper { Paper }
 import ./puzzle { Puzzle }
 import ./results { Results }
@@ -61,8 +62,19 @@ fn load(folder: Path, puzzle: Puzzle) -> Desk {
     }
   }
 
+  names = DivisionNames.new(puzzle.divisions)
+  papers = saved.papers.map(paper => {
+    respelled = names.respell(paper.divisions) catch gone {
+      fail Unusable {
+        message: "puzzle.txt has no division \"{gone.name}\", but the paper of {paper.solver} is in it",
+      }
+    }
+
+    Frozen.of(Paper { ..paper, divisions: respelled })
+  })
+
   key = AnswerKey { puzzle, alternatives: saved.alternatives }
-  Desk.new(key, saved.papers.map(paper => Frozen.of(paper)), saved.has_every_paper) catch refusal {
+  Desk.new(key, papers, saved.has_every_paper) catch refusal {
     fail Unusable { message: "desk.json: {refusal.message}" }
   }
 }

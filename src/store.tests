@@ -1,4 +1,4 @@
-import ./examples { accept, add, puzzle_text }
+import ./examples { accept, add, add_to, puzzle_text, with_divisions }
 
 with Fs, Disk, FileInfo, FileControl = examples.disk_with_puzzle()
 
@@ -94,4 +94,44 @@ test "a damaged file is refused" {
 
   io.save("cup/puzzle.txt", "minutes: 5")
   expect complaint() == "puzzle.txt: there's no grid"
+}
+
+// Di is in Rookie and Senior, and nobody is in Seaside.
+fn save_desk_with_divisions() {
+  io.save("cup/puzzle.txt", with_divisions)
+  var store = Store.open("cup")
+  store.apply(add_to(["Rookie", "Senior"], "Di", 8), "")
+  store.write_slips()
+}
+
+test "a paper stays in its divisions when they're respelled, reordered, added to or taken from" {
+  save_desk_with_divisions()
+  expect Store.open("cup").desk.papers[0].divisions == ["Rookie", "Senior"]
+
+  io.save(
+    "cup/puzzle.txt",
+    puzzle_text + "division Seniors: Pen\ndivision SENIOR: Cup, Plate\ndivision Rookie: Gold",
+  )
+  expect Store.open("cup").desk.papers[0].divisions == ["SENIOR", "Rookie"]
+}
+
+test "a desk won't open without a division that a paper is in, and nothing is lost" {
+  save_desk_with_divisions()
+  saved = io.read("cup/desk.json")
+  io.save(
+    "cup/puzzle.txt",
+    with_divisions.replace("division Senior: Cup", each("", "division Seniors: Cup")),
+  )
+  expect complaint() == `puzzle.txt has no division "Senior", but the paper of Di is in it`
+  expect io.read("cup/desk.json") == saved and io.exists("cup/slips.txt")
+}
+
+test "a desk that was saved before there were divisions has no paper in any" {
+  io.save("cup/puzzle.txt", with_divisions)
+  io.save(
+    "cup/desk.json",
+    `{"solution":["CAT#","ARE#","BEND","##SO"],"alternatives":[],`
+      + `"papers":[{"solver":"Ann","seconds":300,"marks":[]}],"has_every_paper":true}`,
+  )
+  expect Store.open("cup").desk.papers[0].value == Paper { solver: "Ann", seconds: 300 }
 }
