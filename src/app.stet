@@ -43,7 +43,7 @@ pub type Mode =
 pub data Search { text: Text = "", row: Size = 0 }
 
 // `paper` is none for a new one.
-pub data Details { paper: Size? = none, solver: Text = "", time: Text = "" }
+pub data Details { paper: Size? = none, solver: Text = "", time: Text = "", divisions: Text = "" }
 
 // A paper that counts for nothing until it's filed. `index` is none for a new one.
 pub data Marking { index: Size?, started_as: Paper, sheet: Sheet, is_leaving: Bool = false }

@@ -4,6 +4,7 @@ import extra/term_ui as ui
 import extra/tui { Event, Style }
 import ./app { App, Details, Marking }
 import ./desk { Change }
+import ./divisions { DivisionNames, NoSuchDivision, SeveralDivisions }
 import ./grid { Grid }
 import ./grid_view
 import ./paper { Paper, parse_time }
@@ -15,23 +16,41 @@ pub fn start(edit app: App, index: Size?, paper: Paper) {
   app.mode = :marking(Marking { index, started_as: paper, sheet })
 }
 
+// A longer list of divisions scrolls in its field.
+const max_division_rows = 10
+
 pub fn details_dialog(edit app: App) {
   :naming(opened) = app.mode else return
   var details = opened, is_entered = false, is_canceled = false
+  has_divisions = not app.store.desk.key.puzzle.divisions.is_empty()
+  label_width: ui.Length = :fixed(if has_divisions { 11 } else { 8 })
 
   ui.dialog("details", if details.paper is none { "New paper" } else { "Name and time" }, () => {
     ui.row(() => {
-      ui.label("Solver", width: :fixed(8))
+      ui.label("Solver", width: label_width)
       if ui.text_input("solver", edit details.solver, placeholder: "a name or a number") {
         ui.focus("time")
       }
     })
 
     ui.row(() => {
-      ui.label("Time", width: :fixed(8))
-      is_entered =
-        ui.text_input("time", edit details.time, placeholder: "time taken, as 12:05 or 12")
+      ui.label("Time", width: label_width)
+      if ui.text_input("time", edit details.time, placeholder: "time taken, as 12:05 or 12") {
+        if has_divisions { ui.focus("divisions") } else { is_entered = true }
+      }
     })
+
+    if has_divisions {
+      ui.row(() => {
+        ui.label("Divisions", width: label_width)
+        is_entered = ui.text_input(
+          "divisions",
+          edit details.divisions,
+          placeholder: "any, with commas between them",
+          max_rows: max_division_rows,
+        )
+      })
+    }
 
     ui.label("Enter next  Tab switch  Esc cancel", style: Style { dim: true })
     is_canceled = ui.is_pressed(:escape)
@@ -47,19 +66,33 @@ fn enter_details(edit app: App, details: Details) {
     return
   }
 
+  names = DivisionNames.new(app.store.desk.key.puzzle.divisions)
+  chosen = names.parse(details.divisions) catch e {
+    app.notice = :problem(match e {
+      NoSuchDivision { name } => "No division's name starts with \"{name}\"."
+      SeveralDivisions { start, count } =>
+        "\"{start}\" fits {count} divisions. Type more of the name."
+    })
+
+    return
+  }
+
   solver: Text = unicode.trim(details.solver)
   if details.paper is some(index) {
-    corrected = Paper { ..app.store.desk.papers[index].value, solver, seconds }
-    time = wording.time_taken(app.store.desk.key.puzzle, seconds)
-    if app.change(:correct_paper(index, corrected), "Set {solver} at {time}.") {
-      app.mode = :browsing
+    filed = app.store.desk.papers[index].value
+    corrected = Paper { ..filed, solver, seconds, divisions: chosen }
+    var description = "Set {solver} at {wording.time_taken(app.store.desk.key.puzzle, seconds)}."
+    if chosen != filed.divisions {
+      description.add(" Divisions: {if chosen.is_empty() { "none" } else { chosen.join(", ") }}.")
     }
+
+    if app.change(:correct_paper(index, corrected), description) { app.mode = :browsing }
 
     return
   }
 
   // A second paper for one solver is refused now, before its squares have been typed.
-  paper = Paper { solver, seconds }
+  paper = Paper { solver, seconds, divisions: chosen }
   _ = app.store.desk.value.after(:add_paper(paper)) catch refusal {
     app.notice = :problem(refusal.message)
     return

@@ -36,8 +36,12 @@ pub fn show(edit app: App) {
   paper = copy app.store.desk.papers[app.paper].value
   if ui.is_pressed(:enter, help: "mark") { marking_view.start(edit app, app.paper, paper) }
   if ui.is_pressed(:char('e'), help: "name/time") {
-    app.mode =
-      :naming(Details { paper: app.paper, solver: paper.solver, time: time_text(paper.seconds) })
+    app.mode = :naming(Details {
+      paper: app.paper,
+      solver: paper.solver,
+      time: time_text(paper.seconds),
+      divisions: paper.divisions.join(", "),
+    })
   }
 
   if ui.is_pressed(:char('x'), help: "remove") { app.mode = :removing }

@@ -3,7 +3,7 @@ import io
 import random
 import unicode
 import ./desk { Change }
-import ./examples { accept, add, paper_of }
+import ./examples { accept, add, add_to, paper_of, with_divisions }
 import ./paper { Paper, time_text }
 import ./store { Store }
 
@@ -522,4 +522,64 @@ test "a grid opens with its accent stored apart, and is the same grid with it jo
 
   io.save("cup/puzzle.txt", "minutes: 5\nCAF\u{c9}")
   expect judge_at([]).scores() == [160, 0]
+}
+
+// Ann, Bo, Cy, Di and Ed score 480, 455, 430, 405 and 380, and every paper is in. Ann is selected.
+fn judge_with_divisions() -> Judge {
+  io.save("cup/puzzle.txt", with_divisions)
+  var judge = judge_at([])
+  _ = judge.press("nAnn\r5:00\rSenior\r\rnBo\r6:00\r\r\rnCy\r7:00\rr\r\r")
+  _ = judge.press("nDi\r8:00\rSEN, rookie, r,\r\rnEd\r9:00\rRookie\r\r4c1/Ann\r")
+  judge
+}
+
+fn Judge.divisions(self) -> List<Text> { @papers().map(paper => paper.divisions.join(", ")) }
+
+test "a paper's divisions are typed after its time, and e shows them" {
+  var judge = judge_with_divisions()
+  expect judge.scores() == [480, 455, 430, 405, 380]
+  expect judge.divisions() == ["Senior", "", "Rookie", "Rookie, Senior", "Rookie"]
+  expect judge.press("/Di\re").contains("Divisions  Rookie, Senior ")
+}
+
+test "a puzzle with no divisions has no field for them" {
+  var judge = judge_at([])
+  screen = judge.press("nAnn\r10")
+  expect screen.contains("Time    10") and not screen.contains("Divisions")
+}
+
+test "an unknown or unclear division is refused before any marking" {
+  var judge = judge_with_divisions()
+  (typed, reason) = each(
+    ("se", `"se" fits 2 divisions.`),
+    ("Rookie, Junior", `No division's name starts with "Junior".`),
+  )
+  papers = judge.papers()
+  expect judge.press("{each("nFlo\r10\r", "e\r\r\x15")}{typed}\r").contains(reason)
+  expect judge.app.mode is :naming(_) and judge.papers() == papers
+}
+
+test "a division's whole name is taken though it's the start of another" {
+  _ = judge_with_divisions()
+  io.save("cup/puzzle.txt", with_divisions + "division Sea: Net")
+  var judge = judge_at([])
+  _ = judge.press("nFlo\r10\rsea\r\rnGus\r11\rseas\r\r")
+  expect judge.divisions()[5..] == ["Sea", "Seaside"]
+}
+
+test "changing a paper's divisions is a correction like any other" {
+  var judge = judge_with_divisions()
+  expect judge.press("we\r\r, seas\r").contains("Set Ann at 5:00. Divisions: Senior, Seaside.")
+  expect not io.exists("cup/slips.txt") and judge.app.store.desk.has_every_paper
+  expect judge_at([]).divisions()[0] == "Senior, Seaside"
+
+  expect judge.press("e\r\r\x15\r").contains("Set Ann at 5:00. Divisions: none.")
+  _ = judge.press("uu")
+  expect judge_at([]).divisions()[0] == "Senior"
+}
+
+test "other corrections leave a paper in its divisions" {
+  var judge = judge_with_divisions()
+  expect not judge.press("\rx\ree\r\x154\r\r").contains("Divisions")
+  expect judge.papers()[0] == Paper { ..paper_of("X", 240, "Anne"), divisions: ["Senior"] }
 }
