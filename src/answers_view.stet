@@ -171,7 +171,7 @@ fn rescore(edit app: App, change: Change, description: Str) {
 
   after = copy app.store.results
   var report = Rescoring {}
-  for paper in after.ranking {
+  for paper in after.overall().ranking {
     (was, now) = (wording.points(before.standings[paper]), wording.points(after.standings[paper]))
     if was != now {
       report.papers.push((app.store.desk.papers[paper].solver, "{was} → {now}"))
@@ -179,7 +179,7 @@ fn rescore(edit app: App, change: Change, description: Str) {
   }
 
   for index, name in app.store.desk.key.puzzle.prizes {
-    if before.awards[index] != after.awards[index] { report.prizes.push(name) }
+    if before.overall().awards[index] != after.overall().awards[index] { report.prizes.push(name) }
   }
 
   app.mode = :rescored(report)

@@ -247,7 +247,7 @@ fn check_results(contest: Contest) {
     expect is_contested or standing.best.total() == scores.max()
   }
 
-  for place, award in found.awards {
+  for place, award in found.overall().awards {
     is_fixed = outcomes.all(each => each.winners[place] == outcomes[0].winners[place])
     if award.certainty is :settled {
       expect is_fixed and award.papers.map(paper => Int(paper)) == outcomes[0].winners[place]

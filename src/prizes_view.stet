@@ -3,7 +3,7 @@ import extra/term_ui as ui
 import extra/tui { Color, Style }
 import ./app { App }
 import ./paper { time_text }
-import ./results { Award, Certainty }
+import ./results { Award, Certainty, PrizeList }
 import ./wording
 
 const columns = [
@@ -24,16 +24,17 @@ table color_of(certainty: Certainty) -> Color {
 }
 
 pub fn show(edit app: App) {
+  results = copy app.store.results
+  list = results.overall()
   ui.panel(
     "Prizes",
     height: :at_most(10),
-    () => ui.scroll("prizes", height: :fit, () => prize_list(app)),
+    () => ui.scroll("prizes", height: :fit, () => prize_list(app, list)),
   )
-  ui.panel("Standings", height: :fill, () => standings(edit app))
+  ui.panel("Standings", height: :fill, () => standings(edit app, list))
   ui.autofocus("standings")
 
-  if app.store.results.ranking.get(app.rank) is some(paper)
-      and ui.is_pressed(:enter, help: "see paper") {
+  if list.ranking.get(app.rank) is some(paper) and ui.is_pressed(:enter, help: "see paper") {
     (app.tab, app.paper) = (:papers, paper)
   }
 
@@ -46,11 +47,11 @@ pub fn show(edit app: App) {
   }
 }
 
-fn prize_list(app: App) {
-  names = app.store.desk.key.puzzle.prizes
+fn prize_list(app: App, list: PrizeList) {
+  names = list.prizes
   width = names.map(name => tui.display_width(name)).max() else 0
 
-  for index, award in app.store.results.awards {
+  for index, award in list.awards {
     ui.row(gap: 2, () => {
       ui.label(names[index], style: Style { bold: true }, width: :fixed(width))
       ui.label(
@@ -58,7 +59,7 @@ fn prize_list(app: App) {
         style: Style { color: color_of(award.certainty) },
         width: :fixed(11),
       )
-      winners(app, award)
+      winners(app, list, award)
     })
   }
 
@@ -69,8 +70,8 @@ fn prize_list(app: App) {
   }
 }
 
-fn winners(app: App, award: Award) {
-  ranked = app.store.results.ranking.filter(paper => award.papers.has(paper))
+fn winners(app: App, list: PrizeList, award: Award) {
+  ranked = list.ranking.filter(paper => award.papers.has(paper))
   var names: List<Text> =
     ranked.first_items(max_names).map(paper => app.store.desk.papers[paper].solver)
   if ranked.size > max_names { names.push((ranked.size - max_names).with_noun("other")) }
@@ -115,13 +116,13 @@ fn listed_in_lines(names: [Text], room: Size) -> List<Text> {
   lines
 }
 
-fn standings(edit app: App) {
-  ranking = app.store.results.ranking
+fn standings(edit app: App, list: PrizeList) {
+  ranking = list.ranking
   app.rank = ui.table_list("standings", columns, ranking.size, app.rank, (row, column) => {
     paper = app.store.desk.papers[ranking[row]].value
     standing = app.store.results.standings[ranking[row]]
     text = match column {
-      0 => wording.place(standing.places)
+      0 => wording.place(list.places[ranking[row]])
       1 => paper.solver
       2 => time_text(paper.seconds)
       3 => wording.range(standing.best.letter_errors, standing.worst.letter_errors)

@@ -13,17 +13,28 @@ import ./stakes
 pub data Results {
   // One for each paper.
   standings: List<Standing>,
-  // Best first, by the points that each paper is sure of.
-  ranking: List<Size>,
-  // One for each prize.
-  awards: List<Award>,
+  // The first is the overall list.
+  lists: List<PrizeList>,
   // The doubts that could change a prize, with the highest prize and then the largest stake first.
   queue: List<Doubt>,
   other_doubts: List<Doubt>,
   wrong_answers: List<WrongAnswer>,
 }
 
-pub data Standing { worst: Score, best: Score, places: Places }
+pub fn Results.overall(self) -> read PrizeList { @lists[0] }
+
+pub data Standing { worst: Score, best: Score }
+
+// Some prizes, and how the papers stand in the contest for them.
+pub data PrizeList {
+  prizes: List<Text>,
+  // One for each prize.
+  awards: List<Award>,
+  // One for each paper.
+  places: List<Places>,
+  // Best first, by the points that each paper is sure of.
+  ranking: List<Size>,
+}
 
 pub table Certainty | title: Str {
   settled           | "settled"
@@ -52,28 +63,26 @@ pub fn Results.of(desk: Desk) -> Results {
       and scoring.is_account_of(standing.best, desk.key, desk.papers[index].value, :best)
   }
 
-  // However the open doubts are ruled, a paper's score and place are within what's shown.
-  claim every index, standing in result.standings { is_borne_out(desk, standing, index) }
+  // The list has the puzzle's prizes.
+  claim result.lists.size == 1 and result.lists[0].prizes == desk.key.puzzle.prizes
 
-  // The standings list each paper once, and never below one that's sure of less.
-  claim is_permutation(result.ranking, positions(desk.papers.size))
-  claim is_ranked(desk, result.ranking)
+  // However the open doubts are ruled, a paper's score and places are within what's shown.
+  claim every index, standing in result.standings {
+    is_borne_out(desk.key, desk.papers[index].value, standing)
+  }
+
+  claim every list in result.lists { are_places_borne_out(desk, list) }
+
+  // A list's standings have each paper once, and never below one that's sure of less.
+  claim every list in result.lists { is_ranked(desk, list) }
 
   // A settled or provisional prize has the same winners however the open doubts are ruled, and one
   // that's in doubt names all who could win it.
-  claim result.awards.size == desk.key.puzzle.prizes.size
-  claim every index, award in result.awards {
-    match award.certainty {
-      :settled => desk.has_every_paper and is_final(desk, award, index + 1)
-      :provisional => not desk.has_every_paper and is_final(desk, award, index + 1)
-      :in_doubt => names_every_contender(desk, award, index + 1)
-    }
-  }
+  claim every list in result.lists { are_awards_borne_out(desk, list) }
 
   // Once every doubt is ruled, no prize is held up, and each paper's places are known.
-  claim if has_no_doubts(desk) {
-    (every award in result.awards { award.certainty is not :in_doubt })
-      and every standing in result.standings { is_exact(standing.places) }
+  claim every list in result.lists {
+    if has_no_doubts(desk) { is_certain(list) }
   }
 
   // Every doubt that could change a prize is in the queue.
@@ -91,29 +100,16 @@ pub fn Results.of(desk: Desk) -> Results {
     desk.papers.size,
     index => prospect(worst[index], best[index], desk.papers[index].seconds),
   )
-  places = field.map(own => prizes.places_of(own, field))
-  awards = List.filled_by(
-    desk.key.puzzle.prizes.size,
-    index => award_for(places, index + 1, desk.has_every_paper),
-  )
+  lists: List<PrizeList> = [prize_list(desk, field, desk.key.puzzle.prizes)]
+  places = copy lists[0].places
   (queue, other_doubts) = sort_doubts(desk, field, places)
+  standings =
+    List.filled_by(desk.papers.size, index => Standing { worst: worst[index], best: best[index] })
 
-  standings = List.filled_by(desk.papers.size, index => Standing {
-    worst: worst[index],
-    best: best[index],
-    places: places[index],
-  })
-
-  prove is_field_of(desk, field) and are_places_of(field, places)
-  prove every index, award in awards {
-    names_every_contender(desk, award, index + 1)
-      and (award.certainty is :in_doubt or is_final(desk, award, index + 1))
+  prove every index, standing in standings {
+    is_borne_out(desk.key, desk.papers[index].value, standing)
   } by {
-    award_is_sound(desk, field, places, award, index + 1)
-  }
-
-  prove every index, standing in standings { is_borne_out(desk, standing, index) } by {
-    standing_is_sound(desk, field, standing, index)
+    standing_is_sound(desk.key, desk.papers[index].value, standing)
   }
 
   prove every paper in 0..desk.papers.size, square: Square {
@@ -122,21 +118,40 @@ pub fn Results.of(desk: Desk) -> Results {
     unqueued_changes_no_prize(desk, field, places, queue, other_doubts, paper, square)
   }
 
+  Results { standings, lists, queue, other_doubts, wrong_answers: answers.wrong_answers(desk) }
+}
+
+fn prize_list(desk: Desk, field: [Prospect], names: [Text]) -> PrizeList {
+  proved require is_field_of(desk, field)
+
+  claim result.prizes == names and are_places_of(field, result.places)
+  claim are_places_borne_out(desk, result) and is_ranked(desk, result)
+  claim are_awards_borne_out(desk, result)
+  claim if has_no_doubts(desk) { is_certain(result) }
+
+  places = field.map(own => prizes.places_of(own, field))
+  awards = List.filled_by(names.size, index => award_for(places, index + 1, desk.has_every_paper))
+  ranking = positions(field.size)
+    .sorted_by(index => (-field[index].worst.points, field[index].worst.seconds))
+
+  prove every index, award in awards {
+    names_every_contender(desk, award, index + 1)
+      and (award.certainty is :in_doubt or is_final(desk, award, index + 1))
+  } by {
+    award_is_sound(desk, field, places, award, index + 1)
+  }
+
+  prove every index, each in places { holds_every_place(desk, each, index) } by {
+    places_are_sound(desk, field, each, index)
+  }
+
   prove if has_no_doubts(desk) {
     every each in places { is_exact(each) }
   } by {
     no_doubts_leave_exact_places(desk, field, places)
   }
 
-  Results {
-    standings,
-    ranking: positions(field.size)
-      .sorted_by(index => (-field[index].worst.points, field[index].worst.seconds)),
-    awards,
-    queue,
-    other_doubts,
-    wrong_answers: answers.wrong_answers(desk),
-  }
+  PrizeList { prizes: names, awards, places, ranking }
 }
 
 // Returns the doubts that could change a prize, and the rest.
@@ -206,6 +221,16 @@ spec fn is_outcome(desk: Desk, ruled: [Paper], finishes: [Finish]) -> Bool {
     }
 }
 
+spec fn are_awards_borne_out(desk: Desk, list: PrizeList) -> Bool {
+  list.awards.size == list.prizes.size and every index, award in list.awards {
+    match award.certainty {
+      :settled => desk.has_every_paper and is_final(desk, award, index + 1)
+      :provisional => not desk.has_every_paper and is_final(desk, award, index + 1)
+      :in_doubt => names_every_contender(desk, award, index + 1)
+    }
+  }
+}
+
 // Whether the award names exactly the papers that take this place, in every outcome.
 spec fn is_final(desk: Desk, award: Award, place: Int) -> Bool {
   every ruled: List<Paper>, finishes: List<Finish>, paper: Size {
@@ -223,23 +248,33 @@ spec fn names_every_contender(desk: Desk, award: Award, place: Int) -> Bool {
   }
 }
 
-spec fn is_borne_out(desk: Desk, standing: Standing, paper: Size) -> Bool {
-  every ruled: List<Paper>, finishes: List<Finish>, place: Int {
-    if is_outcome(desk, ruled, finishes) and paper < finishes.size {
-      fits(standing, finishes, paper, place)
+spec fn is_borne_out(key: AnswerKey, paper: Paper, standing: Standing) -> Bool {
+  every ruled: Paper {
+    if paper.may_become(ruled) {
+      scoring.sum_of(standing.worst)
+        <= scoring.worth(key, ruled, :worst)
+        <= scoring.sum_of(standing.best)
     }
   }
 }
 
-spec fn fits(standing: Standing, finishes: [Finish], paper: Size, place: Int) -> Bool {
-  shown = standing.places
-  paper < finishes.size
-    and scoring.sum_of(standing.worst) <= finishes[paper].points <= scoring.sum_of(standing.best)
-    and if prizes.takes_place(finishes, paper, place) {
-      shown.highest <= place <= shown.lowest
-    } else {
-      place < shown.highest_sure or place > shown.lowest_sure
-    }
+spec fn are_places_borne_out(desk: Desk, list: PrizeList) -> Bool {
+  list.places.size == desk.papers.size
+    and every paper, shown in list.places { holds_every_place(desk, shown, paper) }
+}
+
+spec fn holds_every_place(desk: Desk, shown: Places, paper: Int) -> Bool {
+  every ruled: List<Paper>, finishes: List<Finish>, place: Int {
+    if is_outcome(desk, ruled, finishes) { fits(shown, finishes, paper, place) }
+  }
+}
+
+spec fn fits(shown: Places, finishes: [Finish], paper: Int, place: Int) -> Bool {
+  if prizes.takes_place(finishes, paper, place) {
+    shown.highest <= place <= shown.lowest
+  } else {
+    place < shown.highest_sure or place > shown.lowest_sure
+  }
 }
 
 // Whether two outcomes that differ only in how this square is ruled have the same prize winners.
@@ -294,8 +329,9 @@ spec fn are_doubts(desk: Desk, doubts: [Doubt]) -> Bool {
   }
 }
 
-spec fn is_ranked(desk: Desk, ranking: [Size]) -> Bool {
-  every i in 0..ranking.size, j in 0..i {
+spec fn is_ranked(desk: Desk, list: PrizeList) -> Bool {
+  ranking = list.ranking
+  is_permutation(ranking, positions(desk.papers.size)) and every i in 0..ranking.size, j in 0..i {
     ranking[i] < desk.papers.size
       and ranking[j] < desk.papers.size
       and is_no_worse(desk.key, desk.papers[ranking[j]].value, desk.papers[ranking[i]].value)
@@ -311,6 +347,11 @@ spec fn has_no_doubts(desk: Desk) -> Bool {
   every paper in desk.papers {
     every square: Square { paper.marks.get(square) is not some(:doubtful) }
   }
+}
+
+spec fn is_certain(list: PrizeList) -> Bool {
+  (every award in list.awards { award.certainty is not :in_doubt })
+    and every each in list.places { is_exact(each) }
 }
 
 spec fn is_exact(places: Places) -> Bool {

@@ -6,7 +6,7 @@ fn results_after(changes: [Change]) -> Results { Results.of(desk_after(changes))
 
 fn Results.totals(self) -> List<Int> { @standings.map(standing => standing.worst.total()) }
 
-fn Results.certainties(self) -> List<Certainty> { @awards.map(each => each.certainty) }
+fn Results.certainties(self) -> List<Certainty> { @overall().awards.map(each => each.certainty) }
 
 fn Results.queued(self) -> List<(Size, Square)> { @queue.map(doubt => (doubt.paper, doubt.square)) }
 
@@ -22,25 +22,27 @@ test "no prize is settled until every paper is in" {
 
   closed = Results.of(desk.after(:close_entries))
   expect closed.certainties() == [:settled, :settled, :settled]
-  expect closed.awards.map(each => each.papers) == [[1], [0], []] and closed.ranking == [1, 0]
+  expect closed.overall().awards.map(each => each.papers) == [[1], [0], []]
+    and closed.overall().ranking == [1, 0]
 }
 
 test "a doubt holds up a prize until it's ruled" {
   desk = desk_after([add("Ann", "?", 540), add("Bo", ""), :close_entries])
   expect Results.of(desk).certainties() == [:in_doubt, :in_doubt, :settled]
   expect Results.of(desk).queue == [Doubt { paper: 0, square: 0, stake: 195 }]
-  expect Results.of(desk.after(:rule(0, 0, 'C'))).awards[0]
+  expect Results.of(desk.after(:rule(0, 0, 'C'))).overall().awards[0]
     == Award { certainty: :settled, papers: [0] }
-  expect Results.of(desk.after(:rule(0, 0, 'G'))).awards[0]
+  expect Results.of(desk.after(:rule(0, 0, 'G'))).overall().awards[0]
     == Award { certainty: :settled, papers: [1] }
 }
 
 test "accepting an alternative can unsettle a prize" {
   desk = desk_after([add("Ann", ".O?", 540), add("Bo", ""), :close_entries])
-  expect Results.of(desk).awards[0].certainty == :settled and Results.of(desk).queue.is_empty()
+  expect Results.of(desk).overall().awards[0].certainty == :settled
+    and Results.of(desk).queue.is_empty()
 
   after = Results.of(desk.after(accept("COG")))
-  expect after.awards[0].certainty == :in_doubt and after.queued() == [(0, 2)]
+  expect after.overall().awards[0].certainty == :in_doubt and after.queued() == [(0, 2)]
 }
 
 test "a doubt far from the prizes isn't queued" {
@@ -65,7 +67,7 @@ test "two doubts that cover for each other are both queued" {
     accept(".... .... .QZ."),
   ])
 
-  expect results.awards[0].certainty == :in_doubt and results.queued() == [(0, 8), (0, 9)]
+  expect results.overall().awards[0].certainty == :in_doubt and results.queued() == [(0, 8), (0, 9)]
 }
 
 test "the queue begins with the highest prize, and then the largest stake" {
@@ -91,5 +93,5 @@ test "any terms that are accepted can be scored" {
   }
 
   desk = Desk.empty(puzzle).after(add("Ann", "", 0)).after(add("Bo", "?X", 0))
-  expect Results.of(desk).ranking == [0, 1]
+  expect Results.of(desk).overall().ranking == [0, 1]
 }

@@ -5,7 +5,7 @@ import ./desk { Desk }
 import ./grid { Square }
 import ./paper { Mark, Paper }
 import ./puzzle { Puzzle }
-import ./results { Results }
+import ./results { PrizeList, Results }
 import ./scoring { Alternative, AnswerKey, Score }
 import ./wording
 
@@ -23,7 +23,7 @@ pub fn lines(desk: Desk, results: Results, index: Size) -> List<Text> {
   slip.extend(score_table(puzzle, standing.worst, standing.best))
 
   for section in [
-    place_lines(desk, results, index),
+    place_lines(desk, results.overall(), index),
     alternative_lines(desk.key, paper),
     square_lines(desk.key, paper),
   ] {
@@ -91,15 +91,15 @@ pub fn score_table(puzzle: Puzzle, worst: Score, best: Score) -> List<Text> {
   unicode.format_table(rows, [:left, :right]).lines().map(line => copy line)
 }
 
-fn place_lines(desk: Desk, results: Results, index: Size) -> List<Text> {
-  place = wording.place(results.standings[index].places)
+fn place_lines(desk: Desk, list: PrizeList, index: Size) -> List<Text> {
+  place = wording.place(list.places[index])
   so_far = if desk.has_every_paper { "" } else { " marked so far" }
-  var section: List<Text> = ["Place {place} of {desk.papers.size}{so_far}."]
+  var section: List<Text> = ["Place {place} of {list.ranking.size}{so_far}."]
 
-  for position, award in results.awards {
+  for position, award in list.awards {
     if not award.papers.has(index) { continue }
 
-    prize = desk.key.puzzle.prizes[position]
+    prize = list.prizes[position]
     wins = if award.papers.size > 1 { "shared" } else { "won" }
     section.push(match award.certainty {
       :settled => "{prize}: {wins}, and settled."

@@ -74,7 +74,7 @@ fn heading(app: App) {
 }
 
 fn tab_count(app: App, tab: Tab) -> Text {
-  awards = app.store.results.awards
+  awards = app.store.results.overall().awards
   match tab {
     :papers => "{app.store.desk.papers.size}"
     :doubts => "{app.store.results.queue.size}"

@@ -50,16 +50,31 @@ proof fn award_is_sound(desk: Desk, field: [Prospect], places: [Places], award: 
   }
 }
 
-proof fn standing_is_sound(desk: Desk, field: [Prospect], standing: Standing, paper: Size) {
-  require is_field_of(desk, field), paper < field.size
-  require standing.places == prizes.places_of(field[paper], field)
-  require scoring.sum_of(standing.worst) == field[paper].worst.points
-  require scoring.sum_of(standing.best) == field[paper].best.points
+proof fn standing_is_sound(key: AnswerKey, paper: Paper, standing: Standing) {
+  require scoring.sum_of(standing.worst) == scoring.worth(key, paper, :worst)
+  require scoring.sum_of(standing.best) == scoring.worth(key, paper, :best)
 
-  claim is_borne_out(desk, standing, paper)
+  claim is_borne_out(key, paper, standing)
+
+  prove every ruled: Paper {
+    if paper.may_become(ruled) {
+      scoring.sum_of(standing.worst)
+        <= scoring.worth(key, ruled, :worst)
+        <= scoring.sum_of(standing.best)
+    }
+  } by {
+    scoring.rulings_stay_in_range(key, paper, ruled, :worst)
+  }
+}
+
+proof fn places_are_sound(desk: Desk, field: [Prospect], shown: Places, paper: Size) {
+  require is_field_of(desk, field), paper < field.size
+  require shown == prizes.places_of(field[paper], field)
+
+  claim holds_every_place(desk, shown, paper)
 
   prove every ruled: List<Paper>, finishes: List<Finish>, place: Int {
-    if is_outcome(desk, ruled, finishes) { fits(standing, finishes, paper, place) }
+    if is_outcome(desk, ruled, finishes) { fits(shown, finishes, paper, place) }
   } by {
     outcome_is_possible(desk, field, ruled, finishes)
     prizes.places_are_sound(field, finishes, paper, place)
