@@ -67,7 +67,7 @@ fn explain(app: App, doubt: Doubt, is_queued: Bool) {
   grid_view.show_position(app.store.desk.key, doubt.square)
   ui.label("Worth up to {doubt.stake.with_noun("point")}")
   ui.label("Score {wording.points(standing)}")
-  ui.label("Place {wording.place(app.store.results.overall().places[doubt.paper])}")
+  ui.label("Place {wording.place(app.store.results.overall().places_of(doubt.paper))}")
   if not is_queued {
     ui.label("It can't change a prize.", style: Style { dim: true })
   }

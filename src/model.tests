@@ -2,7 +2,8 @@
 // on whole grids of characters, and calls none of the program's code.
 import random
 import ./desk { Desk }
-import ./examples { accept, add }
+import ./examples { accept, paper_of }
+import ./paper { Paper }
 import ./puzzle { Puzzle }
 import ./results { Results }
 import ./slip
@@ -71,6 +72,15 @@ data Contest {
   grids: List<List<u8>> = [],
   times: List<Int> = [],
   alternatives: List<List<u8>> = [],
+  divisions: List<Division> = [],
+}
+
+data Division { name: Text, prize_count: Int, papers: List<Int> }
+
+// Every paper competes overall, and in each of its divisions.
+fn lists_of(contest: Contest) -> List<Division> {
+  papers = List.filled_by(contest.grids.size, paper => paper)
+  [Division { name: "", prize_count: contest.terms.prize_count, papers }] + contest.divisions
 }
 
 fn model_score(contest: Contest, grid: [u8], seconds: Int) -> Int {
@@ -96,7 +106,8 @@ fn model_score(contest: Contest, grid: [u8], seconds: Int) -> Int {
     + if wrong.is_empty() { terms.for_perfect } else { 0 }
 }
 
-data Outcome { scores: List<Int>, winners: List<List<Int>> }
+// `winners` has the papers for each prize of each list.
+data Outcome { scores: List<Int>, winners: List<List<List<Int>>> }
 
 // The digits of `number`, in base four, say how each doubt is ruled.
 fn outcome(contest: Contest, doubts: [(Int, Int)], number: Int) -> Outcome {
@@ -106,14 +117,15 @@ fn outcome(contest: Contest, doubts: [(Int, Int)], number: Int) -> Outcome {
   papers = List.filled_by(grids.size, paper => paper)
   scores = papers.map(paper => model_score(contest, grids[paper], contest.times[paper]))
   merits = papers.map(paper => (-scores[paper], contest.times[paper]))
-  order = merits.sorted()
-  Outcome {
-    scores,
-    winners: List.filled_by(
-      contest.terms.prize_count,
-      place => papers.filter(paper => order.get(place) == merits[paper]),
-    ),
-  }
+  winners = lists_of(contest).map(list => {
+    order = list.papers.map(paper => merits[paper]).sorted()
+    List.filled_by(
+      list.prize_count,
+      place => list.papers.filter(paper => order.get(place) == merits[paper]),
+    )
+  })
+
+  Outcome { scores, winners }
 }
 
 fn every_outcome(contest: Contest, doubts: [(Int, Int)]) -> List<Outcome> {
@@ -191,13 +203,24 @@ fn draw_contest(edit rng: random.Rng, terms: Terms) -> Contest {
     contest.times.push(terms.times[rng.below(terms.times.size)])
   }
 
+  for name in ["Rookie", "Senior", "Seaside"].first_items(rng.below(4)) {
+    papers = List.filled_by(contest.grids.size, paper => paper).filter(_ => rng.chance(0.6))
+    contest.divisions.push(Division { name, prize_count: 1 + rng.below(3), papers })
+  }
+
   contest
 }
 
-fn puzzle_file(terms: Terms) -> Text {
+fn prize_names(count: Int) -> Text {
+  List.filled_by(count, place => "Prize {place + 1}").join(", ")
+}
+
+fn puzzle_file(contest: Contest) -> Text {
+  terms = contest.terms
   """
     minutes: {terms.minutes}
-    prizes: {List.filled_by(terms.prize_count, place => "Prize {place + 1}").join(", ")}
+    prizes: {prize_names(terms.prize_count)}
+    {contest.divisions.map(each => "division {each.name}: {prize_names(each.prize_count)}").join("\n")}
     points per word: {terms.per_word}
     points per minute: {terms.per_minute}
     points per letter error: {terms.per_error}
@@ -207,9 +230,12 @@ fn puzzle_file(terms: Terms) -> Text {
 }
 
 fn desk_of(contest: Contest) -> Desk {
-  var desk = Desk.empty(Puzzle.parse(puzzle_file(contest.terms)))
+  var desk = Desk.empty(Puzzle.parse(puzzle_file(contest)))
   for paper, grid in contest.grids {
-    desk = desk.after(add("{paper}", grid.utf8_lossy(), u32(contest.times[paper])))
+    desk = desk.after(:add_paper(Paper {
+      ..paper_of(grid.utf8_lossy(), u32(contest.times[paper]), "{paper}"),
+      divisions: contest.divisions.filter(each => each.papers.has(paper)).map(each => each.name),
+    }))
   }
 
   for other in contest.alternatives { desk = desk.after(accept(other.utf8_lossy())) }
@@ -225,6 +251,15 @@ test "they agree on any grid, with any points and any number of prizes" (seed: u
   var rng = random.new(seed)
   terms = draw_terms(edit rng)
   check_results(draw_contest(edit rng, terms))
+}
+
+test "divisions change no score, overall place or overall prize" (seed: u64) {
+  var rng = random.new(seed)
+  terms = draw_terms(edit rng)
+  contest = draw_contest(edit rng, terms)
+  found = Results.of(desk_of(contest))
+  without = Results.of(desk_of(Contest { ..contest, divisions: [] }))
+  expect found.standings == without.standings and [found.overall()] == without.lists
 }
 
 fn check_results(contest: Contest) {
@@ -247,16 +282,25 @@ fn check_results(contest: Contest) {
     expect is_contested or standing.best.total() == scores.max()
   }
 
-  for place, award in found.overall().awards {
-    is_fixed = outcomes.all(each => each.winners[place] == outcomes[0].winners[place])
-    if award.certainty is :settled {
-      expect is_fixed and award.papers.map(paper => Int(paper)) == outcomes[0].winners[place]
-    } else {
-      expect not found.queue.is_empty()
-      expect outcomes.all(each => each.winners[place].all(paper => award.papers.has(paper)))
+  lists = lists_of(contest)
+  expect found.lists.size == lists.size
+  for index, list in found.lists {
+    expect list.awards.size == lists[index].prize_count
+    expect list.ranking.map(paper => Int(paper))
+      == lists[index].papers.sorted_by(paper => (-outcomes[0].scores[paper], contest.times[paper]))
 
-      // A prize is held up for no reason only where that, or a dead heat, blurs the picture.
-      expect not is_fixed or is_contested or outcomes[0].winners[place].size > 1
+    for place, award in list.awards {
+      winners = outcomes.map(each => each.winners[index][place])
+      is_fixed = winners.all(each => each == winners[0])
+      if award.certainty is :settled {
+        expect is_fixed and award.papers.map(paper => Int(paper)) == winners[0]
+      } else {
+        expect index > 0 or not found.queue.is_empty()
+        expect winners.all(each => each.all(paper => award.papers.has(paper)))
+
+        // A prize is held up for no reason only where that, or a dead heat, blurs the picture.
+        expect not is_fixed or is_contested or winners[0].size > 1
+      }
     }
   }
 
@@ -265,7 +309,7 @@ fn check_results(contest: Contest) {
     if found.queue.any(doubt => doubt.paper == paper and doubt.square == square) { continue }
     for number, each in outcomes {
       as_illegible = number - number / 4.pow(digit) % 4 * 4.pow(digit)
-      expect each.winners == outcomes[as_illegible].winners
+      expect each.winners[0] == outcomes[as_illegible].winners[0]
     }
   }
 }
@@ -292,7 +336,7 @@ test "a slip promises only what every ruling bears out, and all of it once they'
     for place in 0..terms.prize_count {
       said = prize_sentence(lines, place)
       expect said == "possible, but in doubt."
-        or outcomes.all(each => said == settled_sentence(each.winners[place], paper))
+        or outcomes.all(each => said == settled_sentence(each.winners[0][place], paper))
     }
   }
 
@@ -310,7 +354,7 @@ test "a slip promises only what every ruling bears out, and all of it once they'
 
     tie = if merits.count(other => other == merit) > 1 { "=" } else { "" }
     expect lines.has("Place {1 + merits.count(other => other < merit)}{tie} of {merits.size}.")
-    for place, winners in ruled.winners {
+    for place, winners in ruled.winners[0] {
       expect prize_sentence(lines, place) == settled_sentence(winners, paper)
     }
   }

@@ -27,22 +27,33 @@ pub fn Places.may_take(self, place: Int) -> Bool { @highest <= place <= @lowest 
 
 pub fn Places.must_take(self, place: Int) -> Bool { @highest_sure <= place <= @lowest_sure }
 
-// `field` has every paper, including this one.
-pub fn places_of(own: Prospect, field: [Prospect]) -> Places {
+// `field` has each paper on the desk, including this one, or none for a paper that isn't competing.
+pub fn places_of(own: Prospect, field: [Prospect?]) -> Places {
   // An open paper's best beats its own worst, which mustn't count as a rival.
   itself = Int(own.is_open())
 
   Places {
-    highest: 1 + field.count(other => other.worst.beats(own.best)),
-    lowest: field.count(other => not own.worst.beats(other.best)),
-    highest_sure: 1 + field.count(other => other.best.beats(own.worst)) - itself,
-    lowest_sure: field.count(other => not own.best.beats(other.worst)) + itself,
+    highest: 1 + field.count(each => each is some(other) and other.worst.beats(own.best)),
+    lowest: field.count(each => each is some(other) and not own.worst.beats(other.best)),
+    highest_sure: 1
+      + field.count(each => each is some(other) and other.best.beats(own.worst))
+      - itself,
+    lowest_sure: field.count(each => each is some(other) and not own.best.beats(other.worst))
+      + itself,
   }
 }
 
+pub fn places_in(field: [Prospect?]) -> List<Places?> {
+  claim are_places_of(field, result)
+
+  field.map(each => places_of(try each, field))
+}
+
 // Whether no ruling could change who takes this place.
-pub fn is_decided(field: [Places], place: Int) -> Bool {
-  field.all(places => places.must_take(place) or not places.may_take(place))
+pub fn is_decided(field: [Places?], place: Int) -> Bool {
+  field.all(
+    each => not (each is some(places) and places.may_take(place) and not places.must_take(place))
+  )
 }
 
 // Whether a ruling on this paper could move it past a rival, into a prize or out of one.
@@ -58,60 +69,87 @@ pub spec fn is_ahead(a: Finish, b: Finish) -> Bool {
   if a.points == b.points { b.seconds > a.seconds } else { b.points < a.points }
 }
 
-// Whether a paper wins or shares a place, once every score is known.
-pub spec fn takes_place(finishes: [Finish], paper: Int, place: Int) -> Bool {
-  0 <= paper < finishes.size
-    and finishes.count(other => is_ahead(other, finishes[paper])) < place
-    and place <= finishes.count(other => not is_ahead(finishes[paper], other))
+pub spec fn are_places_of(field: [Prospect?], places: [Places?]) -> Bool {
+  places.size == field.size and every i in 0..field.size {
+    if field[i] is some(own) { places[i] == some(places_of(own, field)) } else { places[i] is none }
+  }
 }
 
-pub spec fn is_possible(finishes: [Finish], field: [Prospect]) -> Bool {
+// Whether a paper wins or shares a place, once every score is known. A paper that isn't competing
+// has no finish, so it takes no place and keeps nobody out of one.
+pub spec fn takes_place(finishes: [Finish?], paper: Int, place: Int) -> Bool {
+  0 <= paper < finishes.size
+    and finishes[paper] is some(own)
+    and finishes.count(each => each is some(other) and is_ahead(other, own)) < place
+    and place <= finishes.count(each => each is some(other) and not is_ahead(own, other))
+}
+
+pub spec fn is_possible(finishes: [Finish?], field: [Prospect?]) -> Bool {
   finishes.size == field.size and every i in 0..field.size {
-    not is_ahead(field[i].worst, finishes[i]) and not is_ahead(finishes[i], field[i].best)
+    if field[i] is some(own) {
+      finishes[i] is some(finish)
+        and not is_ahead(own.worst, finish)
+        and not is_ahead(finish, own.best)
+    } else {
+      finishes[i] is none
+    }
   }
 }
 
 // Nobody loses a place to a paper that did worse, and papers that did equally well are treated
 // alike.
-pub proof fn places_go_by_merit(finishes: [Finish], a: Size, b: Size, a_place: Int, b_place: Int) {
+pub proof fn places_go_by_merit(finishes: [Finish?], a: Size, b: Size, a_place: Int, b_place: Int) {
   require takes_place(finishes, a, a_place), takes_place(finishes, b, b_place)
 
-  claim if finishes[a].points > finishes[b].points { a_place < b_place }
-  claim if finishes[a].points == finishes[b].points and finishes[a].seconds < finishes[b].seconds {
-    a_place < b_place
-  }
+  claim finishes[a] is some(of_a)
+    and finishes[b] is some(of_b)
+    and (if of_a.points > of_b.points { a_place < b_place })
+    and if of_a.points == of_b.points and of_a.seconds < of_b.seconds { a_place < b_place }
 
   claim if finishes[a] == finishes[b] { takes_place(finishes, b, a_place) }
 }
 
-pub proof fn places_are_sound(field: [Prospect], finishes: [Finish], paper: Size, place: Int) {
-  require is_possible(finishes, field), paper < field.size
+pub proof fn places_are_sound(
+  field: [Prospect?],
+  finishes: [Finish?],
+  paper: Size,
+  own: Prospect,
+  place: Int,
+) {
+  require is_possible(finishes, field), paper < field.size, field[paper] == some(own)
 
-  claim if takes_place(finishes, paper, place) { places_of(field[paper], field).may_take(place) }
-  claim if places_of(field[paper], field).must_take(place) { takes_place(finishes, paper, place) }
+  claim if takes_place(finishes, paper, place) { places_of(own, field).may_take(place) }
+  claim if places_of(own, field).must_take(place) { takes_place(finishes, paper, place) }
+}
+
+pub spec fn is_bystander(field: [Prospect?], paper: Int, prize_count: Size) -> Bool {
+  0 <= paper < field.size
+    and if field[paper] is some(own) {
+      not could_change_a_prize(own, places_of(own, field), prize_count)
+    }
 }
 
 // If a paper is said not to affect the prizes, then two outcomes that differ only in that paper
 // give each prize to the same people.
 pub proof fn others_change_no_prize(
-  field: [Prospect],
-  a: [Finish],
-  b: [Finish],
+  field: [Prospect?],
+  a: [Finish?],
+  b: [Finish?],
   changed: Size,
   prize_count: Size,
   paper: Size,
   place: Int,
 ) {
-  require is_possible(a, field), is_possible(b, field), changed < field.size
+  require is_possible(a, field), is_possible(b, field), is_bystander(field, changed, prize_count)
   require every i in 0..field.size { i == changed or a[i] == b[i] }
   require place <= prize_count
 
-  claim if not could_change_a_prize(field[changed], places_of(field[changed], field), prize_count) {
-    takes_place(a, paper, place) == takes_place(b, paper, place)
-  }
+  claim takes_place(a, paper, place) == takes_place(b, paper, place)
 
-  own = field[changed]
-  if paper >= field.size or could_change_a_prize(own, places_of(own, field), prize_count) { return }
+  if paper >= field.size { return }
+  own = field[changed] else return
+  in_a = a[paper] else return
+  in_b = b[paper] else return
 
   if not own.is_open() {
     // Its score is already known, so the two outcomes are the same.
@@ -119,24 +157,34 @@ pub proof fn others_change_no_prize(
   } else if places_of(own, field).highest <= prize_count {
     // Every other paper is sure to be above the changed one, or sure to be below it.
     prove every i in 0..field.size {
-      i == changed or field[i].worst.beats(own.best) or own.worst.beats(field[i].best)
+      if i != changed and field[i] is some(other) {
+        other.worst.beats(own.best) or own.worst.beats(other.best)
+      }
     }
 
     same_rivals_same_place(a, b, paper, place)
-  } else if a[paper].beats(own.best) {
+  } else if in_a.beats(own.best) {
     // This paper is out of the changed one's reach.
     same_rivals_same_place(a, b, paper, place)
   } else {
     // The papers that are sure to beat the changed one take all of the prizes.
-    prove a.count(other => other.beats(a[paper])) >= prize_count
-    prove b.count(other => other.beats(b[paper])) >= prize_count
+    prove a.count(each => each is some(other) and is_ahead(other, in_a)) >= prize_count
+    prove b.count(each => each is some(other) and is_ahead(other, in_b)) >= prize_count
   }
 }
 
-proof fn same_rivals_same_place(a: [Finish], b: [Finish], paper: Size, place: Int) {
+spec fn is_ahead_of(finishes: [Finish?], a: Int, b: Int) -> Bool {
+  finishes.get(a) is some(some(of_a))
+    and finishes.get(b) is some(some(of_b))
+    and is_ahead(of_a, of_b)
+}
+
+proof fn same_rivals_same_place(a: [Finish?], b: [Finish?], paper: Size, place: Int) {
   require a.size == b.size, paper < a.size
   require every i in 0..a.size {
-    a[i].beats(a[paper]) == b[i].beats(b[paper]) and a[paper].beats(a[i]) == b[paper].beats(b[i])
+    (a[i] is none) == (b[i] is none)
+      and is_ahead_of(a, i, paper) == is_ahead_of(b, i, paper)
+      and is_ahead_of(a, paper, i) == is_ahead_of(b, paper, i)
   }
 
   claim takes_place(a, paper, place) == takes_place(b, paper, place)

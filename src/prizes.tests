@@ -1,24 +1,24 @@
-fn between(worst: Int, best: Int, seconds: u32 = 600) -> Prospect {
+fn between(worst: Int, best: Int, seconds: u32 = 600) -> Prospect? {
   Prospect { worst: Finish { points: worst, seconds }, best: Finish { points: best, seconds } }
 }
 
-fn exactly(points: Int, seconds: u32 = 600) -> Prospect { between(points, points, seconds) }
+fn exactly(points: Int, seconds: u32 = 600) -> Prospect? { between(points, points, seconds) }
 
 // Returns the winners of each of the first three places, or none for one that isn't decided.
-fn podium(field: [Prospect]) -> List<List<Size>?> {
-  places = field.map(own => places_of(own, field))
+fn podium(field: [Prospect?]) -> List<List<Size>?> {
+  places = places_in(field)
   papers = List.filled_by(field.size, paper => Size(paper))
   List.filled_by(3, index => {
     if is_decided(places, index + 1) {
-      some(papers.filter(paper => places[paper].may_take(index + 1)))
+      some(papers.filter(paper => places[paper] is some(own) and own.may_take(index + 1)))
     } else {
       none
     }
   })
 }
 
-fn matters(field: [Prospect]) -> List<Bool> {
-  field.map(own => could_change_a_prize(own, places_of(own, field), 3))
+fn matters(field: [Prospect?]) -> List<Bool> {
+  field.map(each => each is some(own) and could_change_a_prize(own, places_of(own, field), 3))
 }
 
 test "points come first, and then time" {
@@ -31,6 +31,10 @@ test "papers that tie share the places that they cover" {
 
 test "a prize with nobody to win it has no winner" {
   expect podium([exactly(5)]) == [[0], [], []] and podium([]) == [[], [], []]
+}
+
+test "a paper that isn't competing takes no place, and keeps nobody out of one" {
+  expect podium([none, exactly(90), none, exactly(100)]) == [[3], [1], []]
 }
 
 test "a leader who can't be caught wins in spite of a doubt" {

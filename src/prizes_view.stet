@@ -122,7 +122,7 @@ fn standings(edit app: App, list: PrizeList) {
     paper = app.store.desk.papers[ranking[row]].value
     standing = app.store.results.standings[ranking[row]]
     text = match column {
-      0 => wording.place(list.places[ranking[row]])
+      0 => wording.place(list.places_of(ranking[row]))
       1 => paper.solver
       2 => time_text(paper.seconds)
       3 => wording.range(standing.best.letter_errors, standing.worst.letter_errors)

@@ -6,6 +6,7 @@ import ./desk { Desk }
 import ./grid { Square }
 import ./paper { Paper }
 import ./prizes { Finish, Places, Prospect }
+import ./puzzle { Puzzle }
 import ./scoring { AnswerKey, Score }
 import ./stakes
 
@@ -13,7 +14,7 @@ import ./stakes
 pub data Results {
   // One for each paper.
   standings: List<Standing>,
-  // The first is the overall list.
+  // Overall, and then each division in the puzzle's order.
   lists: List<PrizeList>,
   // The doubts that could change a prize, with the highest prize and then the largest stake first.
   queue: List<Doubt>,
@@ -27,13 +28,19 @@ pub data Standing { worst: Score, best: Score }
 
 // Some prizes, and how the papers stand in the contest for them.
 pub data PrizeList {
+  // It's none for the overall list, which every paper is in.
+  division: Text?,
   prizes: List<Text>,
   // One for each prize.
   awards: List<Award>,
-  // One for each paper.
-  places: List<Places>,
-  // Best first, by the points that each paper is sure of.
+  // One for each paper on the desk, or none for a paper that isn't in this list.
+  places: List<Places?>,
+  // The list's own papers, best first by the points that each paper is sure of.
   ranking: List<Size>,
+}
+
+pub fn PrizeList.places_of(self, paper: Size) -> Places {
+  @places[paper] else panic("the paper is in this list")
 }
 
 pub table Certainty | title: Str {
@@ -63,8 +70,8 @@ pub fn Results.of(desk: Desk) -> Results {
       and scoring.is_account_of(standing.best, desk.key, desk.papers[index].value, :best)
   }
 
-  // The list has the puzzle's prizes.
-  claim result.lists.size == 1 and result.lists[0].prizes == desk.key.puzzle.prizes
+  // The lists are the puzzle's, each with its own prizes.
+  claim are_lists_of(desk.key.puzzle, result.lists)
 
   // However the open doubts are ruled, a paper's score and places are within what's shown.
   claim every index, standing in result.standings {
@@ -73,12 +80,15 @@ pub fn Results.of(desk: Desk) -> Results {
 
   claim every list in result.lists { are_places_borne_out(desk, list) }
 
-  // A list's standings have each paper once, and never below one that's sure of less.
+  // A list's standings have each of its papers once, and never below one that's sure of less.
   claim every list in result.lists { is_ranked(desk, list) }
 
   // A settled or provisional prize has the same winners however the open doubts are ruled, and one
   // that's in doubt names all who could win it.
   claim every list in result.lists { are_awards_borne_out(desk, list) }
+
+  // A division's prize never names a paper that isn't in it, even as one that could win.
+  claim every list in result.lists { names_no_outsider(desk, list) }
 
   // Once every doubt is ruled, no prize is held up, and each paper's places are known.
   claim every list in result.lists {
@@ -87,7 +97,7 @@ pub fn Results.of(desk: Desk) -> Results {
 
   // Every doubt that could change a prize is in the queue.
   claim every paper in 0..desk.papers.size, square: Square {
-    is_listed(result.queue, paper, square) or changes_no_prize(desk, paper, square)
+    is_listed(result.queue, paper, square) or changes_no_prize(desk, result.lists[0], paper, square)
   }
 
   // The two lists have every open doubt and nothing else, and no ruling exceeds its stake.
@@ -100,9 +110,10 @@ pub fn Results.of(desk: Desk) -> Results {
     desk.papers.size,
     index => prospect(worst[index], best[index], desk.papers[index].seconds),
   )
-  lists: List<PrizeList> = [prize_list(desk, field, desk.key.puzzle.prizes)]
-  places = copy lists[0].places
-  (queue, other_doubts) = sort_doubts(desk, field, places)
+  puzzle = desk.key.puzzle
+  lists = [prize_list(desk, field, none, puzzle.prizes)]
+    + puzzle.divisions.map(division => prize_list(desk, field, division.name, division.prizes))
+  (queue, other_doubts) = sort_doubts(desk, field, lists[0])
   standings =
     List.filled_by(desk.papers.size, index => Standing { worst: worst[index], best: best[index] })
 
@@ -113,59 +124,60 @@ pub fn Results.of(desk: Desk) -> Results {
   }
 
   prove every paper in 0..desk.papers.size, square: Square {
-    if not is_listed(queue, paper, square) { changes_no_prize(desk, paper, square) }
+    if not is_listed(queue, paper, square) { changes_no_prize(desk, lists[0], paper, square) }
   } by {
-    unqueued_changes_no_prize(desk, field, places, queue, other_doubts, paper, square)
+    unqueued_changes_no_prize(desk, field, lists[0], queue, other_doubts, paper, square)
   }
 
   Results { standings, lists, queue, other_doubts, wrong_answers: answers.wrong_answers(desk) }
 }
 
-fn prize_list(desk: Desk, field: [Prospect], names: [Text]) -> PrizeList {
+fn prize_list(desk: Desk, field: [Prospect], take division: Text?, names: [Text]) -> PrizeList {
   proved require is_field_of(desk, field)
 
-  claim result.prizes == names and are_places_of(field, result.places)
+  claim result.division == old division and result.prizes == names and has_own_places(desk, result)
   claim are_places_borne_out(desk, result) and is_ranked(desk, result)
-  claim are_awards_borne_out(desk, result)
+  claim are_awards_borne_out(desk, result) and names_no_outsider(desk, result)
   claim if has_no_doubts(desk) { is_certain(result) }
 
-  places = field.map(own => prizes.places_of(own, field))
+  rivals = List.filled_by(field.size, paper => {
+    if division is some(name) and not desk.papers[paper].divisions.has(name) {
+      none
+    } else {
+      some(field[paper])
+    }
+  })
+
+  places = prizes.places_in(rivals)
   awards = List.filled_by(names.size, index => award_for(places, index + 1, desk.has_every_paper))
   ranking = positions(field.size)
-    .sorted_by(index => (-field[index].worst.points, field[index].worst.seconds))
+    .filter(paper => rivals[paper] is not none)
+    .sorted_by(paper => (-field[paper].worst.points, field[paper].worst.seconds))
 
-  prove every index, award in awards {
-    names_every_contender(desk, award, index + 1)
-      and (award.certainty is :in_doubt or is_final(desk, award, index + 1))
+  list = PrizeList { division, prizes: names, awards, places, ranking }
+  prove is_field_in(desk, list, rivals) and prizes.are_places_of(rivals, list.places)
+  prove every index, award in list.awards {
+    names_every_contender(desk, list, award, index + 1)
+      and (award.certainty is :in_doubt or is_final(desk, list, award, index + 1))
   } by {
-    award_is_sound(desk, field, places, award, index + 1)
+    award_is_sound(desk, list, rivals, award, index + 1)
   }
 
-  prove every index, each in places { holds_every_place(desk, each, index) } by {
-    places_are_sound(desk, field, each, index)
-  }
-
-  prove if has_no_doubts(desk) {
-    every each in places { is_exact(each) }
-  } by {
-    no_doubts_leave_exact_places(desk, field, places)
-  }
-
-  PrizeList { prizes: names, awards, places, ranking }
+  proof places_are_sound(desk, list, rivals)
+  list
 }
 
 // Returns the doubts that could change a prize, and the rest.
-fn sort_doubts(desk: Desk, field: [Prospect], places: [Places]) -> (List<Doubt>, List<Doubt>) {
+fn sort_doubts(desk: Desk, field: [Prospect], list: PrizeList) -> (List<Doubt>, List<Doubt>) {
   claim are_doubts(desk, result.0) and are_doubts(desk, result.1)
   claim lists_every_doubt(desk, result.0, result.1)
-  claim every doubt in result.1 { is_idle(desk, field, places, doubt) }
+  claim every doubt in result.1 { is_idle(field, list, doubt) }
 
-  prize_count = desk.key.puzzle.prizes.size
   var queue = List<Doubt>(), others = List<Doubt>()
   for index, paper in desk.papers {
     invariant are_doubts(desk, queue) and are_doubts(desk, others)
 
-    is_contending = prizes.could_change_a_prize(field[index], places[index], prize_count)
+    is_contending = list.is_within_reach(index, field[index])
     squares = paper.value.doubts()
     for at, square in squares {
       invariant are_doubts(desk, queue) and are_doubts(desk, others)
@@ -179,8 +191,13 @@ fn sort_doubts(desk: Desk, field: [Prospect], places: [Places]) -> (List<Doubt>,
     }
   }
 
-  queue.sort_by(doubt => (places[doubt.paper].highest, -doubt.stake))
+  queue.sort_by(doubt => (list.places_of(doubt.paper).highest, -doubt.stake))
   (queue, others)
+}
+
+// Whether a ruling on this paper could change one of the list's prizes.
+fn PrizeList.is_within_reach(self, paper: Size, own: Prospect) -> Bool {
+  @places[paper] is some(places) and prizes.could_change_a_prize(own, places, @prizes.size)
 }
 
 fn positions(count: Size) -> List<Size> {
@@ -196,7 +213,7 @@ fn prospect(worst: Score, best: Score, seconds: u32) -> Prospect {
   }
 }
 
-fn award_for(field: [Places], place: Int, has_every_paper: Bool) -> Award {
+fn award_for(field: [Places?], place: Int, has_every_paper: Bool) -> Award {
   certainty: Certainty = if not prizes.is_decided(field, place) {
     :in_doubt
   } else if has_every_paper {
@@ -205,46 +222,75 @@ fn award_for(field: [Places], place: Int, has_every_paper: Bool) -> Award {
     :provisional
   }
 
-  Award { certainty, papers: positions(field.size).filter(paper => field[paper].may_take(place)) }
+  Award {
+    certainty,
+    papers: positions(field.size)
+      .filter(paper => field[paper] is some(own) and own.may_take(place)),
+  }
 }
 
 // The rest of this file defines the terms of the claims above. proofs/results.stet has the lemmas.
 
-// Whether `finishes` is how the papers would finish, if rulings turned them into `ruled`.
-spec fn is_outcome(desk: Desk, ruled: [Paper], finishes: [Finish]) -> Bool {
+spec fn are_lists_of(puzzle: Puzzle, lists: [PrizeList]) -> Bool {
+  lists.size == 1 + puzzle.divisions.size
+    and lists[0].division is none
+    and lists[0].prizes == puzzle.prizes
+    and every i, division in puzzle.divisions {
+      lists[i + 1].division == some(division.name) and lists[i + 1].prizes == division.prizes
+    }
+}
+
+// Every paper competes overall, and in each of its divisions.
+spec fn competes(desk: Desk, list: PrizeList, paper: Int) -> Bool {
+  0 <= paper < desk.papers.size
+    and if list.division is some(name) { desk.papers[paper].divisions.has(name) }
+}
+
+// Whether `finishes` is how the list's papers would finish, if rulings turned the desk's papers
+// into `ruled`.
+spec fn is_outcome(desk: Desk, list: PrizeList, ruled: [Paper], finishes: [Finish?]) -> Bool {
   ruled.size == desk.papers.size
     and finishes.size == desk.papers.size
     and every i in 0..ruled.size {
       desk.papers[i].value.may_become(ruled[i])
-        and finishes[i].points == scoring.worth(desk.key, ruled[i], :worst)
-        and finishes[i].seconds == ruled[i].seconds
+        and (finishes[i] is not none) == competes(desk, list, i)
+        and if finishes[i] is some(finish) {
+          finish.points == scoring.worth(desk.key, ruled[i], :worst)
+            and finish.seconds == ruled[i].seconds
+        }
     }
 }
 
 spec fn are_awards_borne_out(desk: Desk, list: PrizeList) -> Bool {
   list.awards.size == list.prizes.size and every index, award in list.awards {
     match award.certainty {
-      :settled => desk.has_every_paper and is_final(desk, award, index + 1)
-      :provisional => not desk.has_every_paper and is_final(desk, award, index + 1)
-      :in_doubt => names_every_contender(desk, award, index + 1)
+      :settled => desk.has_every_paper and is_final(desk, list, award, index + 1)
+      :provisional => not desk.has_every_paper and is_final(desk, list, award, index + 1)
+      :in_doubt => names_every_contender(desk, list, award, index + 1)
     }
   }
 }
 
 // Whether the award names exactly the papers that take this place, in every outcome.
-spec fn is_final(desk: Desk, award: Award, place: Int) -> Bool {
-  every ruled: List<Paper>, finishes: List<Finish>, paper: Size {
-    if is_outcome(desk, ruled, finishes) {
+spec fn is_final(desk: Desk, list: PrizeList, award: Award, place: Int) -> Bool {
+  every ruled: List<Paper>, finishes: List<Finish?>, paper: Size {
+    if is_outcome(desk, list, ruled, finishes) {
       award.papers.has(paper) == prizes.takes_place(finishes, paper, place)
     }
   }
 }
 
-spec fn names_every_contender(desk: Desk, award: Award, place: Int) -> Bool {
-  every ruled: List<Paper>, finishes: List<Finish>, paper: Size {
-    if is_outcome(desk, ruled, finishes) and prizes.takes_place(finishes, paper, place) {
+spec fn names_every_contender(desk: Desk, list: PrizeList, award: Award, place: Int) -> Bool {
+  every ruled: List<Paper>, finishes: List<Finish?>, paper: Size {
+    if is_outcome(desk, list, ruled, finishes) and prizes.takes_place(finishes, paper, place) {
       award.papers.has(paper)
     }
+  }
+}
+
+spec fn names_no_outsider(desk: Desk, list: PrizeList) -> Bool {
+  every award in list.awards {
+    every paper in award.papers { competes(desk, list, paper) }
   }
 }
 
@@ -259,17 +305,19 @@ spec fn is_borne_out(key: AnswerKey, paper: Paper, standing: Standing) -> Bool {
 }
 
 spec fn are_places_borne_out(desk: Desk, list: PrizeList) -> Bool {
-  list.places.size == desk.papers.size
-    and every paper, shown in list.places { holds_every_place(desk, shown, paper) }
-}
-
-spec fn holds_every_place(desk: Desk, shown: Places, paper: Int) -> Bool {
-  every ruled: List<Paper>, finishes: List<Finish>, place: Int {
-    if is_outcome(desk, ruled, finishes) { fits(shown, finishes, paper, place) }
+  list.places.size == desk.papers.size and every paper, each in list.places {
+    (each is not none) == competes(desk, list, paper)
+      and if each is some(shown) { holds_every_place(desk, list, shown, paper) }
   }
 }
 
-spec fn fits(shown: Places, finishes: [Finish], paper: Int, place: Int) -> Bool {
+spec fn holds_every_place(desk: Desk, list: PrizeList, shown: Places, paper: Int) -> Bool {
+  every ruled: List<Paper>, finishes: List<Finish?>, place: Int {
+    if is_outcome(desk, list, ruled, finishes) { fits(shown, finishes, paper, place) }
+  }
+}
+
+spec fn fits(shown: Places, finishes: [Finish?], paper: Int, place: Int) -> Bool {
   if prizes.takes_place(finishes, paper, place) {
     shown.highest <= place <= shown.lowest
   } else {
@@ -278,12 +326,12 @@ spec fn fits(shown: Places, finishes: [Finish], paper: Int, place: Int) -> Bool 
 }
 
 // Whether two outcomes that differ only in how this square is ruled have the same prize winners.
-spec fn changes_no_prize(desk: Desk, paper: Int, square: Square) -> Bool {
-  every a: List<Paper>, b: List<Paper>, in_a: List<Finish>, in_b: List<Finish> {
-    if is_outcome(desk, a, in_a)
-        and is_outcome(desk, b, in_b)
+spec fn changes_no_prize(desk: Desk, list: PrizeList, paper: Int, square: Square) -> Bool {
+  every a: List<Paper>, b: List<Paper>, in_a: List<Finish?>, in_b: List<Finish?> {
+    if is_outcome(desk, list, a, in_a)
+        and is_outcome(desk, list, b, in_b)
         and differ_only_at(a, b, paper, square) {
-      have_same_winners(in_a, in_b, desk.key.puzzle.prizes.size)
+      have_same_winners(in_a, in_b, list.prizes.size)
     }
   }
 }
@@ -294,7 +342,7 @@ spec fn differ_only_at(a: [Paper], b: [Paper], paper: Int, square: Square) -> Bo
   }
 }
 
-spec fn have_same_winners(a: [Finish], b: [Finish], prize_count: Int) -> Bool {
+spec fn have_same_winners(a: [Finish?], b: [Finish?], prize_count: Int) -> Bool {
   every place in 1..prize_count + 1, paper: Size {
     prizes.takes_place(a, paper, place) == prizes.takes_place(b, paper, place)
   }
@@ -331,11 +379,13 @@ spec fn are_doubts(desk: Desk, doubts: [Doubt]) -> Bool {
 
 spec fn is_ranked(desk: Desk, list: PrizeList) -> Bool {
   ranking = list.ranking
-  is_permutation(ranking, positions(desk.papers.size)) and every i in 0..ranking.size, j in 0..i {
-    ranking[i] < desk.papers.size
-      and ranking[j] < desk.papers.size
-      and is_no_worse(desk.key, desk.papers[ranking[j]].value, desk.papers[ranking[i]].value)
-  }
+  (every paper: Size { ranking.has(paper) == competes(desk, list, paper) })
+    and every i in 0..ranking.size, j in 0..i {
+      ranking[i] < desk.papers.size
+        and ranking[j] < desk.papers.size
+        and ranking[j] != ranking[i]
+        and is_no_worse(desk.key, desk.papers[ranking[j]].value, desk.papers[ranking[i]].value)
+    }
 }
 
 spec fn is_no_worse(key: AnswerKey, a: Paper, b: Paper) -> Bool {
@@ -350,8 +400,9 @@ spec fn has_no_doubts(desk: Desk) -> Bool {
 }
 
 spec fn is_certain(list: PrizeList) -> Bool {
-  (every award in list.awards { award.certainty is not :in_doubt })
-    and every each in list.places { is_exact(each) }
+  (every award in list.awards { award.certainty is not :in_doubt }) and every each in list.places {
+    if each is some(places) { is_exact(places) }
+  }
 }
 
 spec fn is_exact(places: Places) -> Bool {

@@ -92,7 +92,7 @@ pub fn score_table(puzzle: Puzzle, worst: Score, best: Score) -> List<Text> {
 }
 
 fn place_lines(desk: Desk, list: PrizeList, index: Size) -> List<Text> {
-  place = wording.place(list.places[index])
+  place = wording.place(list.places_of(index))
   so_far = if desk.has_every_paper { "" } else { " marked so far" }
   var section: List<Text> = ["Place {place} of {list.ranking.size}{so_far}."]
 

@@ -1,52 +1,81 @@
 // Why the results hold however the open doubts are ruled.
 part of results
 
+spec fn is_prospect_of(key: AnswerKey, paper: Paper, own: Prospect) -> Bool {
+  own.worst.points == scoring.worth(key, paper, :worst)
+    and own.best.points == scoring.worth(key, paper, :best)
+    and own.worst.seconds == paper.seconds
+    and own.best.seconds == paper.seconds
+}
+
 spec fn is_field_of(desk: Desk, field: [Prospect]) -> Bool {
-  field.size == desk.papers.size and every i in 0..field.size {
-    field[i].worst.points == scoring.worth(desk.key, desk.papers[i].value, :worst)
-      and field[i].best.points == scoring.worth(desk.key, desk.papers[i].value, :best)
-      and field[i].worst.seconds == desk.papers[i].seconds
-      and field[i].best.seconds == desk.papers[i].seconds
+  field.size == desk.papers.size
+    and every i in 0..field.size { is_prospect_of(desk.key, desk.papers[i].value, field[i]) }
+}
+
+// Whether `rivals` is the field without the papers that aren't in the list.
+spec fn is_field_in(desk: Desk, list: PrizeList, rivals: [Prospect?]) -> Bool {
+  rivals.size == desk.papers.size and every i in 0..rivals.size {
+    (rivals[i] is not none) == competes(desk, list, i)
+      and if rivals[i] is some(own) { is_prospect_of(desk.key, desk.papers[i].value, own) }
   }
 }
 
-proof fn outcome_is_possible(desk: Desk, field: [Prospect], ruled: [Paper], finishes: [Finish]) {
-  require is_field_of(desk, field), is_outcome(desk, ruled, finishes)
+spec fn has_own_places(desk: Desk, list: PrizeList) -> Bool {
+  any rivals: List<Prospect?> {
+    is_field_in(desk, list, rivals) and prizes.are_places_of(rivals, list.places)
+  }
+}
 
-  claim prizes.is_possible(finishes, field)
+proof fn outcome_is_possible(
+  desk: Desk,
+  list: PrizeList,
+  rivals: [Prospect?],
+  ruled: [Paper],
+  finishes: [Finish?],
+) {
+  require is_field_in(desk, list, rivals), is_outcome(desk, list, ruled, finishes)
 
-  prove every i in 0..field.size {
-    field[i].worst.points <= finishes[i].points <= field[i].best.points
+  claim prizes.is_possible(finishes, rivals)
+
+  prove every i in 0..rivals.size {
+    if rivals[i] is some(own) and finishes[i] is some(finish) {
+      own.worst.points <= finish.points <= own.best.points
+    }
   } by {
     scoring.rulings_stay_in_range(desk.key, desk.papers[i].value, ruled[i], :worst)
   }
 }
 
-spec fn are_places_of(field: [Prospect], places: [Places]) -> Bool {
-  places.size == field.size
-    and every i in 0..field.size { places[i] == prizes.places_of(field[i], field) }
-}
-
-proof fn award_is_sound(desk: Desk, field: [Prospect], places: [Places], award: Award, place: Int) {
-  require is_field_of(desk, field), are_places_of(field, places)
+proof fn award_is_sound(
+  desk: Desk,
+  list: PrizeList,
+  rivals: [Prospect?],
+  award: Award,
+  place: Int,
+) {
+  require is_field_in(desk, list, rivals), prizes.are_places_of(rivals, list.places)
   require every paper: Size {
-    award.papers.has(paper) == (paper < places.size and places[paper].may_take(place))
+    award.papers.has(paper)
+      == (paper < list.places.size and list.places[paper] is some(own) and own.may_take(place))
   }
 
-  claim names_every_contender(desk, award, place)
-  claim if prizes.is_decided(places, place) { is_final(desk, award, place) }
+  claim names_every_contender(desk, list, award, place)
+  claim if prizes.is_decided(list.places, place) { is_final(desk, list, award, place) }
 
-  prove every ruled: List<Paper>, finishes: List<Finish>, paper: Size {
-    if is_outcome(desk, ruled, finishes) {
+  prove every ruled: List<Paper>, finishes: List<Finish?>, paper: Size {
+    if is_outcome(desk, list, ruled, finishes) {
       if prizes.takes_place(finishes, paper, place) {
         award.papers.has(paper)
       } else {
-        not (award.papers.has(paper) and prizes.is_decided(places, place))
+        not (award.papers.has(paper) and prizes.is_decided(list.places, place))
       }
     }
   } by {
-    outcome_is_possible(desk, field, ruled, finishes)
-    if paper < field.size { prizes.places_are_sound(field, finishes, paper, place) }
+    outcome_is_possible(desk, list, rivals, ruled, finishes)
+    if paper < rivals.size and rivals[paper] is some(own) {
+      prizes.places_are_sound(rivals, finishes, paper, own, place)
+    }
   }
 }
 
@@ -67,98 +96,132 @@ proof fn standing_is_sound(key: AnswerKey, paper: Paper, standing: Standing) {
   }
 }
 
-proof fn places_are_sound(desk: Desk, field: [Prospect], shown: Places, paper: Size) {
-  require is_field_of(desk, field), paper < field.size
-  require shown == prizes.places_of(field[paper], field)
+proof fn places_are_sound(desk: Desk, list: PrizeList, rivals: [Prospect?]) {
+  require is_field_in(desk, list, rivals), prizes.are_places_of(rivals, list.places)
 
-  claim holds_every_place(desk, shown, paper)
+  claim are_places_borne_out(desk, list)
+  claim if has_no_doubts(desk) {
+    every each in list.places {
+      if each is some(places) { is_exact(places) }
+    }
+  }
 
-  prove every ruled: List<Paper>, finishes: List<Finish>, place: Int {
-    if is_outcome(desk, ruled, finishes) { fits(shown, finishes, paper, place) }
+  prove every paper, each in rivals {
+    if each is some(own) {
+      holds_every_place(desk, list, prizes.places_of(own, rivals), paper)
+    }
   } by {
-    outcome_is_possible(desk, field, ruled, finishes)
-    prizes.places_are_sound(field, finishes, paper, place)
+    if each is some(own) { paper_is_placed(desk, list, rivals, paper, own) }
+  }
+
+  if has_no_doubts(desk) {
+    prove every i in 0..rivals.size {
+      if rivals[i] is some(own) { own.worst == own.best }
+    } by {
+      scoring.no_doubts_no_range(desk.key, desk.papers[i].value)
+    }
   }
 }
 
-proof fn no_doubts_leave_exact_places(desk: Desk, field: [Prospect], places: [Places]) {
-  require is_field_of(desk, field), are_places_of(field, places), has_no_doubts(desk)
+proof fn paper_is_placed(
+  desk: Desk,
+  list: PrizeList,
+  rivals: [Prospect?],
+  paper: Size,
+  own: Prospect,
+) {
+  require is_field_in(desk, list, rivals), paper < rivals.size, rivals[paper] == some(own)
 
-  claim every each in places { is_exact(each) }
+  claim holds_every_place(desk, list, prizes.places_of(own, rivals), paper)
 
-  prove every i in 0..field.size { field[i].worst == field[i].best } by {
-    scoring.no_doubts_no_range(desk.key, desk.papers[i].value)
+  prove every ruled: List<Paper>, finishes: List<Finish?>, place: Int {
+    if is_outcome(desk, list, ruled, finishes) {
+      fits(prizes.places_of(own, rivals), finishes, paper, place)
+    }
+  } by {
+    outcome_is_possible(desk, list, rivals, ruled, finishes)
+    prizes.places_are_sound(rivals, finishes, paper, own, place)
   }
 }
 
-// Whether the doubt is worth nothing, or is on a paper that's out of contention.
-spec fn is_idle(desk: Desk, field: [Prospect], places: [Places], doubt: Doubt) -> Bool {
+// Whether the doubt is worth nothing, or is on a paper that's out of contention in this list.
+spec fn is_idle(field: [Prospect], list: PrizeList, doubt: Doubt) -> Bool {
   doubt.paper < field.size
-    and doubt.paper < places.size
-    and (doubt.stake <= 0
-      or not prizes.could_change_a_prize(
-        field[doubt.paper],
-        places[doubt.paper],
-        desk.key.puzzle.prizes.size,
-      ))
+    and doubt.paper < list.places.size
+    and (doubt.stake <= 0 or not list.is_within_reach(doubt.paper, field[doubt.paper]))
 }
 
 proof fn unqueued_changes_no_prize(
   desk: Desk,
   field: [Prospect],
-  places: [Places],
+  list: PrizeList,
   queue: [Doubt],
   others: [Doubt],
   paper: Size,
   square: Square,
 ) {
-  require is_field_of(desk, field), are_places_of(field, places), paper < desk.papers.size
+  require is_field_of(desk, field), has_own_places(desk, list), paper < desk.papers.size
   require lists_every_doubt(desk, queue, others), are_doubts(desk, others)
-  require every doubt in others { is_idle(desk, field, places, doubt) }
+  require every doubt in others { is_idle(field, list, doubt) }
   require not is_listed(queue, paper, square)
 
-  claim changes_no_prize(desk, paper, square)
+  claim changes_no_prize(desk, list, paper, square)
 
   if desk.papers[paper].marks.get(square) is not some(:doubtful) {
     stakes.sure_square_is_worth_nothing(desk.key, desk.papers[paper].value, square)
   }
 
-  prove stakes.is_worth_at_most(desk.key, desk.papers[paper].value, square, 0)
-    or not prizes.could_change_a_prize(field[paper], places[paper], desk.key.puzzle.prizes.size)
-
-  prove every a: List<Paper>, b: List<Paper>, in_a: List<Finish>, in_b: List<Finish> {
-    if is_outcome(desk, a, in_a)
-        and is_outcome(desk, b, in_b)
-        and differ_only_at(a, b, paper, square) {
-      have_same_winners(in_a, in_b, desk.key.puzzle.prizes.size)
+  prove every rivals: List<Prospect?> {
+    if is_field_in(desk, list, rivals) and prizes.are_places_of(rivals, list.places) {
+      changes_no_prize(desk, list, paper, square)
     }
   } by {
-    prove every i in 0..field.size { i == paper or in_a[i] == in_b[i] }
+    idle_changes_no_prize(desk, list, rivals, paper, square)
+  }
+}
+
+proof fn idle_changes_no_prize(
+  desk: Desk,
+  list: PrizeList,
+  rivals: [Prospect?],
+  paper: Size,
+  square: Square,
+) {
+  require is_field_in(desk, list, rivals), paper < desk.papers.size
+  require stakes.is_worth_at_most(desk.key, desk.papers[paper].value, square, 0)
+    or prizes.is_bystander(rivals, paper, list.prizes.size)
+
+  claim changes_no_prize(desk, list, paper, square)
+
+  prove every a: List<Paper>, b: List<Paper>, in_a: List<Finish?>, in_b: List<Finish?> {
+    if is_outcome(desk, list, a, in_a)
+        and is_outcome(desk, list, b, in_b)
+        and differ_only_at(a, b, paper, square) {
+      have_same_winners(in_a, in_b, list.prizes.size)
+    }
+  } by {
+    prove every i in 0..rivals.size { i == paper or in_a[i] == in_b[i] }
     if stakes.is_worth_at_most(desk.key, desk.papers[paper].value, square, 0) {
       prove a[paper].agrees_except(b[paper], square) and b[paper].agrees_except(a[paper], square)
 
       // Neither ruling is worth more than the other, so the paper finishes the same.
       prove in_a[paper] == in_b[paper]
     } else {
-      bystander_changes_no_prize(field, in_a, in_b, paper, desk.key.puzzle.prizes.size)
+      bystander_changes_no_prize(rivals, in_a, in_b, paper, list.prizes.size)
     }
   }
 }
 
 proof fn bystander_changes_no_prize(
-  field: [Prospect],
-  a: [Finish],
-  b: [Finish],
+  field: [Prospect?],
+  a: [Finish?],
+  b: [Finish?],
   changed: Size,
   prize_count: Size,
 ) {
-  require prizes.is_possible(a, field), prizes.is_possible(b, field), changed < field.size
+  require prizes.is_possible(a, field), prizes.is_possible(b, field)
   require every i in 0..field.size { i == changed or a[i] == b[i] }
-  require not prizes.could_change_a_prize(
-    field[changed],
-    prizes.places_of(field[changed], field),
-    prize_count,
-  )
+  require prizes.is_bystander(field, changed, prize_count)
 
   claim have_same_winners(a, b, prize_count)
 
