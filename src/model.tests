@@ -5,7 +5,7 @@ import ./desk { Desk }
 import ./examples { accept, paper_of }
 import ./paper { Paper }
 import ./puzzle { Puzzle }
-import ./results { Results }
+import ./results { Doubt, Results }
 import ./slip
 
 // A puzzle, and where and when its papers go wrong. No solution has an X or a Y.
@@ -253,13 +253,18 @@ test "they agree on any grid, with any points and any number of prizes" (seed: u
   check_results(draw_contest(edit rng, terms))
 }
 
-test "divisions change no score, overall place or overall prize" (seed: u64) {
+test "divisions change no score, overall place or overall prize, nor the start of the queue" (
+  seed: u64,
+) {
   var rng = random.new(seed)
   terms = draw_terms(edit rng)
   contest = draw_contest(edit rng, terms)
   found = Results.of(desk_of(contest))
   without = Results.of(desk_of(Contest { ..contest, divisions: [] }))
   expect found.standings == without.standings and [found.overall()] == without.lists
+
+  for_overall = found.queue.first_items(without.queue.size)
+  expect for_overall.map(doubt => Doubt { ..doubt, lists: doubt.lists[..1] }) == without.queue
 }
 
 fn check_results(contest: Contest) {
@@ -295,7 +300,7 @@ fn check_results(contest: Contest) {
       if award.certainty is :settled {
         expect is_fixed and award.papers.map(paper => Int(paper)) == winners[0]
       } else {
-        expect index > 0 or not found.queue.is_empty()
+        expect found.queue.any(doubt => doubt.lists.has(index))
         expect winners.all(each => each.all(paper => award.papers.has(paper)))
 
         // A prize is held up for no reason only where that, or a dead heat, blurs the picture.
@@ -306,12 +311,33 @@ fn check_results(contest: Contest) {
 
   expect found.queue.size + found.other_doubts.size == doubts.size
   for digit, (paper, square) in doubts {
-    if found.queue.any(doubt => doubt.paper == paper and doubt.square == square) { continue }
-    for number, each in outcomes {
-      as_illegible = number - number / 4.pow(digit) % 4 * 4.pow(digit)
-      expect each.winners[0] == outcomes[as_illegible].winners[0]
+    queued = found.queue.first_where(doubt => doubt.paper == paper and doubt.square == square)
+    for index in 0..lists.size {
+      if queued is some(doubt) and doubt.lists.has(index) { continue }
+      for number, each in outcomes {
+        as_illegible = number - number / 4.pow(digit) % 4 * 4.pow(digit)
+        expect each.winners[index] == outcomes[as_illegible].winners[index]
+      }
     }
   }
+
+  if is_contested { return }
+
+  // A doubt is queued only for lists in which its paper could win or lose a prize. The highest of
+  // those prizes sets its order, and an overall prize is higher than any division's.
+  urgencies = found.queue.map(doubt => {
+    at_stake = doubt.lists.map(index => {
+      highest = List.filled_by(lists[index].prize_count, place => place).find_where(place => {
+        outcomes.any(each => each.winners[index][place].has(doubt.paper))
+      })
+
+      (index > 0, highest else panic("the paper can't reach a prize in list {index}"))
+    })
+
+    (at_stake.min() else panic("it's queued for no list"), -doubt.stake)
+  })
+
+  expect urgencies.is_sorted()
 }
 
 // The claims end at the results, so this holds the words that a solver reads to the model.

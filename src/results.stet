@@ -16,7 +16,7 @@ pub data Results {
   standings: List<Standing>,
   // Overall, and then each division in the puzzle's order.
   lists: List<PrizeList>,
-  // The doubts that could change a prize, with the highest prize and then the largest stake first.
+  // The doubts that could change a prize in any list, the most pressing first.
   queue: List<Doubt>,
   other_doubts: List<Doubt>,
   wrong_answers: List<WrongAnswer>,
@@ -53,8 +53,14 @@ pub table Certainty | title: Str {
 // `papers` are the winners, or all who could win if it's in doubt.
 pub data Award { certainty: Certainty, papers: List<Size> }
 
-// `stake` is the most points that the ruling could be worth.
-pub data Doubt { paper: Size, square: Square, stake: Int }
+pub data Doubt {
+  paper: Size,
+  square: Square,
+  // The most points that the ruling could be worth.
+  stake: Int,
+  // The positions of the lists that it's queued for, in order.
+  lists: List<Size>,
+}
 
 pub fn Results.of(desk: Desk) -> Results {
   // Every paper is scored by the answers that are accepted now.
@@ -95,12 +101,15 @@ pub fn Results.of(desk: Desk) -> Results {
     if has_no_doubts(desk) { is_certain(list) }
   }
 
-  // Every doubt that could change a prize is in the queue.
-  claim every paper in 0..desk.papers.size, square: Square {
-    is_listed(result.queue, paper, square) or changes_no_prize(desk, result.lists[0], paper, square)
+  // Every doubt that could change a prize is in the queue, for each list that has such a prize.
+  claim every index, list in result.lists {
+    every paper in 0..desk.papers.size, square: Square {
+      is_queued_for(result.queue, index, paper, square)
+        or changes_no_prize(desk, list, paper, square)
+    }
   }
 
-  // The two lists have every open doubt and nothing else, and no ruling exceeds its stake.
+  // The queue and the rest have every open doubt and nothing else, and no ruling exceeds its stake.
   claim lists_every_doubt(desk, result.queue, result.other_doubts)
   claim are_doubts(desk, result.queue) and are_doubts(desk, result.other_doubts)
 
@@ -113,7 +122,7 @@ pub fn Results.of(desk: Desk) -> Results {
   puzzle = desk.key.puzzle
   lists = [prize_list(desk, field, none, puzzle.prizes)]
     + puzzle.divisions.map(division => prize_list(desk, field, division.name, division.prizes))
-  (queue, other_doubts) = sort_doubts(desk, field, lists[0])
+  (queue, other_doubts) = sort_doubts(desk, field, lists)
   standings =
     List.filled_by(desk.papers.size, index => Standing { worst: worst[index], best: best[index] })
 
@@ -123,10 +132,12 @@ pub fn Results.of(desk: Desk) -> Results {
     standing_is_sound(desk.key, desk.papers[index].value, standing)
   }
 
-  prove every paper in 0..desk.papers.size, square: Square {
-    if not is_listed(queue, paper, square) { changes_no_prize(desk, lists[0], paper, square) }
+  prove every list in 0..lists.size, paper in 0..desk.papers.size, square: Square {
+    if not is_queued_for(queue, list, paper, square) {
+      changes_no_prize(desk, lists[list], paper, square)
+    }
   } by {
-    unqueued_changes_no_prize(desk, field, lists[0], queue, other_doubts, paper, square)
+    unqueued_changes_no_prize(desk, field, lists, queue, other_doubts, list, paper, square)
   }
 
   Results { standings, lists, queue, other_doubts, wrong_answers: answers.wrong_answers(desk) }
@@ -168,16 +179,20 @@ fn prize_list(desk: Desk, field: [Prospect], take division: Text?, names: [Text]
 }
 
 // Returns the doubts that could change a prize, and the rest.
-fn sort_doubts(desk: Desk, field: [Prospect], list: PrizeList) -> (List<Doubt>, List<Doubt>) {
+fn sort_doubts(desk: Desk, field: [Prospect], lists: [PrizeList]) -> (List<Doubt>, List<Doubt>) {
   claim are_doubts(desk, result.0) and are_doubts(desk, result.1)
   claim lists_every_doubt(desk, result.0, result.1)
-  claim every doubt in result.1 { is_idle(field, list, doubt) }
+  claim every doubt in result.0 { has_lists_at_stake(field, lists, doubt) }
+  claim every doubt in result.1 {
+    has_lists_at_stake(field, lists, doubt) and doubt.lists.is_empty()
+  }
 
   var queue = List<Doubt>(), others = List<Doubt>()
   for index, paper in desk.papers {
     invariant are_doubts(desk, queue) and are_doubts(desk, others)
 
-    is_contending = list.is_within_reach(index, field[index])
+    in_reach =
+      positions(lists.size).filter(list => lists[list].is_within_reach(index, field[index]))
     squares = paper.value.doubts()
     for at, square in squares {
       invariant are_doubts(desk, queue) and are_doubts(desk, others)
@@ -186,13 +201,23 @@ fn sort_doubts(desk: Desk, field: [Prospect], list: PrizeList) -> (List<Doubt>, 
         is_listed(queue, index, squares[i]) or is_listed(others, index, squares[i])
       }
 
-      doubt = Doubt { paper: index, square, stake: stakes.stake(desk.key, paper.value, square) }
-      if is_contending and doubt.stake > 0 { queue.push(doubt) } else { others.push(doubt) }
+      stake = stakes.stake(desk.key, paper.value, square)
+      doubt = Doubt { paper: index, square, stake, lists: if stake > 0 { in_reach } else { [] } }
+      if doubt.lists.is_empty() { others.push(doubt) } else { queue.push(doubt) }
     }
   }
 
-  queue.sort_by(doubt => (list.places_of(doubt.paper).highest, -doubt.stake))
+  queue.sort_by(doubt => queue_order(lists, doubt))
   (queue, others)
+}
+
+// An overall prize comes before any division's. Then comes the highest prize at stake, and then the
+// largest stake.
+fn queue_order(lists: [PrizeList], doubt: Doubt) -> (Bool, Int, Int) {
+  is_overall = doubt.lists[0] == 0
+  deciding = if is_overall { doubt.lists[..1] } else { doubt.lists[..] }
+  highest = deciding.map(list => lists[list].places_of(doubt.paper).highest).min()
+  (not is_overall, highest else panic("it's queued for some list"), -doubt.stake)
 }
 
 // Whether a ruling on this paper could change one of the list's prizes.
@@ -350,6 +375,12 @@ spec fn have_same_winners(a: [Finish?], b: [Finish?], prize_count: Int) -> Bool 
 
 spec fn is_listed(doubts: [Doubt], paper: Int, square: Square) -> Bool {
   any doubt in doubts { doubt.paper == paper and doubt.square == square }
+}
+
+spec fn is_queued_for(queue: [Doubt], list: Int, paper: Int, square: Square) -> Bool {
+  any doubt in queue {
+    doubt.paper == paper and doubt.square == square and any each in doubt.lists { each == list }
+  }
 }
 
 spec fn lists_every_doubt(desk: Desk, queue: [Doubt], others: [Doubt]) -> Bool {

@@ -1,5 +1,5 @@
 import ./desk { Change }
-import ./examples { accept, add, desk_after }
+import ./examples { accept, add, add_to, desk_after }
 import ./puzzle { Puzzle }
 
 fn results_after(changes: [Change]) -> Results { Results.of(desk_after(changes)) }
@@ -29,7 +29,7 @@ test "no prize is settled until every paper is in" {
 test "a doubt holds up a prize until it's ruled" {
   desk = desk_after([add("Ann", "?", 540), add("Bo", ""), :close_entries])
   expect Results.of(desk).certainties() == [:in_doubt, :in_doubt, :settled]
-  expect Results.of(desk).queue == [Doubt { paper: 0, square: 0, stake: 195 }]
+  expect Results.of(desk).queue == [Doubt { paper: 0, square: 0, stake: 195, lists: [0] }]
   expect Results.of(desk.after(:rule(0, 0, 'C'))).overall().awards[0]
     == Award { certainty: :settled, papers: [0] }
   expect Results.of(desk.after(:rule(0, 0, 'G'))).overall().awards[0]
@@ -77,6 +77,22 @@ test "the queue begins with the highest prize, and then the largest stake" {
     add("Cy", "?", 420),
   ])
   expect results.queued() == [(2, 0), (1, 15), (1, 2), (0, 15)]
+}
+
+test "a division's prize that a doubt can't change doesn't move it up the queue" {
+  var desk = Desk.empty(Puzzle.parse(examples.with_divisions))
+  for change in [
+    add_to(["Rookie"], "Ann", 1),
+    add_to([], "Bo", 2),
+    // Cy is first in Seaside whatever is ruled, and could be second in Rookie.
+    add_to(["Rookie", "Seaside"], "Cy", 5, "?"),
+    add_to(["Rookie", "Senior"], "Di", 12),
+    add_to(["Senior"], "Ed", 10, "?"),
+  ] {
+    desk = desk.after(change)
+  }
+
+  expect Results.of(desk).queue.map(doubt => (doubt.paper, doubt.lists)) == [(4, [2]), (2, [1])]
 }
 
 test "any terms that are accepted can be scored" {

@@ -144,29 +144,40 @@ proof fn paper_is_placed(
   }
 }
 
-// Whether the doubt is worth nothing, or is on a paper that's out of contention in this list.
-spec fn is_idle(field: [Prospect], list: PrizeList, doubt: Doubt) -> Bool {
-  doubt.paper < field.size
-    and doubt.paper < list.places.size
-    and (doubt.stake <= 0 or not list.is_within_reach(doubt.paper, field[doubt.paper]))
+// Whether each list that the doubt isn't queued for is out of its paper's reach, unless the doubt
+// is worth nothing.
+spec fn has_lists_at_stake(field: [Prospect], lists: [PrizeList], doubt: Doubt) -> Bool {
+  doubt.paper < field.size and every index, list in lists {
+    doubt.paper < list.places.size
+      and (doubt.lists.has(index)
+        or doubt.stake <= 0
+        or not list.is_within_reach(doubt.paper, field[doubt.paper]))
+  }
 }
 
 proof fn unqueued_changes_no_prize(
   desk: Desk,
   field: [Prospect],
-  list: PrizeList,
+  lists: [PrizeList],
   queue: [Doubt],
   others: [Doubt],
+  index: Size,
   paper: Size,
   square: Square,
 ) {
-  require is_field_of(desk, field), has_own_places(desk, list), paper < desk.papers.size
-  require lists_every_doubt(desk, queue, others), are_doubts(desk, others)
-  require every doubt in others { is_idle(field, list, doubt) }
-  require not is_listed(queue, paper, square)
+  require index < lists.size, paper < desk.papers.size
+  require is_field_of(desk, field), has_own_places(desk, lists[index])
+  require lists_every_doubt(desk, queue, others), are_doubts(desk, queue), are_doubts(desk, others)
+  require every doubt in queue { has_lists_at_stake(field, lists, doubt) }
+  require every doubt in others {
+    has_lists_at_stake(field, lists, doubt) and doubt.lists.is_empty()
+  }
 
-  claim changes_no_prize(desk, list, paper, square)
+  require not is_queued_for(queue, index, paper, square)
 
+  claim changes_no_prize(desk, lists[index], paper, square)
+
+  list = lists[index]
   if desk.papers[paper].marks.get(square) is not some(:doubtful) {
     stakes.sure_square_is_worth_nothing(desk.key, desk.papers[paper].value, square)
   }
