@@ -16,6 +16,8 @@ pub data App {
   doubt: Size = 0,
   answer: Size = 0,
   rank: Size = 0,
+  // The position in the results of the list that the Prizes screen shows.
+  prize_list: Size = 0,
   shows_all_doubts: Bool = false,
   // It stays until the next key.
   notice: Notice? = none,

@@ -1,4 +1,4 @@
-// The prizes, and the standings below them.
+// One list's prizes, and the standings of its papers below them.
 import extra/term_ui as ui
 import extra/tui { Color, Style }
 import ./app { App }
@@ -25,17 +25,22 @@ table color_of(certainty: Certainty) -> Color {
 
 pub fn show(edit app: App) {
   results = copy app.store.results
-  list = results.overall()
+  list = results.lists[app.prize_list]
+  has_divisions = results.lists.size > 1
   ui.panel(
-    "Prizes",
+    if has_divisions { list.name() } else { "Prizes" },
     height: :at_most(10),
-    () => ui.scroll("prizes", height: :fit, () => prize_list(app, list)),
+    () => ui.scroll("prizes {app.prize_list}", height: :fit, () => prize_list(app, list)),
   )
   ui.panel("Standings", height: :fill, () => standings(edit app, list))
   ui.autofocus("standings")
 
   if list.ranking.get(app.rank) is some(paper) and ui.is_pressed(:enter, help: "see paper") {
     (app.tab, app.paper) = (:papers, paper)
+  }
+
+  if has_divisions and ui.is_pressed(:char('d'), help: "division") {
+    (app.prize_list, app.rank) = ((app.prize_list + 1) % results.lists.size, 0)
   }
 
   if not app.store.desk.has_every_paper {

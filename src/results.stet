@@ -6,7 +6,7 @@ import ./desk { Desk }
 import ./grid { Square }
 import ./paper { Paper }
 import ./prizes { Finish, Places, Prospect }
-import ./puzzle { Puzzle }
+import ./puzzle { Puzzle, overall_name }
 import ./scoring { AnswerKey, Score }
 import ./stakes
 
@@ -38,6 +38,8 @@ pub data PrizeList {
   // The list's own papers, best first by the points that each paper is sure of.
   ranking: List<Size>,
 }
+
+pub fn PrizeList.name(self) -> Str { @division else overall_name }
 
 pub fn PrizeList.places_of(self, paper: Size) -> Places {
   @places[paper] else panic("the paper is in this list")

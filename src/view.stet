@@ -74,11 +74,11 @@ fn heading(app: App) {
 }
 
 fn tab_count(app: App, tab: Tab) -> Text {
-  awards = app.store.results.overall().awards
+  prizes = app.store.results.lists.flat_map(list => list.awards.map(award => award.certainty))
   match tab {
     :papers => "{app.store.desk.papers.size}"
     :doubts => "{app.store.results.queue.size}"
     :answers => "{app.store.desk.key.alternatives.size}"
-    :prizes => "{awards.count(award => award.certainty is :settled)}/{awards.size}"
+    :prizes => "{prizes.count(each => each is :settled)}/{prizes.size}"
   }
 }

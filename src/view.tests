@@ -583,3 +583,63 @@ test "other corrections leave a paper in its divisions" {
   expect not judge.press("\rx\ree\r\x154\r\r").contains("Divisions")
   expect judge.papers()[0] == Paper { ..paper_of("X", 240, "Anne"), divisions: ["Senior"] }
 }
+
+// The title of the list that's shown, and then its prizes.
+fn prizes_on(screen: Str) -> List<Text> {
+  rows = rows_of(screen)
+  end = rows.find_where(row => row.starts_with("╰")) else panic("the list has no end")
+  [copy rows[1].replace("─", "").replace("╭", "").replace("╮", "").trim()] + rows[2..end]
+}
+
+fn standings_on(screen: Str) -> List<Text> { rows_of(screen).filter(row => row.contains(":00")) }
+
+test "d steps through the lists, each with its own prizes and standings" {
+  var judge = judge_with_divisions()
+  overall = judge.press("4")
+  expect overall.contains("Prizes (6/6)") and overall.contains("d division")
+  expect prizes_on(overall) == ["Overall", "First settled Ann", "Second settled Bo"]
+  expect standings_on(overall).size == 5
+
+  rookie = judge.press("d")
+  expect prizes_on(rookie) == ["Rookie", "Gold settled Cy", "Silver settled Di"]
+  expect standings_on(rookie) == ["1 Cy 7:00 0 430", "2 Di 8:00 0 405", "3 Ed 9:00 0 380"]
+  expect prizes_on(judge.press("d")) == ["Senior", "Cup settled Ann"]
+
+  seaside = judge.press("d")
+  expect prizes_on(seaside) == ["Seaside", "Shell settled nobody"]
+    and standings_on(seaside).is_empty()
+  expect judge.press("\r") == seaside and judge.press("d") == overall
+}
+
+test "Enter opens the selected paper of the list that's shown, which starts at its first" {
+  var judge = judge_with_divisions()
+  _ = judge.press("4{down}{down}{down}{each("", "dddd", "\tdddd")}d{down}\r")
+  expect judge.app.tab is :papers and judge.papers()[judge.app.paper].solver == "Di"
+}
+
+test "d does nothing on a puzzle with no divisions" {
+  var judge = judge_at([add("Ann", ""), add("Bo", "")])
+  screen = judge.press("4{down}")
+  expect prizes_on(screen)[0] == "Prizes" and not screen.contains("division")
+  expect judge.press("d") == screen and judge.app.rank == 1
+}
+
+test "papers that tie in a division share its prizes, until one of them leaves it" {
+  var judge = judge_with_divisions()
+  shared: List<Text> = [
+    "Rookie",
+    "Gold settled shared by Cy and Ed",
+    "Silver settled shared by Cy and Ed",
+  ]
+  expect prizes_on(judge.press("/Ed\re\r\x157:00\r\r4d")) == shared
+
+  _ = judge.press("w")
+  expect io.exists("cup/slips.txt")
+  expect prizes_on(judge.press("1/Cy\re\r\r\x15\r4"))
+    == ["Rookie", "Gold settled Ed", "Silver settled Di"]
+  expect not io.exists("cup/slips.txt")
+
+  _ = judge.press("u")
+  var reopened = judge_at([])
+  expect prizes_on(reopened.press("4d")) == shared
+}
