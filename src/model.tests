@@ -359,10 +359,12 @@ test "a slip promises only what every ruling bears out, and all of it once they'
     ceiling = lines.first_where(line => line.starts_with("At most")) else lines[7]
     expect scores.all(score => score <= last_number(ceiling))
 
-    for place in 0..terms.prize_count {
-      said = prize_sentence(lines, place)
-      expect said == "possible, but in doubt."
-        or outcomes.all(each => said == settled_sentence(each.winners[0][place], paper))
+    for index, list in lists_of(contest) {
+      for place in 0..list.prize_count {
+        said = prize_sentence(lines, list, place)
+        expect (said == "possible, but in doubt." and list.papers.has(paper))
+          or outcomes.all(each => said == settled_sentence(each.winners[index][place], paper))
+      }
     }
   }
 
@@ -378,11 +380,22 @@ test "a slip promises only what every ruling bears out, and all of it once they'
     lines = slip.lines(desk, Results.of(desk), paper)
     expect printed_total(lines) == ruled.scores[paper]
 
-    tie = if merits.count(other => other == merit) > 1 { "=" } else { "" }
-    expect lines.has("Place {1 + merits.count(other => other < merit)}{tie} of {merits.size}.")
-    for place, winners in ruled.winners[0] {
-      expect prize_sentence(lines, place) == settled_sentence(winners, paper)
+    var expected = List<Text>()
+    for index, list in lists_of(contest) {
+      for place, winners in ruled.winners[index] {
+        expect prize_sentence(lines, list, place) == settled_sentence(winners, paper)
+      }
+
+      if not list.papers.has(paper) { continue }
+      rivals = list.papers.map(other => merits[other])
+      tie = if rivals.count(other => other == merit) > 1 { "=" } else { "" }
+      lead: Text = if index == 0 { "Place" } else { "{list.name}: place" }
+      expected.push("{lead} {1 + rivals.count(other => other < merit)}{tie} of {rivals.size}.")
     }
+
+    expect lines.filter(
+      line => line.lower_ascii().contains("place ") and not line.starts_with("At ")
+    ) == expected
   }
 }
 
@@ -398,8 +411,8 @@ fn printed_total(lines: [Text]) -> Int {
 }
 
 // It's empty if the slip doesn't mention this prize.
-fn prize_sentence(lines: [Text], place: Int) -> Text {
-  start = "Prize {place + 1}: "
+fn prize_sentence(lines: [Text], list: Division, place: Int) -> Text {
+  start = "Prize {place + 1}" + if list.name == "" { ": " } else { " ({list.name}): " }
   lines.filter(line => line.starts_with(start)).join("").trim_prefix(start)
 }
 

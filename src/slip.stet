@@ -23,7 +23,7 @@ pub fn lines(desk: Desk, results: Results, index: Size) -> List<Text> {
   slip.extend(score_table(puzzle, standing.worst, standing.best))
 
   for section in [
-    place_lines(desk, results.overall(), index),
+    results.lists.flat_map(list => place_lines(desk, list, index)),
     alternative_lines(desk.key, paper),
     square_lines(desk.key, paper),
   ] {
@@ -91,15 +91,17 @@ pub fn score_table(puzzle: Puzzle, worst: Score, best: Score) -> List<Text> {
   unicode.format_table(rows, [:left, :right]).lines().map(line => copy line)
 }
 
+// There are none for a division that the paper isn't in.
 fn place_lines(desk: Desk, list: PrizeList, index: Size) -> List<Text> {
-  place = wording.place(list.places_of(index))
+  places = list.places[index] else return []
+  lead: Text = if list.division is some(division) { "{division}: place" } else { "Place" }
   so_far = if desk.has_every_paper { "" } else { " marked so far" }
-  var section: List<Text> = ["Place {place} of {list.ranking.size}{so_far}."]
+  var section: List<Text> = ["{lead} {wording.place(places)} of {list.ranking.size}{so_far}."]
 
   for position, award in list.awards {
     if not award.papers.has(index) { continue }
 
-    prize = list.prizes[position]
+    prize = wording.prize_name(list, position)
     wins = if award.papers.size > 1 { "shared" } else { "won" }
     section.push(match award.certainty {
       :settled => "{prize}: {wins}, and settled."

@@ -6,6 +6,7 @@ import ./desk { Change }
 import ./examples { accept, add, add_to, paper_of, with_divisions }
 import ./paper { Paper, time_text }
 import ./store { Store }
+import ./slip
 
 with Fs, Disk, FileInfo, FileControl = examples.disk_with_puzzle()
 
@@ -642,4 +643,41 @@ test "papers that tie in a division share its prizes, until one of them leaves i
   _ = judge.press("u")
   var reopened = judge_at([])
   expect prizes_on(reopened.press("4d")) == shared
+}
+
+// The lines of a solver's slip that give their places and prizes.
+fn Judge.placings(self, solver: Str) -> Text {
+  paper = @papers().find_where(each => each.solver == solver) else panic("{solver} has no paper")
+  slip.lines(@app.store.desk.value, @app.store.results.value, paper)
+    .join("\n")
+    .split_text("\n\n")
+    .list()[2]
+}
+
+test "a slip has each of the paper's divisions, after its overall place and prizes" {
+  var judge = judge_with_divisions()
+  expect judge.placings("Di") == """
+    Place 4 of 5.
+    Rookie: place 2 of 3.
+    Silver (Rookie): won, and settled.
+    Senior: place 2 of 2.
+    """
+  expect judge.placings("Ann") == """
+    Place 1 of 5.
+    First: won, and settled.
+    Senior: place 1 of 2.
+    Cup (Senior): won, and settled.
+    """
+  expect judge.placings("Bo") == "Place 2 of 5.\nSecond: won, and settled."
+
+  _ = judge.press("/Ed\re\r\x157:00\r\r")
+  expect judge.placings("Di").contains("Rookie: place 3 of 3.")
+  expect judge.placings("Cy")
+    .contains("Rookie: place 1= of 3.\nGold (Rookie): shared, and settled.")
+}
+
+test "a slip spells a division, and gives its prizes, as the puzzle does now" {
+  _ = judge_with_divisions()
+  io.save("cup/puzzle.txt", with_divisions.replace("Senior: Cup", "SENIOR: Cup, Plate"))
+  expect judge_at([]).placings("Di").ends_with("Plate (SENIOR): won, and settled.")
 }

@@ -3,7 +3,7 @@ import ./grid { Word }
 import ./paper { time_text }
 import ./prizes { Places }
 import ./puzzle { Puzzle }
-import ./results { Standing }
+import ./results { PrizeList, Standing }
 import ./scoring { Alternative, AnswerKey }
 
 // As in "a, b and c".
@@ -29,6 +29,12 @@ pub fn place(places: Places) -> Text {
   is_sure = places.must_take(places.highest) and places.must_take(places.lowest)
   if is_sure and places.highest < places.lowest { return "{places.highest}=" }
   range(places.highest, places.lowest)
+}
+
+// As in "First", or "Gold (Rookie)" for a division's.
+pub fn prize_name(list: PrizeList, position: Size) -> Text {
+  prize = list.prizes[position]
+  if list.division is some(division) { "{prize} ({division})" } else { prize }
 }
 
 pub fn spelling(
