@@ -3,6 +3,7 @@ import extra/term_ui as ui
 import extra/tui { Style }
 import ./app { App }
 import ./grid_view
+import ./names_view
 import ./results { Doubt }
 import ./wording
 
@@ -34,12 +35,16 @@ pub fn show(edit app: App) {
         },
       )
 
-      paper = app.store.desk.papers[doubts[app.doubt].paper].value
-      ui.panel(
-        paper.solver,
-        width: :fill,
-        () => grid_view.show(app.store.desk.key, paper, doubts[app.doubt].square),
-      )
+      doubt = doubts[app.doubt]
+      paper = app.store.desk.papers[doubt.paper].value
+      ui.column(width: :fill, () => {
+        ui.panel(
+          paper.solver,
+          height: :fill,
+          () => grid_view.show(app.store.desk.key, paper, doubt.square),
+        )
+        if results.lists.size > 1 and not doubt.lists.is_empty() { lists_at_stake(app, doubt) }
+      })
     })
 
     if ui.is_pressed(:enter, help: "rule") { app.mode = :ruling(doubts[app.doubt]) }
@@ -71,6 +76,17 @@ fn explain(app: App, doubt: Doubt, is_queued: Bool) {
   if not is_queued {
     ui.label("It can't change a prize.", style: Style { dim: true })
   }
+}
+
+fn lists_at_stake(app: App, doubt: Doubt) {
+  entries = doubt.lists.map(index => {
+    list = app.store.results.lists[index]
+    "{list.name()}: {wording.place(list.places_of(doubt.paper))}"
+  })
+
+  ui.panel("Queued for, with places (Tab to scroll)", height: :at_most(14), () => {
+    ui.scroll("lists {doubt.paper}", height: :fit, () => names_view.show(entries))
+  })
 }
 
 pub fn ruling_dialog(edit app: App, doubt: Doubt) {

@@ -681,3 +681,81 @@ test "a slip spells a division, and gives its prizes, as the puzzle does now" {
   io.save("cup/puzzle.txt", with_divisions.replace("Senior: Cup", "SENIOR: Cup, Plate"))
   expect judge_at([]).placings("Di").ends_with("Plate (SENIOR): won, and settled.")
 }
+
+// What the Doubts screen says that the selected doubt is queued for.
+fn queued_for(screen: Str) -> Text {
+  below = screen.cut_text("Queued for").1 else return ""
+  lines = below.cut_text("╯").0.lines()
+  lines[1..lines.size - 1].map(line => (line.split_text("│").get(3) else "").trim()).join(" ")
+}
+
+test "a doubt holds up just the division prize that it could change" {
+  var judge = judge_with_divisions()
+  expect judge.press("/Di\r\r?\r").contains("210–405")
+  expect judge.placings("Di")
+    .contains("Rookie: place 2–3 of 3.\nSilver (Rookie): possible, but in doubt.")
+
+  rookie = judge.press("4d")
+  expect rookie.contains("Prizes (5/6)") and rookie.contains("Doubts (1)")
+  expect prizes_on(rookie) == ["Rookie", "Gold settled Cy", "Silver in doubt between Ed and Di"]
+  expect queued_for(judge.press("2")) == "Rookie: 2–3"
+
+  expect prizes_on(judge.press("\rx4"))[2] == "Silver settled Ed"
+  expect prizes_on(judge.press("u2\rc4"))[2] == "Silver settled Di"
+}
+
+test "doubts for an overall prize come first, and each names the lists that it's queued for" {
+  var judge = judge_with_divisions()
+  _ = judge.press("\r?\r/Cy\r\r?\r/Ed\r\r?\r")
+  _ = judge.press("nFlo\r10\r\r?\rnGus\r11\rSeaside\r?\rnHal\r12\rSeaside\r\r")
+  expect judge.placings("Hal").contains("Seaside: place 1–2 of 2 marked so far.")
+
+  screen = judge.press("2")
+  expect rows_of(screen).filter(row => row.contains("r1 c1")).map(row => copy row.cut(' ').0)
+    == ["Ann", "Cy", "Gus", "Ed"]
+  expect queued_for(screen) == "Overall: 1–8 and Senior: 1–2"
+  expect queued_for(judge.press(down)) == "Overall: 2–8 and Rookie: 1–3"
+  expect queued_for(judge.press(down)) == "Seaside: 1–2"
+  expect queued_for(judge.press(down)) == "Rookie: 2–3"
+
+  flo = judge.press("a{down}")
+  expect rows_of(flo)[6].starts_with("Flo") and flo.contains("It can't change a prize.")
+  expect not flo.contains("Queued for")
+}
+
+test "with no divisions, the Doubts screen names no list" {
+  var judge = judge_at([add("Ann", "?", 540), add("Bo", "")])
+  screen = judge.press("2")
+  expect screen.contains("Place 1–2") and not screen.contains("Queued for")
+}
+
+// Ann has COT with its C in doubt, and could pass Bo in every list.
+fn judge_in_twenty(names: [Text]) -> Judge {
+  io.save(
+    "cup/puzzle.txt",
+    examples.puzzle_text + names.map(name => "division {name}: Gold, Silver, Bronze\n").join(""),
+  )
+  judge_at([add_to(names, "Ann", 5, "?O"), add_to(names, "Bo", 6, "X")])
+}
+
+fn twenty(start: Str) -> List<Text> { List.filled_by(20, index => "{start} {index + 11}") }
+
+test "at 80 by 24, all of twenty divisions are on the screen for a paper and for its doubt" {
+  names = twenty("Upstate area")
+  var judge = judge_in_twenty(names)
+  details = judge.press("e")
+  expect names.all(name => details.contains(name.last_bytes(3))) and details.contains("Esc cancel")
+
+  screen = judge.press("{escape}2")
+  expect (["Overall"] + names).all(name => screen.contains("{name}: 1–2"))
+  expect screen.contains("Worth up to") and screen.contains("[?]")
+}
+
+test "the lists that a doubt is queued for scroll if they don't fit" {
+  names = twenty("Solvers from the coastal area")
+  var judge = judge_in_twenty(names)
+  first = judge.press("2")
+  last = judge.press("\t\x1b[F")
+  expect names.all(name => first.contains("{name}: 1–2") or last.contains("{name}: 1–2"))
+  expect judge.press("\rc").contains("Ruled C for Ann")
+}
