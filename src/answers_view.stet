@@ -5,6 +5,7 @@ import ./app { App, Rescoring }
 import ./desk { Change, Desk }
 import ./grid { Square, Word }
 import ./grid_view
+import ./names_view
 import ./paper { Mark, Paper }
 import ./scoring { Alternative, AnswerKey, Entry }
 import ./sheet { Sheet }
@@ -178,15 +179,24 @@ fn rescore(edit app: App, change: Change, description: Str) {
     }
   }
 
-  for index, name in app.store.desk.key.puzzle.prizes {
-    if before.overall().awards[index] != after.overall().awards[index] { report.prizes.push(name) }
+  for index, list in after.lists {
+    for position, award in list.awards {
+      if award != before.lists[index].awards[position] {
+        report.prizes.push(wording.prize_name(list, position))
+      }
+    }
   }
 
   app.mode = :rescored(report)
 }
 
+// With a full list of scores above them, this many fill a screen of 24 rows.
+const max_prize_rows = 8
+
 pub fn rescoring_dialog(edit app: App, report: Rescoring) {
-  ui.dialog("rescored", "Every paper is rescored", width: :fixed(60), () => {
+  has_divisions = not app.store.desk.key.puzzle.divisions.is_empty()
+  hint = if has_divisions and report.prizes.size > max_prize_rows { " (Tab to scroll)" } else { "" }
+  ui.dialog("rescored", "Every paper is rescored{hint}", width: :fixed(60), () => {
     ui.label("{report.papers.size.with_noun("score")} changed.", style: Style { bold: true })
     ui.scroll_list(
       "changes",
@@ -201,14 +211,22 @@ pub fn rescoring_dialog(edit app: App, report: Rescoring) {
       },
     )
 
-    prizes = if report.prizes.is_empty() {
-      "No prize is affected."
-    } else {
-      "It affects {wording.listed(report.prizes)}."
-    }
-
-    ui.text(prizes, style: Style { bold: true })
+    affected_prizes(report.prizes, has_divisions)
     if ui.is_pressed(:enter, help: "close") or ui.is_pressed(:escape) { app.mode = :browsing }
     ui.key_help()
   })
+}
+
+fn affected_prizes(prizes: [Text], has_divisions: Bool) {
+  style = Style { bold: true }
+  if prizes.is_empty() { return ui.text("No prize is affected.", style: style) }
+  if not has_divisions {
+    return ui.text("It affects {wording.listed(prizes)}.", style: style)
+  }
+
+  // There can be more than fit on the screen, and each has to stay beside its division's name.
+  var parts = copy prizes
+  parts[0].insert(0, "It affects ")
+  parts[parts.size - 1].add(".")
+  ui.scroll("prizes", height: :at_most(max_prize_rows), () => names_view.show(parts, style))
 }

@@ -729,7 +729,7 @@ test "with no divisions, the Doubts screen names no list" {
   expect screen.contains("Place 1–2") and not screen.contains("Queued for")
 }
 
-// Ann has COT with its C in doubt, and could pass Bo in every list.
+// Ann has COT with its C in doubt, and leads Bo in every list only if it's ruled her way.
 fn judge_in_twenty(names: [Text]) -> Judge {
   io.save(
     "cup/puzzle.txt",
@@ -758,4 +758,33 @@ test "the lists that a doubt is queued for scroll if they don't fit" {
   last = judge.press("\t\x1b[F")
   expect names.all(name => first.contains("{name}: 1–2") or last.contains("{name}: 1–2"))
   expect judge.press("\rc").contains("Ruled C for Ann")
+}
+
+test "the report on an alternative names the division prizes that it affects" {
+  var judge = judge_with_divisions()
+  expect prizes_on(judge.press("/Cy\r\rco\r4d"))
+    == ["Rookie", "Gold settled Di", "Silver settled Ed"]
+  expect judge.scores()[2] == 235 and judge.divisions()[2] == "Rookie"
+
+  sentence = "It affects Gold (Rookie) and Silver (Rookie)."
+  expect judge.press("3\r\r").contains(sentence) and judge.scores()[2] == 430
+  expect judge.press("\rx").contains(sentence)
+}
+
+test "a report with more prizes than fit on the screen scrolls to each of them" {
+  names = twenty("Upstate area")
+  _ = judge_in_twenty(names)
+  var judge = judge_at(
+    [add_to(names, "Cy", 7, ".O.")]
+      + List.filled_by(each(0, 15), index => add("{index}", ".O.", 700))
+  )
+
+  var seen = judge.press("3ncot\r")
+  expect seen.contains("It affects First, Second") and seen.contains("(Tab to scroll)")
+  seen.add(judge.press("\t"))
+  for _ in 0..8 { seen.add(judge.press("\x1b[6~")) }
+  expect names.all(
+    name => ["Gold", "Silver", "Bronze"].all(prize => seen.contains("{prize} ({name})"))
+  )
+  expect judge.press("\r").contains("✓ COT")
 }
