@@ -1,5 +1,7 @@
 #!/usr/bin/env python3
-"""Runs the built program on a 21 by 21 grid with 1,000 papers, and checks the score on each slip."""
+"""Runs the built program on a 21 by 21 grid with 5,000 papers in 20 divisions, and checks the score
+and the places on each slip."""
+import bisect
 import fcntl
 import json
 import os
@@ -15,7 +17,8 @@ import time
 
 SIZE = 21
 MINUTES = 45
-PAPERS = int(sys.argv[1]) if len(sys.argv) > 1 else 1000
+PAPERS = int(sys.argv[1]) if len(sys.argv) > 1 else 5000
+DIVISIONS = [f"Area {number}" for number in range(1, 21)]
 
 rng = random.Random(1)
 rows = [
@@ -42,13 +45,17 @@ for number in range(PAPERS):
     }
     marks.update(list(ALTERNATIVE.items())[: rng.randrange(3)])
     seconds = rng.randrange(600, MINUTES * 60)
-    papers.append({"solver": f"Solver {number}", "seconds": seconds, "marks": list(marks.items())})
+    # Every paper is in the last division, and few are in the first.
+    divisions = [name for at, name in enumerate(DIVISIONS) if rng.randrange(len(DIVISIONS)) <= at]
+    papers.append(
+        {"solver": f"Solver {number}", "seconds": seconds, "marks": list(marks.items()), "divisions": divisions}
+    )
 
 
-def expected_score(paper):
+def expected_score(paper, forgiven=None):
     marks = dict(paper["marks"])
-    wrong = set(marks)
-    if all(marks.get(square) == mark for square, mark in ALTERNATIVE.items()):
+    wrong = {square for square, mark in marks.items() if mark != forgiven}
+    if all(square in marks and marks[square] in (mark, forgiven) for square, mark in ALTERNATIVE.items()):
         wrong -= set(ALTERNATIVE)
     minutes_left = (MINUTES * 60 - paper["seconds"]) // 60
     complete = sum(not word & wrong for word in words)
@@ -57,12 +64,13 @@ def expected_score(paper):
 
 os.mkdir("cup")
 with open("cup/puzzle.txt", "w") as file:
-    file.write(f"minutes: {MINUTES}\n" + "\n".join(rows))
+    file.write(f"minutes: {MINUTES}\n" + "\n".join(rows) + "\n")
+    file.writelines(f"division {name}: Gold, Silver, Bronze\n" for name in DIVISIONS)
 with open("cup/desk.json", "w") as file:
     json.dump({"solution": rows, "alternatives": [], "papers": papers, "has_every_paper": True}, file)
 
 keyboard, terminal = pty.openpty()
-fcntl.ioctl(terminal, termios.TIOCSWINSZ, struct.pack("4H", 30, 110, 0, 0))
+fcntl.ioctl(terminal, termios.TIOCSWINSZ, struct.pack("4H", 24, 80, 0, 0))
 program = subprocess.Popen([os.environ["PROGRAM"], "cup"], stdin=terminal, stdout=terminal)
 os.close(terminal)
 
@@ -82,6 +90,7 @@ try:
     press("", "Slip")
     press("2a", "Worth")
     press("4", "Standings")
+    press("d", "Gold")
     press("3nxy", "(Y)")
     press("\r", "rescored")
     press("\rw", "slips.txt")
@@ -91,5 +100,24 @@ finally:
     program.kill()
 
 with open("cup/slips.txt") as file:
-    totals = re.findall(r"^Total(?: so far)? +(\d+)$", file.read(), re.MULTILINE)
+    slips = file.read()
+totals = re.findall(r"^Total(?: so far)? +(\d+)$", slips, re.MULTILINE)
 assert [int(total) for total in totals] == [expected_score(paper) for paper in papers]
+
+# A smaller finish is a better one.
+worst = [(-expected_score(paper), paper["seconds"]) for paper in papers]
+best = [(-expected_score(paper, "doubtful"), paper["seconds"]) for paper in papers]
+expected = [[] for _ in papers]
+for name in [""] + DIVISIONS:
+    own = [at for at, paper in enumerate(papers) if not name or name in paper["divisions"]]
+    worsts, bests = sorted(worst[at] for at in own), sorted(best[at] for at in own)
+    for at in own:
+        highest = 1 + bisect.bisect_left(worsts, best[at])
+        expected[at].append((name, highest, bisect.bisect_right(bests, worst[at]), len(own)))
+
+shown = re.findall(r"^(?:Place|(.+): place) (\d+)(=?)(?:–(\d+))? of (\d+)\.$", slips, re.MULTILINE)
+lines = [line for of_paper in expected for line in of_paper]
+assert len(shown) == len(lines)
+for (name, highest, tie, lowest, count), line in zip(shown, lines):
+    assert (name, int(highest), int(count)) == (line[0], line[1], line[3]), line
+    assert line[2] > line[1] if tie else int(lowest or highest) == line[2], line
