@@ -43,10 +43,35 @@ pub fn places_of(own: Prospect, field: [Prospect?]) -> Places {
   }
 }
 
+// Returns each paper's `places_of`, without comparing every paper with every other.
 pub fn places_in(field: [Prospect?]) -> List<Places?> {
   claim are_places_of(field, result)
 
-  field.map(each => places_of(try each, field))
+  worsts = best_first(field.filter_map(each => each?.worst))
+  bests = best_first(field.filter_map(each => each?.best))
+  field.map(each => {
+    own = try each
+    itself = Int(own.is_open())
+    Places {
+      highest: 1 + count_ahead(worsts, own.best),
+      lowest: count_level_or_ahead(bests, own.worst),
+      highest_sure: 1 + count_ahead(bests, own.worst) - itself,
+      lowest_sure: count_level_or_ahead(worsts, own.best) + itself,
+    }
+  })
+}
+
+fn best_first(take finishes: List<Finish>) -> List<Finish> {
+  finishes.sort_with((a, b) => a.beats(b))
+  finishes
+}
+
+fn count_ahead(sorted: [Finish], own: Finish) -> Int {
+  sorted.partition_point(other => other.beats(own))
+}
+
+fn count_level_or_ahead(sorted: [Finish], own: Finish) -> Int {
+  sorted.partition_point(other => not own.beats(other))
 }
 
 // Whether no ruling could change who takes this place.

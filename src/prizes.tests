@@ -59,3 +59,12 @@ test "the queue is empty exactly when every prize is decided" (ranges: [(Few, Fe
   field = ranges.map(((worst, gain, is_late)) => between(worst, worst + gain, u32(Int(is_late))))
   expect matters(field).has(true) == podium(field).has(none)
 }
+
+test "sorting finds the same places as comparing every two papers" (ranges: [(Few, Few, Bool)?]) {
+  field = ranges.map(each => {
+    (worst, gain, is_late) = try each
+    between(worst, worst + gain, u32(Int(is_late)))
+  })
+
+  expect places_in(field) == field.map(each => each.map(own => places_of(own, field)))
+}
