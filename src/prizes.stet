@@ -49,28 +49,49 @@ pub fn places_in(field: [Prospect?]) -> List<Places?> {
 
   worsts = best_first(field.filter_map(each => each?.worst))
   bests = best_first(field.filter_map(each => each?.best))
-  field.map(each => {
-    own = try each
-    itself = Int(own.is_open())
-    Places {
-      highest: 1 + count_ahead(worsts, own.best),
-      lowest: count_level_or_ahead(bests, own.worst),
-      highest_sure: 1 + count_ahead(bests, own.worst) - itself,
-      lowest_sure: count_level_or_ahead(worsts, own.best) + itself,
-    }
-  })
+  prove are_finishes_of(field, worsts, bests)
+  field.map(each => places_among(try each, worsts, bests))
+}
+
+fn places_among(own: Prospect, worsts: [Finish], bests: [Finish]) -> Places {
+  proved require is_best_first(worsts), is_best_first(bests)
+
+  claim every field: List<Prospect?> {
+    if are_finishes_of(field, worsts, bests) { result == places_of(own, field) }
+  } by {
+    counts_agree(field, worsts, bests, own.worst)
+    counts_agree(field, worsts, bests, own.best)
+  }
+
+  itself = Int(own.is_open())
+  Places {
+    highest: 1 + count_ahead(worsts, own.best),
+    lowest: count_level_or_ahead(bests, own.worst),
+    highest_sure: 1 + count_ahead(bests, own.worst) - itself,
+    lowest_sure: count_level_or_ahead(worsts, own.best) + itself,
+  }
 }
 
 fn best_first(take finishes: List<Finish>) -> List<Finish> {
+  claim is_best_first(result) and is_permutation(result, old finishes)
+
   finishes.sort_with((a, b) => a.beats(b))
   finishes
 }
 
 fn count_ahead(sorted: [Finish], own: Finish) -> Int {
+  proved require is_best_first(sorted)
+
+  claim result == sorted.count(other => is_ahead(other, own))
+
   sorted.partition_point(other => other.beats(own))
 }
 
 fn count_level_or_ahead(sorted: [Finish], own: Finish) -> Int {
+  proved require is_best_first(sorted)
+
+  claim result == sorted.count(other => not is_ahead(own, other))
+
   sorted.partition_point(other => not own.beats(other))
 }
 
@@ -92,6 +113,38 @@ pub fn could_change_a_prize(own: Prospect, places: Places, prize_count: Size) ->
 // them.
 pub spec fn is_ahead(a: Finish, b: Finish) -> Bool {
   if a.points == b.points { b.seconds > a.seconds } else { b.points < a.points }
+}
+
+spec fn is_best_first(finishes: [Finish]) -> Bool {
+  every i in 0..finishes.size, j in 0..i { not is_ahead(finishes[i], finishes[j]) }
+}
+
+spec fn are_finishes_of(field: [Prospect?], worsts: [Finish], bests: [Finish]) -> Bool {
+  is_permutation(worsts, field.filter_map(each => each?.worst))
+    and is_permutation(bests, field.filter_map(each => each?.best))
+}
+
+proof fn counts_agree(field: [Prospect?], worsts: [Finish], bests: [Finish], own: Finish) {
+  require are_finishes_of(field, worsts, bests)
+
+  claim worsts.count(other => is_ahead(other, own))
+    == field.count(each => each is some(other) and other.worst.beats(own))
+  claim bests.count(other => is_ahead(other, own))
+    == field.count(each => each is some(other) and other.best.beats(own))
+  claim worsts.count(other => not is_ahead(own, other))
+    == field.count(each => each is some(other) and not own.beats(other.worst))
+  claim bests.count(other => not is_ahead(own, other))
+    == field.count(each => each is some(other) and not own.beats(other.best))
+
+  if not field.is_empty() {
+    rest = field[..field.size - 1]
+    counts_agree(
+      rest,
+      rest.filter_map(each => each?.worst),
+      rest.filter_map(each => each?.best),
+      own,
+    )
+  }
 }
 
 pub spec fn are_places_of(field: [Prospect?], places: [Places?]) -> Bool {

@@ -182,6 +182,8 @@ fn prize_list(desk: Desk, field: [Prospect], take division: Text?, names: [Text]
 
 // Returns the doubts that could change a prize, and the rest.
 fn sort_doubts(desk: Desk, field: [Prospect], lists: [PrizeList]) -> (List<Doubt>, List<Doubt>) {
+  proved require field.size == desk.papers.size
+
   claim are_doubts(desk, result.0) and are_doubts(desk, result.1)
   claim lists_every_doubt(desk, result.0, result.1)
   claim every doubt in result.0 { has_lists_at_stake(field, lists, doubt) }

@@ -182,11 +182,17 @@ proof fn unqueued_changes_no_prize(
     stakes.sure_square_is_worth_nothing(desk.key, desk.papers[paper].value, square)
   }
 
+  prove stakes.is_worth_at_most(desk.key, desk.papers[paper].value, square, 0)
+    or not list.is_within_reach(paper, field[paper])
+
   prove every rivals: List<Prospect?> {
     if is_field_in(desk, list, rivals) and prizes.are_places_of(rivals, list.places) {
       changes_no_prize(desk, list, paper, square)
     }
   } by {
+    prove if rivals[paper] is some(own) { own == field[paper] }
+    prove prizes.is_bystander(rivals, paper, list.prizes.size)
+      == not list.is_within_reach(paper, field[paper])
     idle_changes_no_prize(desk, list, rivals, paper, square)
   }
 }
@@ -218,6 +224,8 @@ proof fn idle_changes_no_prize(
       // Neither ruling is worth more than the other, so the paper finishes the same.
       prove in_a[paper] == in_b[paper]
     } else {
+      outcome_is_possible(desk, list, rivals, a, in_a)
+      outcome_is_possible(desk, list, rivals, b, in_b)
       bystander_changes_no_prize(rivals, in_a, in_b, paper, list.prizes.size)
     }
   }
