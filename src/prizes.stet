@@ -200,6 +200,22 @@ pub proof fn places_are_sound(
   claim if places_of(own, field).must_take(place) { takes_place(finishes, paper, place) }
 }
 
+// A paper that's sure to beat another can take a place above any that the other can.
+pub proof fn better_reaches_higher(
+  field: [Prospect?],
+  paper: Size,
+  better: Prospect,
+  worse: Prospect,
+) {
+  require paper < field.size, field[paper] == some(better), better.worst.beats(worse.best)
+  require every each in field {
+    if each is some(own) { not own.worst.beats(own.best) }
+  }
+
+  claim places_of(better, field).highest < places_of(worse, field).highest
+  claim places_of(better, field).highest <= places_of(better, field).lowest
+}
+
 pub spec fn is_bystander(field: [Prospect?], paper: Int, prize_count: Size) -> Bool {
   0 <= paper < field.size
     and if field[paper] is some(own) {

@@ -98,6 +98,9 @@ pub fn Results.of(desk: Desk) -> Results {
   // A division's prize never names a paper that isn't in it, even as one that could win.
   claim every list in result.lists { names_no_outsider(desk, list) }
 
+  // No paper is passed over for one that's sure to have done worse.
+  claim every list in result.lists { passes_nobody_over(desk, list) }
+
   // Once every doubt is ruled, no prize is held up, and each paper's places are known.
   claim every list in result.lists {
     if has_no_doubts(desk) { is_certain(list) }
@@ -151,6 +154,7 @@ fn prize_list(desk: Desk, field: [Prospect], take division: Text?, names: [Text]
   claim result.division == old division and result.prizes == names and has_own_places(desk, result)
   claim are_places_borne_out(desk, result) and is_ranked(desk, result)
   claim are_awards_borne_out(desk, result) and names_no_outsider(desk, result)
+  claim passes_nobody_over(desk, result)
   claim if has_no_doubts(desk) { is_certain(result) }
 
   rivals = List.filled_by(field.size, paper => {
@@ -177,6 +181,7 @@ fn prize_list(desk: Desk, field: [Prospect], take division: Text?, names: [Text]
   }
 
   proof places_are_sound(desk, list, rivals)
+  proof awards_go_by_merit(desk, list, rivals)
   list
 }
 
@@ -321,6 +326,30 @@ spec fn names_no_outsider(desk: Desk, list: PrizeList) -> Bool {
   every award in list.awards {
     every paper in award.papers { competes(desk, list, paper) }
   }
+}
+
+// Whether each paper that's sure to beat one that's named for a prize is named for a better prize.
+spec fn passes_nobody_over(desk: Desk, list: PrizeList) -> Bool {
+  every index, award in list.awards {
+    every named in award.papers {
+      every other in 0..desk.papers.size {
+        if competes(desk, list, other) and is_sure_to_beat(desk, other, named) {
+          is_named_before(list, other, index)
+        }
+      }
+    }
+  }
+}
+
+spec fn is_named_before(list: PrizeList, paper: Int, prize: Int) -> Bool {
+  any index, award in list.awards { index < prize and award.papers.has(paper) }
+}
+
+spec fn is_sure_to_beat(desk: Desk, a: Int, b: Int) -> Bool {
+  first = desk.papers.get(a) else return false
+  second = desk.papers.get(b) else return false
+  lead = scoring.worth(desk.key, first.value, :worst) - scoring.worth(desk.key, second.value, :best)
+  lead > 0 or (lead == 0 and first.seconds < second.seconds)
 }
 
 spec fn is_borne_out(key: AnswerKey, paper: Paper, standing: Standing) -> Bool {

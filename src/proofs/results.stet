@@ -47,6 +47,13 @@ proof fn outcome_is_possible(
   }
 }
 
+spec fn names_who_may_take(list: PrizeList, award: Award, place: Int) -> Bool {
+  every paper: Size {
+    award.papers.has(paper)
+      == (paper < list.places.size and list.places[paper] is some(own) and own.may_take(place))
+  }
+}
+
 proof fn award_is_sound(
   desk: Desk,
   list: PrizeList,
@@ -55,10 +62,7 @@ proof fn award_is_sound(
   place: Int,
 ) {
   require is_field_in(desk, list, rivals), prizes.are_places_of(rivals, list.places)
-  require every paper: Size {
-    award.papers.has(paper)
-      == (paper < list.places.size and list.places[paper] is some(own) and own.may_take(place))
-  }
+  require names_who_may_take(list, award, place)
 
   claim names_every_contender(desk, list, award, place)
   claim if prizes.is_decided(list.places, place) { is_final(desk, list, award, place) }
@@ -75,6 +79,34 @@ proof fn award_is_sound(
     outcome_is_possible(desk, list, rivals, ruled, finishes)
     if paper < rivals.size and rivals[paper] is some(own) {
       prizes.places_are_sound(rivals, finishes, paper, own, place)
+    }
+  }
+}
+
+proof fn awards_go_by_merit(desk: Desk, list: PrizeList, rivals: [Prospect?]) {
+  require is_field_in(desk, list, rivals), prizes.are_places_of(rivals, list.places)
+  require every index, award in list.awards { names_who_may_take(list, award, index + 1) }
+
+  claim passes_nobody_over(desk, list)
+
+  prove every i in 0..rivals.size {
+    if rivals[i] is some(own) { not own.worst.beats(own.best) }
+  } by {
+    scoring.rulings_stay_in_range(desk.key, desk.papers[i].value, desk.papers[i].value, :worst)
+  }
+
+  prove every index in 0..list.awards.size, named in 0..rivals.size, other in 0..rivals.size {
+    if list.awards[index].papers.has(named)
+        and competes(desk, list, other)
+        and is_sure_to_beat(desk, other, named) {
+      is_named_before(list, other, index)
+    }
+  } by {
+    if rivals[other] is some(better) and rivals[named] is some(worse) {
+      prizes.better_reaches_higher(rivals, other, better, worse)
+      highest = prizes.places_of(better, rivals).highest
+      prove 1 <= highest <= index
+      prove list.awards[highest - 1].papers.has(other)
     }
   }
 }
