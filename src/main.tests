@@ -3,7 +3,7 @@ import extra/tui
 import server/scenarios {
   HostProcess, becomes_true, power_loss, read_file, run_command, start_command, write_file,
 }
-import ./examples { puzzle_text }
+import ./examples { puzzle_text, with_divisions }
 
 fn with_puzzle(scene: fn()) {
   scenarios.run(main, autostart: false, files: [("cup/puzzle.txt", puzzle_text)], scene)
@@ -54,6 +54,21 @@ test "it says why it can't start" with scenarios {
     write_file("cup/puzzle.txt", "CAT")
     broken = run_command("cup")
     expect broken.exit_code == 1 and broken.stderr.contains("puzzle.txt: it needs a time limit")
+  })
+}
+
+test "a paper keeps its division across runs, and the desk won't open without it" with scenarios {
+  with_puzzle(() => {
+    write_file("cup/puzzle.txt", with_divisions)
+    slips = slips_after("nDi\r8\rsen\r\rw")
+    expect (slips else "").contains("Senior: place 1 of 1 marked so far.")
+
+    write_file("cup/puzzle.txt", with_divisions.replace("division Senior: Cup", ""))
+    refused = run_command("cup")
+    expect refused.exit_code == 1 and refused.stderr.contains(`no division "Senior"`)
+
+    write_file("cup/puzzle.txt", with_divisions)
+    expect slips_after("") == slips
   })
 }
 

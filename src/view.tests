@@ -339,8 +339,12 @@ test "no keys or screen size make the view panic" (choices: List<u8>, columns: u
     " ",
     "-",
     "nEve\r9\r",
+    "d",
+    "e\r\r, r, seas\r",
+    "e\r\r\x15\r",
   ]
 
+  if each(false, true) { io.save("cup/puzzle.txt", with_divisions) }
   var judge =
     judge_at([add("Ann", "?O?"), add("Bo", ".O."), accept("COG")], (Int(columns), Int(rows)))
   for choice in choices.first_items(60) { _ = judge.press(keys[choice % keys.size]) }
@@ -787,4 +791,27 @@ test "a report with more prizes than fit on the screen scrolls to each of them" 
     name => ["Gold", "Silver", "Bronze"].all(prize => seen.contains("{prize} ({name})"))
   )
   expect judge.press("\r").contains("✓ COT")
+}
+
+const sample_puzzle: [u8] = embed "../sample/puzzle.txt"
+const sample_desk: [u8] = embed "../sample/desk.json"
+
+// These were written before there were divisions.
+const sample_slips: [u8] = embed "../test/sample_slips.txt"
+
+test "the sample desk has the same slips as ever, and adding a division changes none of its results" {
+  io.save("cup/puzzle.txt", sample_puzzle)
+  io.save("cup/desk.json", sample_desk)
+  var before = judge_at([])
+  _ = before.press("w")
+  expect io.read("cup/slips.txt") == sample_slips
+
+  io.save("cup/puzzle.txt", concat([sample_puzzle, "\ndivision Rookie: Gold, Silver"]))
+  var after = judge_at([])
+  (was, now) = (copy before.app.store.results, copy after.app.store.results)
+  expect now.standings == was.standings
+    and now.overall() == was.overall()
+    and now.queue == was.queue
+  expect prizes_on(after.press("4d"))[..3]
+    == ["Rookie", "Gold provisional nobody", "Silver provisional nobody"]
 }
