@@ -181,7 +181,9 @@ pub proof fn places_go_by_merit(finishes: [Finish?], a: Size, b: Size, a_place: 
 
   claim finishes[a] is some(of_a)
     and finishes[b] is some(of_b)
-    and (if of_a.points > of_b.points { a_place < b_place })
+    and if of_a.points > of_b.points { a_place < b_place }
+  claim finishes[a] is some(of_a)
+    and finishes[b] is some(of_b)
     and if of_a.points == of_b.points and of_a.seconds < of_b.seconds { a_place < b_place }
 
   claim if finishes[a] == finishes[b] { takes_place(finishes, b, a_place) }

@@ -133,8 +133,6 @@ pub fn Results.of(desk: Desk) -> Results {
 
   prove every index, standing in standings {
     is_borne_out(desk.key, desk.papers[index].value, standing)
-  } by {
-    standing_is_sound(desk.key, desk.papers[index].value, standing)
   }
 
   prove every list in 0..lists.size, paper in 0..desk.papers.size, square: Square {
@@ -172,7 +170,6 @@ fn prize_list(desk: Desk, field: [Prospect], take division: Text?, names: [Text]
     .sorted_by(paper => (-field[paper].worst.points, field[paper].worst.seconds))
 
   list = PrizeList { division, prizes: names, awards, places, ranking }
-  prove is_field_in(desk, list, rivals) and prizes.are_places_of(rivals, list.places)
   prove every index, award in list.awards {
     names_every_contender(desk, list, award, index + 1)
       and (award.certainty is :in_doubt or is_final(desk, list, award, index + 1))
@@ -204,7 +201,6 @@ fn sort_doubts(desk: Desk, field: [Prospect], lists: [PrizeList]) -> (List<Doubt
       positions(lists.size).filter(list => lists[list].is_within_reach(index, field[index]))
     squares = paper.value.doubts()
     for at, square in squares {
-      invariant are_doubts(desk, queue) and are_doubts(desk, others)
       invariant every i in 0..index { lists_doubts_of(desk, i, queue, others) }
       invariant every i in 0..at {
         is_listed(queue, index, squares[i]) or is_listed(others, index, squares[i])

@@ -105,26 +105,8 @@ proof fn awards_go_by_merit(desk: Desk, list: PrizeList, rivals: [Prospect?]) {
     if rivals[other] is some(better) and rivals[named] is some(worse) {
       prizes.better_reaches_higher(rivals, other, better, worse)
       highest = prizes.places_of(better, rivals).highest
-      prove 1 <= highest <= index
       prove list.awards[highest - 1].papers.has(other)
     }
-  }
-}
-
-proof fn standing_is_sound(key: AnswerKey, paper: Paper, standing: Standing) {
-  require scoring.sum_of(standing.worst) == scoring.worth(key, paper, :worst)
-  require scoring.sum_of(standing.best) == scoring.worth(key, paper, :best)
-
-  claim is_borne_out(key, paper, standing)
-
-  prove every ruled: Paper {
-    if paper.may_become(ruled) {
-      scoring.sum_of(standing.worst)
-        <= scoring.worth(key, ruled, :worst)
-        <= scoring.sum_of(standing.best)
-    }
-  } by {
-    scoring.rulings_stay_in_range(key, paper, ruled, :worst)
   }
 }
 
@@ -222,9 +204,6 @@ proof fn unqueued_changes_no_prize(
       changes_no_prize(desk, list, paper, square)
     }
   } by {
-    prove if rivals[paper] is some(own) { own == field[paper] }
-    prove prizes.is_bystander(rivals, paper, list.prizes.size)
-      == not list.is_within_reach(paper, field[paper])
     idle_changes_no_prize(desk, list, rivals, paper, square)
   }
 }
@@ -256,6 +235,7 @@ proof fn idle_changes_no_prize(
       // Neither ruling is worth more than the other, so the paper finishes the same.
       prove in_a[paper] == in_b[paper]
     } else {
+      // Both outcomes are within the ranges by which the paper was found to be out of contention.
       outcome_is_possible(desk, list, rivals, a, in_a)
       outcome_is_possible(desk, list, rivals, b, in_b)
       bystander_changes_no_prize(rivals, in_a, in_b, paper, list.prizes.size)
