@@ -1,7 +1,9 @@
 # Notes
 
 ## Open questions
-None.
+- Should a passed doubt also stand for an alternative's letter? The ticket says the solution's letter,
+  so it doesn't. If COG is accepted for CAT, a paper with CO? goes from 125–355 to 160 when it's passed.
+  I take "never lowers a score" to mean the points that it's sure of, and a ruling can still give it 355.
 
 ## Rules that must always hold
 1. A wrong square counts once as a letter error, and spoils each word that passes through it.
@@ -9,8 +11,9 @@ None.
 3. A ruling on an answer reaches every paper, whenever it was marked, and accepting one never costs
    a solver points.
 4. No prize, in any list, is shown as settled while an unresolved square could change its winner.
-5. Every doubt that could change a prize, in any list, is in the queue.
-6. A solver's slip adds up to the score that they're ranked by.
+   A passed doubt is unresolved.
+5. Every doubt that could change a prize, in any list, is in the queue, even if it's been passed.
+6. A solver's slip adds up to the score that's shown for their paper, which they're ranked by.
 7. Nothing that the desk shows as filed or ruled is lost, even in a crash.
 8. When a slip says "which you have", the paper has every word and letter that the sentence names.
 9. No new paper or change of name gives a solver a second paper.
@@ -19,6 +22,7 @@ None.
 12. A division's prize goes only to papers in that division, and none of its papers is passed over for
     one that did worse.
 13. Divisions never change a score, an overall place or an overall prize.
+14. Pressing `b` never changes who wins a prize, and never lowers a score.
 
 ## Other rules
 - The default points are 10 a word, 25 a minute, 25 a letter error and 150 for a perfect grid. A
@@ -48,10 +52,20 @@ None.
   slips, the list of accepted answers and the messages all use that name.
 - A word that an alternative spans only in part isn't in its name. If the alternative changes that
   word, the Answers screen shows what it becomes, under the name.
-- A slip mentions an alternative that the paper has, or may have after a ruling. It mentions any other
-  only if the paper has a letter that it changes, in a square that's wrong in the points it's sure of.
-- An open doubt counts as a wrong square in the points that a paper is sure of, and the standings
-  are listed by those points.
+- A slip mentions an alternative that counts for the paper, or may after a ruling on an open doubt. It
+  mentions any other only if the paper has a letter that it changes, in a square that's wrong in the
+  points it's sure of.
+- If an alternative counts only because a doubt is passed, the slip says so, and not "which you have",
+  since nobody has read that square. If a passed doubt might hide the rest of an alternative, "just
+  part of it" comes with the reason.
+- A doubt is open until it's passed or ruled. An open doubt counts as a wrong square in the points that
+  a paper is sure of, a passed one counts as the solution's letter, and the standings are listed by
+  those points.
+- The prizes and the queue take no notice of passing. If a later change lets a passed doubt decide a
+  prize, it joins the queue and the prize is in doubt. It stays passed, in scores and places too, until
+  it's ruled.
+- A word with a doubt in it, open or passed, isn't listed as a wrong answer. An alternative's count of
+  papers has all that it counts for, including by a passed doubt.
 - The queue errs toward asking. It has each doubt that's worth points on a paper that could pass a
   rival for a prize in any of its lists, once. Those for an overall prize come first, by the highest
   overall prize and then the largest stake. The rest follow by the highest division prize at stake,
@@ -61,7 +75,8 @@ None.
 - Where two alternatives need different letters from one doubt, the paper's best score counts both
   until it's ruled.
 - A ruling on a doubt is about one paper. To reopen it, mark the square with `?` again. A letter
-  that's typed over a doubt on the marking grid is a correction, and the slip doesn't call it a ruling.
+  that's typed over a doubt, open or passed, on the marking grid is a correction, and the slip doesn't
+  call it a ruling.
 - Backspace straight after typing restores the solution in the square that was typed. At other times
   it restores the cursor's square, or the one before it in the word if the cursor's has no mark.
 - A paper counts only once it's filed. Ctrl-C or a crash loses the one that's being typed.
