@@ -35,6 +35,6 @@ fn letter_in(key: AnswerKey, paper: Paper, square: Size) -> Char? {
   mark = paper.marks.get(square) else return key.solution(square)
   match mark {
     :written(letter) | :read_as(letter) => letter
-    :blank | :doubtful | :illegible => none
+    :blank | :doubtful | :passed | :illegible => none
   }
 }

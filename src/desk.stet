@@ -23,6 +23,8 @@ pub type Change =
   | remove_paper(Size)
   // With no letter, the square is ruled illegible.
   | rule(paper: Size, square: Square, letter: Char?)
+  // Each doubt is a paper and a square.
+  | pass(List<(Size, Square)>)
   | accept(Alternative)
   | withdraw(Size)
   | close_entries
@@ -115,7 +117,10 @@ pub fn Desk.after(self, change: Change) -> Desk {
 
   // No fair change is refused. In particular, a doubt can always be ruled.
   claim match change {
-    :rule(index, square, _) => succeeds == (@papers[index].marks.get(square) is some(:doubtful))
+    :rule(index, square, _) =>
+      succeeds == (@papers[index].marks.get(square) is some(:doubtful | :passed))
+    :pass(doubts) => succeeds
+      == every doubt in doubts { @papers[doubt.0].marks.get(doubt.1) is some(:doubtful) }
     :add_paper(paper) => succeeds
       == (is_valid_paper(@key.puzzle, paper)
         and is_free_name(@papers, paper.solver, none)
@@ -167,9 +172,18 @@ pub fn Desk.after(self, change: Change) -> Desk {
     :remove_paper(index) => papers.remove(index)
     :rule(index, square, letter) => {
       var paper = papers[index].value
-      if not paper.is_doubtful(square) { fail Refusal.not_a_doubt }
+      if not paper.is_unread(square) { fail Refusal.not_a_doubt }
       paper.marks[square] = if letter is some(read) { :read_as(read) } else { :illegible }
       papers[index] = Frozen.of(paper)
+    }
+    :pass(doubts) => {
+      if not doubts.all(((index, square)) => papers[index].value.is_doubtful(square)) {
+        fail Refusal.not_a_doubt
+      }
+
+      for (index, square) in doubts {
+        papers[index].edit_value(paper => { paper.marks[square] = :passed })
+      }
     }
     :accept(alternative) => {
       key.alternatives.push(Alternative {
@@ -256,6 +270,7 @@ spec fn papers_follow(before: [Frozen<Paper>], change: Change, after: [Frozen<Pa
     :remove_paper(index) => index < before.size and identical(after, before.without(index))
     :rule(index, square, letter) => differs_only_at(before, index, after)
       and is_ruled(before[index].value, square, letter, after[index].value)
+    :pass(doubts) => are_passed(before, doubts, after)
     else => identical(after, before)
   }
 }
@@ -268,7 +283,7 @@ spec fn differs_only_at(before: [Frozen<Paper>], index: Size, after: [Frozen<Pap
 
 // Whether this one doubt became what was ruled, and all else stayed, including the other doubts.
 spec fn is_ruled(before: Paper, square: Square, letter: Char?, after: Paper) -> Bool {
-  before.marks.get(square) is some(:doubtful)
+  before.marks.get(square) is some(:doubtful | :passed)
     and match after.marks.get(square) {
       some(:read_as(read)) => letter == some(read)
       some(:illegible) => letter is none
@@ -280,6 +295,27 @@ spec fn is_ruled(before: Paper, square: Square, letter: Char?, after: Paper) -> 
     and every other: Square {
       other == square or after.marks.get(other) == before.marks.get(other)
     }
+}
+
+// Whether just these open doubts became passed, and all else stayed.
+spec fn are_passed(
+  before: [Frozen<Paper>],
+  doubts: [(Size, Square)],
+  after: [Frozen<Paper>],
+) -> Bool {
+  after.size == before.size and every index, paper in before {
+    after[index].solver == paper.solver
+      and after[index].seconds == paper.seconds
+      and after[index].divisions == paper.divisions
+      and every square: Square {
+        if any doubt in doubts { doubt.0 == index and doubt.1 == square } {
+          paper.marks.get(square) is some(:doubtful)
+            and after[index].marks.get(square) is some(:passed)
+        } else {
+          after[index].marks.get(square) == paper.marks.get(square)
+        }
+      }
+  }
 }
 
 spec fn key_follows(before: AnswerKey, change: Change, after: AnswerKey) -> Bool {

@@ -38,6 +38,22 @@ test "a ruling settles one doubt, once" {
   expect desk.after(:rule(0, each(0, 4), 'G')) fails :not_a_doubt
 }
 
+test "passing takes just the doubts that it names, which can still be ruled" {
+  desk = desk_after([
+    add("Ann", "???"),
+    add("Bo", "X?"),
+    :close_entries,
+    :pass([(0, 0), (0, 2), (1, 1)]),
+  ])
+  expect desk.papers.map(paper => paper.value) == [paper_of("~?~"), paper_of("X~", 600, "Bo")]
+  expect desk.has_every_paper and desk.papers[0].value.doubts() == [0, 1, 2]
+  expect desk.after(:rule(1, 1, 'A')).papers[1].marks[1] == :read_as('A')
+}
+
+test "only an open doubt can be passed" {
+  expect desk_after([add("Ann", "?X~"), :pass([(0, 0), (0, each(1, 2, 4))])]) fails :not_a_doubt
+}
+
 test "an alternative has to be new" {
   expect desk_after([accept(each("", "CAT"))]) fails :same_as_solution
 

@@ -19,7 +19,7 @@ pub fn small_puzzle() -> Puzzle {
 // In a picture, spaces separate the rows and . is the solution's square.
 fn squares_of(picture: Str) -> List<Char> { picture.replace(" ", "").char_list() }
 
-// In this picture, _ is a blank and ? is a doubt.
+// In this picture, _ is a blank, ? is an open doubt and ~ is a passed one.
 pub fn paper_of(picture: Str, seconds: u32 = 600, solver: Str = "Ann") -> Paper {
   var marks = Map<Size, Mark>()
   for square, char in squares_of(picture) {
@@ -27,6 +27,7 @@ pub fn paper_of(picture: Str, seconds: u32 = 600, solver: Str = "Ann") -> Paper 
       '.' => {}
       '_' => marks[square] = :blank
       '?' => marks[square] = :doubtful
+      '~' => marks[square] = :passed
       else => marks[square] = :written(char)
     }
   }

@@ -115,7 +115,7 @@ fn symbol(key: AnswerKey, paper: Paper, square: Square) -> Char {
   match mark {
     :written(letter) | :read_as(letter) => letter
     :blank => '_'
-    :doubtful => '?'
+    :doubtful | :passed => '?'
     :illegible => '!'
   }
 }

@@ -8,6 +8,8 @@ pub type Mark =
   | blank
   // The judge couldn't read it, and nobody has ruled on it yet.
   | doubtful
+  // A doubt that's been given the benefit. Nobody has read it, so it can still be ruled on.
+  | passed
   // A doubt that's been ruled to be this letter, which may be the right one.
   | read_as(Char)
   // A doubt that's been ruled to be no letter at all.
@@ -38,26 +40,31 @@ pub fn Paper.shows(self, square: Square, solution: Char?, wanted: Char?, outlook
   match mark {
     :written(letter) | :read_as(letter) => wanted == some(letter)
     :blank | :illegible => false
-    :doubtful => outlook is :best
+    :doubtful | :passed => outlook is :best
   }
 }
 
 pub fn Paper.is_doubtful(self, square: Square) -> Bool { @marks.get(square) is some(:doubtful) }
 
-// In reading order.
+pub fn Paper.is_passed(self, square: Square) -> Bool { @marks.get(square) is some(:passed) }
+
+// Whether the square has a doubt, open or passed.
+pub fn Paper.is_unread(self, square: Square) -> Bool { @is_doubtful(square) or @is_passed(square) }
+
+// In reading order, with those that are passed.
 pub fn Paper.doubts(self) -> List<Square> {
   claim every square: Square {
-    result.has(square) == (@marks.get(square) is some(:doubtful))
+    result.has(square) == (@marks.get(square) is some(:doubtful | :passed))
   }
 
-  @marks.keys().filter(square => @is_doubtful(square)).sorted()
+  @marks.keys().filter(square => @is_unread(square)).sorted()
 }
 
 // Whether `later` is this paper after any rulings at all on some of its doubts. It doesn't call
-// `is_doubtful`, since a slip there would hide a doubt from both the code and its claims.
+// `is_unread`, since a slip there would hide a doubt from both the code and its claims.
 pub spec fn Paper.may_become(self, later: Paper) -> Bool {
   later.seconds == @seconds and every square: Square {
-    @marks.get(square) is some(:doubtful) or later.marks.get(square) == @marks.get(square)
+    @marks.get(square) is some(:doubtful | :passed) or later.marks.get(square) == @marks.get(square)
   }
 }
 

@@ -418,7 +418,7 @@ spec fn lists_every_doubt(desk: Desk, queue: [Doubt], others: [Doubt]) -> Bool {
 
 spec fn lists_doubts_of(desk: Desk, paper: Int, queue: [Doubt], others: [Doubt]) -> Bool {
   0 <= paper < desk.papers.size and every square: Square {
-    if desk.papers[paper].marks.get(square) is some(:doubtful) {
+    if desk.papers[paper].marks.get(square) is some(:doubtful | :passed) {
       is_listed(queue, paper, square) or is_listed(others, paper, square)
     }
   }
@@ -427,7 +427,7 @@ spec fn lists_doubts_of(desk: Desk, paper: Int, queue: [Doubt], others: [Doubt])
 spec fn are_doubts(desk: Desk, doubts: [Doubt]) -> Bool {
   every doubt in doubts {
     doubt.paper < desk.papers.size
-      and desk.papers[doubt.paper].marks.get(doubt.square) is some(:doubtful)
+      and desk.papers[doubt.paper].marks.get(doubt.square) is some(:doubtful | :passed)
       and stakes.is_worth_at_most(
         desk.key,
         desk.papers[doubt.paper].value,
@@ -455,7 +455,7 @@ spec fn is_no_worse(key: AnswerKey, a: Paper, b: Paper) -> Bool {
 
 spec fn has_no_doubts(desk: Desk) -> Bool {
   every paper in desk.papers {
-    every square: Square { paper.marks.get(square) is not some(:doubtful) }
+    every square: Square { paper.marks.get(square) is not some(:doubtful | :passed) }
   }
 }
 

@@ -145,7 +145,7 @@ spec fn known_letter(key: AnswerKey, paper: Paper, square: Square) -> Char? {
   mark = paper.marks.get(square) else return try key.puzzle.grid.letters.get(square)
   match mark {
     :written(letter) | :read_as(letter) => letter
-    :blank | :doubtful | :illegible => none
+    :blank | :doubtful | :passed | :illegible => none
   }
 }
 
@@ -197,7 +197,7 @@ pub proof fn rulings_stay_in_range(key: AnswerKey, paper: Paper, later: Paper, o
 }
 
 pub proof fn no_doubts_no_range(key: AnswerKey, paper: Paper) {
-  require every square: Square { paper.marks.get(square) is not some(:doubtful) }
+  require every square: Square { paper.marks.get(square) is not some(:doubtful | :passed) }
 
   claim worth(key, paper, :worst) == worth(key, paper, :best)
 

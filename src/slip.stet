@@ -169,7 +169,7 @@ fn describe(mark: Mark) -> Text {
   match mark {
     :written(letter) => "{letter}"
     :blank => "a blank"
-    :doubtful => "hard to read"
+    :doubtful | :passed => "hard to read"
     :read_as(letter) => "ruled to be {letter}"
     :illegible => "a mark ruled illegible"
   }

@@ -60,7 +60,7 @@ pub spec fn is_worth_at_most(key: AnswerKey, paper: Paper, doubt: Square, points
 }
 
 pub proof fn sure_square_is_worth_nothing(key: AnswerKey, paper: Paper, square: Square) {
-  require paper.marks.get(square) is not some(:doubtful)
+  require paper.marks.get(square) is not some(:doubtful | :passed)
 
   claim is_worth_at_most(key, paper, square, 0)
 

@@ -26,6 +26,16 @@ test "a desk reopens as it was left" {
   expect Store.open("cup").desk.value == store.desk.value
 }
 
+test "passed doubts are kept across runs, and one undo takes them all back" {
+  var store = Store.open("cup")
+  store.apply(add("Ann", "???"), "")
+  store.apply(:pass([(0, 0), (0, 1)]), "")
+  expect Store.open("cup").desk.papers[0].value == examples.paper_of("~~?")
+
+  _ = store.undo()
+  expect Store.open("cup").desk.papers[0].value == examples.paper_of("???")
+}
+
 test "undo goes back a change at a time, and is saved too" {
   var store = busy_store()
   expect store.undo() == "change 5" and store.undo() == "change 4"

@@ -192,7 +192,7 @@ proof fn unqueued_changes_no_prize(
   claim changes_no_prize(desk, lists[index], paper, square)
 
   list = lists[index]
-  if desk.papers[paper].marks.get(square) is not some(:doubtful) {
+  if desk.papers[paper].marks.get(square) is not some(:doubtful | :passed) {
     stakes.sure_square_is_worth_nothing(desk.key, desk.papers[paper].value, square)
   }
 
