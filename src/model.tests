@@ -132,16 +132,26 @@ fn every_outcome(contest: Contest, doubts: [(Int, Int)]) -> List<Outcome> {
   List.filled_by(4.pow(doubts.size), number => outcome(contest, doubts, number))
 }
 
-// Returns each doubt's paper and square.
+// Returns each doubt's paper and square, whether it's open or passed.
 fn doubts_of(contest: Contest) -> List<(Int, Int)> {
   var doubts = List<(Int, Int)>()
   for paper, grid in contest.grids {
     for square, mark in grid {
-      if mark == '?' { doubts.push((paper, square)) }
+      if mark is '?' | '~' { doubts.push((paper, square)) }
     }
   }
 
   doubts
+}
+
+// Scores and places are those of this contest, in which each passed doubt is the solution's letter.
+fn as_credited(contest: Contest) -> Contest {
+  Contest { ..contest, grids: contest.grids.map(grid => grid.replace("~", ".")) }
+}
+
+fn credited_outcomes(contest: Contest) -> List<Outcome> {
+  credited = as_credited(contest)
+  every_outcome(credited, doubts_of(credited))
 }
 
 // The grid may be a single row or column, and any rate may be 0.
@@ -208,6 +218,13 @@ fn draw_contest(edit rng: random.Rng, terms: Terms) -> Contest {
     contest.divisions.push(Division { name, prize_count: 1 + rng.below(3), papers })
   }
 
+  // Any doubt may have been passed, since the desk may have changed after that.
+  if rng.chance(0.5) {
+    for (paper, square) in doubts_of(contest) {
+      if rng.chance(0.6) { contest.grids[paper][square] = '~' }
+    }
+  }
+
   contest
 }
 
@@ -267,6 +284,15 @@ test "divisions change no score, overall place or overall prize, nor the start o
   expect for_overall.map(doubt => Doubt { ..doubt, lists: doubt.lists[..1] }) == without.queue
 }
 
+test "scores and places are as if each passed doubt had the solution's letter" (seed: u64) {
+  var rng = random.new(seed)
+  terms = draw_terms(edit rng)
+  contest = draw_contest(edit rng, terms)
+  (found, plain) = (Results.of(desk_of(contest)), Results.of(desk_of(as_credited(contest))))
+  expect found.standings == plain.standings
+  expect found.lists.map(list => list.places) == plain.lists.map(list => list.places)
+}
+
 fn check_results(contest: Contest) {
   found = Results.of(desk_of(contest))
   solution = contest.terms.solution
@@ -280,8 +306,9 @@ fn check_results(contest: Contest) {
     })) > 1
   })
 
+  credited = credited_outcomes(contest)
   for paper, standing in found.standings {
-    scores = outcomes.map(each => each.scores[paper])
+    scores = credited.map(each => each.scores[paper])
     expect standing.worst.total() == scores.min()
     expect scores.all(score => score <= standing.best.total())
     expect is_contested or standing.best.total() == scores.max()
@@ -292,7 +319,7 @@ fn check_results(contest: Contest) {
   for index, list in found.lists {
     expect list.awards.size == lists[index].prize_count
     expect list.ranking.map(paper => Int(paper))
-      == lists[index].papers.sorted_by(paper => (-outcomes[0].scores[paper], contest.times[paper]))
+      == lists[index].papers.sorted_by(paper => (-credited[0].scores[paper], contest.times[paper]))
 
     for place, award in list.awards {
       winners = outcomes.map(each => each.winners[index][place])
@@ -350,10 +377,12 @@ test "a slip promises only what every ruling bears out, and all of it once they'
   doubts = doubts_of(contest)
   outcomes = every_outcome(contest, doubts)
 
+  credited = credited_outcomes(contest)
+
   var desk = desk_of(contest)
   for paper in 0..contest.grids.size {
     lines = slip.lines(desk, Results.of(desk), paper)
-    scores = outcomes.map(each => each.scores[paper])
+    scores = credited.map(each => each.scores[paper])
     expect printed_total(lines) == scores.min()
 
     ceiling = lines.first_where(line => line.starts_with("At most")) else lines[7]

@@ -31,8 +31,15 @@ pub fn solver_key(name: Str) -> Text {
   unicode.name_key(unicode.words(visible).join(" "))
 }
 
-// How to count the doubts that are still open: against the solver, or for them.
-pub type Outlook = worst | best
+// How to count a paper's doubts.
+pub type Outlook =
+  // The open ones go against the solver, or for them, and a passed one is the solution's letter.
+  // Scores and places are shown by these.
+  | worst
+  | best
+  // They all go against the solver, or for them, passed or not. Prizes are decided by these.
+  | floor
+  | ceiling
 
 // Whether a square counts as holding `wanted`, given the solution's letter there.
 pub fn Paper.shows(self, square: Square, solution: Char?, wanted: Char?, outlook: Outlook) -> Bool {
@@ -40,7 +47,8 @@ pub fn Paper.shows(self, square: Square, solution: Char?, wanted: Char?, outlook
   match mark {
     :written(letter) | :read_as(letter) => wanted == some(letter)
     :blank | :illegible => false
-    :doubtful | :passed => outlook is :best
+    :passed if outlook is :worst | :best => solution == wanted
+    :doubtful | :passed => outlook is :best | :ceiling
   }
 }
 
@@ -65,6 +73,13 @@ pub fn Paper.doubts(self) -> List<Square> {
 pub spec fn Paper.may_become(self, later: Paper) -> Bool {
   later.seconds == @seconds and every square: Square {
     @marks.get(square) is some(:doubtful | :passed) or later.marks.get(square) == @marks.get(square)
+  }
+}
+
+// Whether each doubt that's passed on this paper is still passed on `later`.
+pub spec fn Paper.keeps_passes(self, later: Paper) -> Bool {
+  every square: Square {
+    if @marks.get(square) is some(:passed) { later.marks.get(square) is some(:passed) }
   }
 }
 

@@ -16,7 +16,7 @@ pub data Results {
   standings: List<Standing>,
   // Overall, and then each division in the puzzle's order.
   lists: List<PrizeList>,
-  // The doubts that could change a prize in any list, the most pressing first.
+  // The doubts that could change a prize in any list, passed or not, the most pressing first.
   queue: List<Doubt>,
   other_doubts: List<Doubt>,
   wrong_answers: List<WrongAnswer>,
@@ -35,6 +35,8 @@ pub data PrizeList {
   awards: List<Award>,
   // One for each paper on the desk, or none for a paper that isn't in this list.
   places: List<Places?>,
+  // The same, if passed doubts could go either way too. The awards and the queue follow from these.
+  reach: List<Places?>,
   // The list's own papers, best first by the points that each paper is sure of.
   ranking: List<Size>,
 }
@@ -120,13 +122,18 @@ pub fn Results.of(desk: Desk) -> Results {
 
   worst = desk.papers.map(paper => desk.key.score(paper.value, :worst))
   best = desk.papers.map(paper => desk.key.score(paper.value, :best))
-  field = List.filled_by(
+  shown = List.filled_by(
     desk.papers.size,
     index => prospect(worst[index], best[index], desk.papers[index].seconds),
   )
+  field = List.filled_by(
+    desk.papers.size,
+    index => full_prospect(desk.key, desk.papers[index].value, shown[index]),
+  )
   puzzle = desk.key.puzzle
-  lists = [prize_list(desk, field, none, puzzle.prizes)]
-    + puzzle.divisions.map(division => prize_list(desk, field, division.name, division.prizes))
+  lists = [prize_list(desk, shown, field, none, puzzle.prizes)] + puzzle.divisions.map(
+    division => prize_list(desk, shown, field, division.name, division.prizes)
+  )
   (queue, other_doubts) = sort_doubts(desk, field, lists)
   standings =
     List.filled_by(desk.papers.size, index => Standing { worst: worst[index], best: best[index] })
@@ -146,7 +153,14 @@ pub fn Results.of(desk: Desk) -> Results {
   Results { standings, lists, queue, other_doubts, wrong_answers: answers.wrong_answers(desk) }
 }
 
-fn prize_list(desk: Desk, field: [Prospect], take division: Text?, names: [Text]) -> PrizeList {
+// In `shown`, a passed doubt is the solution's letter. In `field`, it could be anything.
+fn prize_list(
+  desk: Desk,
+  shown: [Prospect],
+  field: [Prospect],
+  take division: Text?,
+  names: [Text],
+) -> PrizeList {
   proved require is_field_of(desk, field)
 
   claim result.division == old division and result.prizes == names and has_own_places(desk, result)
@@ -155,21 +169,16 @@ fn prize_list(desk: Desk, field: [Prospect], take division: Text?, names: [Text]
   claim passes_nobody_over(desk, result)
   claim if has_no_doubts(desk) { is_certain(result) }
 
-  rivals = List.filled_by(field.size, paper => {
-    if division is some(name) and not desk.papers[paper].divisions.has(name) {
-      none
-    } else {
-      some(field[paper])
-    }
-  })
-
-  places = prizes.places_in(rivals)
-  awards = List.filled_by(names.size, index => award_for(places, index + 1, desk.has_every_paper))
+  shown_rivals = in_division(desk, shown, division)
+  rivals = in_division(desk, field, division)
+  places = prizes.places_in(shown_rivals)
+  reach = if rivals == shown_rivals { places } else { prizes.places_in(rivals) }
+  awards = List.filled_by(names.size, index => award_for(reach, index + 1, desk.has_every_paper))
   ranking = positions(field.size)
     .filter(paper => rivals[paper] is not none)
-    .sorted_by(paper => (-field[paper].worst.points, field[paper].worst.seconds))
+    .sorted_by(paper => (-shown[paper].worst.points, shown[paper].worst.seconds))
 
-  list = PrizeList { division, prizes: names, awards, places, ranking }
+  list = PrizeList { division, prizes: names, awards, places, reach, ranking }
   prove every index, award in list.awards {
     names_every_contender(desk, list, award, index + 1)
       and (award.certainty is :in_doubt or is_final(desk, list, award, index + 1))
@@ -180,6 +189,16 @@ fn prize_list(desk: Desk, field: [Prospect], take division: Text?, names: [Text]
   proof places_are_sound(desk, list, rivals)
   proof awards_go_by_merit(desk, list, rivals)
   list
+}
+
+fn in_division(desk: Desk, field: [Prospect], division: Text?) -> List<Prospect?> {
+  List.filled_by(field.size, paper => {
+    if division is some(name) and not desk.papers[paper].divisions.has(name) {
+      none
+    } else {
+      some(field[paper])
+    }
+  })
 }
 
 // Returns the doubts that could change a prize, and the rest.
@@ -221,13 +240,13 @@ fn sort_doubts(desk: Desk, field: [Prospect], lists: [PrizeList]) -> (List<Doubt
 fn queue_order(lists: [PrizeList], doubt: Doubt) -> (Bool, Int, Int) {
   is_overall = doubt.lists[0] == 0
   deciding = if is_overall { doubt.lists[..1] } else { doubt.lists[..] }
-  highest = deciding.map(list => lists[list].places_of(doubt.paper).highest).min()
+  highest = deciding.filter_map(list => lists[list].reach[doubt.paper]?.highest).min()
   (not is_overall, highest else panic("it's queued for some list"), -doubt.stake)
 }
 
 // Whether a ruling on this paper could change one of the list's prizes.
 fn PrizeList.is_within_reach(self, paper: Size, own: Prospect) -> Bool {
-  @places[paper] is some(places) and prizes.could_change_a_prize(own, places, @prizes.size)
+  @reach[paper] is some(places) and prizes.could_change_a_prize(own, places, @prizes.size)
 }
 
 fn positions(count: Size) -> List<Size> {
@@ -241,6 +260,12 @@ fn prospect(worst: Score, best: Score, seconds: u32) -> Prospect {
     worst: Finish { points: worst.total(), seconds },
     best: Finish { points: best.total(), seconds },
   }
+}
+
+// Returns how the paper could finish if its passed doubts were ruled on too.
+fn full_prospect(key: AnswerKey, paper: Paper, shown: Prospect) -> Prospect {
+  if not paper.marks.any((_, mark) => mark is :passed) { return shown }
+  prospect(key.score(paper, :floor), key.score(paper, :ceiling), paper.seconds)
 }
 
 fn award_for(field: [Places?], place: Int, has_every_paper: Bool) -> Award {

@@ -95,6 +95,33 @@ test "a division's prize that a doubt can't change doesn't move it up the queue"
   expect Results.of(desk).queue.map(doubt => (doubt.paper, doubt.lists)) == [(4, [2]), (2, [1])]
 }
 
+test "a passed doubt is the solution's letter in scores, places and the standings" {
+  results =
+    results_after([add("Ann", "X", 300), add("Bo", "~", 480), add("Cy", "~... .... .... ...?")])
+  expect results.standings.map(each => (each.worst.total(), each.best.total()))
+    == [(285, 285), (405, 405), (160, 355)]
+  expect results.overall().ranking == [1, 0, 2]
+  expect results.overall().places.map(each => each?.highest) == [2, 1, 2]
+  expect results.overall().places.map(each => each?.lowest) == [3, 1, 3]
+}
+
+test "a passed doubt that comes to matter is queued, and holds up the prize until it's ruled" {
+  passed = desk_after([add("Ann", "?", 540), :pass([(0, 0)]), :close_entries])
+  expect Results.of(passed).overall().awards[0] == Award { certainty: :settled, papers: [0] }
+
+  desk = passed.after(add("Bo", "")).after(:close_entries)
+  expect Results.of(desk).totals() == [380, 355] and Results.of(desk).queued() == [(0, 0)]
+  expect Results.of(desk).certainties() == [:in_doubt, :in_doubt, :settled]
+  expect Results.of(desk.after(:rule(0, 0, 'G'))).overall().awards[0]
+    == Award { certainty: :settled, papers: [1] }
+}
+
+test "a passed doubt that could hide an alternative's letter holds up a prize too" {
+  results = results_after([add("Ann", ".O~", 540), add("Bo", ""), accept("COG"), :close_entries])
+  expect results.standings[0].best.total() == 185 and results.queued() == [(0, 2)]
+  expect results.overall().awards[0].certainty == :in_doubt
+}
+
 test "any terms that are accepted can be scored" {
   largest = [0, 1 << 31, Int(u32.max_value())]
   puzzle = Puzzle.parse("""

@@ -140,12 +140,13 @@ pub spec fn is_account_of(score: Score, key: AnswerKey, paper: Paper, outlook: O
     and score.perfect_points == if score.letter_errors == 0 { rates.perfect_grid } else { 0 }
 }
 
-// The letter that a paper is known to have in a square.
+// The letter that a paper is known to have in a square, or is credited with if it's passed.
 spec fn known_letter(key: AnswerKey, paper: Paper, square: Square) -> Char? {
   mark = paper.marks.get(square) else return try key.puzzle.grid.letters.get(square)
   match mark {
     :written(letter) | :read_as(letter) => letter
-    :blank | :doubtful | :passed | :illegible => none
+    :passed => try key.puzzle.grid.letters.get(square)
+    :blank | :doubtful | :illegible => none
   }
 }
 
@@ -186,18 +187,28 @@ proof fn fewer_errors_are_worth_no_less(
     >= wrong_square_count(better_key, better, better_outlook)
 }
 
-// However a paper's doubts are ruled, its score stays between its worst and its best.
+// However a paper's doubts are ruled, its score stays between its floor and its ceiling.
 pub proof fn rulings_stay_in_range(key: AnswerKey, paper: Paper, later: Paper, outlook: Outlook) {
   require paper.may_become(later)
 
-  claim worth(key, paper, :worst) <= worth(key, later, outlook) <= worth(key, paper, :best)
+  claim worth(key, paper, :floor) <= worth(key, later, outlook) <= worth(key, paper, :ceiling)
 
-  fewer_errors_are_worth_no_less(key, paper, :worst, key, later, outlook)
-  fewer_errors_are_worth_no_less(key, later, outlook, key, paper, :best)
+  fewer_errors_are_worth_no_less(key, paper, :floor, key, later, outlook)
+  fewer_errors_are_worth_no_less(key, later, outlook, key, paper, :ceiling)
+}
+
+// If only its open doubts are ruled or passed, it stays between its worst and its best.
+pub proof fn open_rulings_stay_in_range(key: AnswerKey, paper: Paper, later: Paper) {
+  require paper.may_become(later), paper.keeps_passes(later)
+
+  claim worth(key, paper, :worst) <= worth(key, later, :worst) <= worth(key, paper, :best)
+
+  fewer_errors_are_worth_no_less(key, paper, :worst, key, later, :worst)
+  fewer_errors_are_worth_no_less(key, later, :worst, key, paper, :best)
 }
 
 pub proof fn no_doubts_no_range(key: AnswerKey, paper: Paper) {
-  require every square: Square { paper.marks.get(square) is not some(:doubtful | :passed) }
+  require every square: Square { paper.marks.get(square) is not some(:doubtful) }
 
   claim worth(key, paper, :worst) == worth(key, paper, :best)
 
