@@ -117,12 +117,21 @@ fn alternative_lines(key: AnswerKey, paper: Paper) -> List<Text> {
   var section = List<Text>()
   for alternative in key.alternatives {
     accepted = "The editor accepted {wording.alternative_name(key, alternative)}"
-    if key.has_whole(paper, alternative, :worst) {
+    if key.has_whole(paper, alternative, :floor) {
       section.push("{accepted}, which you have.")
+    } else if key.has_whole(paper, alternative, :worst) {
+      section.push("{accepted}. It counts for you, with the benefit of the doubt.")
     } else if key.has_whole(paper, alternative, :best) {
       section.push("{accepted}. Whether you have all of it depends on a ruling.")
     } else if explains_an_error(key, paper, alternative) {
-      section.push("{accepted}, but only as a whole. You have just part of it.")
+      // A passed doubt may hide the rest of it.
+      lead = if key.has_whole(paper, alternative, :ceiling) {
+        "With the solution's letter where it's hard to read, you"
+      } else {
+        "You"
+      }
+
+      section.push("{accepted}, but only as a whole. {lead} have just part of it.")
     }
   }
 
@@ -147,11 +156,12 @@ fn square_lines(key: AnswerKey, paper: Paper) -> List<Text> {
   paper.marks.keys().sorted().filter_map(square => square_line(key, paper, square))
 }
 
-// It's none for a square that's right, unless that took a ruling.
+// It's none for a square that's right, unless that took a ruling or the benefit of the doubt.
 fn square_line(key: AnswerKey, paper: Paper, square: Square) -> Text? {
   grid = key.puzzle.grid
   mark = paper.marks[square]
   start = "At {grid.position_name(square)}: {describe(mark)}"
+  if mark is :passed { return "{start}, and given the benefit of the doubt." }
   if not key.is_wrong(paper, square, :worst) {
     return if mark is :read_as(_) { "{start}, which is right." } else { none }
   }

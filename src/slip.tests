@@ -116,7 +116,7 @@ test "a slip says when a prize is shared, or waits for other papers" {
 type Seconds = u32 where it <= 1000
 
 test "the printed points add up to the score in the standings" (marks: [u8; 3], seconds: Seconds) {
-  picture = marks.map(mark => "{Char(".X_?OG"[mark % 6])}").join("")
+  picture = marks.map(mark => "{Char(".X_?~OG"[mark % 7])}").join("")
   desk = desk_after([add("Ann", picture, seconds), accept("COG")])
   found = Results.of(desk)
   printed =
@@ -149,4 +149,39 @@ test "a slip speaks of part of an alternative only to explain an error" {
   ruled = desk.after(:rule(4, 2, 'G'))
   expect wording.points(Results.of(ruled).standings[4]) == "480"
   expect verdicts(ruled, 4) == ["COG, which you have."]
+}
+
+test "a slip whose doubts are all passed has a plain total, and says which they are" {
+  expect first_slip([add("Ann", "~... .... .... ...~"), :close_entries]) == """
+    Ann
+    Warm-up, handed in at 10:00
+
+    8 of 8 words × 10          80
+    5 full minutes left × 25  125
+    0 letter errors × 25        0
+    Perfect grid              150
+    Total                     355
+
+    Place 1 of 1.
+    First: won, and settled.
+
+    At row 1, column 1: hard to read, and given the benefit of the doubt.
+    At row 4, column 4: hard to read, and given the benefit of the doubt.
+    """
+}
+
+test "a slip doesn't say that a solver has, or lacks, a letter that nobody has read" {
+  counted = slip_for("~OT", ["COT"])
+  expect counted.contains(
+    "The editor accepted COT at 1-Across. It counts for you, with the benefit of the doubt."
+  )
+  expect counted.contains("Total 480") and not counted.contains("which you have")
+
+  hidden = slip_for("CO~", ["COG"])
+  expect hidden.contains(
+    "but only as a whole. With the solution's letter where it's hard to read, you have just part of it."
+  )
+  expect hidden.contains("Total 285")
+
+  expect not slip_for("..~", ["CAB"]).contains("editor")
 }

@@ -75,7 +75,7 @@ fn draw_paper(edit rng: random.Rng, solution: Str, alternatives: [List<u8>]) -> 
 
   for _ in 0..rng.below(4) {
     square = rng.below(solution.size)
-    if solution[square] != '#' { picture[square] = "XZ_?"[rng.below(4)] }
+    if solution[square] != '#' { picture[square] = "XZ_?~"[rng.below(5)] }
   }
 
   picture
@@ -103,7 +103,7 @@ fn slip_of(
 
   var paper = paper_of(typed.utf8_lossy())
   match written[ruled] {
-    '#' | '?' => {}
+    '#' | '?' | '~' => {}
     '_' => paper.marks[ruled] = :illegible
     else => paper.marks[ruled] = :read_as(Char(written[ruled]))
   }
@@ -116,8 +116,15 @@ fn has_all(written: [u8], needed: [u8]) -> Bool {
   List.filled_by(needed.size, at => needed[at] == '.' or needed[at] == written[at]).all(has => has)
 }
 
-// A paper and the accepted alternatives, as pictures, with the paper's slip.
-data Drawn { grid: Grid, written: List<u8>, alternatives: List<List<u8>>, slip: List<Text> }
+// A paper and the accepted alternatives, as pictures, with the paper's slip. `credited` is the
+// paper with the solution's letter for each passed doubt.
+data Drawn {
+  grid: Grid,
+  written: List<u8>,
+  credited: List<u8>,
+  alternatives: List<List<u8>>,
+  slip: List<Text>,
+}
 
 fn draw_slip(seed: u64) -> Drawn {
   var rng = random.new(seed)
@@ -131,7 +138,9 @@ fn draw_slip(seed: u64) -> Drawn {
 
   written = draw_paper(edit rng, solution, alternatives)
   printed = slip_of(puzzle, solution, written, alternatives, rng.below(solution.size))
-  Drawn { grid: puzzle.grid, written, alternatives, slip: printed }
+  credited =
+    List.filled_by(written.size, at => if written[at] == '~' { solution[at] } else { written[at] })
+  Drawn { grid: puzzle.grid, written, credited, alternatives, slip: printed }
 }
 
 // Returns the alternatives that the slip names in a line with this phrase.
@@ -151,6 +160,10 @@ test "a slip says \"which you have\" of exactly the alternatives that the paper 
   expect drawn.named_with("which you have")
     == drawn.alternatives.filter(other => has_all(drawn.written, other))
 
+  expect drawn.named_with("It counts for you") == drawn.alternatives.filter(
+    other => has_all(drawn.credited, other) and not has_all(drawn.written, other)
+  )
+
   // Whatever the slip says of it, a name asks for no more and no less than the editor typed.
   expect drawn.named_with("The editor").all(named => drawn.alternatives.has(named))
 }
@@ -165,8 +178,8 @@ test "a slip says \"just part of it\" exactly where it lists a letter of that pa
   }))
 
   undecided = drawn.alternatives.filter(other => {
-    not has_all(drawn.written, other)
-      and squares.all(at => other[at] == '.' or [other[at], '?'].has(drawn.written[at]))
+    not has_all(drawn.credited, other)
+      and squares.all(at => other[at] == '.' or [other[at], '?'].has(drawn.credited[at]))
   })
 
   expect drawn.named_with("depends on a ruling") == undecided
