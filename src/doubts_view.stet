@@ -1,4 +1,4 @@
-// The queue of squares that couldn't be read, and rulings on them.
+// The queue of squares that couldn't be read, and ruling on them or passing them.
 import extra/term_ui as ui
 import extra/tui { Style }
 import ./app { App }
@@ -56,13 +56,27 @@ pub fn show(edit app: App) {
   ) {
     app.shows_all_doubts = not app.shows_all_doubts
   }
+
+  if ui.is_pressed(:char('b'), help: "benefit of doubt") { pass_unqueued(edit app) }
+}
+
+fn pass_unqueued(edit app: App) {
+  doubts = app.store.results.value.doubts_to_pass(app.store.desk.value)
+  if doubts.is_empty() {
+    app.notice = :problem("No doubts to pass.")
+    return
+  }
+
+  _ = app.change(:pass(doubts), "Passed {doubts.size.with_noun("doubt")}.")
 }
 
 fn doubt_row(app: App, doubt: Doubt, is_queued: Bool) {
   columns = app.store.desk.key.puzzle.grid.columns
   style = Style { dim: not is_queued }
+  paper = app.store.desk.papers[doubt.paper].value
   ui.row(gap: 1, () => {
-    ui.label(app.store.desk.papers[doubt.paper].solver, style: style, width: :fill)
+    ui.label(paper.solver, style: style, width: :fill)
+    if paper.is_passed(doubt.square) { ui.label("passed", style: style) }
     ui.label("r{doubt.square / columns + 1} c{doubt.square % columns + 1}", style: style)
   })
 }

@@ -293,6 +293,32 @@ test "scores and places are as if each passed doubt had the solution's letter" (
   expect found.lists.map(list => list.places) == plain.lists.map(list => list.places)
 }
 
+test "passing changes no prize, lowers no score, and leaves open only what's queued" (seed: u64) {
+  var rng = random.new(seed)
+  terms = if rng.chance(0.5) { warm_up } else { draw_terms(edit rng) }
+  contest = draw_contest(edit rng, terms)
+  desk = desk_of(contest)
+  before = Results.of(desk)
+  passed = desk.after(:pass(before.doubts_to_pass(desk)))
+  after = Results.of(passed)
+
+  expect after.lists.map(list => list.awards) == before.lists.map(list => list.awards)
+  expect after.queue == before.queue and after.doubts_to_pass(passed).is_empty()
+  for paper, standing in after.standings {
+    expect standing.worst.total() >= before.standings[paper].worst.total()
+  }
+
+  var expected = copy contest
+  for (paper, square) in doubts_of(contest) {
+    if not before.queue.any(doubt => doubt.paper == paper and doubt.square == square) {
+      expected.grids[paper][square] = '~'
+    }
+  }
+
+  expect passed == desk_of(expected)
+  check_results(expected)
+}
+
 fn check_results(contest: Contest) {
   found = Results.of(desk_of(contest))
   solution = contest.terms.solution

@@ -24,6 +24,13 @@ pub data Results {
 
 pub fn Results.overall(self) -> read PrizeList { @lists[0] }
 
+// Returns the paper and square of each doubt that's neither in the queue nor passed already.
+pub fn Results.doubts_to_pass(self, desk: Desk) -> List<(Size, Square)> {
+  @other_doubts
+    .filter(doubt => desk.papers[doubt.paper].value.is_doubtful(doubt.square))
+    .map(doubt => (doubt.paper, doubt.square))
+}
+
 pub data Standing { worst: Score, best: Score }
 
 // Some prizes, and how the papers stand in the contest for them.

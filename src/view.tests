@@ -7,6 +7,7 @@ import ./examples { accept, add, add_to, paper_of, with_divisions }
 import ./paper { Paper, time_text }
 import ./store { Store }
 import ./slip
+import ./wording
 
 with Fs, Disk, FileInfo, FileControl = examples.disk_with_puzzle()
 
@@ -340,6 +341,8 @@ test "no keys or screen size make the view panic" (choices: List<u8>, columns: u
     "-",
     "nEve\r9\r",
     "d",
+    "b",
+    "2b",
     "e\r\r, r, seas\r",
     "e\r\r\x15\r",
   ]
@@ -814,4 +817,152 @@ test "the sample desk has the same slips as ever, and adding a division changes 
     and now.queue == was.queue
   expect prizes_on(after.press("4d"))[..3]
     == ["Rookie", "Gold provisional nobody", "Silver provisional nobody"]
+}
+
+// Di has one doubt and Flo two, and none can change a prize. The Doubts screen is showing.
+fn judge_with_idle_doubts() -> Judge {
+  io.save("cup/puzzle.txt", examples.puzzle_text + "prizes: First, Second\ndivision Rookie: Gold")
+  var judge = judge_at([
+    add_to([], "Ann", 5),
+    add_to([], "Bo", 6),
+    add_to(["Rookie"], "Cy", 7),
+    add_to(["Rookie"], "Di", 8, "?"),
+    add_to([], "Ed", 9),
+    add_to([], "Flo", 10, "?... .... .... ...?"),
+    :close_entries,
+  ])
+  expect judge.press("2").contains("Doubts (0)")
+  expect judge.points() == ["480", "455", "430", "210–405", "380", "115–355"]
+  judge
+}
+
+fn Judge.points(self) -> List<Text> { @app.store.results.standings.map(wording.points) }
+
+fn Judge.slip_of(self, paper: Size) -> Text {
+  slip.lines(@app.store.desk.value, @app.store.results.value, paper).join("\n")
+}
+
+// The rows of the list on the Doubts screen.
+fn doubts_on(screen: Str) -> List<Text> {
+  screen.lines()
+    .map(line => (line.split_text("│").get(1) else "").words().list().join(" "))
+    .filter(row => row.contains(" r1 c") or row.contains(" r4 c"))
+}
+
+test "b passes the doubts that can't change a prize, whichever list is showing" {
+  var judge = judge_with_idle_doubts()
+  expect judge.placings("Ed") == "Place 4–5 of 6."
+  expect judge.press(each("b", "ab")).contains("Passed 3 doubts.")
+
+  overall = judge.press("4")
+  expect standings_on(overall) == [
+    "1 Ann 5:00 0 480",
+    "2 Bo 6:00 0 455",
+    "3 Cy 7:00 0 430",
+    "4 Di 8:00 0 405",
+    "5 Ed 9:00 0 380",
+    "6 Flo 10:00 0 355",
+  ]
+  expect prizes_on(overall) == ["Overall", "First settled Ann", "Second settled Bo"]
+  expect prizes_on(judge.press("d")) == ["Rookie", "Gold settled Cy"]
+  expect judge.placings("Ed") == "Place 5 of 6."
+  expect judge.slip_of(3) == """
+    Di
+    Warm-up, handed in at 8:00
+
+    8 of 8 words × 10          80
+    7 full minutes left × 25  175
+    0 letter errors × 25        0
+    Perfect grid              150
+    Total                     405
+
+    Place 4 of 6.
+    Rookie: place 2 of 2.
+
+    At row 1, column 1: hard to read, and given the benefit of the doubt.
+    """
+}
+
+test "passing is one change like any other, and with none to pass nothing changes" {
+  var judge = judge_with_idle_doubts()
+  _ = judge.press("wb")
+  expect not io.exists("cup/slips.txt")
+  expect judge.press("wb").contains("No doubts to pass.") and io.exists("cup/slips.txt")
+
+  expect judge.press("u").contains("Undone: Passed 3 doubts.")
+  expect judge.points()[3..] == ["210–405", "380", "115–355"]
+  _ = judge.press("b")
+  expect judge_at([]).points()[3..] == ["405", "380", "355"]
+}
+
+test "a passed doubt is still listed, and can be ruled on" {
+  var unpassed = judge_with_idle_doubts()
+  _ = unpassed.press("a\rc")
+  ruled_slip = unpassed.slip_of(3)
+  _ = unpassed.press("u")
+
+  var judge = judge_at([])
+  screen = judge.press("2ba")
+  expect doubts_on(screen) == ["Di passed r1 c1", "Flo passed r1 c1", "Flo passed r4 c4"]
+  expect screen.contains("(?)") and not screen.contains("[?]")
+
+  expect doubts_on(judge.press("{down}\rx")) == ["Di passed r1 c1", "Flo passed r4 c4"]
+  expect judge.points()[5] == "160"
+  expect judge.press("{up}\rc").contains("Ruled C for Di")
+  expect judge.points()[3] == "405" and judge.slip_of(3) == ruled_slip
+}
+
+test "corrections leave a doubt passed, until ? is typed on its square" {
+  var judge = judge_with_idle_doubts()
+  expect judge.press("b1/Flo\r\r4 ").contains("160 points")
+  _ = judge.press("\re\r\r\r")
+  expect judge.points()[5] == "160"
+    and judge.papers()[5] == paper_of("~... _... .... ...~", 600, "Flo")
+
+  _ = judge.press("\r7{right}?\r")
+  expect judge.points()[5] == "115–160"
+  expect doubts_on(judge.press("2a"))[1..] == ["Flo passed r1 c1", "Flo r4 c4"]
+}
+
+test "b leaves a doubt that's in the queue" {
+  var judge = judge_with_idle_doubts()
+  screen = judge.press("1/Bo\r\r?\r2b")
+  expect screen.contains("Passed 3 doubts.") and doubts_on(screen) == ["Bo r1 c1"]
+  expect judge.points()[1] == "260–455"
+  expect prizes_on(judge.press("4"))[2] == "Second in doubt between Cy and Bo"
+  expect prizes_on(judge.press("2\rc4"))[2] == "Second settled Bo"
+}
+
+test "a doubt that's marked later waits for the next b" {
+  var judge = judge_with_idle_doubts()
+  _ = judge.press("b1nGus\r11\r\r?\r")
+  expect judge.points()[3..] == ["405", "380", "355", "135–330"]
+  expect judge.press("2b").contains("Passed 1 doubt.") and judge.points()[6] == "330"
+}
+
+test "a passed doubt goes back in the queue if a prize comes to depend on it" {
+  var judge = judge_with_idle_doubts()
+  screen = judge.press("b1/Cy\r\rx\r2")
+  expect doubts_on(screen) == ["Di passed r1 c1"] and queued_for(screen) == "Rookie: 1"
+  expect judge.points()[2..4] == ["235", "405"]
+  expect judge.placings("Di")
+    .ends_with("Rookie: place 1 of 2.\nGold (Rookie): possible, but in doubt.")
+  expect judge.press("b").contains("No doubts to pass.")
+
+  expect prizes_on(judge.press("4d"))[1] == "Gold in doubt between Di and Cy"
+  expect prizes_on(judge.press("2\rx4"))[1] == "Gold settled Cy"
+  expect prizes_on(judge.press("u2\rc4"))[1] == "Gold settled Di"
+}
+
+test "b is a key of the Doubts screen alone, and the key help has room for it" {
+  var judge = judge_with_idle_doubts()
+  for keys in ["", "a"] {
+    help = rows_of(judge.press(keys))[23]
+    expect help.contains("b benefit of doubt") and help.contains("q quit")
+  }
+
+  papers = judge.papers()
+  _ = judge.press("1b3b4b")
+  expect judge.papers() == papers
+  expect judge.press("2\rb").contains("Ruled B for Di") and judge.points()[5] == "115–355"
 }
