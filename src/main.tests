@@ -254,6 +254,15 @@ test "whatever fails, a ruling is made or undone as the desk says" with scenario
   check_faults_in_last(steps[..each(2, 3)])
 }
 
+test "whatever fails, doubts are passed or reopened as the desk says" with scenarios {
+  steps = [
+    filing,
+    Step { keys: "2b", notice: "Passed 1 doubt", leaves: "160; 0; 0/3" },
+    Step { keys: "u", notice: "Undone: Passed", leaves: filing.leaves },
+  ]
+  check_faults_in_last(steps[..each(2, 3)])
+}
+
 test "whatever fails, an alternative is accepted, withdrawn or undone as the desk says"
     with scenarios {
   steps = [

@@ -1,6 +1,6 @@
 #!/usr/bin/env python3
 """Runs the built program on a 21 by 21 grid with 5,000 papers in 20 divisions, and checks the score
-and the places on each slip."""
+and the places on each slip, before and after its doubts are passed."""
 import bisect
 import fcntl
 import json
@@ -86,6 +86,36 @@ def press(keys, expected):
     print(f"{keys!r} took {time.monotonic() - start:.3f} s")
 
 
+def as_credited(paper):
+    """A passed doubt counts as the solution's letter, and so as no mark."""
+    return {**paper, "marks": [(square, mark) for square, mark in paper["marks"] if mark != "passed"]}
+
+
+def check_slips(papers):
+    with open("cup/slips.txt") as file:
+        slips = file.read()
+    totals = re.findall(r"^Total(?: so far)? +(\d+)$", slips, re.MULTILINE)
+    assert [int(total) for total in totals] == [expected_score(paper) for paper in papers]
+
+    # A smaller finish is a better one.
+    worst = [(-expected_score(paper), paper["seconds"]) for paper in papers]
+    best = [(-expected_score(paper, "doubtful"), paper["seconds"]) for paper in papers]
+    expected = [[] for _ in papers]
+    for name in [""] + DIVISIONS:
+        own = [at for at, paper in enumerate(papers) if not name or name in paper["divisions"]]
+        worsts, bests = sorted(worst[at] for at in own), sorted(best[at] for at in own)
+        for at in own:
+            highest = 1 + bisect.bisect_left(worsts, best[at])
+            expected[at].append((name, highest, bisect.bisect_right(bests, worst[at]), len(own)))
+
+    shown = re.findall(r"^(?:Place|(.+): place) (\d+)(=?)(?:–(\d+))? of (\d+)\.$", slips, re.MULTILINE)
+    lines = [line for of_paper in expected for line in of_paper]
+    assert len(shown) == len(lines)
+    for (name, highest, tie, lowest, count), line in zip(shown, lines):
+        assert (name, int(highest), int(count)) == (line[0], line[1], line[3]), line
+        assert line[2] > line[1] if tie else int(lowest or highest) == line[2], line
+
+
 try:
     press("", "Slip")
     press("2a", "Worth")
@@ -94,30 +124,19 @@ try:
     press("3nxy", "(Y)")
     press("\r", "rescored")
     press("\rw", "slips.txt")
+    check_slips(papers)
+
+    # Only the cells that change are drawn, so each notice is cleared before the next.
+    press("2", "Worth")
+    press("b", "Passed")
+    with open("cup/desk.json") as file:
+        saved = json.load(file)["papers"]
+    marks = [mark for paper in saved for _, mark in paper["marks"]]
+    assert "passed" in marks and "doubtful" in marks
+    press("1", "Slip")
+    press("w", "slips.txt")
+    check_slips([as_credited(paper) for paper in saved])
     os.write(keyboard, b"q")
     assert program.wait(20) == 0
 finally:
     program.kill()
-
-with open("cup/slips.txt") as file:
-    slips = file.read()
-totals = re.findall(r"^Total(?: so far)? +(\d+)$", slips, re.MULTILINE)
-assert [int(total) for total in totals] == [expected_score(paper) for paper in papers]
-
-# A smaller finish is a better one.
-worst = [(-expected_score(paper), paper["seconds"]) for paper in papers]
-best = [(-expected_score(paper, "doubtful"), paper["seconds"]) for paper in papers]
-expected = [[] for _ in papers]
-for name in [""] + DIVISIONS:
-    own = [at for at, paper in enumerate(papers) if not name or name in paper["divisions"]]
-    worsts, bests = sorted(worst[at] for at in own), sorted(best[at] for at in own)
-    for at in own:
-        highest = 1 + bisect.bisect_left(worsts, best[at])
-        expected[at].append((name, highest, bisect.bisect_right(bests, worst[at]), len(own)))
-
-shown = re.findall(r"^(?:Place|(.+): place) (\d+)(=?)(?:–(\d+))? of (\d+)\.$", slips, re.MULTILINE)
-lines = [line for of_paper in expected for line in of_paper]
-assert len(shown) == len(lines)
-for (name, highest, tie, lowest, count), line in zip(shown, lines):
-    assert (name, int(highest), int(count)) == (line[0], line[1], line[3]), line
-    assert line[2] > line[1] if tie else int(lowest or highest) == line[2], line
