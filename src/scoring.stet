@@ -27,7 +27,7 @@ pub fn AnswerKey.changes_in(self, alternative: Alternative) -> List<Entry> {
   alternative.entries.filter(entry => @solution(entry.square) != some(entry.letter))
 }
 
-pub fn AnswerKey.has_solution(self, paper: Paper, square: Square, outlook: Outlook) -> Bool {
+pub inline fn AnswerKey.has_solution(self, paper: Paper, square: Square, outlook: Outlook) -> Bool {
   paper.shows(square, @solution(square), @solution(square), outlook)
 }
 
@@ -41,7 +41,7 @@ pub fn AnswerKey.has_whole(self, paper: Paper, alternative: Alternative, outlook
 
 // At best, a doubt stands for whichever letter each alternative needs. If two alternatives need
 // different letters there, that's more than any ruling could give, which errs on the safe side.
-pub fn AnswerKey.is_wrong(self, paper: Paper, square: Square, outlook: Outlook) -> Bool {
+pub inline fn AnswerKey.is_wrong(self, paper: Paper, square: Square, outlook: Outlook) -> Bool {
   if @has_solution(paper, square, outlook) { return false }
   not @alternatives.any(other => other.spans(square) and @has_whole(paper, other, outlook))
 }
