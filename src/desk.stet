@@ -55,6 +55,11 @@ pub fn Desk.new(
   claim succeeds
     == (are_valid_papers(key.puzzle, papers)
       and are_valid_alternatives(key.puzzle.grid, key.alternatives))
+  claim if succeeds {
+    identical(result.key, old key)
+      and identical(result.papers, old papers)
+      and result.has_every_paper == has_every_paper
+  }
 
   grid = key.puzzle.grid
   var names = Set<Text>()
@@ -91,7 +96,7 @@ pub fn Desk.new(
 
 pub fn Desk.after(self, change: Change) -> Desk {
   // Each change does what it says, and leaves the rest of the desk alone.
-  claim if succeeds { papers_follow(@papers, change, result.papers) } by { cases change }
+  claim if succeeds { papers_follow(@papers, change, result.papers) }
   claim if succeeds { key_follows(@key, change, result.key) }
   claim if succeeds {
     result.has_every_paper == match change {
@@ -119,8 +124,7 @@ pub fn Desk.after(self, change: Change) -> Desk {
   claim match change {
     :rule(index, square, _) =>
       succeeds == (@papers[index].marks.get(square) is some(:doubtful | :passed))
-    :pass(doubts) => succeeds
-      == every doubt in doubts { @papers[doubt.0].marks.get(doubt.1) is some(:doubtful) }
+    :pass(doubts) => succeeds == are_open(@papers, doubts)
     :add_paper(paper) => succeeds
       == (is_valid_paper(@key.puzzle, paper)
         and is_free_name(@papers, paper.solver, none)
@@ -176,15 +180,7 @@ pub fn Desk.after(self, change: Change) -> Desk {
       paper.marks[square] = if letter is some(read) { :read_as(read) } else { :illegible }
       papers[index] = Frozen.of(paper)
     }
-    :pass(doubts) => {
-      if not doubts.all(((index, square)) => papers[index].value.is_doubtful(square)) {
-        fail Refusal.not_a_doubt
-      }
-
-      for (index, square) in doubts {
-        papers[index].edit_value(paper => { paper.marks[square] = :passed })
-      }
-    }
+    :pass(doubts) => papers = @papers_after_passing(doubts)
     :accept(alternative) => {
       key.alternatives.push(Alternative {
         entries: alternative.entries.sorted_by(entry => entry.square),
@@ -201,7 +197,29 @@ pub fn Desk.after(self, change: Change) -> Desk {
     :reopen_entries => has_every_paper = false
   }
 
+  prove papers_follow(@papers, change, papers)
+  prove key_follows(@key, change, key)
   Desk.new(key, papers, has_every_paper)
+}
+
+fn Desk.papers_after_passing(self, doubts: [(Size, Square)]) -> List<Frozen<Paper>> {
+  claim succeeds == are_open(@papers, doubts)
+  claim if succeeds {
+    are_passed(@papers, doubts, result) and are_valid_papers(@key.puzzle, result)
+  }
+
+  if not doubts.all(((index, square)) => @papers[index].value.is_doubtful(square)) {
+    fail Refusal.not_a_doubt
+  }
+
+  var papers = @papers
+  for at, (index, square) in doubts {
+    invariant are_passed(@papers, doubts[..at], papers)
+
+    papers[index].edit_value(paper => { paper.marks[square] = :passed })
+  }
+
+  papers
 }
 
 // Refuses a name that's empty, or whose solver has a paper other than the one at `own`.
@@ -297,12 +315,20 @@ spec fn is_ruled(before: Paper, square: Square, letter: Char?, after: Paper) -> 
     }
 }
 
+pub spec fn are_open(papers: [Frozen<Paper>], doubts: [(Size, Square)]) -> Bool {
+  every doubt in doubts {
+    doubt.0 < papers.size and papers[doubt.0].marks.get(doubt.1) is some(:doubtful)
+  }
+}
+
 // Whether just these open doubts became passed, and all else stayed.
-spec fn are_passed(
+pub spec fn are_passed(
   before: [Frozen<Paper>],
   doubts: [(Size, Square)],
   after: [Frozen<Paper>],
 ) -> Bool {
+  opaque
+
   after.size == before.size and every index, paper in before {
     after[index].solver == paper.solver
       and after[index].seconds == paper.seconds

@@ -90,6 +90,13 @@ pub fn Results.of(desk: Desk) -> Results {
   // The lists are the puzzle's, each with its own prizes.
   claim are_lists_of(desk.key.puzzle, result.lists)
 
+  // A paper with no open doubts has a single score.
+  claim every index, standing in result.standings {
+    if has_no_open_doubts(desk.papers[index].value) {
+      standing.worst.total() == standing.best.total()
+    }
+  }
+
   // However the open doubts are ruled, a paper's score and places are within what's shown.
   claim every index, standing in result.standings {
     is_borne_out(desk.key, desk.papers[index].value, standing)
@@ -100,8 +107,8 @@ pub fn Results.of(desk: Desk) -> Results {
   // A list's standings have each of its papers once, and never below one that's sure of less.
   claim every list in result.lists { is_ranked(desk, list) }
 
-  // A settled or provisional prize has the same winners however the open doubts are ruled, and one
-  // that's in doubt names all who could win it.
+  // A settled or provisional prize has the same winners however the doubts are ruled, passed ones
+  // too, and one that's in doubt names all who could win it.
   claim every list in result.lists { are_awards_borne_out(desk, list) }
 
   // A division's prize never names a paper that isn't in it, even as one that could win.
@@ -110,10 +117,12 @@ pub fn Results.of(desk: Desk) -> Results {
   // No paper is passed over for one that's sure to have done worse.
   claim every list in result.lists { passes_nobody_over(desk, list) }
 
-  // Once every doubt is ruled, no prize is held up, and each paper's places are known.
-  claim every list in result.lists {
-    if has_no_doubts(desk) { is_certain(list) }
-  }
+  // Once every doubt is ruled, no prize is held up. Once none is open, each paper's places are
+  // known.
+  claim every list in result.lists { is_certain_in_the_end(desk, list) }
+
+  // The awards follow from each paper's floor and ceiling alone, which passing leaves as they are.
+  claim every list in result.lists { has_own_awards(desk, list) }
 
   // Every doubt that could change a prize is in the queue, for each list that has such a prize.
   claim every index, list in result.lists {
@@ -123,7 +132,7 @@ pub fn Results.of(desk: Desk) -> Results {
     }
   }
 
-  // The queue and the rest have every open doubt and nothing else, and no ruling exceeds its stake.
+  // The queue and the rest have every doubt and nothing else, and no ruling exceeds its stake.
   claim lists_every_doubt(desk, result.queue, result.other_doubts)
   claim are_doubts(desk, result.queue) and are_doubts(desk, result.other_doubts)
 
@@ -149,6 +158,12 @@ pub fn Results.of(desk: Desk) -> Results {
     is_borne_out(desk.key, desk.papers[index].value, standing)
   }
 
+  prove every index in 0..desk.papers.size {
+    if has_no_open_doubts(desk.papers[index].value) { shown[index].worst == shown[index].best }
+  } by {
+    scoring.no_doubts_no_range(desk.key, desk.papers[index].value)
+  }
+
   prove every list in 0..lists.size, paper in 0..desk.papers.size, square: Square {
     if not is_queued_for(queue, list, paper, square) {
       changes_no_prize(desk, lists[list], paper, square)
@@ -168,13 +183,13 @@ fn prize_list(
   take division: Text?,
   names: [Text],
 ) -> PrizeList {
-  proved require is_field_of(desk, field)
+  proved require is_field_of(desk, :kept, shown), is_field_of(desk, :reopened, field)
 
-  claim result.division == old division and result.prizes == names and has_own_places(desk, result)
+  claim result.division == old division and result.prizes == names and has_own_awards(desk, result)
   claim are_places_borne_out(desk, result) and is_ranked(desk, result)
   claim are_awards_borne_out(desk, result) and names_no_outsider(desk, result)
   claim passes_nobody_over(desk, result)
-  claim if has_no_doubts(desk) { is_certain(result) }
+  claim is_certain_in_the_end(desk, result)
 
   shown_rivals = in_division(desk, shown, division)
   rivals = in_division(desk, field, division)
@@ -193,7 +208,8 @@ fn prize_list(
     award_is_sound(desk, list, rivals, award, index + 1)
   }
 
-  proof places_are_sound(desk, list, rivals)
+  proof places_are_sound(desk, list, shown_rivals)
+  proof no_doubts_exact_reach(desk, list, rivals)
   proof awards_go_by_merit(desk, list, rivals)
   list
 }
@@ -271,6 +287,12 @@ fn prospect(worst: Score, best: Score, seconds: u32) -> Prospect {
 
 // Returns how the paper could finish if its passed doubts were ruled on too.
 fn full_prospect(key: AnswerKey, paper: Paper, shown: Prospect) -> Prospect {
+  claim if is_prospect_of(key, paper, :kept, shown) {
+    is_prospect_of(key, paper, :reopened, result)
+  } by {
+    scoring.range_without_passes(key, paper)
+  }
+
   if not paper.marks.any((_, mark) => mark is :passed) { return shown }
   prospect(key.score(paper, :floor), key.score(paper, :ceiling), paper.seconds)
 }
@@ -376,13 +398,14 @@ spec fn is_named_before(list: PrizeList, paper: Int, prize: Int) -> Bool {
 spec fn is_sure_to_beat(desk: Desk, a: Int, b: Int) -> Bool {
   first = desk.papers.get(a) else return false
   second = desk.papers.get(b) else return false
-  lead = scoring.worth(desk.key, first.value, :worst) - scoring.worth(desk.key, second.value, :best)
+  lead =
+    scoring.worth(desk.key, first.value, :floor) - scoring.worth(desk.key, second.value, :ceiling)
   lead > 0 or (lead == 0 and first.seconds < second.seconds)
 }
 
 spec fn is_borne_out(key: AnswerKey, paper: Paper, standing: Standing) -> Bool {
   every ruled: Paper {
-    if paper.may_become(ruled) {
+    if paper.may_become(ruled) and paper.keeps_passes(ruled) {
       scoring.sum_of(standing.worst)
         <= scoring.worth(key, ruled, :worst)
         <= scoring.sum_of(standing.best)
@@ -399,8 +422,15 @@ spec fn are_places_borne_out(desk: Desk, list: PrizeList) -> Bool {
 
 spec fn holds_every_place(desk: Desk, list: PrizeList, shown: Places, paper: Int) -> Bool {
   every ruled: List<Paper>, finishes: List<Finish?>, place: Int {
-    if is_outcome(desk, list, ruled, finishes) { fits(shown, finishes, paper, place) }
+    if is_outcome(desk, list, ruled, finishes) and keep_passes(desk, ruled) {
+      fits(shown, finishes, paper, place)
+    }
   }
+}
+
+spec fn keep_passes(desk: Desk, ruled: [Paper]) -> Bool {
+  ruled.size == desk.papers.size
+    and every i in 0..ruled.size { desk.papers[i].value.keeps_passes(ruled[i]) }
 }
 
 spec fn fits(shown: Places, finishes: [Finish?], paper: Int, place: Int) -> Bool {
@@ -491,12 +521,21 @@ spec fn has_no_doubts(desk: Desk) -> Bool {
   }
 }
 
-spec fn is_certain(list: PrizeList) -> Bool {
-  (every award in list.awards { award.certainty is not :in_doubt }) and every each in list.places {
-    if each is some(places) { is_exact(places) }
-  }
+spec fn has_no_open_doubts(paper: Paper) -> Bool {
+  every square: Square { paper.marks.get(square) is not some(:doubtful) }
 }
 
-spec fn is_exact(places: Places) -> Bool {
-  places.highest == places.highest_sure and places.lowest == places.lowest_sure
+spec fn is_certain_in_the_end(desk: Desk, list: PrizeList) -> Bool {
+  (if has_no_doubts(desk) {
+    every award in list.awards { award.certainty is not :in_doubt }
+  })
+    and if every paper in desk.papers { has_no_open_doubts(paper.value) } { are_exact(list.places) }
+}
+
+spec fn are_exact(field: [Places?]) -> Bool {
+  every each in field {
+    if each is some(places) {
+      places.highest == places.highest_sure and places.lowest == places.lowest_sure
+    }
+  }
 }

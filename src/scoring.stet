@@ -216,6 +216,40 @@ pub proof fn no_doubts_no_range(key: AnswerKey, paper: Paper) {
   fewer_errors_are_worth_no_less(key, paper, :best, key, paper, :worst)
 }
 
+// Only a passed doubt sets a paper's floor and ceiling apart from its worst and its best.
+pub proof fn range_without_passes(key: AnswerKey, paper: Paper) {
+  claim if every square: Square { paper.marks.get(square) is not some(:passed) } {
+    worth(key, paper, :floor) == worth(key, paper, :worst)
+      and worth(key, paper, :ceiling) == worth(key, paper, :best)
+  }
+
+  if every square: Square { paper.marks.get(square) is not some(:passed) } {
+    fewer_errors_are_worth_no_less(key, paper, :floor, key, paper, :worst)
+    fewer_errors_are_worth_no_less(key, paper, :worst, key, paper, :floor)
+    fewer_errors_are_worth_no_less(key, paper, :ceiling, key, paper, :best)
+    fewer_errors_are_worth_no_less(key, paper, :best, key, paper, :ceiling)
+  }
+}
+
+// Passing doubts never lowers the points that a paper is sure of, and leaves its floor and ceiling.
+pub proof fn passing_never_costs(key: AnswerKey, paper: Paper, later: Paper) {
+  require later.seconds == paper.seconds
+  require every square: Square {
+    later.marks.get(square) == paper.marks.get(square)
+      or (paper.marks.get(square) is some(:doubtful) and later.marks.get(square) is some(:passed))
+  }
+
+  claim worth(key, paper, :worst) <= worth(key, later, :worst)
+  claim worth(key, paper, :floor) == worth(key, later, :floor)
+  claim worth(key, paper, :ceiling) == worth(key, later, :ceiling)
+
+  open_rulings_stay_in_range(key, paper, later)
+  rulings_stay_in_range(key, paper, later, :floor)
+  rulings_stay_in_range(key, later, paper, :floor)
+  rulings_stay_in_range(key, paper, later, :ceiling)
+  rulings_stay_in_range(key, later, paper, :ceiling)
+}
+
 // Accepting more alternatives never costs a solver points.
 pub proof fn accepting_never_costs(
   before: AnswerKey,

@@ -1,40 +1,55 @@
-// Why the results hold however the open doubts are ruled.
+// Why the results hold however the doubts are ruled.
 part of results
 
-spec fn is_prospect_of(key: AnswerKey, paper: Paper, own: Prospect) -> Bool {
-  own.worst.points == scoring.worth(key, paper, :worst)
-    and own.best.points == scoring.worth(key, paper, :best)
-    and own.worst.seconds == paper.seconds
-    and own.best.seconds == paper.seconds
-}
+// Whether passed doubts stay passed, as for places, or may be ruled on, as for prizes.
+type Passes = kept | reopened
 
-spec fn is_field_of(desk: Desk, field: [Prospect]) -> Bool {
-  field.size == desk.papers.size
-    and every i in 0..field.size { is_prospect_of(desk.key, desk.papers[i].value, field[i]) }
-}
-
-// Whether `rivals` is the field without the papers that aren't in the list.
-spec fn is_field_in(desk: Desk, list: PrizeList, rivals: [Prospect?]) -> Bool {
-  rivals.size == desk.papers.size and every i in 0..rivals.size {
-    (rivals[i] is not none) == competes(desk, list, i)
-      and if rivals[i] is some(own) { is_prospect_of(desk.key, desk.papers[i].value, own) }
+spec fn is_prospect_of(key: AnswerKey, paper: Paper, passes: Passes, own: Prospect) -> Bool {
+  own.worst.seconds == paper.seconds and own.best.seconds == paper.seconds and match passes {
+    :kept => own.worst.points == scoring.worth(key, paper, :worst)
+      and own.best.points == scoring.worth(key, paper, :best)
+    :reopened => own.worst.points == scoring.worth(key, paper, :floor)
+      and own.best.points == scoring.worth(key, paper, :ceiling)
   }
 }
 
-spec fn has_own_places(desk: Desk, list: PrizeList) -> Bool {
+spec fn is_field_of(desk: Desk, passes: Passes, field: [Prospect]) -> Bool {
+  field.size == desk.papers.size and every i in 0..field.size {
+    is_prospect_of(desk.key, desk.papers[i].value, passes, field[i])
+  }
+}
+
+// Whether `rivals` is the field without the papers that aren't in the list.
+spec fn is_field_in(desk: Desk, list: PrizeList, passes: Passes, rivals: [Prospect?]) -> Bool {
+  rivals.size == desk.papers.size and every i in 0..rivals.size {
+    (rivals[i] is not none) == competes(desk, list, i)
+      and if rivals[i] is some(own) { is_prospect_of(desk.key, desk.papers[i].value, passes, own) }
+  }
+}
+
+spec fn has_own_awards(desk: Desk, list: PrizeList) -> Bool {
+  has_own_reach(desk, list) and every index, award in list.awards {
+    names_who_may_take(list, award, index + 1)
+      and (award.certainty is :in_doubt) != prizes.is_decided(list.reach, index + 1)
+  }
+}
+
+spec fn has_own_reach(desk: Desk, list: PrizeList) -> Bool {
   any rivals: List<Prospect?> {
-    is_field_in(desk, list, rivals) and prizes.are_places_of(rivals, list.places)
+    is_field_in(desk, list, :reopened, rivals) and prizes.are_places_of(rivals, list.reach)
   }
 }
 
 proof fn outcome_is_possible(
   desk: Desk,
   list: PrizeList,
+  passes: Passes,
   rivals: [Prospect?],
   ruled: [Paper],
   finishes: [Finish?],
 ) {
-  require is_field_in(desk, list, rivals), is_outcome(desk, list, ruled, finishes)
+  require is_field_in(desk, list, passes, rivals), is_outcome(desk, list, ruled, finishes)
+  require passes is :reopened or keep_passes(desk, ruled)
 
   claim prizes.is_possible(finishes, rivals)
 
@@ -43,14 +58,17 @@ proof fn outcome_is_possible(
       own.worst.points <= finish.points <= own.best.points
     }
   } by {
-    scoring.rulings_stay_in_range(desk.key, desk.papers[i].value, ruled[i], :worst)
+    match passes {
+      :kept => scoring.open_rulings_stay_in_range(desk.key, desk.papers[i].value, ruled[i])
+      :reopened => scoring.rulings_stay_in_range(desk.key, desk.papers[i].value, ruled[i], :worst)
+    }
   }
 }
 
 spec fn names_who_may_take(list: PrizeList, award: Award, place: Int) -> Bool {
   every paper: Size {
     award.papers.has(paper)
-      == (paper < list.places.size and list.places[paper] is some(own) and own.may_take(place))
+      == (paper < list.reach.size and list.reach[paper] is some(own) and own.may_take(place))
   }
 }
 
@@ -61,22 +79,22 @@ proof fn award_is_sound(
   award: Award,
   place: Int,
 ) {
-  require is_field_in(desk, list, rivals), prizes.are_places_of(rivals, list.places)
+  require is_field_in(desk, list, :reopened, rivals), prizes.are_places_of(rivals, list.reach)
   require names_who_may_take(list, award, place)
 
   claim names_every_contender(desk, list, award, place)
-  claim if prizes.is_decided(list.places, place) { is_final(desk, list, award, place) }
+  claim if prizes.is_decided(list.reach, place) { is_final(desk, list, award, place) }
 
   prove every ruled: List<Paper>, finishes: List<Finish?>, paper: Size {
     if is_outcome(desk, list, ruled, finishes) {
       if prizes.takes_place(finishes, paper, place) {
         award.papers.has(paper)
       } else {
-        not (award.papers.has(paper) and prizes.is_decided(list.places, place))
+        not (award.papers.has(paper) and prizes.is_decided(list.reach, place))
       }
     }
   } by {
-    outcome_is_possible(desk, list, rivals, ruled, finishes)
+    outcome_is_possible(desk, list, :reopened, rivals, ruled, finishes)
     if paper < rivals.size and rivals[paper] is some(own) {
       prizes.places_are_sound(rivals, finishes, paper, own, place)
     }
@@ -84,7 +102,7 @@ proof fn award_is_sound(
 }
 
 proof fn awards_go_by_merit(desk: Desk, list: PrizeList, rivals: [Prospect?]) {
-  require is_field_in(desk, list, rivals), prizes.are_places_of(rivals, list.places)
+  require is_field_in(desk, list, :reopened, rivals), prizes.are_places_of(rivals, list.reach)
   require every index, award in list.awards { names_who_may_take(list, award, index + 1) }
 
   claim passes_nobody_over(desk, list)
@@ -111,14 +129,10 @@ proof fn awards_go_by_merit(desk: Desk, list: PrizeList, rivals: [Prospect?]) {
 }
 
 proof fn places_are_sound(desk: Desk, list: PrizeList, rivals: [Prospect?]) {
-  require is_field_in(desk, list, rivals), prizes.are_places_of(rivals, list.places)
+  require is_field_in(desk, list, :kept, rivals), prizes.are_places_of(rivals, list.places)
 
   claim are_places_borne_out(desk, list)
-  claim if has_no_doubts(desk) {
-    every each in list.places {
-      if each is some(places) { is_exact(places) }
-    }
-  }
+  claim if every paper in desk.papers { has_no_open_doubts(paper.value) } { are_exact(list.places) }
 
   prove every paper, each in rivals {
     if each is some(own) {
@@ -128,11 +142,26 @@ proof fn places_are_sound(desk: Desk, list: PrizeList, rivals: [Prospect?]) {
     if each is some(own) { paper_is_placed(desk, list, rivals, paper, own) }
   }
 
+  if every paper in desk.papers { has_no_open_doubts(paper.value) } {
+    prove every i in 0..rivals.size {
+      if rivals[i] is some(own) { own.worst == own.best }
+    } by {
+      scoring.no_doubts_no_range(desk.key, desk.papers[i].value)
+    }
+  }
+}
+
+proof fn no_doubts_exact_reach(desk: Desk, list: PrizeList, rivals: [Prospect?]) {
+  require is_field_in(desk, list, :reopened, rivals), prizes.are_places_of(rivals, list.reach)
+
+  claim if has_no_doubts(desk) { are_exact(list.reach) }
+
   if has_no_doubts(desk) {
     prove every i in 0..rivals.size {
       if rivals[i] is some(own) { own.worst == own.best }
     } by {
       scoring.no_doubts_no_range(desk.key, desk.papers[i].value)
+      scoring.range_without_passes(desk.key, desk.papers[i].value)
     }
   }
 }
@@ -144,16 +173,16 @@ proof fn paper_is_placed(
   paper: Size,
   own: Prospect,
 ) {
-  require is_field_in(desk, list, rivals), paper < rivals.size, rivals[paper] == some(own)
+  require is_field_in(desk, list, :kept, rivals), paper < rivals.size, rivals[paper] == some(own)
 
   claim holds_every_place(desk, list, prizes.places_of(own, rivals), paper)
 
   prove every ruled: List<Paper>, finishes: List<Finish?>, place: Int {
-    if is_outcome(desk, list, ruled, finishes) {
+    if is_outcome(desk, list, ruled, finishes) and keep_passes(desk, ruled) {
       fits(prizes.places_of(own, rivals), finishes, paper, place)
     }
   } by {
-    outcome_is_possible(desk, list, rivals, ruled, finishes)
+    outcome_is_possible(desk, list, :kept, rivals, ruled, finishes)
     prizes.places_are_sound(rivals, finishes, paper, own, place)
   }
 }
@@ -162,7 +191,7 @@ proof fn paper_is_placed(
 // is worth nothing.
 spec fn has_lists_at_stake(field: [Prospect], lists: [PrizeList], doubt: Doubt) -> Bool {
   doubt.paper < field.size and every index, list in lists {
-    doubt.paper < list.places.size
+    doubt.paper < list.reach.size
       and (doubt.lists.has(index)
         or doubt.stake <= 0
         or not list.is_within_reach(doubt.paper, field[doubt.paper]))
@@ -180,7 +209,7 @@ proof fn unqueued_changes_no_prize(
   square: Square,
 ) {
   require index < lists.size, paper < desk.papers.size
-  require is_field_of(desk, field), has_own_places(desk, lists[index])
+  require is_field_of(desk, :reopened, field), has_own_reach(desk, lists[index])
   require lists_every_doubt(desk, queue, others), are_doubts(desk, queue), are_doubts(desk, others)
   require every doubt in queue { has_lists_at_stake(field, lists, doubt) }
   require every doubt in others {
@@ -200,7 +229,7 @@ proof fn unqueued_changes_no_prize(
     or not list.is_within_reach(paper, field[paper])
 
   prove every rivals: List<Prospect?> {
-    if is_field_in(desk, list, rivals) and prizes.are_places_of(rivals, list.places) {
+    if is_field_in(desk, list, :reopened, rivals) and prizes.are_places_of(rivals, list.reach) {
       changes_no_prize(desk, list, paper, square)
     }
   } by {
@@ -215,7 +244,7 @@ proof fn idle_changes_no_prize(
   paper: Size,
   square: Square,
 ) {
-  require is_field_in(desk, list, rivals), paper < desk.papers.size
+  require is_field_in(desk, list, :reopened, rivals), paper < desk.papers.size
   require stakes.is_worth_at_most(desk.key, desk.papers[paper].value, square, 0)
     or prizes.is_bystander(rivals, paper, list.prizes.size)
 
@@ -236,8 +265,8 @@ proof fn idle_changes_no_prize(
       prove in_a[paper] == in_b[paper]
     } else {
       // Both outcomes are within the ranges by which the paper was found to be out of contention.
-      outcome_is_possible(desk, list, rivals, a, in_a)
-      outcome_is_possible(desk, list, rivals, b, in_b)
+      outcome_is_possible(desk, list, :reopened, rivals, a, in_a)
+      outcome_is_possible(desk, list, :reopened, rivals, b, in_b)
       bystander_changes_no_prize(rivals, in_a, in_b, paper, list.prizes.size)
     }
   }
