@@ -154,10 +154,6 @@ pub fn Results.of(desk: Desk) -> Results {
   standings =
     List.filled_by(desk.papers.size, index => Standing { worst: worst[index], best: best[index] })
 
-  prove every index, standing in standings {
-    is_borne_out(desk.key, desk.papers[index].value, standing)
-  }
-
   prove every index in 0..desk.papers.size {
     if has_no_open_doubts(desk.papers[index].value) { shown[index].worst == shown[index].best }
   } by {

@@ -244,10 +244,7 @@ pub proof fn passing_never_costs(key: AnswerKey, paper: Paper, later: Paper) {
   claim worth(key, paper, :ceiling) == worth(key, later, :ceiling)
 
   open_rulings_stay_in_range(key, paper, later)
-  rulings_stay_in_range(key, paper, later, :floor)
   rulings_stay_in_range(key, later, paper, :floor)
-  rulings_stay_in_range(key, paper, later, :ceiling)
-  rulings_stay_in_range(key, later, paper, :ceiling)
 }
 
 // Accepting more alternatives never costs a solver points.
