@@ -966,3 +966,14 @@ test "b is a key of the Doubts screen alone, and the key help has room for it" {
   expect judge.papers() == papers
   expect judge.press("2\rb").contains("Ruled B for Di") and judge.points()[5] == "115–355"
 }
+
+test "the sample desk opens with nothing passed, and the queue that it had before" {
+  io.save("cup/puzzle.txt", sample_puzzle)
+  io.save("cup/desk.json", sample_desk)
+  var judge = judge_at([])
+  screen = judge.press("2a")
+  expect screen.contains("Doubts (2)") and not screen.contains("passed")
+  for index, row in ["Carys Pugh r3 c3", "Hana Novak r1 c6", "Gus Moreau r5 c5"] {
+    expect rows_of(screen)[2 + index].starts_with(row)
+  }
+}
