@@ -1,7 +1,9 @@
 // These tests run the real main on a simulated machine.
+import file_details
 import extra/tui
 import server/scenarios {
-  HostProcess, becomes_true, power_loss, read_file, run_command, start_command, write_file,
+  HostProcess, becomes_true, main_host, power_loss, read_file, remove_file, run_command,
+  start_command, write_file,
 }
 import ./examples { puzzle_text, with_divisions }
 
@@ -281,4 +283,104 @@ test "whatever fails, the entries are closed or reopened as the desk says" with 
     Step { keys: "o", notice: "More papers are", leaves: filing.leaves },
   ]
   check_faults_in_last(steps[..each(2, 3)])
+}
+
+// The rest of this file changes the folder behind an open desk's back.
+
+const changed_outside = "the desk was changed from outside. Please quit and reopen it."
+
+// Opens the desk, and files a perfect paper for each solver.
+fn file_on(folder: Str, solvers: [Str]) -> HostProcess {
+  desk = start_command(folder, has_terminal: true)
+  expect shows(desk, "Papers")
+  for solver in solvers {
+    desk.type_text("n{solver}\r5\r\r")
+    expect shows(desk, "Filed the paper of {solver}.")
+  }
+
+  desk
+}
+
+fn make_desk(folder: Str, solvers: [Str]) {
+  write_file("{folder}/puzzle.txt", puzzle_text)
+  stop(file_on(folder, solvers))
+}
+
+// Returns the solvers that the desk reopens with.
+fn solvers_on(folder: Str) -> List<Text> {
+  desk = file_on(folder, [])
+  rows = screen(desk).lines().filter_map(line => between(line, "│", "5:00 ")).map(row => row.trim())
+  stop(desk)
+  rows.filter(row => not row.contains("│")).map(row => copy row)
+}
+
+fn is_refused(desk: HostProcess, keys: Str) -> Bool {
+  // Any key clears the last notice.
+  desk.type_text(".")
+  expect becomes_true(1s, () => not screen(desk).contains(changed_outside))
+  desk.type_text(keys)
+  shows(desk, changed_outside)
+}
+
+fn every_file() -> Map<Text, List<u8>> { main_host().edit_disk(disk => copy disk.files) }
+
+test "a desk whose folder is replaced leaves both folders alone" with scenarios {
+  with_puzzle(() => {
+    first = file_on("cup", ["Ann"])
+    main_host().run_function(() => io.rename("cup", "old"))
+    write_file("cup/puzzle.txt", "minutes: 9\nAB\nCD")
+    expect is_refused(first, "4c")
+    expect main_host().run_function(() => io.list_names("cup")) == ["puzzle.txt"]
+
+    second = file_on("cup", ["Bo"])
+    second.type_text("wq")
+    expect second.wait_for_exit(1s) == 0 and read_file("cup/slips.txt") is not none
+
+    files = every_file()
+    for key in ["c", "u", "w"] { expect is_refused(first, key) and every_file() == files }
+
+    stop(first)
+    expect solvers_on("cup") == ["Bo"] and solvers_on("old") == ["Ann"]
+  })
+}
+
+test "saved papers that are copied in aren't written over" with scenarios {
+  with_puzzle(() => {
+    make_desk("other", ["Ann", "Bo"])
+    desk = file_on("cup", ["Ann"])
+    write_file("cup/desk.json", read_file("other/desk.json") else panic("it has papers"))
+    expect is_refused(desk, "nCy\r5\r\r")
+
+    stop(desk)
+    expect solvers_on("cup") == ["Ann", "Bo"]
+  })
+}
+
+test "a desk doesn't follow its link to another desk" with scenarios {
+  with_puzzle(() => {
+    make_desk("other", ["Bo"])
+    main_host().run_function(() => file_details.make_symlink("cup", "link"))
+    desk = file_on("link", ["Ann"])
+    main_host().run_function(() => {
+      io.remove("link")
+      file_details.make_symlink("other", "link")
+    })
+
+    expect is_refused(desk, "nCy\r5\r\r")
+    stop(desk)
+    expect solvers_on("cup") == ["Ann"] and solvers_on("other") == ["Bo"]
+  })
+}
+
+test "deleting the saved papers and editing the puzzle are harmless" with scenarios {
+  with_puzzle(() => {
+    desk = file_on("cup", ["Ann"])
+    remove_file("cup/desk.json")
+    write_file("cup/puzzle.txt", puzzle_text.replace("Warm-up", "Final"))
+    desk.type_text("nBo\r5\r\r")
+    expect shows(desk, "Filed the paper of Bo.")
+
+    stop(desk)
+    expect solvers_on("cup") == ["Ann", "Bo"]
+  })
 }
