@@ -1,5 +1,6 @@
 // These tests run the real main on a simulated machine.
 import file_details
+import sim
 import extra/tui
 import server/scenarios {
   HostProcess, becomes_true, main_host, power_loss, read_file, remove_file, run_command,
@@ -382,5 +383,35 @@ test "deleting the saved papers and editing the puzzle are harmless" with scenar
 
     stop(desk)
     expect solvers_on("cup") == ["Ann", "Bo"]
+  })
+}
+
+test "papers that are copied in during a save are kept, until just before its rename"
+    with scenarios {
+  with_puzzle(() => {
+    make_desk("other", ["Ann", "Bo"])
+    copied = read_file("other/desk.json") else panic("it has papers")
+    var lost = List<Int>(), operation = 1
+    loop {
+      remove_file("cup/desk.json")
+      desk = file_on("cup", ["Ann"])
+      (_, copying) = sim.pause_at_file_operation(
+        operation,
+        1m,
+        () => {
+          desk.type_text("nCy\r5\r\r")
+          expect becomes_true(1m, () => ["of Cy.", "Not "].any(end => screen(desk).contains(end)))
+        },
+        _ => write_file("cup/desk.json", copied),
+      )
+
+      stop(desk)
+      if copying is none { break }
+      if read_file("cup/desk.json") != copied { lost.push(operation) }
+      operation += 1
+    }
+
+    // Nothing can be checked between the last read and the rename.
+    expect lost.size <= 1 and operation > 10
   })
 }

@@ -1,3 +1,4 @@
+import file_details
 import ./examples { accept, add, add_to, puzzle_text, with_divisions }
 
 with Fs, Disk, FileInfo, FileControl = examples.disk_with_puzzle()
@@ -144,4 +145,102 @@ test "a desk that was saved before there were divisions has no paper in any" {
       + `"papers":[{"solver":"Ann","seconds":300,"marks":[]}],"has_every_paper":true}`,
   )
   expect Store.open("cup").desk.papers[0].value == Paper { solver: "Ann", seconds: 300 }
+}
+
+type Step =
+  // On the open desk.
+  | file
+  | undo
+  | write_slips
+  // Behind its back.
+  | copy_papers_in(Trophy)
+  | point_link_at(Trophy)
+  | swap_folder_with(Trophy)
+  | move_folder_away
+  | delete_papers
+  | rewrite_papers_as_they_are
+  | edit_puzzle
+
+table Trophy | folder: Path {
+  cup        | "cup"
+  plate      | "plate"
+  vase       | "vase"
+}
+
+// The file "marker" goes wherever the folder that was opened does.
+test "whatever happens to its folder, a desk writes just while the folder and papers are its own" (
+  steps: List<Step>,
+  starts_with_a_paper: Bool,
+) {
+  for trophy in Trophy.all {
+    io.make_folders(trophy.folder)
+    io.save("{trophy.folder}/puzzle.txt", puzzle_text)
+    if trophy is :vase or (trophy is :cup and not starts_with_a_paper) { continue }
+
+    var earlier = Store.open(trophy.folder)
+    earlier.apply(add(trophy.name, ""), "")
+    earlier.write_slips()
+  }
+
+  io.save("cup/marker", "")
+  file_details.make_symlink("cup", "link")
+  var store = Store.open("link"), own = saved_in("link"), undoable = 0
+
+  for index, step in steps.first_items(20) {
+    if step is not :file | :undo | :write_slips {
+      _ = meddle(step, index) catch io.Error { reason: :missing, .. } {}
+      continue
+    }
+
+    if step is :undo and undoable == 0 { continue }
+    is_own = io.exists("link/marker") and (saved_in("link") is none or saved_in("link") == own)
+    (files, shown) = (copy Fs.files, copy store.desk)
+    is_done = {
+      match step {
+        :file => store.apply(add("{index}", ""), "")
+        :undo => { _ = store.undo() }
+        else => store.write_slips()
+      }
+
+      true
+    } catch _ {
+      false
+    }
+
+    expect is_done == is_own
+    if not is_done {
+      expect Fs.files == files and store.desk.value == shown.value
+    } else if step is not :write_slips {
+      expect Store.open("link").desk.papers == store.desk.papers
+      (own, undoable) = (saved_in("link"), undoable + if step is :file { 1 } else { -1 })
+    }
+  }
+}
+
+fn saved_in(folder: Path) -> List<u8>? {
+  io.read("{folder}/desk.json") catch io.Error { reason: :missing, .. } { none }
+}
+
+fn meddle(step: Step, index: Int) {
+  match step {
+    :copy_papers_in(other) => io.save("link/desk.json", io.read("{other.folder}/desk.json"))
+    :point_link_at(other) => {
+      io.remove("link")
+      file_details.make_symlink(other.folder, "link")
+    }
+    :swap_folder_with(other) => if other is not :cup {
+      io.rename("cup", "aside")
+      io.rename(other.folder, "cup")
+      io.rename("aside", other.folder)
+    }
+    :move_folder_away => if io.exists("cup") {
+      io.rename("cup", "away")
+    } else {
+      io.rename("away", "cup")
+    }
+    :delete_papers => io.remove("link/desk.json")
+    :rewrite_papers_as_they_are => io.save("link/desk.json", io.read("link/desk.json"))
+    :edit_puzzle => io.save("link/puzzle.txt", puzzle_text.replace("15", "{index}"))
+    :file | :undo | :write_slips => panic("that's the desk's own step")
+  }
 }
