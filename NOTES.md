@@ -23,6 +23,7 @@
     one that did worse.
 13. Divisions never change a score, an overall place or an overall prize.
 14. Pressing `b` never changes who wins a prize, and never lowers a score.
+15. The desk never writes over papers that it hasn't read.
 
 ## Other rules
 - The default points are 10 a word, 25 a minute, 25 a letter error and 150 for a perfect grid. A
@@ -83,6 +84,9 @@
 - A change that the desk calls "Not saved" isn't there at the next run. If the disk fails again while
   the change is being taken back out, the desk says that it may have been kept. The next change that
   saves makes the file agree with the screen.
+- A desk was changed from outside if its path leads to another folder, even a copy, or to none, or if
+  `desk.json` differs by a byte from what the desk last read or wrote. It works again if that's put back.
+  A save that a panic cut off may count as such a change.
 - A desk won't open if the disk reports an error as `desk.json` is made safe against a power cut.
 - Filing a new paper takes back "every paper is in". Correcting or removing one doesn't.
 - Two names are the same solver if they differ only in case, in how an accent is stored, in invisible

@@ -1,6 +1,7 @@
 // The state of the interface that all of its screens share.
 import io
 import ./desk { Change, Refusal }
+import ./folder { ChangedOutside }
 import ./paper { Paper }
 import ./results { Doubt }
 import ./sheet { Sheet }
@@ -53,10 +54,13 @@ pub data Marking { index: Size?, started_as: Paper, sheet: Sheet, is_leaving: Bo
 // What a ruling on an answer changed: each solver with their scores, and the names of the prizes.
 pub data Rescoring { papers: List<(Text, Text)> = [], prizes: List<Text> = [] }
 
+const changed_outside =
+  "Not done, since the desk was changed from outside. Please quit and reopen it."
+
 // Saves a change and says so, or else says why it wasn't made and returns false.
 pub fn App.change(edit self, change: Change, description: Str) -> Bool {
   claim result == (@notice is some(:done(_)))
-  claim if result { Store.apply returned _ } else { identical(@store, old @store) }
+  claim if result { Store.apply returned _ } else { @store.is_as(old @store) }
 
   // It's this change that's made, and only the store can turn it down.
   claim if result {
@@ -68,6 +72,7 @@ pub fn App.change(edit self, change: Change, description: Str) -> Bool {
   @store.apply(change, description) catch e {
     @notice = :problem(match e {
       Refusal(refusal) => refusal.message
+      ChangedOutside(_) => changed_outside
       io.Error(reason) => "Not saved, so not done: {reason}"
       MaybeSaved { cause } => "Not done, but the disk is failing and may have kept it: {cause}"
     })
@@ -83,11 +88,12 @@ pub fn App.undo(edit self) {
   claim if @notice is some(:done(_)) {
     Store.undo returned some(_)
   } else {
-    identical(@store, old @store) and (Store.undo failed _ or Store.undo returned none)
+    @store.is_as(old @store) and (Store.undo failed _ or Store.undo returned none)
   }
 
   undone = @store.undo() catch e {
     @notice = :problem(match e {
+      ChangedOutside(_) => changed_outside
       io.Error(reason) => "Not saved, so not undone: {reason}"
       MaybeSaved { cause } =>
         "Not undone, but the disk is failing and may have kept the undo: {cause}"
@@ -105,7 +111,11 @@ pub fn App.undo(edit self) {
 
 pub fn App.write_slips(edit self) {
   @store.write_slips() catch e {
-    @notice = :problem("The slips weren't written: {e}")
+    @notice = :problem(match e {
+      ChangedOutside(_) => changed_outside
+      io.Error(reason) => "The slips weren't written: {reason}"
+    })
+
     return
   }
 
@@ -116,7 +126,11 @@ pub fn App.write_slips(edit self) {
 
 pub fn App.remove_stale_slips(edit self) {
   were_stale = @store.remove_stale_slips() catch e {
-    @notice = :problem("Don't print slips.txt, which may be out of date: {e}")
+    @notice = :problem(match e {
+      ChangedOutside(_) => changed_outside
+      io.Error(reason) => "Don't print slips.txt, which may be out of date: {reason}"
+    })
+
     return
   }
 

@@ -8,6 +8,7 @@ import system { unquoted_line }
 import terminal
 import extra/term_ui as ui
 import ./app { App }
+import ./folder { Folder }
 import ./store { Store, Unusable }
 import ./view
 
@@ -19,6 +20,16 @@ claim never uses files except [
   Store.remove_stale_slips,
   Store.replace_desk,
   Store.write_slips,
+]
+
+// Nor can the store write them without asking whether they were changed from outside.
+claim never uses files except [
+  files.read,
+  io.lock,
+  io.sync_parent,
+  Folder.remove_slips,
+  Folder.save_desk,
+  Folder.save_slips,
 ]
 
 // Marks crossword papers against the solution in FOLDER/puzzle.txt.

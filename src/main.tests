@@ -411,7 +411,8 @@ test "papers that are copied in during a save are kept, until just before its re
       operation += 1
     }
 
-    // Nothing can be checked between the last read and the rename.
-    expect lost.size <= 1 and operation > 10
+    // The last check comes once the new file is written and synced. The library's rename is the
+    // fifth operation after it, which is the limit that README.md gives.
+    expect lost.size <= 5 and operation > 10
   })
 }

@@ -3,6 +3,7 @@ import io
 import json { Json }
 import ./desk { Change, Desk }
 import ./divisions { DivisionNames }
+import ./folder { Folder }
 import ./paper { Paper }
 import ./puzzle { Puzzle }
 import ./results { Results }
@@ -11,7 +12,7 @@ import ./slip
 
 // The interface copies this for every key, so its large parts are shared.
 pub type Store {
-  folder: Path,
+  folder: Folder,
   pub readonly desk: Frozen<Desk>,
   pub readonly results: Frozen<Results>,
   earlier: List<Version> = [],
@@ -37,23 +38,17 @@ data Saved {
 
 Saved is Json { is_saved = true }
 
-pub fn Store.open(folder: Path) -> Store {
-  puzzle = Puzzle.parse(io.read_text("{folder}/puzzle.txt")) catch puzzle.BadPuzzle { message } {
+pub fn Store.open(path: Path) -> Store {
+  var folder = Folder.open(path)
+  puzzle = Puzzle.parse(io.read_text("{path}/puzzle.txt")) catch puzzle.BadPuzzle { message } {
     fail Unusable { message: "puzzle.txt: {message}" }
   }
 
-  desk = load(folder, puzzle)
+  desk = if folder.read_desk() is some(bytes) { decode(bytes, puzzle) } else { Desk.empty(puzzle) }
   Store { folder, results: Frozen.of(Results.of(desk)), desk: Frozen.of(desk) }
 }
 
-fn load(folder: Path, puzzle: Puzzle) -> Desk {
-  bytes = io.read("{folder}/desk.json") catch io.Error { reason: :missing, .. } {
-    return Desk.empty(puzzle)
-  }
-
-  // A run that crashed as it saved may have left a file that a power cut would still undo.
-  io.sync_parent("{folder}/desk.json")
-
+fn decode(bytes: [u8], puzzle: Puzzle) -> Desk {
   saved = json.decode_saved<Saved>(bytes) catch e { fail Unusable { message: "desk.json: {e}" } }
   has_marks = not saved.papers.is_empty() or not saved.alternatives.is_empty()
   if has_marks and saved.solution != puzzle.grid.lines() {
@@ -103,11 +98,17 @@ spec fn has_all_of(saved: Saved, desk: Desk) -> Bool {
     and every index, paper in saved.papers { identical(paper, desk.papers[index].value) }
 }
 
-spec fn has_disk_failed() -> Bool { io.remove failed _ or io.save failed _ }
+// Whether the disk has failed, or the folder was changed from outside.
+spec fn has_folder_failed() -> Bool { Folder.remove_slips failed _ or Folder.save_desk failed _ }
+
+// Whether two stores show the same desk, and can undo the same changes.
+pub spec fn Store.is_as(self, other: Store) -> Bool {
+  identical(@desk, other.desk) and identical(@earlier, other.earlier)
+}
 
 // `description` is what `undo` will return.
 pub fn Store.apply(edit self, change: Change, description: Str) {
-  claim if fails { identical(self, old self) }
+  claim if fails { @is_as(old self) }
 
   // The change is made and saved, and the desk from before it is kept for undo.
   claim if succeeds {
@@ -121,9 +122,9 @@ pub fn Store.apply(edit self, change: Change, description: Str) {
     last save(desk: saved) returned _ and identical(saved, @desk.value)
   }
 
-  // Only the desk's rules or the disk can stop it.
+  // Only the desk's rules or the folder can stop it.
   claim if fails {
-    (old self).desk.value.after(change) fails _ or has_disk_failed()
+    (old self).desk.value.after(change) fails _ or has_folder_failed()
   }
 
   before = @desk
@@ -133,8 +134,8 @@ pub fn Store.apply(edit self, change: Change, description: Str) {
 
 // Takes back the latest change since the desk was opened, and returns its description.
 pub fn Store.undo(edit self) -> Text? {
-  claim if fails { has_disk_failed() }
-  claim if fails or (old @earlier).is_empty() { identical(self, old self) }
+  claim if fails { has_folder_failed() }
+  claim if fails or (old @earlier).is_empty() { @is_as(old self) }
   claim if succeeds and (old @earlier).last() is some(version) {
     result == version.description
       and identical(@desk, version.desk)
@@ -149,25 +150,23 @@ pub fn Store.undo(edit self) -> Text? {
   version.description
 }
 
-pub fn Store.write_slips(self) {
-  io.save("{@folder}/slips.txt", slip.all(@desk.value, @results.value))
-}
+pub fn Store.write_slips(self) { @folder.save_slips(slip.all(@desk.value, @results.value)) }
 
 // Slips from an earlier run are out of date if the folder was edited since. Returns whether there
 // were any such slips.
 pub fn Store.remove_stale_slips(self) -> Bool {
-  claim never uses files except [files.read, io.remove]
+  claim never uses files except [files.read, Folder.remove_slips]
 
-  file: Path = "{@folder}/slips.txt"
+  file: Path = "{@folder.path}/slips.txt"
   written = io.read(file) catch io.Error { reason: :missing, .. } { return false }
   if written == slip.all(@desk.value, @results.value).bytes { return false }
 
-  io.remove(file)
+  @folder.remove_slips()
   true
 }
 
 fn Store.replace_desk(edit self, take desk: Frozen<Desk>) {
-  claim if fails { identical(self, old self) and has_disk_failed() }
+  claim if fails { @is_as(old self) and has_folder_failed() }
   claim if succeeds {
     identical(@desk, old desk)
       and identical(@earlier, old @earlier)
@@ -175,36 +174,31 @@ fn Store.replace_desk(edit self, take desk: Frozen<Desk>) {
       and identical(saved, @desk.value)
   }
 
-  claim before save(_, _, _) { io.remove returned _ }
+  claim before save(_, _, _) { Folder.remove_slips returned _ }
 
   results = Frozen.of(Results.of(desk.value))
 
   // Slips from before this change could show an old score, or a prize that's no longer settled.
-  io.remove("{@folder}/slips.txt")
-  save("{@folder}/desk.json", desk.value, @desk.value)
+  @folder.remove_slips()
+  save(edit @folder, desk.value, @desk.value)
   @desk = desk
   @results = results
 }
 
 // A save can fail once the new file is in place. The screen goes on showing `previous`, so that's
 // put back, or the next run would lack a paper whose removal was refused.
-fn save(file: Path, desk: Desk, previous: Desk) {
-  claim if fails { has_disk_failed() }
+fn save(edit folder: Folder, desk: Desk, previous: Desk) {
+  claim if fails { has_folder_failed() }
   claim if succeeds {
-    last io.save(_, contents, is_durable) returned _ and is_durable and is_file_of(contents, desk)
+    last Folder.save_desk(_, contents) returned _ and is_file_of(contents, desk)
   }
 
   contents = encode(desk)
-  io.save(file, contents) catch cause {
-    if may_hold(file, contents) {
-      io.save(file, encode(previous)) catch _ { fail MaybeSaved { cause } }
+  folder.save_desk(contents) catch io.Error(cause) {
+    if folder.may_hold(contents) {
+      folder.save_desk(encode(previous)) catch _ { fail MaybeSaved { cause } }
     }
 
     fail cause
   }
-}
-
-fn may_hold(file: Path, contents: Str) -> Bool {
-  found = io.read_text(file) catch e { return e.reason is not :missing }
-  found == contents
 }

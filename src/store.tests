@@ -64,6 +64,13 @@ test "an undo that can't be saved isn't made, and can be tried again" {
   expect store.undo() == "change 5"
 }
 
+test "a new desk.json has the same permissions as any other new file" {
+  _ = busy_store()
+  io.save("cup/other", "")
+  expect file_details.metadata("cup/desk.json", true)?.mode
+    == file_details.metadata("cup/other", true)?.mode
+}
+
 test "slips that are out of date can't be printed" {
   var store = busy_store()
   store.write_slips()
