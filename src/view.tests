@@ -15,6 +15,7 @@ const up = "\x1b[A"
 const down = "\x1b[B"
 const right = "\x1b[C"
 const escape = "\x1b"
+const ctrl_z = "\x1a"
 
 type Judge { app: App, session: ui.Session }
 
@@ -975,5 +976,39 @@ test "the sample desk opens with nothing passed, and the queue that it had befor
   expect screen.contains("Doubts (2)") and not screen.contains("passed")
   for index, row in ["Carys Pugh r3 c3", "Hana Novak r1 c6", "Gus Moreau r5 c5"] {
     expect rows_of(screen)[2 + index].starts_with(row)
+  }
+}
+
+fn Judge.solvers(self) -> List<Text> { @papers().map(paper => paper.solver) }
+
+fn judge_with_ann_and_bo() -> Judge {
+  var judge = judge_at([])
+  _ = judge.press("nAnn\r5\r\rnBo\r6\r\r")
+  judge
+}
+
+test "a name that's typed without n costs no paper" {
+  var judge = judge_with_ann_and_bo()
+  screen = judge.press("Paul Wu")
+  expect judge.solvers() == ["Ann", "Bo"] and screen.contains("To undo, press Ctrl-Z.")
+  _ = judge.press("Max Bryant{escape}")
+  expect judge.solvers() == ["Ann", "Bo"] and judge.app.mode is :browsing
+}
+
+test "Ctrl-Z undoes on each of the four screens" {
+  var judge = judge_with_ann_and_bo()
+  _ = judge.press("xy{each(1..=4)}")
+  expect judge.solvers() == ["Ann"]
+  _ = judge.press(ctrl_z)
+  expect judge.solvers() == ["Ann", "Bo"]
+  expect judge.press(ctrl_z).contains("Undone: Filed the paper of Bo.")
+}
+
+test "each screen shows all of its key help" {
+  if each(false, true) { io.save("cup/puzzle.txt", with_divisions) }
+  var judge = judge_at([add("Ann", "?", 540), add("Bo", ""), add("Cy", ".O."), accept("CAB")])
+  for keys in ["1", "2", "a", "3", down, "4", "c"] {
+    help = rows_of(judge.press(keys))[23]
+    expect help.lower_ascii().ends_with("w slips ctrl-z undo q quit") and not help.contains("…")
   }
 }
