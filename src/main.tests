@@ -8,6 +8,8 @@ import server/scenarios {
 }
 import ./examples { puzzle_text, with_divisions }
 
+const leave_full_screen = "\x1b[?1049l"
+
 fn with_puzzle(scene: fn()) {
   scenarios.run(main, autostart: false, files: [("cup/puzzle.txt", puzzle_text)], scene)
 }
@@ -34,6 +36,34 @@ test "q quits, and Ctrl-C isn't a success" with scenarios {
     desk = open_desk()
     desk.type_text(key)
     expect desk.wait_for_exit(1s) == code
+  })
+}
+
+test "on a grid or in a dialog, Ctrl-Z neither undoes nor suspends" with scenarios {
+  with_puzzle(() => {
+    desk = open_desk()
+    desk.type_text("nAnn\r10\r?\r")
+    expect shows(desk, "Filed the paper of Ann.")
+
+    (keys, title) = each(
+      ("\rx", "Marking"),
+      ("\rx\x1b", "Discard what"),
+      ("nBo", "New paper"),
+      ("e", "Name and time"),
+      ("/A", "Find a solver"),
+      ("2a\r", "Look at the paper"),
+      ("3nb", "New alternative"),
+      ("3nb\r", "Every paper is rescored"),
+    )
+    desk.type_text(keys)
+    expect shows(desk, title)
+
+    (before, saved) = (screen(desk), read_file("cup/desk.json"))
+    desk.type_text("\x1a")
+    scenarios.wait(1s)
+    expect not desk.terminal_output().contains(leave_full_screen)
+    expect screen(desk).lines()[..22] == before.lines()[..22]
+    expect read_file("cup/desk.json") == saved
   })
 }
 

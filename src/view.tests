@@ -1012,3 +1012,23 @@ test "each screen shows all of its key help" {
     expect help.lower_ascii().ends_with("w slips ctrl-z undo q quit") and not help.contains("…")
   }
 }
+
+test "stray typing on any screen costs no paper, unless it has x and then y" (choices: List<u8>) {
+  // The letters that are shortcuts come up most often.
+  keys = "xxxyyyuuuY 1234abcdefghijklmnoprstvwzUX'-./"
+  typed = choices.first_items(30).map(choice => "{Char(keys[choice % keys.size])}").join("")
+  var judge = judge_with_ann_and_bo()
+  _ = judge.press(typed.replace("xy", "xay"))
+  expect judge.solvers() == ["Ann", "Bo"]
+}
+
+test "any key but y keeps the paper, and only closes the question" {
+  var judge = judge_with_ann_and_bo()
+  before = judge.press(".")
+  others = ["\r", "\t", "\x7f", "\x1b[3~", "\x1b[5~", "\x1b[Z", "é", escape, up, right, ctrl_z]
+  for key in List.filled_by(95, code => "{Char(u8(32 + code))}") + others.map(each => copy each) {
+    if key == "y" { continue }
+    expect judge.press("x").contains("Remove the paper of Bo?")
+    expect judge.press(key) == before and not judge.session.has_quit()
+  }
+}
