@@ -4,6 +4,9 @@
 - Should a passed doubt also stand for an alternative's letter? The ticket says the solution's letter,
   so it doesn't. If COG is accepted for CAT, a paper with CO? goes from 125–355 to 160 when it's passed.
   I take "never lowers a score" to mean the points that it's sure of, and a ruling can still give it 355.
+- Which rule wins at the question about removing a paper? Ctrl-Z is to do nothing in a dialog, but any
+  key except `y` is to close this one. I have it close the question, and undo nothing. Ctrl-C still quits
+  there, as it does everywhere.
 
 ## Rules that must always hold
 1. A wrong square counts once as a letter error, and spoils each word that passes through it.
@@ -110,7 +113,9 @@
 - Once there are papers or alternatives, the desk won't open with a different grid. The other
   settings may change between runs, and the papers are rescored by them.
 - Only one copy of the program can have a desk open.
-- Undo reaches back to when the desk was opened.
+- Undo reaches back to when the desk was opened, and there's no redo. On a grid or in a dialog, Ctrl-Z
+  does nothing, and it never suspends the program. `u` only says "To undo, press Ctrl-Z."
+- When `x` asks about removing a paper, any key but `y` keeps it and only closes the question.
 - `slips.txt` is removed at the next change on the desk, so that old slips aren't printed. Opening a
   desk removes it too, and says so, unless it's exactly what `w` would write. If it can't be read or
   removed then, the desk opens with a warning.

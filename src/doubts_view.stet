@@ -52,7 +52,7 @@ pub fn show(edit app: App) {
 
   if ui.is_pressed(
     :char('a'),
-    help: if app.shows_all_doubts { "prize doubts only" } else { "all doubts" },
+    help: if app.shows_all_doubts { "prize doubts" } else { "all doubts" },
   ) {
     app.shows_all_doubts = not app.shows_all_doubts
   }

@@ -273,7 +273,7 @@ test "whatever fails, a paper is removed or brought back as the desk says" with 
   steps = [
     filing,
     Step { keys: "xy", notice: "Removed the", leaves: "no paper; 0; 0/3" },
-    Step { keys: "u", notice: "Undone: Removed", leaves: filing.leaves },
+    Step { keys: "\x1a", notice: "Undone: Removed", leaves: filing.leaves },
   ]
   check_faults_in_last(steps[..each(2, 3)])
 }
@@ -282,7 +282,7 @@ test "whatever fails, a ruling is made or undone as the desk says" with scenario
   steps = [
     filing,
     Step { keys: "2a\rc", notice: "Ruled C", leaves: "160; 0; 0/3" },
-    Step { keys: "u", notice: "Undone: Ruled C", leaves: filing.leaves },
+    Step { keys: "\x1a", notice: "Undone: Ruled C", leaves: filing.leaves },
   ]
   check_faults_in_last(steps[..each(2, 3)])
 }
@@ -291,7 +291,7 @@ test "whatever fails, doubts are passed or reopened as the desk says" with scena
   steps = [
     filing,
     Step { keys: "2b", notice: "Passed 1 doubt", leaves: "160; 0; 0/3" },
-    Step { keys: "u", notice: "Undone: Passed", leaves: filing.leaves },
+    Step { keys: "\x1a", notice: "Undone: Passed", leaves: filing.leaves },
   ]
   check_faults_in_last(steps[..each(2, 3)])
 }
@@ -302,7 +302,7 @@ test "whatever fails, an alternative is accepted, withdrawn or undone as the des
     filing,
     Step { keys: "3ncot\r", notice: "Accepted COT", leaves: "125–355; 1; 0/3" },
     Step { keys: "\rx", notice: "Withdrew COT", leaves: filing.leaves },
-    Step { keys: "\ru", notice: "Undone: Withdrew", leaves: "125–355; 1; 0/3" },
+    Step { keys: "\r\x1a", notice: "Undone: Withdrew", leaves: "125–355; 1; 0/3" },
   ]
   check_faults_in_last(steps[..each(2, 3, 4)])
 }
@@ -368,7 +368,7 @@ test "a desk whose folder is replaced leaves both folders alone" with scenarios 
     expect second.wait_for_exit(1s) == 0 and read_file("cup/slips.txt") is not none
 
     files = every_file()
-    for key in ["c", "u", "w"] { expect is_refused(first, key) and every_file() == files }
+    for key in ["c", "\x1a", "w"] { expect is_refused(first, key) and every_file() == files }
 
     stop(first)
     expect solvers_on("cup") == ["Bo"] and solvers_on("old") == ["Ann"]

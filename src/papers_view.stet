@@ -70,13 +70,21 @@ fn paper_list(edit app: App) {
 pub fn removal_dialog(edit app: App) {
   solver = app.store.desk.papers[app.paper].solver
   ui.dialog("remove", "Remove the paper of {solver}?", () => {
-    if ui.is_pressed(:char('y'), help: "remove") {
-      _ = app.change(:remove_paper(app.paper), "Removed the paper of {solver}.")
-      app.mode = :browsing
-    }
+    // If the question waited, a y later in some stray typing would answer it.
+    ui.on_event(event => {
+      match event {
+        :key(:char('y'), :plain) => {
+          _ = app.change(:remove_paper(app.paper), "Removed the paper of {solver}.")
+        }
+        :key(:char('c'), :ctrl) | :mouse(_) => return false
+        else => {}
+      }
 
-    if ui.is_pressed(:escape, help: "keep") { app.mode = :browsing }
-    ui.key_help()
+      app.mode = :browsing
+      true
+    })
+
+    ui.label("y remove  any other key keeps it", style: Style { dim: true })
   })
 }
 

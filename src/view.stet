@@ -10,9 +10,11 @@ import ./prizes_view
 
 // This runs several times for each key, so the state may change only inside a handler.
 pub fn show(edit app: App) {
-  ui.intercept_keys(_ => {
+  ui.intercept_keys(event => {
     app.notice = none
-    false
+
+    // Ctrl-Z would suspend the program, wherever nothing else takes it.
+    event is :key(:char('z'), :ctrl) and app.mode is not :browsing | :removing
   })
 
   heading(app)
@@ -47,7 +49,10 @@ fn browse(edit app: App) {
   }
 
   if ui.is_pressed(:char('w'), help: "slips") { app.write_slips() }
-  if ui.is_pressed(:char('u'), help: "undo") { app.undo() }
+
+  // There's no redo, so undo can't be a key that's in a name.
+  if ui.is_pressed(:char('z'), mods: :ctrl, help: "undo") { app.undo() }
+  if ui.is_pressed(:char('u')) { app.notice = :problem("To undo, press Ctrl-Z.") }
   if ui.is_pressed(:char('q'), help: "quit") { ui.quit() }
 }
 

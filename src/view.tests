@@ -86,7 +86,7 @@ test "a filed paper can be corrected, renamed or removed, and each can be undone
   _ = judge.press("xy")
   expect judge.papers().is_empty()
 
-  expect judge.press("uuu").contains("Undone: Filed the paper of Ann.")
+  expect judge.press("{ctrl_z}{ctrl_z}{ctrl_z}").contains("Undone: Filed the paper of Ann.")
   expect judge.papers() == [paper_of("XY")]
 }
 
@@ -151,7 +151,7 @@ test "a prize is settled once every paper is in and its doubts are ruled" {
   expect judge.press("4").contains("First   provisional  Ann")
   expect judge.press("c").contains("First   settled      Ann")
   expect judge.press("o").contains("First   provisional  Ann")
-  expect judge.press("uuu2\r!4c").contains("First   settled      Bo")
+  expect judge.press("{ctrl_z}{ctrl_z}{ctrl_z}2\r!4c").contains("First   settled      Bo")
 }
 
 test "a ruling can be a letter that's also a shortcut, or be put off" {
@@ -269,7 +269,7 @@ test "an alternative is named by the squares that the editor typed" {
 
   sentence = "The editor accepted {name}, which you have."
   expect judge.press("1w").contains(sentence) and io.read_text("cup/slips.txt").contains(sentence)
-  expect judge.press("u").contains("Undone: Accepted {name}.")
+  expect judge.press(ctrl_z).contains("Undone: Accepted {name}.")
 }
 
 test "an alternative is withdrawn by the name that it was accepted by" {
@@ -279,7 +279,7 @@ test "an alternative is withdrawn by the name that it was accepted by" {
 
   withdrawn = judge.press("\rx")
   expect withdrawn.contains("Withdrew {name}.") and withdrawn.contains("480 → 250")
-  expect judge.press("\ru").contains("Undone: Withdrew {name}.")
+  expect judge.press("\r{ctrl_z}").contains("Undone: Withdrew {name}.")
 }
 
 test "the editor sees what the crossing words become, apart from the name" {
@@ -331,6 +331,7 @@ test "no keys or screen size make the view panic" (choices: List<u8>, columns: u
     "n",
     "x",
     "y",
+    ctrl_z,
     "u",
     "a",
     "c",
@@ -360,7 +361,7 @@ test "a change that may be in the file isn't called unsaved, and the next save c
 
   // The third sync is the folder's, once the new file is in place.
   Fs.syncs_before_failure = 2
-  expect judge.press(each("xy", "u")).contains("the disk is failing and may have kept")
+  expect judge.press(each("xy", ctrl_z)).contains("the disk is failing and may have kept")
   expect judge.papers() == [paper_of("")]
 
   Fs.syncs_before_failure = none
@@ -436,8 +437,9 @@ test "a desk that was saved with a solver twice, or with an invisible name, stil
   expect judge.scores() == [480, 210, 455, 430]
   papers = judge.papers()
   expect judge.press("e\x15Di\r\r").contains("Set Di at 8:00.")
-  expect judge.press("uxy").contains("Removed the paper of") and judge.scores() == [480, 455, 430]
-  _ = judge.press("u")
+  expect judge.press("{ctrl_z}xy").contains("Removed the paper of")
+    and judge.scores() == [480, 455, 430]
+  _ = judge.press(ctrl_z)
   expect judge_at([]).papers() == papers
 }
 
@@ -583,7 +585,7 @@ test "changing a paper's divisions is a correction like any other" {
   expect judge_at([]).divisions()[0] == "Senior, Seaside"
 
   expect judge.press("e\r\r\x15\r").contains("Set Ann at 5:00. Divisions: none.")
-  _ = judge.press("uu")
+  _ = judge.press("{ctrl_z}{ctrl_z}")
   expect judge_at([]).divisions()[0] == "Senior"
 }
 
@@ -648,7 +650,7 @@ test "papers that tie in a division share its prizes, until one of them leaves i
     == ["Rookie", "Gold settled Ed", "Silver settled Di"]
   expect not io.exists("cup/slips.txt")
 
-  _ = judge.press("u")
+  _ = judge.press(ctrl_z)
   var reopened = judge_at([])
   expect prizes_on(reopened.press("4d")) == shared
 }
@@ -709,7 +711,7 @@ test "a doubt holds up just the division prize that it could change" {
   expect queued_for(judge.press("2")) == "Rookie: 2–3"
 
   expect prizes_on(judge.press("\rx4"))[2] == "Silver settled Ed"
-  expect prizes_on(judge.press("u2\rc4"))[2] == "Silver settled Di"
+  expect prizes_on(judge.press("{ctrl_z}2\rc4"))[2] == "Silver settled Di"
 }
 
 test "doubts for an overall prize come first, and each names the lists that it's queued for" {
@@ -890,7 +892,7 @@ test "passing is one change like any other, and with none to pass nothing change
   expect not io.exists("cup/slips.txt")
   expect judge.press("wb").contains("No doubts to pass.") and io.exists("cup/slips.txt")
 
-  expect judge.press("u").contains("Undone: Passed 3 doubts.")
+  expect judge.press(ctrl_z).contains("Undone: Passed 3 doubts.")
   expect judge.points()[3..] == ["210–405", "380", "115–355"]
   _ = judge.press("b")
   expect judge_at([]).points()[3..] == ["405", "380", "355"]
@@ -900,7 +902,7 @@ test "a passed doubt is still listed, and can be ruled on" {
   var unpassed = judge_with_idle_doubts()
   _ = unpassed.press("a\rc")
   ruled_slip = unpassed.slip_of(3)
-  _ = unpassed.press("u")
+  _ = unpassed.press(ctrl_z)
 
   var judge = judge_at([])
   screen = judge.press("2ba")
@@ -952,7 +954,7 @@ test "a passed doubt goes back in the queue if a prize comes to depend on it" {
 
   expect prizes_on(judge.press("4d"))[1] == "Gold in doubt between Di and Cy"
   expect prizes_on(judge.press("2\rx4"))[1] == "Gold settled Cy"
-  expect prizes_on(judge.press("u2\rc4"))[1] == "Gold settled Di"
+  expect prizes_on(judge.press("{ctrl_z}2\rc4"))[1] == "Gold settled Di"
 }
 
 test "b is a key of the Doubts screen alone, and the key help has room for it" {
@@ -1009,7 +1011,7 @@ test "each screen shows all of its key help" {
   var judge = judge_at([add("Ann", "?", 540), add("Bo", ""), add("Cy", ".O."), accept("CAB")])
   for keys in ["1", "2", "a", "3", down, "4", "c"] {
     help = rows_of(judge.press(keys))[23]
-    expect help.lower_ascii().ends_with("w slips ctrl-z undo q quit") and not help.contains("…")
+    expect help.ends_with("w slips ctrl+z undo q quit") and not help.contains("…")
   }
 }
 
@@ -1020,6 +1022,12 @@ test "stray typing on any screen costs no paper, unless it has x and then y" (ch
   var judge = judge_with_ann_and_bo()
   _ = judge.press(typed.replace("xy", "xay"))
   expect judge.solvers() == ["Ann", "Bo"]
+}
+
+test "Ctrl-C still quits at the question" {
+  var judge = judge_with_ann_and_bo()
+  _ = judge.press("x\x03")
+  expect judge.session.has_quit() and judge.solvers() == ["Ann", "Bo"]
 }
 
 test "any key but y keeps the paper, and only closes the question" {
