@@ -16,6 +16,8 @@ const down = "\x1b[B"
 const right = "\x1b[C"
 const escape = "\x1b"
 const ctrl_z = "\x1a"
+const backspace = "\x7f"
+const delete = "\x1b[3~"
 
 type Judge { app: App, session: ui.Session }
 
@@ -1039,4 +1041,26 @@ test "any key but y keeps the paper, and only closes the question" {
     expect judge.press("x").contains("Remove the paper of Bo?")
     expect judge.press(key) == before and not judge.session.has_quit()
   }
+}
+
+test "Backspace brings back the doubts that were typed over, and only Delete clears one" {
+  var judge = judge_at([])
+  _ = judge.press("nAnn\r5\r??\rnBo\r6\r\r4c1{up}")
+  for keys in ["xy" + backspace.repeat(3), "-{backspace}"] {
+    expect judge.press("1\r{keys}\r").contains("Filed the paper of Ann.")
+    expect judge.papers()[0] == paper_of("??", 300) and judge.points()[0] == "250–480"
+    expect prizes_on(judge.press("4"))[1] == "First in doubt between Bo and Ann"
+  }
+
+  _ = judge.press("1\r{delete}\r")
+  expect judge.papers()[0] == paper_of(".?", 300) and judge.points()[0] == "285–480"
+}
+
+test "Backspace brings back a doubt at the end of a word, and a ruling" {
+  var judge = judge_at([])
+  _ = judge.press("nCy\r7\rca?t{backspace}\r")
+  expect judge.papers() == [paper_of("..?", 420, "Cy")] and judge.points() == ["235–430"]
+
+  _ = judge.press("2a\rx1\rcat{backspace.repeat(3)}\r")
+  expect judge.points() == ["235"] and judge.slip_of(0).contains("ruled to be X")
 }
