@@ -48,21 +48,57 @@ fn Sheet.press(edit self, grid: Grid, key: Key) {
   }
 }
 
-test "whatever came before, typing and then Backspace restores that square and no other" (
+// The sheet of a paper that was filed with any marks, after any keys.
+fn sheet_after(filed: [Mark?; 9], keys: [Key]) -> Sheet {
+  grid = ring()
+  var marks = Map<Square, Mark>()
+  for square, mark in filed {
+    if mark is some(kept) and grid.is_open(square) { marks[square] = kept }
+  }
+
+  var sheet = Sheet.new(grid.words[0], marks)
+  for key in keys { sheet.press(grid, key) }
+  sheet
+}
+
+test "whatever came before, each Backspace leaves the sheet as it was before one more key" (
+  filed: [Mark?; 9],
   earlier: List<Key>,
-  mark: Mark?,
+  typing: List<Key>,
 ) {
   grid = ring()
-  var sheet = sheet_for(grid)
-  for key in earlier { sheet.press(grid, key) }
+  var sheet = sheet_after(filed, earlier), seen = List<Sheet>()
+  for key in typing + List.filled(typing.size, Key.backspace) {
+    if key is :put(_) | :blank_word {
+      seen.push(sheet)
+      sheet.press(grid, key)
+    } else if key is :backspace and seen.pop() is some(before) {
+      sheet.press(grid, key)
+      expect sheet.marks == before.marks and sheet.cursor == before.cursor
+      expect sheet.word(grid) == before.word(grid)
+    }
+  }
+}
 
-  typed = sheet.cursor
-  var others = copy sheet.marks
-  others.retain((square, _) => square != typed)
+test "Backspace goes no further back than an arrow, Tab, a digit or Delete, and clears no doubt" (
+  filed: [Mark?; 9],
+  earlier: List<Key>,
+  latest: Key,
+) {
+  if latest is :put(_) | :blank_word | :backspace { return }
 
-  sheet.put(grid, mark)
-  sheet.backspace(grid)
-  expect sheet.marks == others and sheet.cursor == typed
+  grid = ring()
+  var sheet = sheet_after(filed, earlier + [latest])
+  for _ in 0..4 {
+    word = sheet.word(grid).squares
+    at = word.find(sheet.cursor) else panic("the cursor is in its word")
+    target = if sheet.marks.has(sheet.cursor) or at == 0 { word[at] } else { word[at - 1] }
+    var expected = copy sheet.marks
+    expected.retain((square, mark) => square != target or mark is :doubtful | :passed)
+
+    sheet.backspace(grid)
+    expect sheet.marks == expected and sheet.cursor == target
+  }
 }
 
 test "after an arrow, Backspace restores the square that it led to" {
