@@ -27,6 +27,7 @@
 13. Divisions never change a score, an overall place or an overall prize.
 14. Pressing `b` never changes who wins a prize, and never lowers a score.
 15. The desk never writes over papers that it hasn't read.
+16. Typing on a grid and then taking it back with Backspace leaves the paper as it was.
 
 ## Other rules
 - The default points are 10 a word, 25 a minute, 25 a letter error and 150 for a perfect grid. A
@@ -81,8 +82,10 @@
 - A ruling on a doubt is about one paper. To reopen it, mark the square with `?` again. A letter
   that's typed over a doubt, open or passed, on the marking grid is a correction, and the slip doesn't
   call it a ruling.
-- Backspace straight after typing restores the solution in the square that was typed. At other times
-  it restores the cursor's square, or the one before it in the word if the cursor's has no mark.
+- Backspace takes back the latest key that marked the grid, `-` included, and the cursor goes back too.
+  Each further one goes back another key, as far as the latest arrow, Tab, digit or Delete. With nothing
+  to take back, it restores the solution in the cursor's square, or moves to the one before it in the word
+  and restores that if the cursor's has no mark. That leaves an open or passed doubt, which Delete clears.
 - A paper counts only once it's filed. Ctrl-C or a crash loses the one that's being typed.
 - A change that the desk calls "Not saved" isn't there at the next run. If the disk fails again while
   the change is being taken back out, the desk says that it may have been kept. The next change that

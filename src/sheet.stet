@@ -14,8 +14,11 @@ pub type Sheet {
 type LatestKey =
   // The digits typed so far of a clue number.
   | digits(Size)
-  | typed_in(Square)
+  // The sheet before each key in a run of keys that marked it. Each event copies this list.
+  | marked(List<Frozen<Snapshot>>)
   | other
+
+data Snapshot { marks: Map<Square, Mark>, cursor: Square, direction: Direction }
 
 pub fn Sheet.new(start: Word, take marks: Map<Square, Mark>) -> Sheet {
   Sheet { marks, cursor: start.squares[0], direction: start.direction }
@@ -57,13 +60,13 @@ pub fn Sheet.type_digit(edit self, grid: Grid, digit: Size) {
 
 // Sets or clears the square's mark, and moves on to the next square of the word.
 pub fn Sheet.put(edit self, grid: Grid, mark: Mark?) {
-  if mark is some(new) { @marks[@cursor] = new } else { @erase() }
-  @latest = :typed_in(@cursor)
+  @remember()
+  if mark is some(new) { @marks[@cursor] = new } else { _ = @marks.swap_remove(@cursor) }
   @step_in_word(grid, 1)
 }
 
 pub fn Sheet.blank_word(edit self, grid: Grid) {
-  @latest = :other
+  @remember()
   for square in @word(grid).squares { @marks[square] = :blank }
 }
 
@@ -72,15 +75,22 @@ pub fn Sheet.erase(edit self) {
   _ = @marks.swap_remove(@cursor)
 }
 
-// Erases the square that was just typed, or else the cursor's mark, or else the square before it.
+// Takes back the latest key that marked the sheet. With none to take back, it erases the cursor's
+// mark, or else the square before it, unless that's a doubt.
 pub fn Sheet.backspace(edit self, grid: Grid) {
-  if @latest is :typed_in(square) {
-    @cursor = square
-  } else if not @marks.has(@cursor) {
-    @step_in_word(grid, -1)
+  if edit @latest is :marked(earlier) and earlier.pop() is some(before) {
+    (@marks, @cursor, @direction) = (before.marks, before.cursor, before.direction)
+    return
   }
 
-  @erase()
+  @latest = :other
+  if not @marks.has(@cursor) { @step_in_word(grid, -1) }
+  if @marks.get(@cursor) is not some(:doubtful | :passed) { @erase() }
+}
+
+fn Sheet.remember(edit self) {
+  now = Frozen.of(Snapshot { marks: @marks, cursor: @cursor, direction: @direction })
+  if edit @latest is :marked(earlier) { earlier.push(now) } else { @latest = :marked([now]) }
 }
 
 // A word that's typed through a crossing keeps its direction.
