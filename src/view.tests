@@ -1064,3 +1064,88 @@ test "Backspace brings back a doubt at the end of a word, and a ruling" {
   _ = judge.press("2a\rx1\rcat{backspace.repeat(3)}\r")
   expect judge.points() == ["235"] and judge.slip_of(0).contains("ruled to be X")
 }
+
+// Flo has CO? at 1-Across, and Gus CA?. Neither can catch Ann.
+fn judge_with_flo_and_gus() -> Judge {
+  io.save("cup/puzzle.txt", examples.puzzle_text + "prizes: First")
+  var judge = judge_at([])
+  _ = judge.press("nAnn\r5\r\rnFlo\r10\rco?\rnGus\r11\rca?\r")
+  judge
+}
+
+fn Judge.winners(self) -> List<Size> { @app.store.results.overall().awards[0].papers }
+
+// The count of papers beside an accepted word on the Answers screen.
+fn count_for(screen: Str, word: Str) -> Text {
+  after = screen.cut_text("✓ {word} at 1-Across").1 else panic("{word} isn't accepted")
+  after.cut_text("│").0.trim()
+}
+
+test "a passed doubt counts as the letter that an alternative needs" {
+  var judge = judge_with_flo_and_gus()
+  _ = judge.press("2b")
+  expect judge.points() == ["480", "160", "330"] and judge.winners() == [0]
+
+  report = judge.press("3ncog\r")
+  expect report.contains("1 score changed.") and report.contains("160 → 355")
+  expect report.contains("No prize is affected.") and count_for(judge.press("\r"), "COG") == "1"
+  expect judge.slip_of(1) == """
+    Flo
+    Warm-up, handed in at 10:00
+
+    8 of 8 words × 10          80
+    5 full minutes left × 25  125
+    0 letter errors × 25        0
+    Perfect grid              150
+    Total                     355
+
+    Place 2 of 3 marked so far.
+
+    The editor accepted COG at 1-Across. It counts for you, with the benefit of the doubt.
+    Accepted answers raised your score from 160 to 355.
+
+    At row 1, column 3: hard to read, and given the benefit of the doubt.
+    """
+
+  expect judge.press("ncab").contains("That's 0 papers so far.")
+  expect count_for(judge.press("\r\r"), "CAB") == "0" and not judge.slip_of(2).contains("editor")
+  expect judge.points() == ["480", "355", "330"] and judge.winners() == [0]
+
+  expect judge.press("2a\rt").contains("Ruled T for Flo")
+  expect judge.points() == ["480", "160", "330"] and judge.winners() == [0]
+}
+
+test "it counts as that letter if b comes last" {
+  var judge = judge_with_flo_and_gus()
+  _ = judge.press("3ncog\r\rncab\r\r")
+  expect judge.points() == ["480", "125–355", "135–330"]
+  _ = judge.press("2b")
+  expect judge.points() == ["480", "355", "330"] and judge.winners() == [0]
+}
+
+test "it counts as that letter on a desk that was saved when it didn't" {
+  io.save("cup/puzzle.txt", examples.puzzle_text + "prizes: First")
+  io.save(
+    "cup/desk.json",
+    `{"solution":["CAT#","ARE#","BEND","##SO"],"alternatives":[`
+      + `{"entries":[{"square":0,"letter":"C"},{"square":1,"letter":"O"},{"square":2,"letter":"G"}]},`
+      + `{"entries":[{"square":0,"letter":"C"},{"square":1,"letter":"A"},{"square":2,"letter":"B"}]}`
+      + `],"papers":[{"solver":"Ann","seconds":300,"marks":[],"divisions":[]},`
+      + `{"solver":"Flo","seconds":600,"marks":[[1,{"written":"O"}],[2,"passed"]],"divisions":[]},`
+      + `{"solver":"Gus","seconds":660,"marks":[[2,"passed"]],"divisions":[]}`
+      + `],"has_every_paper":false}`,
+  )
+  judge = judge_at([])
+  expect judge.points() == ["480", "355", "330"] and judge.winners() == [0]
+}
+
+test "two alternatives that need different letters from a passed doubt count until it's ruled" {
+  io.save("cup/puzzle.txt", examples.puzzle_text + "prizes: First")
+  var judge = judge_at([])
+  _ = judge.press("3ndot\r\rn\thub\r\r1nAnn\r5\r\rnBo\r10\r?ot1\t?ub\r")
+  expect judge.points()[1] == "90–355"
+  _ = judge.press("2b")
+  expect judge.points()[1] == "355"
+  _ = judge.press("a\rd")
+  expect judge.points()[1] == "160"
+}
