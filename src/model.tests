@@ -306,6 +306,7 @@ test "passing changes no prize, lowers no score, and leaves open only what's que
   expect after.queue == before.queue and after.doubts_to_pass(passed).is_empty()
   for paper, standing in after.standings {
     expect standing.worst.total() >= before.standings[paper].worst.total()
+    expect standing.best.total() >= before.standings[paper].best.total()
   }
 
   var expected = copy contest

@@ -309,7 +309,7 @@ fn award_for(field: [Places?], place: Int, has_every_paper: Bool) -> Award {
   }
 }
 
-// Passing doubts changes no prize in any list, and lowers no score.
+// Passing doubts changes no prize in any list, and lowers neither end of any range of scores.
 pub proof fn passing_is_harmless(
   before: Desk,
   was: Results,
@@ -323,6 +323,7 @@ pub proof fn passing_is_harmless(
   claim have_same_awards(was.lists, now.lists)
   claim every paper, standing in was.standings {
     scoring.sum_of(standing.worst) <= scoring.sum_of(now.standings[paper].worst)
+      and scoring.sum_of(standing.best) <= scoring.sum_of(now.standings[paper].best)
   }
 
   passing_keeps_field(before, doubts, after)
