@@ -1,9 +1,6 @@
 # Notes
 
 ## Open questions
-- Should a passed doubt also stand for an alternative's letter? The ticket says the solution's letter,
-  so it doesn't. If COG is accepted for CAT, a paper with CO? goes from 125–355 to 160 when it's passed.
-  I take "never lowers a score" to mean the points that it's sure of, and a ruling can still give it 355.
 - Which rule wins at the question about removing a paper? Ctrl-Z is to do nothing in a dialog, but any
   key except `y` is to close this one. I have it close the question, and undo nothing. Ctrl-C still quits
   there, as it does everywhere.
@@ -20,12 +17,13 @@
 7. Nothing that the desk shows as filed or ruled is lost, even in a crash.
 8. When a slip says "which you have", the paper has every word and letter that the sentence names.
 9. No new paper or change of name gives a solver a second paper.
-10. A desk that an earlier version opened still opens, with the same papers, scores and prizes.
+10. A desk that an earlier version opened still opens, with the same papers, scores and prizes. The
+    one exception is that a score may rise, where a passed doubt completes an alternative.
 11. A slip says "just part of it" only if a letter of that part is counted as an error on that slip.
 12. A division's prize goes only to papers in that division, and none of its papers is passed over for
     one that did worse.
 13. Divisions never change a score, an overall place or an overall prize.
-14. Pressing `b` never changes who wins a prize, and never lowers a score.
+14. Pressing `b` changes no prize, and lowers neither end of any paper's range of scores.
 15. The desk never writes over papers that it hasn't read.
 16. Typing on a grid and then taking it back with Backspace leaves the paper as it was.
 
@@ -61,11 +59,11 @@
   mentions any other only if the paper has a letter that it changes, in a square that's wrong in the
   points it's sure of.
 - If an alternative counts only because a doubt is passed, the slip says so, and not "which you have",
-  since nobody has read that square. If a passed doubt might hide the rest of an alternative, "just
-  part of it" comes with the reason.
+  since nobody has read that square. On a slip and in the count of papers, it counts in this way only
+  if the paper has a letter that it changes.
 - A doubt is open until it's passed or ruled. An open doubt counts as a wrong square in the points that
-  a paper is sure of, a passed one counts as the solution's letter, and the standings are listed by
-  those points.
+  a paper is sure of, and the standings are listed by those points. A passed one counts as the solution's
+  letter, and as the letter that any accepted alternative needs there.
 - The prizes and the queue take no notice of passing. If a later change lets a passed doubt decide a
   prize, it joins the queue and the prize is in doubt. It stays passed, in scores and places too, until
   it's ruled.
@@ -78,7 +76,7 @@
 - If the puzzle has divisions, the Doubts screen names each list that the selected doubt is queued
   for, with the paper's places there. "Place" by itself is the overall place, as on a slip.
 - Where two alternatives need different letters from one doubt, the paper's best score counts both
-  until it's ruled.
+  until it's ruled. If the doubt is passed, so do the points that it's sure of.
 - A ruling on a doubt is about one paper. To reopen it, mark the square with `?` again. A letter
   that's typed over a doubt, open or passed, on the marking grid is a correction, and the slip doesn't
   call it a ruling.

@@ -83,16 +83,17 @@ fn lists_of(contest: Contest) -> List<Division> {
   [Division { name: "", prize_count: contest.terms.prize_count, papers }] + contest.divisions
 }
 
+// A passed doubt counts as the solution's letter, and as the letter that any alternative needs.
 fn model_score(contest: Contest, grid: [u8], seconds: Int) -> Int {
   terms = contest.terms
   solution = terms.solution
   letters = List.filled_by(grid.size, at => if grid[at] == '.' { solution[at] } else { grid[at] })
   open = open_squares(solution)
 
-  var wrong = open.filter(square => letters[square] != solution[square])
+  var wrong = open.filter(square => not [solution[square], '~'].has(letters[square]))
   for other in contest.alternatives {
     span = open.filter(square => other[square] != '.')
-    if span.all(square => letters[square] == other[square]) {
+    if span.all(square => [other[square], '~'].has(letters[square])) {
       wrong.retain(square => not span.has(square))
     }
   }
@@ -144,14 +145,10 @@ fn doubts_of(contest: Contest) -> List<(Int, Int)> {
   doubts
 }
 
-// Scores and places are those of this contest, in which each passed doubt is the solution's letter.
-fn as_credited(contest: Contest) -> Contest {
-  Contest { ..contest, grids: contest.grids.map(grid => grid.replace("~", ".")) }
-}
-
+// Scores and places are by these, in which each passed doubt stays passed.
 fn credited_outcomes(contest: Contest) -> List<Outcome> {
-  credited = as_credited(contest)
-  every_outcome(credited, doubts_of(credited))
+  open = doubts_of(contest).filter(((paper, square)) => contest.grids[paper][square] == '?')
+  every_outcome(contest, open)
 }
 
 // The grid may be a single row or column, and any rate may be 0.
@@ -284,11 +281,15 @@ test "divisions change no score, overall place or overall prize, nor the start o
   expect for_overall.map(doubt => Doubt { ..doubt, lists: doubt.lists[..1] }) == without.queue
 }
 
-test "scores and places are as if each passed doubt had the solution's letter" (seed: u64) {
+test "a passed doubt is just the solution's letter, if no alternative needs another" (seed: u64) {
   var rng = random.new(seed)
   terms = draw_terms(edit rng)
-  contest = draw_contest(edit rng, terms)
-  (found, plain) = (Results.of(desk_of(contest)), Results.of(desk_of(as_credited(contest))))
+  var contest = draw_contest(edit rng, terms)
+  passed = doubts_of(contest).filter(((paper, square)) => contest.grids[paper][square] == '~')
+  contest.alternatives.retain(other => passed.all(((_, square)) => other[square] is not 'X' | 'Y'))
+
+  unmarked = Contest { ..contest, grids: contest.grids.map(grid => grid.replace("~", ".")) }
+  (found, plain) = (Results.of(desk_of(contest)), Results.of(desk_of(unmarked)))
   expect found.standings == plain.standings
   expect found.lists.map(list => list.places) == plain.lists.map(list => list.places)
 }

@@ -33,13 +33,13 @@ pub fn solver_key(name: Str) -> Text {
 
 // How to count a paper's doubts.
 pub type Outlook =
-  // The open ones go against the solver, or for them, and a passed one is the solution's letter.
-  // Scores and places are shown by these.
+  // The open ones go against the solver, and the passed ones for them. Scores and places are shown
+  // from this to `best`.
   | worst
+  // They all go for the solver.
   | best
-  // They all go against the solver, or for them, passed or not. Prizes are decided by these.
+  // They all go against the solver, passed or not. Prizes are decided from this to `best`.
   | floor
-  | ceiling
 
 // Whether a square counts as holding `wanted`, given the solution's letter there.
 pub fn Paper.shows(self, square: Square, solution: Char?, wanted: Char?, outlook: Outlook) -> Bool {
@@ -47,8 +47,8 @@ pub fn Paper.shows(self, square: Square, solution: Char?, wanted: Char?, outlook
   match mark {
     :written(letter) | :read_as(letter) => wanted == some(letter)
     :blank | :illegible => false
-    :passed if outlook is :worst | :best => solution == wanted
-    :doubtful | :passed => outlook is :best | :ceiling
+    :doubtful => outlook is :best
+    :passed => outlook is not :floor
   }
 }
 

@@ -121,7 +121,7 @@ pub fn Results.of(desk: Desk) -> Results {
   // known.
   claim every list in result.lists { is_certain_in_the_end(desk, list) }
 
-  // The awards follow from each paper's floor and ceiling alone, which passing leaves as they are.
+  // The awards follow from each paper's floor and best alone, which passing leaves as they are.
   claim every list in result.lists { has_own_awards(desk, list) }
 
   // Every doubt that could change a prize is in the queue, for each list that has such a prize.
@@ -171,7 +171,7 @@ pub fn Results.of(desk: Desk) -> Results {
   Results { standings, lists, queue, other_doubts, wrong_answers: answers.wrong_answers(desk) }
 }
 
-// In `shown`, a passed doubt is the solution's letter. In `field`, it could be anything.
+// In `shown`, a passed doubt goes the solver's way. In `field`, it could go either way.
 fn prize_list(
   desk: Desk,
   shown: [Prospect],
@@ -290,7 +290,7 @@ fn full_prospect(key: AnswerKey, paper: Paper, shown: Prospect) -> Prospect {
   }
 
   if not paper.marks.any((_, mark) => mark is :passed) { return shown }
-  prospect(key.score(paper, :floor), key.score(paper, :ceiling), paper.seconds)
+  Prospect { ..shown, worst: Finish { ..shown.worst, points: key.score(paper, :floor).total() } }
 }
 
 fn award_for(field: [Places?], place: Int, has_every_paper: Bool) -> Award {
@@ -441,8 +441,7 @@ spec fn is_named_before(list: PrizeList, paper: Int, prize: Int) -> Bool {
 spec fn is_sure_to_beat(desk: Desk, a: Int, b: Int) -> Bool {
   first = desk.papers.get(a) else return false
   second = desk.papers.get(b) else return false
-  lead =
-    scoring.worth(desk.key, first.value, :floor) - scoring.worth(desk.key, second.value, :ceiling)
+  lead = scoring.worth(desk.key, first.value, :floor) - scoring.worth(desk.key, second.value, :best)
   lead > 0 or (lead == 0 and first.seconds < second.seconds)
 }
 

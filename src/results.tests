@@ -118,7 +118,7 @@ test "a passed doubt that comes to matter is queued, and holds up the prize unti
 
 test "a passed doubt that could hide an alternative's letter holds up a prize too" {
   results = results_after([add("Ann", ".O~", 540), add("Bo", ""), accept("COG"), :close_entries])
-  expect results.standings[0].best.total() == 185 and results.queued() == [(0, 2)]
+  expect results.totals() == [380, 355] and results.queued() == [(0, 2)]
   expect results.overall().awards[0].certainty == :in_doubt
 }
 

@@ -39,8 +39,16 @@ pub fn AnswerKey.has_whole(self, paper: Paper, alternative: Alternative, outlook
   alternative.entries.all(entry => @has_entry(paper, entry, outlook))
 }
 
-// At best, a doubt stands for whichever letter each alternative needs. If two alternatives need
-// different letters there, that's more than any ruling could give, which errs on the safe side.
+// Whether to say that the alternative counts for the paper. If passed doubts hide every letter that
+// it changes, nothing suggests that the solver wrote it, and it earns them nothing.
+pub fn AnswerKey.credits(self, paper: Paper, alternative: Alternative, outlook: Outlook) -> Bool {
+  @has_whole(paper, alternative, outlook)
+    and @changes_in(alternative).any(entry => not paper.is_passed(entry.square))
+}
+
+// A doubt that goes the solver's way stands for whichever letter each alternative needs. If two
+// need different letters there, that's more than any ruling could give, which errs on the solver's
+// side.
 pub inline fn AnswerKey.is_wrong(self, paper: Paper, square: Square, outlook: Outlook) -> Bool {
   if @has_solution(paper, square, outlook) { return false }
   not @alternatives.any(other => other.spans(square) and @has_whole(paper, other, outlook))
@@ -140,13 +148,13 @@ pub spec fn is_account_of(score: Score, key: AnswerKey, paper: Paper, outlook: O
     and score.perfect_points == if score.letter_errors == 0 { rates.perfect_grid } else { 0 }
 }
 
-// The letter that a paper is known to have in a square, or is credited with if it's passed.
-spec fn known_letter(key: AnswerKey, paper: Paper, square: Square) -> Char? {
-  mark = paper.marks.get(square) else return try key.puzzle.grid.letters.get(square)
+// Whether a paper is known to have this letter in a square, or has a passed doubt there.
+spec fn has_or_hides(key: AnswerKey, paper: Paper, square: Square, letter: Char?) -> Bool {
+  mark = paper.marks.get(square) else return key.puzzle.grid.letters.get(square) == some(letter)
   match mark {
-    :written(letter) | :read_as(letter) => letter
-    :passed => try key.puzzle.grid.letters.get(square)
-    :blank | :doubtful | :illegible => none
+    :written(known) | :read_as(known) => letter == some(known)
+    :passed => true
+    :blank | :doubtful | :illegible => false
   }
 }
 
@@ -156,11 +164,11 @@ pub proof fn alternatives_count_only_whole(key: AnswerKey, paper: Paper, square:
   require key.puzzle.grid.is_open(square)
 
   claim key.is_wrong(paper, square, :worst)
-    == (known_letter(key, paper, square) != key.puzzle.grid.letters[square]
+    == (not has_or_hides(key, paper, square, key.puzzle.grid.letters[square])
       and every alternative in key.alternatives {
         (every entry in alternative.entries { entry.square != square })
           or any entry in alternative.entries {
-            known_letter(key, paper, entry.square) != some(entry.letter)
+            not has_or_hides(key, paper, entry.square, entry.letter)
           }
       })
 }
@@ -187,14 +195,14 @@ proof fn fewer_errors_are_worth_no_less(
     >= wrong_square_count(better_key, better, better_outlook)
 }
 
-// However a paper's doubts are ruled, its score stays between its floor and its ceiling.
+// However a paper's doubts are ruled, its score stays between its floor and its best.
 pub proof fn rulings_stay_in_range(key: AnswerKey, paper: Paper, later: Paper, outlook: Outlook) {
   require paper.may_become(later)
 
-  claim worth(key, paper, :floor) <= worth(key, later, outlook) <= worth(key, paper, :ceiling)
+  claim worth(key, paper, :floor) <= worth(key, later, outlook) <= worth(key, paper, :best)
 
   fewer_errors_are_worth_no_less(key, paper, :floor, key, later, outlook)
-  fewer_errors_are_worth_no_less(key, later, outlook, key, paper, :ceiling)
+  fewer_errors_are_worth_no_less(key, later, outlook, key, paper, :best)
 }
 
 // If only its open doubts are ruled or passed, it stays between its worst and its best.
@@ -216,22 +224,20 @@ pub proof fn no_doubts_no_range(key: AnswerKey, paper: Paper) {
   fewer_errors_are_worth_no_less(key, paper, :best, key, paper, :worst)
 }
 
-// Only a passed doubt sets a paper's floor and ceiling apart from its worst and its best.
+// Only a passed doubt sets a paper's floor apart from its worst.
 pub proof fn range_without_passes(key: AnswerKey, paper: Paper) {
   claim if every square: Square { paper.marks.get(square) is not some(:passed) } {
     worth(key, paper, :floor) == worth(key, paper, :worst)
-      and worth(key, paper, :ceiling) == worth(key, paper, :best)
   }
 
   if every square: Square { paper.marks.get(square) is not some(:passed) } {
     fewer_errors_are_worth_no_less(key, paper, :floor, key, paper, :worst)
     fewer_errors_are_worth_no_less(key, paper, :worst, key, paper, :floor)
-    fewer_errors_are_worth_no_less(key, paper, :ceiling, key, paper, :best)
-    fewer_errors_are_worth_no_less(key, paper, :best, key, paper, :ceiling)
   }
 }
 
-// Passing doubts never lowers the points that a paper is sure of, and leaves its floor and ceiling.
+// Passing doubts never lowers the points that a paper is sure of, and leaves its floor and its
+// best.
 pub proof fn passing_never_costs(key: AnswerKey, paper: Paper, later: Paper) {
   require later.seconds == paper.seconds
   require every square: Square {
@@ -241,7 +247,7 @@ pub proof fn passing_never_costs(key: AnswerKey, paper: Paper, later: Paper) {
 
   claim worth(key, paper, :worst) <= worth(key, later, :worst)
   claim worth(key, paper, :floor) == worth(key, later, :floor)
-  claim worth(key, paper, :ceiling) == worth(key, later, :ceiling)
+  claim worth(key, paper, :best) == worth(key, later, :best)
 
   open_rulings_stay_in_range(key, paper, later)
   rulings_stay_in_range(key, later, paper, :floor)

@@ -62,16 +62,17 @@ test "two alternatives can't be mixed into a third" {
   expect marked(".OB", ["COT", "CAB"]) == (5, 2, 125)
 }
 
-test "a passed doubt is the solution's letter, in an alternative too" {
+test "a passed doubt is the solution's letter, and any that an alternative needs" {
   outlook: Outlook = each(:worst, :best)
   expect marked("~", outlook: outlook) == (8, 0, 355)
   expect marked("~O.", ["COT"], outlook: outlook) == (8, 0, 355)
-  expect marked(".O~", ["COG"], outlook: outlook) == (6, 1, 160)
+  expect marked(".O~", ["COG"], outlook: outlook) == (8, 0, 355)
+  expect marked("XO~", ["COG"], outlook: outlook) == (5, 2, 125)
 }
 
-test "a passed doubt's floor and ceiling are an open one's" {
+test "a passed doubt's floor and best are an open one's" {
   expect marked(each(".O~", ".O?"), ["COG"], outlook: :floor) == (5, 2, 125)
-  expect marked(each(".O~", ".O?"), ["COG"], outlook: :ceiling) == (8, 0, 355)
+  expect marked(each(".O~", ".O?"), ["COG"], outlook: :best) == (8, 0, 355)
 }
 
 test "a doubt that could complete an alternative carries all of it" {

@@ -119,19 +119,12 @@ fn alternative_lines(key: AnswerKey, paper: Paper) -> List<Text> {
     accepted = "The editor accepted {wording.alternative_name(key, alternative)}"
     if key.has_whole(paper, alternative, :floor) {
       section.push("{accepted}, which you have.")
-    } else if key.has_whole(paper, alternative, :worst) {
+    } else if key.credits(paper, alternative, :worst) {
       section.push("{accepted}. It counts for you, with the benefit of the doubt.")
-    } else if key.has_whole(paper, alternative, :best) {
+    } else if key.credits(paper, alternative, :best) {
       section.push("{accepted}. Whether you have all of it depends on a ruling.")
     } else if explains_an_error(key, paper, alternative) {
-      // A passed doubt may hide the rest of it.
-      lead = if key.has_whole(paper, alternative, :ceiling) {
-        "With the solution's letter where it's hard to read, you"
-      } else {
-        "You"
-      }
-
-      section.push("{accepted}, but only as a whole. {lead} have just part of it.")
+      section.push("{accepted}, but only as a whole. You have just part of it.")
     }
   }
 

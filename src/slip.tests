@@ -179,9 +179,9 @@ test "a slip doesn't say that a solver has, or lacks, a letter that nobody has r
 
   hidden = slip_for("CO~", ["COG"])
   expect hidden.contains(
-    "but only as a whole. With the solution's letter where it's hard to read, you have just part of it."
+    "The editor accepted COG at 1-Across. It counts for you, with the benefit of the doubt."
   )
-  expect hidden.contains("Total 285")
+  expect hidden.contains("Total 480")
 
-  expect not slip_for("..~", ["CAB"]).contains("editor")
+  expect not slip_for(each("..~", "?.~", "~~~"), ["CAB"]).contains("editor")
 }

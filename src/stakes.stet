@@ -11,9 +11,9 @@ import ./scoring { Alternative, AnswerKey, points_for, worth }
 pub fn stake(key: AnswerKey, paper: Paper, doubt: Square) -> Int {
   claim is_worth_at_most(key, paper, doubt, result)
 
-  var wrong = key.wrong_squares(paper, :ceiling)
+  var wrong = key.wrong_squares(paper, :best)
   at_best = scoring.tally(key.puzzle, wrong, paper.seconds).total()
-  prove at_best == worth(key, paper, :ceiling)
+  prove at_best == worth(key, paper, :best)
 
   wrong[doubt] = true
   for index, alternative in key.alternatives {
@@ -22,7 +22,7 @@ pub fn stake(key: AnswerKey, paper: Paper, doubt: Square) -> Int {
       wrong[square] == is_lost(key, key.alternatives[..index], paper, doubt, square)
     }
 
-    if not alternative.spans(doubt) or not key.has_whole(paper, alternative, :ceiling) { continue }
+    if not alternative.spans(doubt) or not key.has_whole(paper, alternative, :best) { continue }
     for at, entry in alternative.entries {
       invariant wrong.size == key.puzzle.grid.letters.size
       invariant every square in 0..wrong.size {
@@ -84,10 +84,10 @@ spec fn is_lost(
   doubt: Square,
   square: Square,
 ) -> Bool {
-  key.is_wrong(paper, square, :ceiling)
+  key.is_wrong(paper, square, :best)
     or square == doubt
     or (not key.has_solution(paper, square, :floor) and any other in alternatives {
-      other.spans(doubt) and other.spans(square) and key.has_whole(paper, other, :ceiling)
+      other.spans(doubt) and other.spans(square) and key.has_whole(paper, other, :best)
     })
 }
 
@@ -112,13 +112,13 @@ proof fn stake_is_enough(key: AnswerKey, paper: Paper, doubt: Square) {
     key,
     paper,
     doubt,
-    worth(key, paper, :ceiling) - worth_if_lost(key, paper, doubt),
+    worth(key, paper, :best) - worth_if_lost(key, paper, doubt),
   )
 
   prove every a: Paper, b: Paper {
     if paper.may_become(a) and paper.may_become(b) and a.agrees_except(b, doubt) {
       worth(key, a, :worst) - worth(key, b, :worst)
-        <= worth(key, paper, :ceiling) - worth_if_lost(key, paper, doubt)
+        <= worth(key, paper, :best) - worth_if_lost(key, paper, doubt)
     }
   } by {
     ruling_costs_no_more(key, paper, doubt, a, b)
@@ -129,10 +129,10 @@ proof fn ruling_costs_no_more(key: AnswerKey, paper: Paper, doubt: Square, a: Pa
   require paper.may_become(a), paper.may_become(b), a.agrees_except(b, doubt)
 
   claim worth(key, a, :worst) - worth(key, b, :worst)
-    <= worth(key, paper, :ceiling) - worth_if_lost(key, paper, doubt)
+    <= worth(key, paper, :best) - worth_if_lost(key, paper, doubt)
 
   prove every square: Square {
-    if key.is_wrong(paper, square, :ceiling) {
+    if key.is_wrong(paper, square, :best) {
       key.is_wrong(a, square, :worst) and key.is_wrong(b, square, :worst)
     }
   }
@@ -146,18 +146,16 @@ proof fn ruling_costs_no_more(key: AnswerKey, paper: Paper, doubt: Square, a: Pa
 
   prove scoring.unspoiled_word_count(key, a, :worst) + words_if_lost(key, paper, doubt)
     <= scoring.unspoiled_word_count(key, b, :worst)
-      + scoring.unspoiled_word_count(key, paper, :ceiling)
-  prove scoring.wrong_square_count(key, b, :worst)
-      + scoring.wrong_square_count(key, paper, :ceiling)
+      + scoring.unspoiled_word_count(key, paper, :best)
+  prove scoring.wrong_square_count(key, b, :worst) + scoring.wrong_square_count(key, paper, :best)
     <= scoring.wrong_square_count(key, a, :worst) + errors_if_lost(key, paper, doubt)
-  prove scoring.wrong_square_count(key, paper, :ceiling)
-    <= scoring.wrong_square_count(key, a, :worst)
-  prove scoring.wrong_square_count(key, paper, :ceiling) <= errors_if_lost(key, paper, doubt)
+  prove scoring.wrong_square_count(key, paper, :best) <= scoring.wrong_square_count(key, a, :worst)
+  prove scoring.wrong_square_count(key, paper, :best) <= errors_if_lost(key, paper, doubt)
 
   later_errors_cost_no_more(
     key.puzzle,
     paper.seconds,
-    scoring.wrong_square_count(key, paper, :ceiling),
+    scoring.wrong_square_count(key, paper, :best),
     errors_if_lost(key, paper, doubt),
     scoring.wrong_square_count(key, a, :worst),
     scoring.wrong_square_count(key, b, :worst),

@@ -116,14 +116,20 @@ fn has_all(written: [u8], needed: [u8]) -> Bool {
   List.filled_by(needed.size, at => needed[at] == '.' or needed[at] == written[at]).all(has => has)
 }
 
-// A paper and the accepted alternatives, as pictures, with the paper's slip. `credited` is the
-// paper with the solution's letter for each passed doubt.
+// A paper and the accepted alternatives, as pictures, with the paper's slip.
 data Drawn {
   grid: Grid,
+  solution: Text,
   written: List<u8>,
-  credited: List<u8>,
   alternatives: List<List<u8>>,
   slip: List<Text>,
+}
+
+// A passed doubt counts as any letter, so long as the paper has one that the alternative changes.
+fn Drawn.is_credited(self, written: [u8], needed: [u8]) -> Bool {
+  span = List.filled_by(needed.size, at => at).filter(at => needed[at] != '.')
+  span.all(at => [needed[at], '~'].has(written[at]))
+    and span.any(at => written[at] == needed[at] and needed[at] != @solution[at])
 }
 
 fn draw_slip(seed: u64) -> Drawn {
@@ -138,9 +144,7 @@ fn draw_slip(seed: u64) -> Drawn {
 
   written = draw_paper(edit rng, solution, alternatives)
   printed = slip_of(puzzle, solution, written, alternatives, rng.below(solution.size))
-  credited =
-    List.filled_by(written.size, at => if written[at] == '~' { solution[at] } else { written[at] })
-  Drawn { grid: puzzle.grid, written, credited, alternatives, slip: printed }
+  Drawn { grid: puzzle.grid, solution, written, alternatives, slip: printed }
 }
 
 // Returns the alternatives that the slip names in a line with this phrase.
@@ -161,7 +165,7 @@ test "a slip says \"which you have\" of exactly the alternatives that the paper 
     == drawn.alternatives.filter(other => has_all(drawn.written, other))
 
   expect drawn.named_with("It counts for you") == drawn.alternatives.filter(
-    other => has_all(drawn.credited, other) and not has_all(drawn.written, other)
+    other => drawn.is_credited(drawn.written, other) and not has_all(drawn.written, other)
   )
 
   // Whatever the slip says of it, a name asks for no more and no less than the editor typed.
@@ -178,8 +182,8 @@ test "a slip says \"just part of it\" exactly where it lists a letter of that pa
   }))
 
   undecided = drawn.alternatives.filter(other => {
-    not has_all(drawn.credited, other)
-      and squares.all(at => other[at] == '.' or [other[at], '?'].has(drawn.credited[at]))
+    ruled = squares.map(at => if drawn.written[at] == '?' { other[at] } else { drawn.written[at] })
+    drawn.is_credited(ruled, other) and not drawn.is_credited(drawn.written, other)
   })
 
   expect drawn.named_with("depends on a ruling") == undecided

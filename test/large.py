@@ -34,7 +34,8 @@ for line in range(SIZE):
         for run in re.finditer("[A-Z]{2,}", "".join(solution[square] for square in squares)):
             words.append(set(squares[run.start() : run.end()]))
 
-# The editor will accept XY in the first two squares. Some papers have it, and some have half.
+# The editor will accept XY in the first two squares. Some papers have it, some have half, and
+# some have a doubt for the other half.
 ALTERNATIVE = {0: {"written": "X"}, 1: {"written": "Y"}}
 papers = []
 for number in range(PAPERS):
@@ -44,6 +45,8 @@ for number in range(PAPERS):
         for square in rng.sample(open_squares, mark_count)
     }
     marks.update(list(ALTERNATIVE.items())[: rng.randrange(3)])
+    if number % 100 == 1:
+        marks.update({0: ALTERNATIVE[0], 1: "doubtful"})
     seconds = rng.randrange(600, MINUTES * 60)
     # Every paper is in the last division, and few are in the first.
     divisions = [name for at, name in enumerate(DIVISIONS) if rng.randrange(len(DIVISIONS)) <= at]
@@ -54,8 +57,8 @@ for number in range(PAPERS):
 
 def expected_score(paper, forgiven=None):
     marks = dict(paper["marks"])
-    wrong = {square for square, mark in marks.items() if mark != forgiven}
-    if all(square in marks and marks[square] in (mark, forgiven) for square, mark in ALTERNATIVE.items()):
+    wrong = {square for square, mark in marks.items() if mark not in (forgiven, "passed")}
+    if all(square in marks and marks[square] in (mark, forgiven, "passed") for square, mark in ALTERNATIVE.items()):
         wrong -= set(ALTERNATIVE)
     minutes_left = (MINUTES * 60 - paper["seconds"]) // 60
     complete = sum(not word & wrong for word in words)
@@ -84,11 +87,6 @@ def press(keys, expected):
         assert select.select([keyboard], [], [], 20)[0], f"no {expected} after {keys!r}: {output}"
         output += os.read(keyboard, 65536)
     print(f"{keys!r} took {time.monotonic() - start:.3f} s")
-
-
-def as_credited(paper):
-    """A passed doubt counts as the solution's letter, and so as no mark."""
-    return {**paper, "marks": [(square, mark) for square, mark in paper["marks"] if mark != "passed"]}
 
 
 def check_slips(papers):
@@ -135,7 +133,7 @@ try:
     assert "passed" in marks and "doubtful" in marks
     press("1", "Slip")
     press("w", "slips.txt")
-    check_slips([as_credited(paper) for paper in saved])
+    check_slips(saved)
     os.write(keyboard, b"q")
     assert program.wait(20) == 0
 finally:

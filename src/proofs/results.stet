@@ -5,12 +5,13 @@ part of results
 type Passes = kept | reopened
 
 spec fn is_prospect_of(key: AnswerKey, paper: Paper, passes: Passes, own: Prospect) -> Bool {
-  own.worst.seconds == paper.seconds and own.best.seconds == paper.seconds and match passes {
-    :kept => own.worst.points == scoring.worth(key, paper, :worst)
-      and own.best.points == scoring.worth(key, paper, :best)
-    :reopened => own.worst.points == scoring.worth(key, paper, :floor)
-      and own.best.points == scoring.worth(key, paper, :ceiling)
-  }
+  own.worst.seconds == paper.seconds
+    and own.best.seconds == paper.seconds
+    and own.best.points == scoring.worth(key, paper, :best)
+    and match passes {
+      :kept => own.worst.points == scoring.worth(key, paper, :worst)
+      :reopened => own.worst.points == scoring.worth(key, paper, :floor)
+    }
 }
 
 spec fn is_field_of(desk: Desk, passes: Passes, field: [Prospect]) -> Bool {
@@ -299,8 +300,8 @@ spec fn have_same_field(a: Desk, b: Desk) -> Bool {
       and a.papers[i].divisions == b.papers[i].divisions
       and scoring.worth(a.key, a.papers[i].value, :floor)
         == scoring.worth(b.key, b.papers[i].value, :floor)
-      and scoring.worth(a.key, a.papers[i].value, :ceiling)
-        == scoring.worth(b.key, b.papers[i].value, :ceiling)
+      and scoring.worth(a.key, a.papers[i].value, :best)
+        == scoring.worth(b.key, b.papers[i].value, :best)
   }
 }
 
@@ -318,8 +319,8 @@ proof fn passing_keeps_field(before: Desk, doubts: [(Size, Square)], after: Desk
         <= scoring.worth(after.key, after.papers[i].value, :worst)
       and scoring.worth(before.key, before.papers[i].value, :floor)
         == scoring.worth(after.key, after.papers[i].value, :floor)
-      and scoring.worth(before.key, before.papers[i].value, :ceiling)
-        == scoring.worth(after.key, after.papers[i].value, :ceiling)
+      and scoring.worth(before.key, before.papers[i].value, :best)
+        == scoring.worth(after.key, after.papers[i].value, :best)
   } by {
     scoring.passing_never_costs(before.key, before.papers[i].value, after.papers[i].value)
   }
