@@ -1149,3 +1149,31 @@ test "two alternatives that need different letters from a passed doubt count unt
   _ = judge.press("a\rd")
   expect judge.points()[1] == "160"
 }
+
+// The lines of the prize list, without its borders.
+fn prize_lines(screen: Str) -> List<Text> {
+  screen.lines()[2..1 + prizes_on(screen).size].map(line => copy line.replace("│", "").trim_end())
+}
+
+test "a long prize name doesn't hide the winners" {
+  long = "The Chambers Dictionary and a year's subscription to The Listener"
+  io.save("cup/puzzle.txt", examples.puzzle_text + "prizes: {long}, A pen")
+  var judge = judge_at([add("Ann Lee", "", 300), add("Bo", "", 360)])
+  expect prize_lines(judge.press("4c")).join("\n") == """
+    {long}
+           settled      Ann Lee
+    A pen  settled      Bo
+    """
+}
+
+test "a long prize name doesn't hide those who share it" {
+  long = "The Margaret Farrar Memorial Trophy and a $100 book token"
+  io.save("cup/puzzle.txt", examples.puzzle_text + "prizes: {long}, Second, Third")
+  var judge = judge_at([add("Ann Lee", "", 300), add("Bo", "", 300), add("Cy", "", 360)])
+  expect prize_lines(judge.press("4c")).join("\n") == """
+    {long}
+            settled      shared by Ann Lee and Bo
+    Second  settled      shared by Ann Lee and Bo
+    Third   settled      Cy
+    """
+}
