@@ -1177,3 +1177,74 @@ test "a long prize name doesn't hide those who share it" {
     Third   settled      Cy
     """
 }
+
+// Scrolls through the prize list, and returns all of its lines.
+fn Judge.whole_prize_list(edit self) -> List<Text> {
+  var lines = List<Text>(), shown = List<Text>()
+  var screen = @press("\t")
+  loop {
+    next = prize_lines(screen.replace("┃", "│"))
+    if next == shown { return lines }
+
+    lines.extend(if shown.is_empty() { next[..] } else { next.last_items(1) })
+    (shown, screen) = (next, @press(down))
+  }
+}
+
+test "from 80 columns up, any prizes show their names, states and winners, with no gaps" (
+  seed: u64,
+) {
+  var rng = random.new(seed)
+  words = [
+    "A",
+    "Trophy",
+    "$100",
+    "year's",
+    "subscription",
+    "ねこ",
+    "book\ttoken",
+    "Pokal".repeat(9),
+  ]
+  prizes = List.filled_by(1 + rng.below(3), index => {
+    List.filled_by(1 + rng.below(12), _ => words[rng.below(words.size)]).join(" ") + "{index}"
+  })
+
+  io.save("cup/puzzle.txt", "minutes: 15\nprizes: {prizes.join(", ")}\nCAT")
+  solvers = List.filled_by(1 + rng.below(5), index => {
+    (if rng.chance(0.5) { "Bo" } else { long_names[rng.below(3)] }) + "{index}"
+  })
+
+  is_in_doubt = solvers.size > 1 and rng.chance(0.3)
+  var judge = judge_at(
+    solvers.map(solver => add(solver, if is_in_doubt { "?" } else { "" })),
+    size: (80 + rng.below(2) * rng.below(60), 24),
+  )
+  _ = judge.press("4c")
+
+  winners = match solvers.size {
+    1 => solvers[0]
+    2 => "{solvers[0]} and {solvers[1]}"
+    3 => "{solvers[0]}, {solvers[1]} and {solvers[2]}"
+    else => "{solvers[..3].join(", ")} and {(solvers.size - 3).with_noun("other")}"
+  }
+
+  var expected = ""
+  for place, prize in prizes {
+    expected.add(
+      prize
+        + if place >= solvers.size {
+          "settled nobody"
+        } else if is_in_doubt {
+          "in doubt between {winners}"
+        } else if solvers.size > 1 {
+          "settled shared by {winners}"
+        } else {
+          "settled {winners}"
+        }
+    )
+  }
+
+  lines = judge.whole_prize_list()
+  expect lines.join("").replace(" ", "") == expected.words().list().join("")
+  expect not lines.has("")
+}
