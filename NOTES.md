@@ -35,6 +35,8 @@
 - The prize list gives up to three names for a prize, and then a count of the others. Names that don't
   fit go on to further lines, which start under the first name. A name is split only if it's too long
   for a line of its own, with its comma or "and". A list that's too tall scrolls, after Tab.
+- At 80 columns or more, each prize shows its whole name, its state and its winners. A name that's over
+  30 columns wide goes above its state and winners, if beside them it would split a winner's name.
 - A desk has one puzzle, and doesn't add up several rounds. Its lists of prizes are Overall and then
   each division, in the puzzle's order. A paper can win in every list that it's in. Each prize is
   settled, provisional or in doubt by itself, and the heading counts those of all the lists.

@@ -8,6 +8,11 @@ pub fn show(names: [Text], style: Style = Style {}) {
   })
 }
 
+// Returns the least room in which no name is split.
+pub fn min_width(names: [Text]) -> Size {
+  listed_in_lines(names, 0).map(line => tui.display_width(line)).max() else 0
+}
+
 // As in "a, b and c", with lines that break only between names. A name that's wider than `room` has
 // a line of its own, which still has to be wrapped.
 fn listed_in_lines(names: [Text], room: Size) -> List<Text> {

@@ -18,6 +18,14 @@ const columns = [
 // A longer list of names ends with a count.
 const max_names = 3
 
+// A prize's name that's no wider than this always has its winners beside it.
+const short_prize_width = 30
+const certainty_width = 11
+const gap = 2
+
+// As in "shared by " and two names.
+data Winners { lead: Text, names: List<Text> }
+
 table color_of(certainty: Certainty) -> Color {
   :settled     => :green
   :provisional => :cyan
@@ -54,20 +62,32 @@ pub fn show(edit app: App) {
 }
 
 fn prize_list(app: App, list: PrizeList) {
-  names = list.prizes
-  width = names.map(name => tui.display_width(name)).max() else 0
+  winners = list.awards.map(award => winners_of(app, list, award))
+  winners_width =
+    winners.map(each => each.lead.size + names_view.min_width(each.names)).max() else 0
 
-  for index, award in list.awards {
-    ui.row(gap: 2, () => {
-      ui.label(names[index], style: Style { bold: true }, width: :fixed(width))
-      ui.label(
-        award.certainty.title,
-        style: Style { color: color_of(award.certainty) },
-        width: :fixed(11),
-      )
-      winners(app, list, award)
-    })
-  }
+  ui.with_size(height: :fit, (room, _) => {
+    // A name that would crowd out the winners goes above its row.
+    limit = max(room - certainty_width - winners_width - 2 * gap, short_prize_width)
+    beside = list.prizes.map(name => if tui.display_width(name) <= limit { name[..] } else { "" })
+    width = beside.map(name => tui.display_width(name)).max() else 0
+
+    for index, award in list.awards {
+      if beside[index].is_empty() { ui.text(list.prizes[index], style: Style { bold: true }) }
+      ui.row(gap: gap, () => {
+        ui.label(beside[index], style: Style { bold: true }, width: :fixed(width))
+        ui.label(
+          award.certainty.title,
+          style: Style { color: color_of(award.certainty) },
+          width: :fixed(certainty_width),
+        )
+        ui.row(width: :fill, () => {
+          ui.label(winners[index].lead, width: :fixed(winners[index].lead.size))
+          names_view.show(winners[index].names)
+        })
+      })
+    }
+  })
 
   if not app.store.desk.has_every_paper {
     ui.text("No prize is settled until you press c to say that every paper is in.", style: Style {
@@ -76,7 +96,7 @@ fn prize_list(app: App, list: PrizeList) {
   }
 }
 
-fn winners(app: App, list: PrizeList, award: Award) {
+fn winners_of(app: App, list: PrizeList, award: Award) -> Winners {
   ranked = list.ranking.filter(paper => award.papers.has(paper))
   var names: List<Text> =
     ranked.first_items(max_names).map(paper => app.store.desk.papers[paper].solver)
@@ -91,10 +111,7 @@ fn winners(app: App, list: PrizeList, award: Award) {
     ""
   }
 
-  ui.row(width: :fill, () => {
-    ui.label(lead, width: :fixed(lead.size))
-    names_view.show(names)
-  })
+  Winners { lead, names }
 }
 
 fn standings(edit app: App, list: PrizeList) {

@@ -1248,3 +1248,11 @@ test "from 80 columns up, any prizes show their names, states and winners, with 
   expect lines.join("").replace(" ", "") == expected.words().list().join("")
   expect not lines.has("")
 }
+
+test "a prize's name stays beside its winners wherever there's room for both" {
+  long = "The Margaret Farrar Memorial Trophy and a $100 book token"
+  io.save("cup/puzzle.txt", examples.puzzle_text + "prizes: {long}")
+  (solver, columns) = each(("Bo", 80), ("Christopher Vanderbilt", 120))
+  var judge = judge_at([add(solver, "")], size: (columns, 24))
+  expect prize_lines(judge.press("4c")) == ["{long}  settled      {solver}"]
+}
