@@ -14,14 +14,30 @@ pub type Folder {
 pub data ChangedOutside {}
 
 // As for any other file, the umask decides who may read a new desk.json.
-const new_file_mode = 0x1b6
+const new_file_mode = 0o666
 
 pub fn Folder.open(path: Path) -> Folder {
+  claim if succeeds {
+    result.path == path
+      and result.known.is_empty()
+      and last io.stat(asked) returned some(found)
+      and asked == path
+      and found == result.opened
+  }
+
   Folder { path, opened: io.stat(path) else fail io.error(path, :missing) }
 }
 
 // Returns none if nothing has been saved.
 pub fn Folder.read_desk(edit self) -> List<u8>? {
+  // It knows only what it has read, and handed on.
+  claim if succeeds {
+    every each in @known {
+      (old @known).has(each)
+        or (last io.read returned found and found == each.value and result == some(found))
+    }
+  }
+
   contents = io.read("{@path}/desk.json") catch io.Error { reason: :missing, .. } { return none }
 
   // A run that crashed as it saved may have left a file that a power cut would still undo.
@@ -32,7 +48,10 @@ pub fn Folder.read_desk(edit self) -> List<u8>? {
 
 pub fn Folder.save_desk(edit self, contents: [u8]) {
   // It never writes over papers that it hasn't read.
-  claim before Snapshot.replace_if_unchanged(seen, _, _, _) { (old self).knows(seen) }
+  claim before Snapshot.replace_if_unchanged(seen, _, _, _) {
+    Folder.check returned _ and (old self).knows(seen)
+  }
+
   claim if succeeds {
     last Snapshot.replace_if_unchanged(_, _, saved, _) returned _ and saved == contents
   }
@@ -75,7 +94,10 @@ pub fn Folder.remove_slips(self) {
 fn Folder.check(self) -> Snapshot {
   claim if succeeds { @knows(result) }
   claim if succeeds {
-    last io.stat returned some(now) and now.device == @opened.device and now.inode == @opened.inode
+    last io.stat(asked) returned some(now)
+      and asked == @path
+      and now.device == @opened.device
+      and now.inode == @opened.inode
   }
 
   now = io.stat(@path) else fail ChangedOutside {}
