@@ -1,9 +1,7 @@
 # Notes
 
 ## Open questions
-- Which rule wins at the question about removing a paper? Ctrl-Z is to do nothing in a dialog, but any
-  key except `y` is to close this one. I have it close the question, and undo nothing. Ctrl-C still quits
-  there, as it does everywhere.
+There are none.
 
 ## Rules that must always hold
 1. A wrong square counts once as a letter error, and spoils each word that passes through it.
@@ -118,7 +116,8 @@
 - Only one copy of the program can have a desk open.
 - Undo reaches back to when the desk was opened, and there's no redo. On a grid or in a dialog, Ctrl-Z
   does nothing, and it never suspends the program. `u` only says "To undo, press Ctrl-Z."
-- When `x` asks about removing a paper, any key but `y` keeps it and only closes the question.
+- When `x` asks about removing a paper, any key but `y` keeps it and only closes the question. That
+  includes Ctrl-Z, which undoes nothing there. Ctrl-C quits, as it does everywhere.
 - `slips.txt` is removed at the next change on the desk, so that old slips aren't printed. Opening a
   desk removes it too, and says so, unless it's exactly what `w` would write. If it can't be read or
   removed then, the desk opens with a warning.
