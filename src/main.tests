@@ -7,6 +7,7 @@ import server/scenarios {
   start_command, write_file,
 }
 import ./examples { puzzle_text, with_divisions }
+import ./keys { clear_field, ctrl_c, ctrl_z, escape }
 
 const leave_full_screen = "\x1b[?1049l"
 
@@ -32,7 +33,7 @@ fn open_desk() -> HostProcess {
 
 test "q quits, and Ctrl-C isn't a success" with scenarios {
   with_puzzle(() => {
-    (key, code) = each(("q", 0), ("\x03", 130))
+    (key, code) = each(("q", 0), (ctrl_c, 130))
     desk = open_desk()
     desk.type_text(key)
     expect desk.wait_for_exit(1s) == code
@@ -47,7 +48,7 @@ test "on a grid or in a dialog, Ctrl-Z neither undoes nor suspends" with scenari
 
     (keys, title) = each(
       ("\rx", "Marking"),
-      ("\rx\x1b", "Discard what"),
+      ("\rx{escape}", "Discard what"),
       ("nBo", "New paper"),
       ("e", "Name and time"),
       ("/A", "Find a solver"),
@@ -59,7 +60,7 @@ test "on a grid or in a dialog, Ctrl-Z neither undoes nor suspends" with scenari
     expect shows(desk, title)
 
     (before, saved) = (screen(desk), read_file("cup/desk.json"))
-    desk.type_text("\x1a")
+    desk.type_text(ctrl_z)
     scenarios.wait(1s)
     expect not desk.terminal_output().contains(leave_full_screen)
     expect screen(desk).lines()[..22] == before.lines()[..22]
@@ -263,7 +264,7 @@ test "whatever fails, a paper is filed or corrected as the desk says" with scena
   steps = [
     filing,
     // The new name tells the second filing's notice from the first's.
-    Step { keys: "e\x15Bo\r\r", notice: "Set Bo", leaves: filing.leaves },
+    Step { keys: "e{clear_field}Bo\r\r", notice: "Set Bo", leaves: filing.leaves },
     Step { keys: "\rc\r", notice: "Filed the paper of Bo", leaves: "160; 0; 0/3" },
   ]
   check_faults_in_last(steps[..each(1, 3)])
@@ -273,7 +274,7 @@ test "whatever fails, a paper is removed or brought back as the desk says" with 
   steps = [
     filing,
     Step { keys: "xy", notice: "Removed the", leaves: "no paper; 0; 0/3" },
-    Step { keys: "\x1a", notice: "Undone: Removed", leaves: filing.leaves },
+    Step { keys: ctrl_z, notice: "Undone: Removed", leaves: filing.leaves },
   ]
   check_faults_in_last(steps[..each(2, 3)])
 }
@@ -282,7 +283,7 @@ test "whatever fails, a ruling is made or undone as the desk says" with scenario
   steps = [
     filing,
     Step { keys: "2a\rc", notice: "Ruled C", leaves: "160; 0; 0/3" },
-    Step { keys: "\x1a", notice: "Undone: Ruled C", leaves: filing.leaves },
+    Step { keys: ctrl_z, notice: "Undone: Ruled C", leaves: filing.leaves },
   ]
   check_faults_in_last(steps[..each(2, 3)])
 }
@@ -291,7 +292,7 @@ test "whatever fails, doubts are passed or reopened as the desk says" with scena
   steps = [
     filing,
     Step { keys: "2b", notice: "Passed 1 doubt", leaves: "160; 0; 0/3" },
-    Step { keys: "\x1a", notice: "Undone: Passed", leaves: filing.leaves },
+    Step { keys: ctrl_z, notice: "Undone: Passed", leaves: filing.leaves },
   ]
   check_faults_in_last(steps[..each(2, 3)])
 }
@@ -302,7 +303,7 @@ test "whatever fails, an alternative is accepted, withdrawn or undone as the des
     filing,
     Step { keys: "3ncot\r", notice: "Accepted COT", leaves: "125–355; 1; 0/3" },
     Step { keys: "\rx", notice: "Withdrew COT", leaves: filing.leaves },
-    Step { keys: "\r\x1a", notice: "Undone: Withdrew", leaves: "125–355; 1; 0/3" },
+    Step { keys: "\r{ctrl_z}", notice: "Undone: Withdrew", leaves: "125–355; 1; 0/3" },
   ]
   check_faults_in_last(steps[..each(2, 3, 4)])
 }
@@ -368,7 +369,7 @@ test "a desk whose folder is replaced leaves both folders alone" with scenarios 
     expect second.wait_for_exit(1s) == 0 and read_file("cup/slips.txt") is not none
 
     files = every_file()
-    for key in ["c", "\x1a", "w"] { expect is_refused(first, key) and every_file() == files }
+    for key in ["c", ctrl_z, "w"] { expect is_refused(first, key) and every_file() == files }
 
     stop(first)
     expect solvers_on("cup") == ["Bo"] and solvers_on("old") == ["Ann"]

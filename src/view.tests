@@ -4,20 +4,16 @@ import random
 import unicode
 import ./desk { Change }
 import ./examples { accept, add, add_to, paper_of, with_divisions }
+import ./keys {
+  backspace, clear_field, ctrl_c, ctrl_z, delete, down, end_key, escape, page_down, page_up, right,
+  shift_tab, up,
+}
 import ./paper { Paper, time_text }
 import ./store { Store }
 import ./slip
 import ./wording
 
 with Fs, Disk, FileInfo, FileControl = examples.disk_with_puzzle()
-
-const up = "\x1b[A"
-const down = "\x1b[B"
-const right = "\x1b[C"
-const escape = "\x1b"
-const ctrl_z = "\x1a"
-const backspace = "\x7f"
-const delete = "\x1b[3~"
 
 type Judge { app: App, session: ui.Session }
 
@@ -67,21 +63,21 @@ test "a judge types only the squares that differ" {
 test "a bad time or a second paper is refused before any marking" {
   var judge = judge_at([add("Ann", "")])
   expect judge.press("nann\r9:6\r").contains("Give the time taken")
-  expect judge.press("\x7f06\r").contains("already has a paper")
+  expect judge.press("{backspace}06\r").contains("already has a paper")
   expect judge.app.mode is :naming(_)
 }
 
 test "a time over the limit is pointed out" {
   var judge = judge_at([])
   expect judge.press("nAnn\r410\r").contains("Ann, 410:00 (over the limit)")
-  expect judge.press("\re\r\x1515\r").contains("Set Ann at 15:00.")
+  expect judge.press("\re\r{clear_field}15\r").contains("Set Ann at 15:00.")
 }
 
 test "a filed paper can be corrected, renamed or removed, and each can be undone" {
   var judge = judge_at([add("Ann", "XY")])
   _ = judge.press("\rc\r")
   expect judge.papers() == [paper_of(".Y")]
-  _ = judge.press("ee\r\x159:30\r")
+  _ = judge.press("ee\r{clear_field}9:30\r")
   expect judge.papers() == [paper_of(".Y", 570, "Anne")]
   _ = judge.press("x{escape}")
   expect judge.papers().size == 1
@@ -94,13 +90,13 @@ test "a filed paper can be corrected, renamed or removed, and each can be undone
 
 test "Backspace takes back a mistyped letter, and not the doubt after it" {
   var judge = judge_at([add("Ann", ".?")])
-  _ = judge.press("\rq\x7f\r")
+  _ = judge.press("\rq{backspace}\r")
   expect judge.papers() == [paper_of(".?")]
 }
 
 test "Backspace after a word's last letter keeps the error before it" {
   var judge = judge_at([])
-  _ = judge.press("nAnn\r10\rcot\x7f\r")
+  _ = judge.press("nAnn\r10\rcot{backspace}\r")
   expect judge.papers() == [paper_of(".O.")]
 }
 
@@ -321,11 +317,11 @@ test "no keys or screen size make the view panic" (choices: List<u8>, columns: u
     "\r",
     escape,
     down,
-    "\x1b[A",
+    up,
     right,
-    "\x1b[F",
+    end_key,
     "\t",
-    "\x7f",
+    backspace,
     "1",
     "2",
     "3",
@@ -348,7 +344,7 @@ test "no keys or screen size make the view panic" (choices: List<u8>, columns: u
     "b",
     "2b",
     "e\r\r, r, seas\r",
-    "e\r\r\x15\r",
+    "e\r\r{clear_field}\r",
   ]
 
   if each(false, true) { io.save("cup/puzzle.txt", with_divisions) }
@@ -383,8 +379,9 @@ fn Judge.scores(self) -> List<Int> { @app.store.results.standings.map(each => ea
 test "spacing or an invisible character doesn't get a solver a second prize" {
   var judge = judge_with_ann_lee()
   for name in ann_lee_again {
-    for start in ["n", "{down}e\x15"] {
-      expect judge.press("{start}{name}\r\x155\r").contains("That solver already has a paper.")
+    for start in ["n", "{down}e{clear_field}"] {
+      expect judge.press("{start}{name}\r{clear_field}5\r")
+        .contains("That solver already has a paper.")
       _ = judge.press("{escape}{up}")
     }
   }
@@ -409,7 +406,7 @@ test "a search for a whole name finds that solver first, however it's padded" {
 
 test "a solver's own name can be respaced, and a name with no space is another solver's" {
   var judge = judge_with_ann_lee()
-  _ = judge.press("e\x15Ann  Lee\r\rnAnnLee\r5\r\r")
+  _ = judge.press("e{clear_field}Ann  Lee\r\rnAnnLee\r5\r\r")
   expect judge.papers().map(paper => paper.solver) == ["Ann  Lee", "Bo", "Cy", "AnnLee"]
 }
 
@@ -430,15 +427,16 @@ test "a desk that was saved with a solver twice, or with an invisible name, stil
   expect judge.scores() == [480, 480, 455]
   expect judge.press("nCy\r7\r\r").contains("Filed the paper of Cy.")
 
-  _ = judge.press("{up}{up}e\r\x158\r")
+  _ = judge.press("{up}{up}e\r{clear_field}8\r")
   expect judge.scores() == [480, 405, 455, 430]
   expect judge.press("nAnn   Lee\r5\r").contains("That solver already has a paper.")
-  expect judge.press("{escape}e\x15Ann   Lee\r\r").contains("That solver already has a paper.")
+  expect judge.press("{escape}e{clear_field}Ann   Lee\r\r")
+    .contains("That solver already has a paper.")
 
   _ = judge.press("{escape}\rx\r")
   expect judge.scores() == [480, 210, 455, 430]
   papers = judge.papers()
-  expect judge.press("e\x15Di\r\r").contains("Set Di at 8:00.")
+  expect judge.press("e{clear_field}Di\r\r").contains("Set Di at 8:00.")
   expect judge.press("{ctrl_z}xy").contains("Removed the paper of")
     and judge.scores() == [480, 455, 430]
   _ = judge.press(ctrl_z)
@@ -568,7 +566,7 @@ test "an unknown or unclear division is refused before any marking" {
     ("Rookie, Junior", `No division's name starts with "Junior".`),
   )
   papers = judge.papers()
-  expect judge.press("{each("nFlo\r10\r", "e\r\r\x15")}{typed}\r").contains(reason)
+  expect judge.press("{each("nFlo\r10\r", "e\r\r{clear_field}")}{typed}\r").contains(reason)
   expect judge.app.mode is :naming(_) and judge.papers() == papers
 }
 
@@ -586,14 +584,14 @@ test "changing a paper's divisions is a correction like any other" {
   expect not io.exists("cup/slips.txt") and judge.app.store.desk.has_every_paper
   expect judge_at([]).divisions()[0] == "Senior, Seaside"
 
-  expect judge.press("e\r\r\x15\r").contains("Set Ann at 5:00. Divisions: none.")
+  expect judge.press("e\r\r{clear_field}\r").contains("Set Ann at 5:00. Divisions: none.")
   _ = judge.press("{ctrl_z}{ctrl_z}")
   expect judge_at([]).divisions()[0] == "Senior"
 }
 
 test "other corrections leave a paper in its divisions" {
   var judge = judge_with_divisions()
-  expect not judge.press("\rx\ree\r\x154\r\r").contains("Divisions")
+  expect not judge.press("\rx\ree\r{clear_field}4\r\r").contains("Divisions")
   expect judge.papers()[0] == Paper { ..paper_of("X", 240, "Anne"), divisions: ["Senior"] }
 }
 
@@ -644,11 +642,11 @@ test "papers that tie in a division share its prizes, until one of them leaves i
     "Gold settled shared by Cy and Ed",
     "Silver settled shared by Cy and Ed",
   ]
-  expect prizes_on(judge.press("/Ed\re\r\x157:00\r\r4d")) == shared
+  expect prizes_on(judge.press("/Ed\re\r{clear_field}7:00\r\r4d")) == shared
 
   _ = judge.press("w")
   expect io.exists("cup/slips.txt")
-  expect prizes_on(judge.press("1/Cy\re\r\r\x15\r4"))
+  expect prizes_on(judge.press("1/Cy\re\r\r{clear_field}\r4"))
     == ["Rookie", "Gold settled Ed", "Silver settled Di"]
   expect not io.exists("cup/slips.txt")
 
@@ -682,7 +680,7 @@ test "a slip has each of the paper's divisions, after its overall place and priz
     """
   expect judge.placings("Bo") == "Place 2 of 5.\nSecond: won, and settled."
 
-  _ = judge.press("/Ed\re\r\x157:00\r\r")
+  _ = judge.press("/Ed\re\r{clear_field}7:00\r\r")
   expect judge.placings("Di").contains("Rookie: place 3 of 3.")
   expect judge.placings("Cy")
     .contains("Rookie: place 1= of 3.\nGold (Rookie): shared, and settled.")
@@ -767,7 +765,7 @@ test "the lists that a doubt is queued for scroll if they don't fit" {
   names = twenty("Solvers from the coastal area")
   var judge = judge_in_twenty(names)
   first = judge.press("2")
-  last = judge.press("\t\x1b[F")
+  last = judge.press("\t{end_key}")
   expect names.all(name => first.contains("{name}: 1–2") or last.contains("{name}: 1–2"))
   expect judge.press("\rc").contains("Ruled C for Ann")
 }
@@ -794,7 +792,7 @@ test "a report with more prizes than fit on the screen scrolls to each of them" 
   var seen = judge.press("3ncot\r")
   expect seen.contains("It affects First, Second") and seen.contains("(Tab to scroll)")
   seen.add(judge.press("\t"))
-  for _ in 0..8 { seen.add(judge.press("\x1b[6~")) }
+  for _ in 0..8 { seen.add(judge.press(page_down)) }
   expect names.all(
     name => ["Gold", "Silver", "Bronze"].all(prize => seen.contains("{prize} ({name})"))
   )
@@ -1028,14 +1026,14 @@ test "stray typing on any screen costs no paper, unless it has x and then y" (ch
 
 test "Ctrl-C still quits at the question" {
   var judge = judge_with_ann_and_bo()
-  _ = judge.press("x\x03")
+  _ = judge.press("x{ctrl_c}")
   expect judge.session.has_quit() and judge.solvers() == ["Ann", "Bo"]
 }
 
 test "any key but y keeps the paper, and only closes the question" {
   var judge = judge_with_ann_and_bo()
   before = judge.press(".")
-  others = ["\r", "\t", "\x7f", "\x1b[3~", "\x1b[5~", "\x1b[Z", "é", escape, up, right, ctrl_z]
+  others = ["\r", "\t", backspace, delete, page_up, shift_tab, "é", escape, up, right, ctrl_z]
   for key in List.filled_by(95, code => "{Char(u8(32 + code))}") + others.map(each => copy each) {
     if key == "y" { continue }
     expect judge.press("x").contains("Remove the paper of Bo?")
