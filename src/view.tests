@@ -180,20 +180,21 @@ test "the standings show each paper's own place, time, errors and score, best fi
     add("Ed", "XXX"),
     :close_entries,
   ])
-  rows = rows_of(judge.press("4"))
-  expect rows[2..5] == [
-    "First settled shared by Cy and Di",
-    "Second settled shared by Cy and Di",
-    "Third in doubt between Ann and Bo",
+  screen = judge.press("4")
+  expect prizes_on(screen)[1..] == [
+    "First   settled      shared by Cy and Di",
+    "Second  settled      shared by Cy and Di",
+    "Third   in doubt     between Ann and Bo",
   ]
-  expect rows.filter(row => row.contains(":00")) == [
+  expect standings_on(screen) == [
     "1= Cy 10:00 0 355",
     "1= Di 10:00 0 355",
     "3–4 Ann 10:00 1 160",
     "3–4 Bo 9:00 1–2 150–185",
     "5 Ed 10:00 3 90",
   ]
-  expect rows[0].contains("Doubts (1)") and rows[0].contains("Prizes (2/3)")
+  heading_row = rows_of(screen)[0]
+  expect heading_row.contains("Doubts (1)") and heading_row.contains("Prizes (2/3)")
 }
 
 test "the list of papers shows all of a long time and a large score" {
@@ -252,7 +253,7 @@ test "the editor can type an alternative that spans several words" {
   expect judge.press("3n\r").contains("has to differ from the solution")
   expect judge.press("bat4ire\r").contains("1 score changed.")
   expect judge.press("\r1").contains("The editor accepted BAT at 1-Across")
-  expect judge.app.store.results.standings.map(each => each.worst.total()) == [355, 160]
+  expect judge.scores() == ["355", "160"]
 }
 
 test "an alternative is named by the squares that the editor typed" {
@@ -374,8 +375,6 @@ fn judge_with_ann_lee() -> Judge {
   judge_at([add("Ann Lee", "", 300), add("Bo", "", 360), add("Cy", "", 420)])
 }
 
-fn Judge.scores(self) -> List<Int> { @app.store.results.standings.map(each => each.worst.total()) }
-
 test "spacing or an invisible character doesn't get a solver a second prize" {
   var judge = judge_with_ann_lee()
   for name in ann_lee_again {
@@ -387,9 +386,9 @@ test "spacing or an invisible character doesn't get a solver a second prize" {
   }
 
   expect judge.press("n\u{200b}\r5\r").contains("A paper needs a solver's name or number.")
-  expect rows_of(judge.press("{escape}4c"))[2..5]
-    == ["First settled Ann Lee", "Second settled Bo", "Third settled Cy"]
-  expect judge.scores() == [480, 455, 430]
+  expect prizes_on(judge.press("{escape}4c"))[1..]
+    == ["First   settled      Ann Lee", "Second  settled      Bo", "Third   settled      Cy"]
+  expect judge.scores() == ["480", "455", "430"]
 }
 
 test "a search finds a solver however the name is spaced" {
@@ -407,7 +406,7 @@ test "a search for a whole name finds that solver first, however it's padded" {
 test "a solver's own name can be respaced, and a name with no space is another solver's" {
   var judge = judge_with_ann_lee()
   _ = judge.press("e{clear_field}Ann  Lee\r\rnAnnLee\r5\r\r")
-  expect judge.papers().map(paper => paper.solver) == ["Ann  Lee", "Bo", "Cy", "AnnLee"]
+  expect judge.solvers() == ["Ann  Lee", "Bo", "Cy", "AnnLee"]
 }
 
 // Opens a desk that was saved when spacing and invisible characters still told solvers apart.
@@ -424,21 +423,21 @@ fn judge_at_old_desk(second_name: Str) -> Judge {
 
 test "a desk that was saved with a solver twice, or with an invisible name, still works" {
   var judge = judge_at_old_desk(each("Ann  Lee", "Ann\u{200b} Lee", "\u{200b}", ` Ann\t Lee `))
-  expect judge.scores() == [480, 480, 455]
+  expect judge.scores() == ["480", "480", "455"]
   expect judge.press("nCy\r7\r\r").contains("Filed the paper of Cy.")
 
   _ = judge.press("{up}{up}e\r{clear_field}8\r")
-  expect judge.scores() == [480, 405, 455, 430]
+  expect judge.scores() == ["480", "405", "455", "430"]
   expect judge.press("nAnn   Lee\r5\r").contains("That solver already has a paper.")
   expect judge.press("{escape}e{clear_field}Ann   Lee\r\r")
     .contains("That solver already has a paper.")
 
   _ = judge.press("{escape}\rx\r")
-  expect judge.scores() == [480, 210, 455, 430]
+  expect judge.scores() == ["480", "210", "455", "430"]
   papers = judge.papers()
   expect judge.press("e{clear_field}Di\r\r").contains("Set Di at 8:00.")
   expect judge.press("{ctrl_z}xy").contains("Removed the paper of")
-    and judge.scores() == [480, 455, 430]
+    and judge.scores() == ["480", "455", "430"]
   _ = judge.press(ctrl_z)
   expect judge_at([]).papers() == papers
 }
@@ -452,14 +451,13 @@ const long_names: List<Text> = [
 test "a three-way tie shows every winner at 80 columns" {
   var judge = judge_at(long_names.map(name => add(name, "", 300)))
   screen = judge.press("4c")
-  expect screen.lines()[2..8].map(line => line.replace("│", "").trim_end() + "\n").join("") == """
+  expect prizes_on(screen)[1..].join("\n") == """
     First   settled      shared by Margaret Okonkwo-Bell, Christopher Vanderbilt
                                    and Alexandra Fitzgerald
     Second  settled      shared by Margaret Okonkwo-Bell, Christopher Vanderbilt
                                    and Alexandra Fitzgerald
     Third   settled      shared by Margaret Okonkwo-Bell, Christopher Vanderbilt
                                    and Alexandra Fitzgerald
-
     """
   expect not screen.contains("…")
 }
@@ -510,11 +508,11 @@ test "at any width, a prize's names are all there, each line starting under the 
 
 test "a lone winner's long name goes on to a second line, and an unclaimed prize is nobody's" {
   var judge = judge_at([add(long_names.join(" "), "")])
-  expect rows_of(judge.press("4c"))[2..6] == [
-    "First settled Margaret Okonkwo-Bell Christopher Vanderbilt Alexandra",
-    "Fitzgerald",
-    "Second settled nobody",
-    "Third settled nobody",
+  expect prizes_on(judge.press("4c"))[1..] == [
+    "First   settled      Margaret Okonkwo-Bell Christopher Vanderbilt Alexandra",
+    "                     Fitzgerald",
+    "Second  settled      nobody",
+    "Third   settled      nobody",
   ]
 }
 
@@ -529,10 +527,10 @@ test "a grid opens with its accent stored apart, and is the same grid with it jo
   var judge = judge_at([])
   expect judge.app.store.desk.key.puzzle.grid.letters.size == 4
   _ = judge.press("nAnn\r5\rcaf\u{e9}\rnBo\r5\rcafe\r")
-  expect judge.scores() == [160, 0]
+  expect judge.scores() == ["160", "0"]
 
   io.save("cup/puzzle.txt", "minutes: 5\nCAF\u{c9}")
-  expect judge_at([]).scores() == [160, 0]
+  expect judge_at([]).scores() == ["160", "0"]
 }
 
 // Ann, Bo, Cy, Di and Ed score 480, 455, 430, 405 and 380, and every paper is in. Ann is selected.
@@ -548,7 +546,7 @@ fn Judge.divisions(self) -> List<Text> { @papers().map(paper => paper.divisions.
 
 test "a paper's divisions are typed after its time, and e shows them" {
   var judge = judge_with_divisions()
-  expect judge.scores() == [480, 455, 430, 405, 380]
+  expect judge.scores() == ["480", "455", "430", "405", "380"]
   expect judge.divisions() == ["Senior", "", "Rookie", "Rookie, Senior", "Rookie"]
   expect judge.press("/Di\re").contains("Divisions  Rookie, Senior ")
 }
@@ -595,11 +593,12 @@ test "other corrections leave a paper in its divisions" {
   expect judge.papers()[0] == Paper { ..paper_of("X", 240, "Anne"), divisions: ["Senior"] }
 }
 
-// The title of the list that's shown, and then its prizes.
+// The title of the prize list that's shown, and then its lines as they're drawn.
 fn prizes_on(screen: Str) -> List<Text> {
-  rows = rows_of(screen)
-  end = rows.find_where(row => row.starts_with("╰")) else panic("the list has no end")
-  [copy rows[1].replace("─", "").replace("╭", "").replace("╮", "").trim()] + rows[2..end]
+  lines = screen.lines()
+  end = lines.find_where(line => line.starts_with("╰")) else panic("the list has no end")
+  title: Text = lines[1].replace("─", "").replace("╭", "").replace("╮", "").trim()
+  [title] + lines[2..end].map(line => copy line.replace("│", "").trim_end())
 }
 
 fn standings_on(screen: Str) -> List<Text> { rows_of(screen).filter(row => row.contains(":00")) }
@@ -608,16 +607,16 @@ test "d steps through the lists, each with its own prizes and standings" {
   var judge = judge_with_divisions()
   overall = judge.press("4")
   expect overall.contains("Prizes (6/6)") and overall.contains("d division")
-  expect prizes_on(overall) == ["Overall", "First settled Ann", "Second settled Bo"]
+  expect prizes_on(overall) == ["Overall", "First   settled      Ann", "Second  settled      Bo"]
   expect standings_on(overall).size == 5
 
   rookie = judge.press("d")
-  expect prizes_on(rookie) == ["Rookie", "Gold settled Cy", "Silver settled Di"]
+  expect prizes_on(rookie) == ["Rookie", "Gold    settled      Cy", "Silver  settled      Di"]
   expect standings_on(rookie) == ["1 Cy 7:00 0 430", "2 Di 8:00 0 405", "3 Ed 9:00 0 380"]
-  expect prizes_on(judge.press("d")) == ["Senior", "Cup settled Ann"]
+  expect prizes_on(judge.press("d")) == ["Senior", "Cup  settled      Ann"]
 
   seaside = judge.press("d")
-  expect prizes_on(seaside) == ["Seaside", "Shell settled nobody"]
+  expect prizes_on(seaside) == ["Seaside", "Shell  settled      nobody"]
     and standings_on(seaside).is_empty()
   expect judge.press("\r") == seaside and judge.press("d") == overall
 }
@@ -639,15 +638,15 @@ test "papers that tie in a division share its prizes, until one of them leaves i
   var judge = judge_with_divisions()
   shared: List<Text> = [
     "Rookie",
-    "Gold settled shared by Cy and Ed",
-    "Silver settled shared by Cy and Ed",
+    "Gold    settled      shared by Cy and Ed",
+    "Silver  settled      shared by Cy and Ed",
   ]
   expect prizes_on(judge.press("/Ed\re\r{clear_field}7:00\r\r4d")) == shared
 
   _ = judge.press("w")
   expect io.exists("cup/slips.txt")
   expect prizes_on(judge.press("1/Cy\re\r\r{clear_field}\r4"))
-    == ["Rookie", "Gold settled Ed", "Silver settled Di"]
+    == ["Rookie", "Gold    settled      Ed", "Silver  settled      Di"]
   expect not io.exists("cup/slips.txt")
 
   _ = judge.press(ctrl_z)
@@ -655,41 +654,40 @@ test "papers that tie in a division share its prizes, until one of them leaves i
   expect prizes_on(reopened.press("4d")) == shared
 }
 
-// The lines of a solver's slip that give their places and prizes.
-fn Judge.placings(self, solver: Str) -> Text {
-  paper = @papers().find_where(each => each.solver == solver) else panic("{solver} has no paper")
-  slip.lines(@app.store.desk.value, @app.store.results.value, paper)
-    .join("\n")
-    .split_text("\n\n")
-    .list()[2]
+fn Judge.slip_of(self, solver: Str) -> Text {
+  paper = @solvers().find_where(each => each == solver) else panic("{solver} has no paper")
+  slip.lines(@app.store.desk.value, @app.store.results.value, paper).join("\n")
 }
+
+// The lines of a slip that give its places and prizes.
+fn placings_on(whole_slip: Str) -> Text { whole_slip.split_text("\n\n").list()[2] }
 
 test "a slip has each of the paper's divisions, after its overall place and prizes" {
   var judge = judge_with_divisions()
-  expect judge.placings("Di") == """
+  expect placings_on(judge.slip_of("Di")) == """
     Place 4 of 5.
     Rookie: place 2 of 3.
     Silver (Rookie): won, and settled.
     Senior: place 2 of 2.
     """
-  expect judge.placings("Ann") == """
+  expect placings_on(judge.slip_of("Ann")) == """
     Place 1 of 5.
     First: won, and settled.
     Senior: place 1 of 2.
     Cup (Senior): won, and settled.
     """
-  expect judge.placings("Bo") == "Place 2 of 5.\nSecond: won, and settled."
+  expect placings_on(judge.slip_of("Bo")) == "Place 2 of 5.\nSecond: won, and settled."
 
   _ = judge.press("/Ed\re\r{clear_field}7:00\r\r")
-  expect judge.placings("Di").contains("Rookie: place 3 of 3.")
-  expect judge.placings("Cy")
+  expect placings_on(judge.slip_of("Di")).contains("Rookie: place 3 of 3.")
+  expect placings_on(judge.slip_of("Cy"))
     .contains("Rookie: place 1= of 3.\nGold (Rookie): shared, and settled.")
 }
 
 test "a slip spells a division, and gives its prizes, as the puzzle does now" {
   _ = judge_with_divisions()
   io.save("cup/puzzle.txt", with_divisions.replace("Senior: Cup", "SENIOR: Cup, Plate"))
-  expect judge_at([]).placings("Di").ends_with("Plate (SENIOR): won, and settled.")
+  expect placings_on(judge_at([]).slip_of("Di")).ends_with("Plate (SENIOR): won, and settled.")
 }
 
 // What the Doubts screen says that the selected doubt is queued for.
@@ -702,23 +700,24 @@ fn queued_for(screen: Str) -> Text {
 test "a doubt holds up just the division prize that it could change" {
   var judge = judge_with_divisions()
   expect judge.press("/Di\r\r?\r").contains("210–405")
-  expect judge.placings("Di")
+  expect placings_on(judge.slip_of("Di"))
     .contains("Rookie: place 2–3 of 3.\nSilver (Rookie): possible, but in doubt.")
 
   rookie = judge.press("4d")
   expect rookie.contains("Prizes (5/6)") and rookie.contains("Doubts (1)")
-  expect prizes_on(rookie) == ["Rookie", "Gold settled Cy", "Silver in doubt between Ed and Di"]
+  expect prizes_on(rookie)
+    == ["Rookie", "Gold    settled      Cy", "Silver  in doubt     between Ed and Di"]
   expect queued_for(judge.press("2")) == "Rookie: 2–3"
 
-  expect prizes_on(judge.press("\rx4"))[2] == "Silver settled Ed"
-  expect prizes_on(judge.press("{ctrl_z}2\rc4"))[2] == "Silver settled Di"
+  expect prizes_on(judge.press("\rx4"))[2] == "Silver  settled      Ed"
+  expect prizes_on(judge.press("{ctrl_z}2\rc4"))[2] == "Silver  settled      Di"
 }
 
 test "doubts for an overall prize come first, and each names the lists that it's queued for" {
   var judge = judge_with_divisions()
   _ = judge.press("\r?\r/Cy\r\r?\r/Ed\r\r?\r")
   _ = judge.press("nFlo\r10\r\r?\rnGus\r11\rSeaside\r?\rnHal\r12\rSeaside\r\r")
-  expect judge.placings("Hal").contains("Seaside: place 1–2 of 2 marked so far.")
+  expect placings_on(judge.slip_of("Hal")).contains("Seaside: place 1–2 of 2 marked so far.")
 
   screen = judge.press("2")
   expect rows_of(screen).filter(row => row.contains("r1 c1")).map(row => copy row.cut(' ').0)
@@ -773,11 +772,11 @@ test "the lists that a doubt is queued for scroll if they don't fit" {
 test "the report on an alternative names the division prizes that it affects" {
   var judge = judge_with_divisions()
   expect prizes_on(judge.press("/Cy\r\rco\r4d"))
-    == ["Rookie", "Gold settled Di", "Silver settled Ed"]
-  expect judge.scores()[2] == 235 and judge.divisions()[2] == "Rookie"
+    == ["Rookie", "Gold    settled      Di", "Silver  settled      Ed"]
+  expect judge.scores()[2] == "235" and judge.divisions()[2] == "Rookie"
 
   sentence = "It affects Gold (Rookie) and Silver (Rookie)."
-  expect judge.press("3\r\r").contains(sentence) and judge.scores()[2] == 430
+  expect judge.press("3\r\r").contains(sentence) and judge.scores()[2] == "430"
   expect judge.press("\rx").contains(sentence)
 }
 
@@ -819,7 +818,7 @@ test "the sample desk has the same slips as ever, and adding a division changes 
     and now.overall() == was.overall()
     and now.queue == was.queue
   expect prizes_on(after.press("4d"))[..3]
-    == ["Rookie", "Gold provisional nobody", "Silver provisional nobody"]
+    == ["Rookie", "Gold    provisional  nobody", "Silver  provisional  nobody"]
 }
 
 // Di has one doubt and Flo two, and none can change a prize. The Doubts screen is showing.
@@ -835,15 +834,12 @@ fn judge_with_idle_doubts() -> Judge {
     :close_entries,
   ])
   expect judge.press("2").contains("Doubts (0)")
-  expect judge.points() == ["480", "455", "430", "210–405", "380", "115–355"]
+  expect judge.scores() == ["480", "455", "430", "210–405", "380", "115–355"]
   judge
 }
 
-fn Judge.points(self) -> List<Text> { @app.store.results.standings.map(wording.points) }
-
-fn Judge.slip_of(self, paper: Size) -> Text {
-  slip.lines(@app.store.desk.value, @app.store.results.value, paper).join("\n")
-}
+// Each paper's score as it's shown, such as "480" or "285–480".
+fn Judge.scores(self) -> List<Text> { @app.store.results.standings.map(wording.points) }
 
 // The rows of the list on the Doubts screen.
 fn doubts_on(screen: Str) -> List<Text> {
@@ -854,7 +850,7 @@ fn doubts_on(screen: Str) -> List<Text> {
 
 test "b passes the doubts that can't change a prize, whichever list is showing" {
   var judge = judge_with_idle_doubts()
-  expect judge.placings("Ed") == "Place 4–5 of 6."
+  expect placings_on(judge.slip_of("Ed")) == "Place 4–5 of 6."
   expect judge.press(each("b", "ab")).contains("Passed 3 doubts.")
 
   overall = judge.press("4")
@@ -866,10 +862,10 @@ test "b passes the doubts that can't change a prize, whichever list is showing" 
     "5 Ed 9:00 0 380",
     "6 Flo 10:00 0 355",
   ]
-  expect prizes_on(overall) == ["Overall", "First settled Ann", "Second settled Bo"]
-  expect prizes_on(judge.press("d")) == ["Rookie", "Gold settled Cy"]
-  expect judge.placings("Ed") == "Place 5 of 6."
-  expect judge.slip_of(3) == """
+  expect prizes_on(overall) == ["Overall", "First   settled      Ann", "Second  settled      Bo"]
+  expect prizes_on(judge.press("d")) == ["Rookie", "Gold  settled      Cy"]
+  expect placings_on(judge.slip_of("Ed")) == "Place 5 of 6."
+  expect judge.slip_of("Di") == """
     Di
     Warm-up, handed in at 8:00
 
@@ -893,15 +889,15 @@ test "passing is one change like any other, and with none to pass nothing change
   expect judge.press("wb").contains("No doubts to pass.") and io.exists("cup/slips.txt")
 
   expect judge.press(ctrl_z).contains("Undone: Passed 3 doubts.")
-  expect judge.points()[3..] == ["210–405", "380", "115–355"]
+  expect judge.scores()[3..] == ["210–405", "380", "115–355"]
   _ = judge.press("b")
-  expect judge_at([]).points()[3..] == ["405", "380", "355"]
+  expect judge_at([]).scores()[3..] == ["405", "380", "355"]
 }
 
 test "a passed doubt is still listed, and can be ruled on" {
   var unpassed = judge_with_idle_doubts()
   _ = unpassed.press("a\rc")
-  ruled_slip = unpassed.slip_of(3)
+  ruled_slip = unpassed.slip_of("Di")
   _ = unpassed.press(ctrl_z)
 
   var judge = judge_at([])
@@ -910,20 +906,20 @@ test "a passed doubt is still listed, and can be ruled on" {
   expect screen.contains("(?)") and not screen.contains("[?]")
 
   expect doubts_on(judge.press("{down}\rx")) == ["Di passed r1 c1", "Flo passed r4 c4"]
-  expect judge.points()[5] == "160"
+  expect judge.scores()[5] == "160"
   expect judge.press("{up}\rc").contains("Ruled C for Di")
-  expect judge.points()[3] == "405" and judge.slip_of(3) == ruled_slip
+  expect judge.scores()[3] == "405" and judge.slip_of("Di") == ruled_slip
 }
 
 test "corrections leave a doubt passed, until ? is typed on its square" {
   var judge = judge_with_idle_doubts()
   expect judge.press("b1/Flo\r\r4 ").contains("160 points")
   _ = judge.press("\re\r\r\r")
-  expect judge.points()[5] == "160"
+  expect judge.scores()[5] == "160"
     and judge.papers()[5] == paper_of("~... _... .... ...~", 600, "Flo")
 
   _ = judge.press("\r7{right}?\r")
-  expect judge.points()[5] == "115–160"
+  expect judge.scores()[5] == "115–160"
   expect doubts_on(judge.press("2a"))[1..] == ["Flo passed r1 c1", "Flo r4 c4"]
 }
 
@@ -931,30 +927,30 @@ test "b leaves a doubt that's in the queue" {
   var judge = judge_with_idle_doubts()
   screen = judge.press("1/Bo\r\r?\r2b")
   expect screen.contains("Passed 3 doubts.") and doubts_on(screen) == ["Bo r1 c1"]
-  expect judge.points()[1] == "260–455"
-  expect prizes_on(judge.press("4"))[2] == "Second in doubt between Cy and Bo"
-  expect prizes_on(judge.press("2\rc4"))[2] == "Second settled Bo"
+  expect judge.scores()[1] == "260–455"
+  expect prizes_on(judge.press("4"))[2] == "Second  in doubt     between Cy and Bo"
+  expect prizes_on(judge.press("2\rc4"))[2] == "Second  settled      Bo"
 }
 
 test "a doubt that's marked later waits for the next b" {
   var judge = judge_with_idle_doubts()
   _ = judge.press("b1nGus\r11\r\r?\r")
-  expect judge.points()[3..] == ["405", "380", "355", "135–330"]
-  expect judge.press("2b").contains("Passed 1 doubt.") and judge.points()[6] == "330"
+  expect judge.scores()[3..] == ["405", "380", "355", "135–330"]
+  expect judge.press("2b").contains("Passed 1 doubt.") and judge.scores()[6] == "330"
 }
 
 test "a passed doubt goes back in the queue if a prize comes to depend on it" {
   var judge = judge_with_idle_doubts()
   screen = judge.press("b1/Cy\r\rx\r2")
   expect doubts_on(screen) == ["Di passed r1 c1"] and queued_for(screen) == "Rookie: 1"
-  expect judge.points()[2..4] == ["235", "405"]
-  expect judge.placings("Di")
+  expect judge.scores()[2..4] == ["235", "405"]
+  expect placings_on(judge.slip_of("Di"))
     .ends_with("Rookie: place 1 of 2.\nGold (Rookie): possible, but in doubt.")
   expect judge.press("b").contains("No doubts to pass.")
 
-  expect prizes_on(judge.press("4d"))[1] == "Gold in doubt between Di and Cy"
-  expect prizes_on(judge.press("2\rx4"))[1] == "Gold settled Cy"
-  expect prizes_on(judge.press("{ctrl_z}2\rc4"))[1] == "Gold settled Di"
+  expect prizes_on(judge.press("4d"))[1] == "Gold  in doubt     between Di and Cy"
+  expect prizes_on(judge.press("2\rx4"))[1] == "Gold  settled      Cy"
+  expect prizes_on(judge.press("{ctrl_z}2\rc4"))[1] == "Gold  settled      Di"
 }
 
 test "b is a key of the Doubts screen alone, and the key help has room for it" {
@@ -967,7 +963,7 @@ test "b is a key of the Doubts screen alone, and the key help has room for it" {
   papers = judge.papers()
   _ = judge.press("1b3b4b")
   expect judge.papers() == papers
-  expect judge.press("2\rb").contains("Ruled B for Di") and judge.points()[5] == "115–355"
+  expect judge.press("2\rb").contains("Ruled B for Di") and judge.scores()[5] == "115–355"
 }
 
 test "the sample desk opens with nothing passed, and the queue that it had before" {
@@ -1046,21 +1042,21 @@ test "Backspace brings back the doubts that were typed over, and only Delete cle
   _ = judge.press("nAnn\r5\r??\rnBo\r6\r\r4c1{up}")
   for keys in ["xy" + backspace.repeat(3), "-{backspace}"] {
     expect judge.press("1\r{keys}\r").contains("Filed the paper of Ann.")
-    expect judge.papers()[0] == paper_of("??", 300) and judge.points()[0] == "250–480"
-    expect prizes_on(judge.press("4"))[1] == "First in doubt between Bo and Ann"
+    expect judge.papers()[0] == paper_of("??", 300) and judge.scores()[0] == "250–480"
+    expect prizes_on(judge.press("4"))[1] == "First   in doubt     between Bo and Ann"
   }
 
   _ = judge.press("1\r{delete}\r")
-  expect judge.papers()[0] == paper_of(".?", 300) and judge.points()[0] == "285–480"
+  expect judge.papers()[0] == paper_of(".?", 300) and judge.scores()[0] == "285–480"
 }
 
 test "Backspace brings back a doubt at the end of a word, and a ruling" {
   var judge = judge_at([])
   _ = judge.press("nCy\r7\rca?t{backspace}\r")
-  expect judge.papers() == [paper_of("..?", 420, "Cy")] and judge.points() == ["235–430"]
+  expect judge.papers() == [paper_of("..?", 420, "Cy")] and judge.scores() == ["235–430"]
 
   _ = judge.press("2a\rx1\rcat{backspace.repeat(3)}\r")
-  expect judge.points() == ["235"] and judge.slip_of(0).contains("ruled to be X")
+  expect judge.scores() == ["235"] and judge.slip_of("Cy").contains("ruled to be X")
 }
 
 // Flo has CO? at 1-Across, and Gus CA?. Neither can catch Ann.
@@ -1082,12 +1078,12 @@ fn count_for(screen: Str, word: Str) -> Text {
 test "a passed doubt counts as the letter that an alternative needs" {
   var judge = judge_with_flo_and_gus()
   _ = judge.press("2b")
-  expect judge.points() == ["480", "160", "330"] and judge.winners() == [0]
+  expect judge.scores() == ["480", "160", "330"] and judge.winners() == [0]
 
   report = judge.press("3ncog\r")
   expect report.contains("1 score changed.") and report.contains("160 → 355")
   expect report.contains("No prize is affected.") and count_for(judge.press("\r"), "COG") == "1"
-  expect judge.slip_of(1) == """
+  expect judge.slip_of("Flo") == """
     Flo
     Warm-up, handed in at 10:00
 
@@ -1106,19 +1102,20 @@ test "a passed doubt counts as the letter that an alternative needs" {
     """
 
   expect judge.press("ncab").contains("That's 0 papers so far.")
-  expect count_for(judge.press("\r\r"), "CAB") == "0" and not judge.slip_of(2).contains("editor")
-  expect judge.points() == ["480", "355", "330"] and judge.winners() == [0]
+  expect count_for(judge.press("\r\r"), "CAB") == "0"
+    and not judge.slip_of("Gus").contains("editor")
+  expect judge.scores() == ["480", "355", "330"] and judge.winners() == [0]
 
   expect judge.press("2a\rt").contains("Ruled T for Flo")
-  expect judge.points() == ["480", "160", "330"] and judge.winners() == [0]
+  expect judge.scores() == ["480", "160", "330"] and judge.winners() == [0]
 }
 
 test "it counts as that letter if b comes last" {
   var judge = judge_with_flo_and_gus()
   _ = judge.press("3ncog\r\rncab\r\r")
-  expect judge.points() == ["480", "125–355", "135–330"]
+  expect judge.scores() == ["480", "125–355", "135–330"]
   _ = judge.press("2b")
-  expect judge.points() == ["480", "355", "330"] and judge.winners() == [0]
+  expect judge.scores() == ["480", "355", "330"] and judge.winners() == [0]
 }
 
 test "it counts as that letter on a desk that was saved when it didn't" {
@@ -1134,30 +1131,25 @@ test "it counts as that letter on a desk that was saved when it didn't" {
       + `],"has_every_paper":false}`,
   )
   judge = judge_at([])
-  expect judge.points() == ["480", "355", "330"] and judge.winners() == [0]
+  expect judge.scores() == ["480", "355", "330"] and judge.winners() == [0]
 }
 
 test "two alternatives that need different letters from a passed doubt count until it's ruled" {
   io.save("cup/puzzle.txt", examples.puzzle_text + "prizes: First")
   var judge = judge_at([])
   _ = judge.press("3ndot\r\rn\thub\r\r1nAnn\r5\r\rnBo\r10\r?ot1\t?ub\r")
-  expect judge.points()[1] == "90–355"
+  expect judge.scores()[1] == "90–355"
   _ = judge.press("2b")
-  expect judge.points()[1] == "355"
+  expect judge.scores()[1] == "355"
   _ = judge.press("a\rd")
-  expect judge.points()[1] == "160"
-}
-
-// The lines of the prize list, without its borders.
-fn prize_lines(screen: Str) -> List<Text> {
-  screen.lines()[2..1 + prizes_on(screen).size].map(line => copy line.replace("│", "").trim_end())
+  expect judge.scores()[1] == "160"
 }
 
 test "a long prize name doesn't hide the winners" {
   long = "The Chambers Dictionary and a year's subscription to The Listener"
   io.save("cup/puzzle.txt", examples.puzzle_text + "prizes: {long}, A pen")
   var judge = judge_at([add("Ann Lee", "", 300), add("Bo", "", 360)])
-  expect prize_lines(judge.press("4c")).join("\n") == """
+  expect prizes_on(judge.press("4c"))[1..].join("\n") == """
     {long}
            settled      Ann Lee
     A pen  settled      Bo
@@ -1168,7 +1160,7 @@ test "a long prize name doesn't hide those who share it" {
   long = "The Margaret Farrar Memorial Trophy and a $100 book token"
   io.save("cup/puzzle.txt", examples.puzzle_text + "prizes: {long}, Second, Third")
   var judge = judge_at([add("Ann Lee", "", 300), add("Bo", "", 300), add("Cy", "", 360)])
-  expect prize_lines(judge.press("4c")).join("\n") == """
+  expect prizes_on(judge.press("4c"))[1..].join("\n") == """
     {long}
             settled      shared by Ann Lee and Bo
     Second  settled      shared by Ann Lee and Bo
@@ -1181,7 +1173,7 @@ fn Judge.whole_prize_list(edit self) -> List<Text> {
   var lines = List<Text>(), shown = List<Text>()
   var screen = @press("\t")
   loop {
-    next = prize_lines(screen.replace("┃", "│"))
+    next = copy prizes_on(screen.replace("┃", "│"))[1..]
     if next == shown { return lines }
 
     lines.extend(if shown.is_empty() { next[..] } else { next.last_items(1) })
@@ -1252,5 +1244,5 @@ test "a prize's name stays beside its winners wherever there's room for both" {
   io.save("cup/puzzle.txt", examples.puzzle_text + "prizes: {long}")
   (solver, columns) = each(("Bo", 80), ("Christopher Vanderbilt", 120))
   var judge = judge_at([add(solver, "")], size: (columns, 24))
-  expect prize_lines(judge.press("4c")) == ["{long}  settled      {solver}"]
+  expect prizes_on(judge.press("4c"))[1..] == ["{long}  settled      {solver}"]
 }
