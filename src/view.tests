@@ -1,38 +1,20 @@
-// A Session runs the view with no terminal.
+// What holds on every screen. Each screen has its own tests too.
 import io
 import random
 import unicode
-import ./desk { Change }
-import ./examples { accept, add, add_to, paper_of, with_divisions }
+import ./examples { accept, add, add_to, paper_of, puzzle_text, with_divisions }
+import ./judging {
+  Judge, ann_lee_again, judge_at, judge_in_twenty, judge_with_ann_and_bo, judge_with_ann_lee,
+  judge_with_divisions, placings_on, prizes_on, rows_of, standings_on, twenty,
+}
 import ./keys {
   backspace, clear_field, ctrl_c, ctrl_z, delete, down, end_key, escape, page_down, page_up, right,
   shift_tab, up,
 }
 import ./paper { Paper, time_text }
 import ./store { Store }
-import ./slip
-import ./wording
 
 with Fs, Disk, FileInfo, FileControl = examples.disk_with_puzzle()
-
-type Judge { app: App, session: ui.Session }
-
-fn judge_at(changes: [Change], size: (Int, Int) = (80, 24)) -> Judge {
-  var store = Store.open("cup")
-  for change in changes { store.apply(change, "setting up") }
-
-  var judge = Judge { app: App { store }, session: ui.Session.new(size) }
-  _ = judge.press("")
-  judge
-}
-
-// Returns the text on the screen after these keys.
-fn Judge.press(edit self, keys: Str) -> Text {
-  @session.send_keys(keys, uses_alt: false)
-  @session.render((edit provider) => with ui.View = edit provider { show(edit @app) }).text()
-}
-
-fn Judge.papers(self) -> List<Paper> { @app.store.desk.papers.map(paper => paper.value) }
 
 test "the selected paper's slip is beside the list" {
   var judge = judge_at([add("Ann", ""), add("Bo", "X")])
@@ -164,11 +146,6 @@ test "the doubts that can't change a prize are a key away" {
   expect judge.press("2").contains("Press a to see the 1 that can't.")
   expect judge.press("a").contains("It can't change a prize.")
   expect judge.press("\rc4\r").contains("ruled to be C")
-}
-
-// Returns what's between the borders on each row of the screen, with single spaces.
-fn rows_of(screen: Str) -> List<Text> {
-  screen.lines().map(line => line.replace("│", " ").words().list().join(" "))
 }
 
 test "the standings show each paper's own place, time, errors and score, best first" {
@@ -368,13 +345,6 @@ test "a change that may be in the file isn't called unsaved, and the next save c
   expect Store.open("cup").desk.papers.size == 1
 }
 
-// Each of these looks like "Ann Lee", apart from its case or spacing.
-const ann_lee_again: List<Text> = ["ann  lee", "Ann\u{a0}Lee", "Ann \u{200b} Lee"]
-
-fn judge_with_ann_lee() -> Judge {
-  judge_at([add("Ann Lee", "", 300), add("Bo", "", 360), add("Cy", "", 420)])
-}
-
 test "spacing or an invisible character doesn't get a solver a second prize" {
   var judge = judge_with_ann_lee()
   for name in ann_lee_again {
@@ -533,17 +503,6 @@ test "a grid opens with its accent stored apart, and is the same grid with it jo
   expect judge_at([]).scores() == ["160", "0"]
 }
 
-// Ann, Bo, Cy, Di and Ed score 480, 455, 430, 405 and 380, and every paper is in. Ann is selected.
-fn judge_with_divisions() -> Judge {
-  io.save("cup/puzzle.txt", with_divisions)
-  var judge = judge_at([])
-  _ = judge.press("nAnn\r5:00\rSenior\r\rnBo\r6:00\r\r\rnCy\r7:00\rr\r\r")
-  _ = judge.press("nDi\r8:00\rSEN, rookie, r,\r\rnEd\r9:00\rRookie\r\r4c1/Ann\r")
-  judge
-}
-
-fn Judge.divisions(self) -> List<Text> { @papers().map(paper => paper.divisions.join(", ")) }
-
 test "a paper's divisions are typed after its time, and e shows them" {
   var judge = judge_with_divisions()
   expect judge.scores() == ["480", "455", "430", "405", "380"]
@@ -592,16 +551,6 @@ test "other corrections leave a paper in its divisions" {
   expect not judge.press("\rx\ree\r{clear_field}4\r\r").contains("Divisions")
   expect judge.papers()[0] == Paper { ..paper_of("X", 240, "Anne"), divisions: ["Senior"] }
 }
-
-// The title of the prize list that's shown, and then its lines as they're drawn.
-fn prizes_on(screen: Str) -> List<Text> {
-  lines = screen.lines()
-  end = lines.find_where(line => line.starts_with("╰")) else panic("the list has no end")
-  title: Text = lines[1].replace("─", "").replace("╭", "").replace("╮", "").trim()
-  [title] + lines[2..end].map(line => copy line.replace("│", "").trim_end())
-}
-
-fn standings_on(screen: Str) -> List<Text> { rows_of(screen).filter(row => row.contains(":00")) }
 
 test "d steps through the lists, each with its own prizes and standings" {
   var judge = judge_with_divisions()
@@ -653,14 +602,6 @@ test "papers that tie in a division share its prizes, until one of them leaves i
   var reopened = judge_at([])
   expect prizes_on(reopened.press("4d")) == shared
 }
-
-fn Judge.slip_of(self, solver: Str) -> Text {
-  paper = @solvers().find_where(each => each == solver) else panic("{solver} has no paper")
-  slip.lines(@app.store.desk.value, @app.store.results.value, paper).join("\n")
-}
-
-// The lines of a slip that give its places and prizes.
-fn placings_on(whole_slip: Str) -> Text { whole_slip.split_text("\n\n").list()[2] }
 
 test "a slip has each of the paper's divisions, after its overall place and prizes" {
   var judge = judge_with_divisions()
@@ -738,17 +679,6 @@ test "with no divisions, the Doubts screen names no list" {
   expect screen.contains("Place 1–2") and not screen.contains("Queued for")
 }
 
-// Ann has COT with its C in doubt, and leads Bo in every list only if it's ruled her way.
-fn judge_in_twenty(names: [Text]) -> Judge {
-  io.save(
-    "cup/puzzle.txt",
-    examples.puzzle_text + names.map(name => "division {name}: Gold, Silver, Bronze\n").join(""),
-  )
-  judge_at([add_to(names, "Ann", 5, "?O"), add_to(names, "Bo", 6, "X")])
-}
-
-fn twenty(start: Str) -> List<Text> { List.filled_by(20, index => "{start} {index + 11}") }
-
 test "at 80 by 24, all of twenty divisions are on the screen for a paper and for its doubt" {
   names = twenty("Upstate area")
   var judge = judge_in_twenty(names)
@@ -823,7 +753,7 @@ test "the sample desk has the same slips as ever, and adding a division changes 
 
 // Di has one doubt and Flo two, and none can change a prize. The Doubts screen is showing.
 fn judge_with_idle_doubts() -> Judge {
-  io.save("cup/puzzle.txt", examples.puzzle_text + "prizes: First, Second\ndivision Rookie: Gold")
+  io.save("cup/puzzle.txt", puzzle_text + "prizes: First, Second\ndivision Rookie: Gold")
   var judge = judge_at([
     add_to([], "Ann", 5),
     add_to([], "Bo", 6),
@@ -837,9 +767,6 @@ fn judge_with_idle_doubts() -> Judge {
   expect judge.scores() == ["480", "455", "430", "210–405", "380", "115–355"]
   judge
 }
-
-// Each paper's score as it's shown, such as "480" or "285–480".
-fn Judge.scores(self) -> List<Text> { @app.store.results.standings.map(wording.points) }
 
 // The rows of the list on the Doubts screen.
 fn doubts_on(screen: Str) -> List<Text> {
@@ -977,14 +904,6 @@ test "the sample desk opens with nothing passed, and the queue that it had befor
   }
 }
 
-fn Judge.solvers(self) -> List<Text> { @papers().map(paper => paper.solver) }
-
-fn judge_with_ann_and_bo() -> Judge {
-  var judge = judge_at([])
-  _ = judge.press("nAnn\r5\r\rnBo\r6\r\r")
-  judge
-}
-
 test "a name that's typed without n costs no paper" {
   var judge = judge_with_ann_and_bo()
   screen = judge.press("Paul Wu")
@@ -1061,13 +980,11 @@ test "Backspace brings back a doubt at the end of a word, and a ruling" {
 
 // Flo has CO? at 1-Across, and Gus CA?. Neither can catch Ann.
 fn judge_with_flo_and_gus() -> Judge {
-  io.save("cup/puzzle.txt", examples.puzzle_text + "prizes: First")
+  io.save("cup/puzzle.txt", puzzle_text + "prizes: First")
   var judge = judge_at([])
   _ = judge.press("nAnn\r5\r\rnFlo\r10\rco?\rnGus\r11\rca?\r")
   judge
 }
-
-fn Judge.winners(self) -> List<Size> { @app.store.results.overall().awards[0].papers }
 
 // The count of papers beside an accepted word on the Answers screen.
 fn count_for(screen: Str, word: Str) -> Text {
@@ -1119,7 +1036,7 @@ test "it counts as that letter if b comes last" {
 }
 
 test "it counts as that letter on a desk that was saved when it didn't" {
-  io.save("cup/puzzle.txt", examples.puzzle_text + "prizes: First")
+  io.save("cup/puzzle.txt", puzzle_text + "prizes: First")
   io.save(
     "cup/desk.json",
     `{"solution":["CAT#","ARE#","BEND","##SO"],"alternatives":[`
@@ -1135,7 +1052,7 @@ test "it counts as that letter on a desk that was saved when it didn't" {
 }
 
 test "two alternatives that need different letters from a passed doubt count until it's ruled" {
-  io.save("cup/puzzle.txt", examples.puzzle_text + "prizes: First")
+  io.save("cup/puzzle.txt", puzzle_text + "prizes: First")
   var judge = judge_at([])
   _ = judge.press("3ndot\r\rn\thub\r\r1nAnn\r5\r\rnBo\r10\r?ot1\t?ub\r")
   expect judge.scores()[1] == "90–355"
@@ -1147,7 +1064,7 @@ test "two alternatives that need different letters from a passed doubt count unt
 
 test "a long prize name doesn't hide the winners" {
   long = "The Chambers Dictionary and a year's subscription to The Listener"
-  io.save("cup/puzzle.txt", examples.puzzle_text + "prizes: {long}, A pen")
+  io.save("cup/puzzle.txt", puzzle_text + "prizes: {long}, A pen")
   var judge = judge_at([add("Ann Lee", "", 300), add("Bo", "", 360)])
   expect prizes_on(judge.press("4c"))[1..].join("\n") == """
     {long}
@@ -1158,7 +1075,7 @@ test "a long prize name doesn't hide the winners" {
 
 test "a long prize name doesn't hide those who share it" {
   long = "The Margaret Farrar Memorial Trophy and a $100 book token"
-  io.save("cup/puzzle.txt", examples.puzzle_text + "prizes: {long}, Second, Third")
+  io.save("cup/puzzle.txt", puzzle_text + "prizes: {long}, Second, Third")
   var judge = judge_at([add("Ann Lee", "", 300), add("Bo", "", 300), add("Cy", "", 360)])
   expect prizes_on(judge.press("4c"))[1..].join("\n") == """
     {long}
@@ -1241,7 +1158,7 @@ test "from 80 columns up, any prizes show their names, states and winners, with 
 
 test "a prize's name stays beside its winners wherever there's room for both" {
   long = "The Margaret Farrar Memorial Trophy and a $100 book token"
-  io.save("cup/puzzle.txt", examples.puzzle_text + "prizes: {long}")
+  io.save("cup/puzzle.txt", puzzle_text + "prizes: {long}")
   (solver, columns) = each(("Bo", 80), ("Christopher Vanderbilt", 120))
   var judge = judge_at([add(solver, "")], size: (columns, 24))
   expect prizes_on(judge.press("4c"))[1..] == ["{long}  settled      {solver}"]
