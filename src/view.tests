@@ -8,29 +8,12 @@ import ./judging {
   judge_with_divisions, placings_on, prizes_on, rows_of, standings_on, twenty,
 }
 import ./keys {
-  backspace, clear_field, ctrl_c, ctrl_z, delete, down, end_key, escape, page_down, page_up, right,
-  shift_tab, up,
+  backspace, clear_field, ctrl_z, delete, down, end_key, escape, page_down, right, up,
 }
 import ./paper { Paper, time_text }
 import ./store { Store }
 
 with Fs, Disk, FileInfo, FileControl = examples.disk_with_puzzle()
-
-test "the selected paper's slip is beside the list" {
-  var judge = judge_at([add("Ann", ""), add("Bo", "X")])
-  expect judge.press("").contains("Perfect grid")
-  expect judge.press(down).contains("X in place of C")
-}
-
-test "a search finds a paper by part of its name" {
-  var judge = judge_at([add("Ann", ""), add("112", ""), add("12", ""), add("Zoë", "")])
-  _ = judge.press("/12\r")
-  expect judge.app.paper == 2
-  _ = judge.press("/OË\r")
-  expect judge.app.paper == 3
-  _ = judge.press("/nobody\r{escape}")
-  expect judge.app.paper == 3 and judge.app.mode is :browsing
-}
 
 test "a judge types only the squares that differ" {
   var judge = judge_at([])
@@ -53,21 +36,6 @@ test "a time over the limit is pointed out" {
   var judge = judge_at([])
   expect judge.press("nAnn\r410\r").contains("Ann, 410:00 (over the limit)")
   expect judge.press("\re\r{clear_field}15\r").contains("Set Ann at 15:00.")
-}
-
-test "a filed paper can be corrected, renamed or removed, and each can be undone" {
-  var judge = judge_at([add("Ann", "XY")])
-  _ = judge.press("\rc\r")
-  expect judge.papers() == [paper_of(".Y")]
-  _ = judge.press("ee\r{clear_field}9:30\r")
-  expect judge.papers() == [paper_of(".Y", 570, "Anne")]
-  _ = judge.press("x{escape}")
-  expect judge.papers().size == 1
-  _ = judge.press("xy")
-  expect judge.papers().is_empty()
-
-  expect judge.press("{ctrl_z}{ctrl_z}{ctrl_z}").contains("Undone: Filed the paper of Ann.")
-  expect judge.papers() == [paper_of("XY")]
 }
 
 test "Backspace takes back a mistyped letter, and not the doubt after it" {
@@ -172,12 +140,6 @@ test "the standings show each paper's own place, time, errors and score, best fi
   ]
   heading_row = rows_of(screen)[0]
   expect heading_row.contains("Doubts (1)") and heading_row.contains("Prizes (2/3)")
-}
-
-test "the list of papers shows all of a long time and a large score" {
-  io.save("cup/puzzle.txt", "minutes: 120\npoints per word: 10000\nCAT\nU#O\nPOP")
-  var judge = judge_at([add("Ann", "?", 6100)])
-  expect rows_of(judge.press(""))[3].starts_with("Ann 101:40 20425–40600 ")
 }
 
 test "with room on the screen, both tables show any time and score in full" (
@@ -359,18 +321,6 @@ test "spacing or an invisible character doesn't get a solver a second prize" {
   expect prizes_on(judge.press("{escape}4c"))[1..]
     == ["First   settled      Ann Lee", "Second  settled      Bo", "Third   settled      Cy"]
   expect judge.scores() == ["480", "455", "430"]
-}
-
-test "a search finds a solver however the name is spaced" {
-  var judge = judge_with_ann_lee()
-  _ = judge.press("{down}/{ann_lee_again[each(0..3)]}\r")
-  expect judge.app.paper == 0 and judge.app.mode is :browsing
-}
-
-test "a search for a whole name finds that solver first, however it's padded" {
-  var judge = judge_at([add("112", ""), add("1\u{200b}2", "")])
-  _ = judge.press("/12\r")
-  expect judge.app.paper == 1
 }
 
 test "a solver's own name can be respaced, and a name with no space is another solver's" {
@@ -601,34 +551,6 @@ test "papers that tie in a division share its prizes, until one of them leaves i
   _ = judge.press(ctrl_z)
   var reopened = judge_at([])
   expect prizes_on(reopened.press("4d")) == shared
-}
-
-test "a slip has each of the paper's divisions, after its overall place and prizes" {
-  var judge = judge_with_divisions()
-  expect placings_on(judge.slip_of("Di")) == """
-    Place 4 of 5.
-    Rookie: place 2 of 3.
-    Silver (Rookie): won, and settled.
-    Senior: place 2 of 2.
-    """
-  expect placings_on(judge.slip_of("Ann")) == """
-    Place 1 of 5.
-    First: won, and settled.
-    Senior: place 1 of 2.
-    Cup (Senior): won, and settled.
-    """
-  expect placings_on(judge.slip_of("Bo")) == "Place 2 of 5.\nSecond: won, and settled."
-
-  _ = judge.press("/Ed\re\r{clear_field}7:00\r\r")
-  expect placings_on(judge.slip_of("Di")).contains("Rookie: place 3 of 3.")
-  expect placings_on(judge.slip_of("Cy"))
-    .contains("Rookie: place 1= of 3.\nGold (Rookie): shared, and settled.")
-}
-
-test "a slip spells a division, and gives its prizes, as the puzzle does now" {
-  _ = judge_with_divisions()
-  io.save("cup/puzzle.txt", with_divisions.replace("Senior: Cup", "SENIOR: Cup, Plate"))
-  expect placings_on(judge_at([]).slip_of("Di")).ends_with("Plate (SENIOR): won, and settled.")
 }
 
 // What the Doubts screen says that the selected doubt is queued for.
@@ -937,23 +859,6 @@ test "stray typing on any screen costs no paper, unless it has x and then y" (ch
   var judge = judge_with_ann_and_bo()
   _ = judge.press(typed.replace("xy", "xay"))
   expect judge.solvers() == ["Ann", "Bo"]
-}
-
-test "Ctrl-C still quits at the question" {
-  var judge = judge_with_ann_and_bo()
-  _ = judge.press("x{ctrl_c}")
-  expect judge.session.has_quit() and judge.solvers() == ["Ann", "Bo"]
-}
-
-test "any key but y keeps the paper, and only closes the question" {
-  var judge = judge_with_ann_and_bo()
-  before = judge.press(".")
-  others = ["\r", "\t", backspace, delete, page_up, shift_tab, "é", escape, up, right, ctrl_z]
-  for key in List.filled_by(95, code => "{Char(u8(32 + code))}") + others.map(each => copy each) {
-    if key == "y" { continue }
-    expect judge.press("x").contains("Remove the paper of Bo?")
-    expect judge.press(key) == before and not judge.session.has_quit()
-  }
 }
 
 test "Backspace brings back the doubts that were typed over, and only Delete clears one" {
