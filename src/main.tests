@@ -25,10 +25,36 @@ fn shows(desk: HostProcess, text: Str) -> Bool {
   becomes_true(1s, () => screen(desk).contains(text))
 }
 
-fn open_desk() -> HostProcess {
-  desk = start_command("cup", has_terminal: true)
-  expect shows(desk, "Warm-up")
+// Only a test in which the desk may not open calls this directly.
+fn start_desk(folder: Str = "cup") -> HostProcess { start_command(folder, has_terminal: true) }
+
+// Opens the desk, and files a perfect paper at 5:00 for each solver.
+fn open_desk(folder: Str = "cup", solvers: [Str] = []) -> HostProcess {
+  desk = start_desk(folder)
+  expect shows(desk, "Papers")
+  for solver in solvers {
+    desk.type_text("n{solver}\r5\r\r")
+    expect shows(desk, "Filed the paper of {solver}.")
+  }
+
   desk
+}
+
+fn stop(desk: HostProcess) {
+  desk.signal(:kill)
+  _ = desk.wait_for_exit(1s)
+}
+
+// Opens the desk, presses the keys and quits. Returns the slips that are then there to be printed.
+fn slips_after(keys: Str) -> Text? {
+  desk = open_desk()
+  desk.type_text("{keys}q")
+  expect desk.wait_for_exit(1s) == 0
+  read_file("cup/slips.txt")
+}
+
+test "the desk opens under its puzzle's title" with scenarios {
+  with_puzzle(() => { expect shows(open_desk(), "Warm-up") })
 }
 
 test "q quits, and Ctrl-C isn't a success" with scenarios {
@@ -70,7 +96,7 @@ test "on a grid or in a dialog, Ctrl-Z neither undoes nor suspends" with scenari
 
 test "only one judge has a desk open at a time" with scenarios {
   with_puzzle(() => {
-    desks = [start_command("cup", has_terminal: true), start_command("cup", has_terminal: true)]
+    desks = [start_desk(), start_desk()]
     refused = desks.filter(desk => desk.wait_for_exit(1s) == 1)
     expect refused.size == 1 and shows(refused[0], "open somewhere else")
 
@@ -108,10 +134,8 @@ test "a paper keeps its division across runs, and the desk won't open without it
 
 test "slips by the old time limit are gone once the desk has rescored the papers" with scenarios {
   with_puzzle(() => {
-    desk = open_desk()
-    desk.type_text("nAnn\r5\rx\rnBo\r14\r\r4cwq")
-    expect desk.wait_for_exit(1s) == 0
-    expect (read_file("cup/slips.txt") else "").contains("285\n\nPlace 1 of 2.\nFirst: won")
+    slips = slips_after("nAnn\r5\rx\rnBo\r14\r\r4cw")
+    expect (slips else "").contains("285\n\nPlace 1 of 2.\nFirst: won")
 
     write_file("cup/puzzle.txt", puzzle_text.replace("15", "5"))
     reopened = open_desk()
@@ -134,15 +158,6 @@ table Setting | label: Str {
   per_minute  | "points per minute"
   per_error   | "points per letter error"
   for_perfect | "points for a perfect grid"
-}
-
-// Opens the desk, presses the keys and quits. Returns the slips that are then there to be printed.
-fn slips_after(keys: Str) -> Text? {
-  desk = start_command("cup", has_terminal: true)
-  expect shows(desk, "Papers")
-  desk.type_text("{keys}q")
-  expect desk.wait_for_exit(1s) == 0
-  read_file("cup/slips.txt")
 }
 
 test "after any edits between runs, opening keeps the slips just if w would write the same" (
@@ -176,7 +191,7 @@ test "whatever fails, a paper that was shown as filed is kept" with scenarios {
   with_puzzle(() => {
     var filed = List<Text>()
     simulate(() => {
-      desk = start_command("cup", has_terminal: true)
+      desk = start_desk()
       if not shows(desk, "Warm-up") { return }
 
       for solver in ["Ann", "Bob"] {
@@ -207,11 +222,6 @@ fn summary(desk: HostProcess) -> Text {
 }
 
 fn between(text: Str, start: Str, end: Str) -> Str? { (try text.cut_text(start).1).cut_text(end).0 }
-
-fn stop(desk: HostProcess) {
-  desk.signal(:kill)
-  _ = desk.wait_for_exit(1s)
-}
 
 // Returns the screen once the desk has answered the step's keys, or has crashed.
 fn answer_to(desk: HostProcess, step: Step) -> Text {
@@ -321,26 +331,14 @@ test "whatever fails, the entries are closed or reopened as the desk says" with 
 
 const changed_outside = "the desk was changed from outside. Please quit and reopen it."
 
-// Opens the desk, and files a perfect paper for each solver.
-fn file_on(folder: Str, solvers: [Str]) -> HostProcess {
-  desk = start_command(folder, has_terminal: true)
-  expect shows(desk, "Papers")
-  for solver in solvers {
-    desk.type_text("n{solver}\r5\r\r")
-    expect shows(desk, "Filed the paper of {solver}.")
-  }
-
-  desk
-}
-
 fn make_desk(folder: Str, solvers: [Str]) {
   write_file("{folder}/puzzle.txt", puzzle_text)
-  stop(file_on(folder, solvers))
+  stop(open_desk(folder, solvers))
 }
 
 // Returns the solvers that the desk reopens with.
 fn solvers_on(folder: Str) -> List<Text> {
-  desk = file_on(folder, [])
+  desk = open_desk(folder)
   rows = screen(desk).lines().filter_map(line => between(line, "│", "5:00 ")).map(row => row.trim())
   stop(desk)
   rows.filter(row => not row.contains("│")).map(row => copy row)
@@ -358,13 +356,13 @@ fn every_file() -> Map<Text, List<u8>> { main_host().edit_disk(disk => copy disk
 
 test "a desk whose folder is replaced leaves both folders alone" with scenarios {
   with_puzzle(() => {
-    first = file_on("cup", ["Ann"])
+    first = open_desk("cup", ["Ann"])
     main_host().run_function(() => io.rename("cup", "old"))
     write_file("cup/puzzle.txt", "minutes: 9\nAB\nCD")
     expect is_refused(first, "4c")
     expect main_host().run_function(() => io.list_names("cup")) == ["puzzle.txt"]
 
-    second = file_on("cup", ["Bo"])
+    second = open_desk("cup", ["Bo"])
     second.type_text("wq")
     expect second.wait_for_exit(1s) == 0 and read_file("cup/slips.txt") is not none
 
@@ -379,7 +377,7 @@ test "a desk whose folder is replaced leaves both folders alone" with scenarios 
 test "saved papers that are copied in aren't written over" with scenarios {
   with_puzzle(() => {
     make_desk("other", ["Ann", "Bo"])
-    desk = file_on("cup", ["Ann"])
+    desk = open_desk("cup", ["Ann"])
     write_file("cup/desk.json", read_file("other/desk.json") else panic("it has papers"))
     expect is_refused(desk, "nCy\r5\r\r")
 
@@ -392,7 +390,7 @@ test "a desk doesn't follow its link to another desk" with scenarios {
   with_puzzle(() => {
     make_desk("other", ["Bo"])
     main_host().run_function(() => file_details.make_symlink("cup", "link"))
-    desk = file_on("link", ["Ann"])
+    desk = open_desk("link", ["Ann"])
     main_host().run_function(() => {
       io.remove("link")
       file_details.make_symlink("other", "link")
@@ -406,7 +404,7 @@ test "a desk doesn't follow its link to another desk" with scenarios {
 
 test "deleting the saved papers and editing the puzzle are harmless" with scenarios {
   with_puzzle(() => {
-    desk = file_on("cup", ["Ann"])
+    desk = open_desk("cup", ["Ann"])
     remove_file("cup/desk.json")
     write_file("cup/puzzle.txt", puzzle_text.replace("Warm-up", "Final"))
     desk.type_text("nBo\r5\r\r")
@@ -425,7 +423,7 @@ test "papers that are copied in during a save are kept, until just before its re
     var lost = List<Int>(), operation = 1
     loop {
       remove_file("cup/desk.json")
-      desk = file_on("cup", ["Ann"])
+      desk = open_desk("cup", ["Ann"])
       (_, copying) = sim.pause_at_file_operation(
         operation,
         1m,
