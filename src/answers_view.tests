@@ -1,8 +1,8 @@
 // The Answers screen, with the editor's grid and the report that it leads to.
 import io
 import ./examples { add, add_to }
-import ./judging { judge_at, judge_in_twenty, judge_with_divisions, prizes_on, twenty }
-import ./keys { ctrl_z, page_down, right }
+import ./judging { judge_at, judge_in_twenty, judge_with_divisions, prizes_on, rows_of, twenty }
+import ./keys { backspace, ctrl_z, page_down, right }
 
 with Fs, Disk, FileInfo, FileControl = examples.disk_with_puzzle()
 
@@ -47,6 +47,16 @@ test "the editor can type an alternative that spans several words" {
   expect judge.press("bat4ire\r").contains("1 score changed.")
   expect judge.press("\r1").contains("The editor accepted BAT at 1-Across")
   expect judge.scores() == ["355", "160"]
+}
+
+test "Backspace takes a square back out of an alternative, which then reaches more papers" {
+  var judge = judge_at([add("Ann", ".O.", 300), add("Bo", ".OG", 360)])
+  expect judge.press("3ncog{backspace}").contains("That's 2 papers so far.")
+
+  report = judge.press("\r")
+  expect report.contains("Accepted C at row 1, column 1 and O at row 1, column 2.")
+  expect rows_of(report).any(row => row.contains("Ann 285 → 480"))
+  expect rows_of(report).any(row => row.contains("Bo 225 → 260"))
 }
 
 test "an alternative is named by the squares that the editor typed" {

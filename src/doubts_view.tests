@@ -301,6 +301,32 @@ test "a doubt that's passed after an alternative is accepted counts as its lette
   expect judge.scores() == ["480", "355", "330"] and judge.winners() == [0]
 }
 
+test "a doubt stays passed when the alternative that it completed is withdrawn" {
+  io.save("cup/puzzle.txt", puzzle_text + "prizes: First")
+  var judge = judge_at([add("Ann", "", 300), add("Flo", ".O?")])
+  report = judge.press("3ncog\r\r2b3x")
+  expect rows_of(report).any(row => row.contains("Flo 355 → 160"))
+  expect report.contains("No prize is affected.")
+  expect judge.slip_of("Flo") == """
+    Flo
+    Warm-up, handed in at 10:00
+
+    6 of 8 words × 10          60
+    5 full minutes left × 25  125
+    1 letter error × 25       -25
+    No perfect-grid bonus       0
+    Total                     160
+
+    Place 2 of 2 marked so far.
+
+    At row 1, column 2: O in place of A, which spoils 1-Across and 2-Down.
+    At row 1, column 3: hard to read, and given the benefit of the doubt.
+    """
+
+  expect judge.press("\r{ctrl_z}").contains("Undone: Withdrew COG at 1-Across.")
+  expect judge.scores() == ["480", "355"]
+}
+
 test "two alternatives that need different letters from a passed doubt count until it's ruled" {
   io.save("cup/puzzle.txt", puzzle_text + "prizes: First")
   var judge = judge_at([])

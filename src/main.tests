@@ -7,6 +7,7 @@ import server/scenarios {
   start_command, write_file,
 }
 import ./examples { puzzle_text, with_divisions }
+import ./judging { rows_of }
 import ./keys { clear_field, ctrl_c, ctrl_z, escape }
 
 const leave_full_screen = "\x1b[?1049l"
@@ -371,6 +372,27 @@ test "a desk whose folder is replaced leaves both folders alone" with scenarios 
 
     stop(first)
     expect solvers_on("cup") == ["Bo"] and solvers_on("old") == ["Ann"]
+  })
+}
+
+test "a paper that's refused while the folder is away can be filed once it's back" with scenarios {
+  with_puzzle(() => {
+    desk = open_desk("cup", ["Ann"])
+    desk.type_text("nBo\r6\rx")
+    expect shows(desk, "[X]")
+
+    main_host().run_function(() => io.rename("cup", "away"))
+    expect is_refused(desk, "\r")
+    expect screen(desk).contains("Bo, 6:00") and screen(desk).contains("[X]")
+    expect not main_host().run_function(() => io.exists("cup"))
+
+    main_host().run_function(() => io.rename("away", "cup"))
+    desk.type_text("\r")
+    expect shows(desk, "Filed the paper of Bo.")
+
+    stop(desk)
+    rows = rows_of(screen(open_desk()))
+    expect rows[3].starts_with("Ann 5:00 480") and rows[4].starts_with("Bo 6:00 260")
   })
 }
 

@@ -113,6 +113,13 @@ test "a grid opens with its accent stored apart, and is the same grid with it jo
   expect judge_at([]).scores() == ["160", "0"]
 }
 
+test "typing past a word's end overwrites its last square, and Backspace takes that back" {
+  var judge = judge_at([])
+  _ = judge.press("nAnn\r5\rcotore\rnBo\r6\rcotore{backspace.repeat(3)}\r")
+  expect judge.papers() == [paper_of(".OE", 300), paper_of(".O.", 360, "Bo")]
+  expect judge.scores() == ["250", "260"]
+}
+
 test "Backspace takes back a mistyped letter, and not the doubt after it" {
   var judge = judge_at([add("Ann", ".?")])
   _ = judge.press("\rq{backspace}\r")

@@ -99,6 +99,14 @@ test "any key but y keeps the paper, and only closes the question" {
   }
 }
 
+test "a stray name with x and then y removes a paper, and Ctrl-Z brings it back" {
+  var judge = judge_with_ann_and_bo()
+  _ = judge.press("Roxy")
+  expect judge.solvers() == ["Ann"]
+  expect judge.press(ctrl_z).contains("Undone: Removed the paper of Bo.")
+  expect judge.solvers() == ["Ann", "Bo"]
+}
+
 test "Ctrl-C quits at the question about removing a paper" {
   var judge = judge_with_ann_and_bo()
   _ = judge.press("x{ctrl_c}")

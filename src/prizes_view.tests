@@ -2,7 +2,7 @@
 import io
 import random
 import unicode
-import ./examples { add, puzzle_text }
+import ./examples { add, add_to, puzzle_text }
 import ./judging { Judge, judge_at, judge_with_divisions, prizes_on, rows_of, standings_on }
 import ./keys { clear_field, ctrl_z, down }
 
@@ -35,6 +35,13 @@ test "a prize is settled once every paper is in and its doubts are ruled" {
   expect judge.press("c").contains("First   settled      Ann")
   expect judge.press("o").contains("First   provisional  Ann")
   expect judge.press("{ctrl_z}{ctrl_z}{ctrl_z}2\r!4c").contains("First   settled      Bo")
+}
+
+test "a late paper keeps the perfect-grid bonus, and can win" {
+  var judge = judge_at([add("Ann", "", 2400), add("Bo", "X", 540)])
+  expect prizes_on(judge.press("4c"))[1..3]
+    == ["First   settled      Ann", "Second  settled      Bo"]
+  expect judge.scores() == ["230", "185"] and judge.slip_of("Ann").contains("(over the limit)")
 }
 
 test "a tie is shown as a shared prize" {
@@ -84,6 +91,14 @@ test "d steps through the lists, each with its own prizes and standings" {
   expect prizes_on(seaside) == ["Seaside", "Shell  settled      nobody"]
     and standings_on(seaside).is_empty()
   expect judge.press("\r") == seaside and judge.press("d") == overall
+}
+
+test "a comma ends a prize's name, a colon ends a division's, and 7 isn't 007" {
+  io.save("cup/puzzle.txt", puzzle_text + "prizes: $1,000, $500\ndivision Age: 60s: Gold")
+  var judge = judge_at([])
+  expect prizes_on(judge.press("n7\r5\ra\r\rn007\r6\r\r\rnBo\r7\r\r\r4c"))
+    == ["Overall", "$1    settled      7", "000   settled      007", "$500  settled      Bo"]
+  expect prizes_on(judge.press("d")) == ["Age", "60s: Gold  settled      7"]
 }
 
 test "d does nothing on a puzzle with no divisions" {
@@ -223,6 +238,24 @@ test "a long prize name doesn't hide those who share it" {
             settled      shared by Ann Lee and Bo
     Second  settled      shared by Ann Lee and Bo
     Third   settled      Cy
+    """
+}
+
+test "a division's long prize name has its own line, both in doubt and settled" {
+  long = "The Margaret Farrar Memorial Trophy and a $100 book token"
+  io.save("cup/puzzle.txt", puzzle_text + "division Rookie: {long}, Pen")
+  var judge = judge_at([add_to(["Rookie"], "Ann Lee", 5, "?"), add_to(["Rookie"], "Bo", 6)])
+  expect prizes_on(judge.press("4cd")).join("\n") == """
+    Rookie
+    {long}
+         in doubt     between Bo and Ann Lee
+    Pen  in doubt     between Bo and Ann Lee
+    """
+  expect prizes_on(judge.press("2\rc4")).join("\n") == """
+    Rookie
+    {long}
+         settled      Ann Lee
+    Pen  settled      Bo
     """
 }
 
