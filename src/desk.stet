@@ -176,7 +176,7 @@ pub fn Desk.after(self, change: Change) -> Desk {
     :remove_paper(index) => papers.remove(index)
     :rule(index, square, letter) => {
       var paper = papers[index].value
-      if not paper.is_unread(square) { fail Refusal.not_a_doubt }
+      if not paper.has_doubt(square) { fail Refusal.not_a_doubt }
       paper.marks[square] = if letter is some(read) { :read_as(read) } else { :illegible }
       papers[index] = Frozen.of(paper)
     }
@@ -208,7 +208,7 @@ fn Desk.papers_after_passing(self, doubts: [(Size, Square)]) -> List<Frozen<Pape
     are_passed(@papers, doubts, result) and are_valid_papers(@key.puzzle, result)
   }
 
-  if not doubts.all(((index, square)) => @papers[index].value.is_doubtful(square)) {
+  if not doubts.all(((index, square)) => @papers[index].value.has_open_doubt(square)) {
     fail Refusal.not_a_doubt
   }
 

@@ -76,7 +76,7 @@ fn doubt_row(app: App, doubt: Doubt, is_queued: Bool) {
   paper = app.store.desk.papers[doubt.paper].value
   ui.row(gap: 1, () => {
     ui.label(paper.solver, style: style, width: :fill)
-    if paper.is_passed(doubt.square) { ui.label("passed", style: style) }
+    if paper.has_passed_doubt(doubt.square) { ui.label("passed", style: style) }
     ui.label("r{doubt.square / columns + 1} c{doubt.square % columns + 1}", style: style)
   })
 }

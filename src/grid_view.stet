@@ -8,11 +8,11 @@ import ./scoring { AnswerKey }
 import ./sheet { Sheet }
 import ./wording
 
-table Look | left: Char | right: Char | background: Color {
-  plain    | ' '        | ' '         | :numbered(231)
-  accepted | '('        | ')'         | :numbered(157)
-  wrong    | '['        | ']'         | :numbered(217)
-  doubtful | '['        | ']'         | :numbered(220)
+table Look   | left: Char | right: Char | background: Color {
+  plain      | ' '        | ' '         | :numbered(231)
+  accepted   | '('        | ')'         | :numbered(157)
+  wrong      | '['        | ']'         | :numbered(217)
+  open_doubt | '['        | ']'         | :numbered(220)
 }
 
 const ink: Color = :numbered(16)
@@ -106,7 +106,7 @@ fn background(look: Look, is_in_word: Bool, is_shaded: Bool) -> Color {
 
 fn look_of(key: AnswerKey, paper: Paper, square: Square) -> Look {
   if not paper.marks.has(square) { return :plain }
-  if paper.is_doubtful(square) { return :doubtful }
+  if paper.has_open_doubt(square) { return :open_doubt }
   if key.is_wrong(paper, square, :worst) { :wrong } else { :accepted }
 }
 

@@ -2,11 +2,13 @@
 import unicode
 import ./grid { Square }
 
-// What a square holds in place of the solution's letter.
+// What a square holds in place of the solution's letter. A doubt is a square that the judge
+// couldn't read and that nobody has ruled on. It's either open or passed. desk.json has these
+// cases' names.
 pub type Mark =
   | written(Char)
   | blank
-  // The judge couldn't read it, and nobody has ruled on it yet.
+  // An open doubt.
   | doubtful
   // A doubt that's been given the benefit. Nobody has read it, so it can still be ruled on.
   | passed
@@ -52,24 +54,25 @@ pub fn Paper.shows(self, square: Square, solution: Char?, wanted: Char?, outlook
   }
 }
 
-pub fn Paper.is_doubtful(self, square: Square) -> Bool { @marks.get(square) is some(:doubtful) }
+pub fn Paper.has_open_doubt(self, square: Square) -> Bool { @marks.get(square) is some(:doubtful) }
 
-pub fn Paper.is_passed(self, square: Square) -> Bool { @marks.get(square) is some(:passed) }
+pub fn Paper.has_passed_doubt(self, square: Square) -> Bool { @marks.get(square) is some(:passed) }
 
-// Whether the square has a doubt, open or passed.
-pub fn Paper.is_unread(self, square: Square) -> Bool { @is_doubtful(square) or @is_passed(square) }
+pub fn Paper.has_doubt(self, square: Square) -> Bool {
+  @has_open_doubt(square) or @has_passed_doubt(square)
+}
 
-// In reading order, with those that are passed.
+// Returns the squares that have a doubt, in reading order.
 pub fn Paper.doubts(self) -> List<Square> {
   claim every square: Square {
     result.has(square) == (@marks.get(square) is some(:doubtful | :passed))
   }
 
-  @marks.keys().filter(square => @is_unread(square)).sorted()
+  @marks.keys().filter(square => @has_doubt(square)).sorted()
 }
 
 // Whether `later` is this paper after any rulings at all on some of its doubts. It doesn't call
-// `is_unread`, since a slip there would hide a doubt from both the code and its claims.
+// `has_doubt`, since a slip there would hide a doubt from both the code and its claims.
 pub spec fn Paper.may_become(self, later: Paper) -> Bool {
   later.seconds == @seconds and every square: Square {
     @marks.get(square) is some(:doubtful | :passed) or later.marks.get(square) == @marks.get(square)

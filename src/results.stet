@@ -27,7 +27,7 @@ pub fn Results.overall(self) -> read PrizeList { @lists[0] }
 // Returns the paper and square of each doubt that's neither in the queue nor passed already.
 pub fn Results.doubts_to_pass(self, desk: Desk) -> List<(Size, Square)> {
   @other_doubts
-    .filter(doubt => desk.papers[doubt.paper].value.is_doubtful(doubt.square))
+    .filter(doubt => desk.papers[doubt.paper].value.has_open_doubt(doubt.square))
     .map(doubt => (doubt.paper, doubt.square))
 }
 
@@ -157,7 +157,7 @@ pub fn Results.of(desk: Desk) -> Results {
   prove every index in 0..desk.papers.size {
     if has_no_open_doubts(desk.papers[index].value) { shown[index].worst == shown[index].best }
   } by {
-    scoring.no_doubts_no_range(desk.key, desk.papers[index].value)
+    scoring.no_open_doubts_no_range(desk.key, desk.papers[index].value)
   }
 
   prove every list in 0..lists.size, paper in 0..desk.papers.size, square: Square {

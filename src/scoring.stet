@@ -43,7 +43,7 @@ pub fn AnswerKey.has_whole(self, paper: Paper, alternative: Alternative, outlook
 // it changes, nothing suggests that the solver wrote it, and it earns them nothing.
 pub fn AnswerKey.credits(self, paper: Paper, alternative: Alternative, outlook: Outlook) -> Bool {
   @has_whole(paper, alternative, outlook)
-    and @changes_in(alternative).any(entry => not paper.is_passed(entry.square))
+    and @changes_in(alternative).any(entry => not paper.has_passed_doubt(entry.square))
 }
 
 // A doubt that goes the solver's way stands for whichever letter each alternative needs. If two
@@ -215,7 +215,7 @@ pub proof fn open_rulings_stay_in_range(key: AnswerKey, paper: Paper, later: Pap
   fewer_errors_are_worth_no_less(key, later, :worst, key, paper, :best)
 }
 
-pub proof fn no_doubts_no_range(key: AnswerKey, paper: Paper) {
+pub proof fn no_open_doubts_no_range(key: AnswerKey, paper: Paper) {
   require every square: Square { paper.marks.get(square) is not some(:doubtful) }
 
   claim worth(key, paper, :worst) == worth(key, paper, :best)

@@ -147,7 +147,7 @@ proof fn places_are_sound(desk: Desk, list: PrizeList, rivals: [Prospect?]) {
     prove every i in 0..rivals.size {
       if rivals[i] is some(own) { own.worst == own.best }
     } by {
-      scoring.no_doubts_no_range(desk.key, desk.papers[i].value)
+      scoring.no_open_doubts_no_range(desk.key, desk.papers[i].value)
     }
   }
 }
@@ -161,7 +161,7 @@ proof fn no_doubts_exact_reach(desk: Desk, list: PrizeList, rivals: [Prospect?])
     prove every i in 0..rivals.size {
       if rivals[i] is some(own) { own.worst == own.best }
     } by {
-      scoring.no_doubts_no_range(desk.key, desk.papers[i].value)
+      scoring.no_open_doubts_no_range(desk.key, desk.papers[i].value)
       scoring.range_without_passes(desk.key, desk.papers[i].value)
     }
   }
