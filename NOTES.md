@@ -56,13 +56,13 @@ There are none.
 - A word that an alternative spans only in part isn't in its name. If the alternative changes that
   word, the Answers screen shows what it becomes, under the name.
 - A slip mentions an alternative that counts for the paper, or may after a ruling on an open doubt. It
-  mentions any other only if the paper has a letter that it changes, in a square that's wrong in the
-  points it's sure of.
+  mentions any other only if the paper has a letter that it changes, in a square that's wrong in its
+  low score.
 - If an alternative counts only because a doubt is passed, the slip says so, and not "which you have",
   since nobody has read that square. On a slip and in the count of papers, it counts in this way only
   if the paper has a letter that it changes.
-- A doubt is open until it's passed or ruled. An open doubt counts as a wrong square in the points that
-  a paper is sure of, and the standings are listed by those points. A passed one counts as the solution's
+- A doubt is open until it's passed or ruled. An open doubt counts as a wrong square in a paper's
+  low score, and the standings are listed by that. A passed one counts as the solution's
   letter, and as the letter that any accepted alternative needs there.
 - The prizes and the queue take no notice of passing. If a later change lets a passed doubt decide a
   prize, it joins the queue and the prize is in doubt. It stays passed, in scores and places too, until
@@ -76,7 +76,7 @@ There are none.
 - If the puzzle has divisions, the Doubts screen names each list that the selected doubt is queued
   for, with the paper's places there. "Place" by itself is the overall place, as on a slip.
 - Where two alternatives need different letters from one doubt, the paper's best score counts both
-  until it's ruled. If the doubt is passed, so do the points that it's sure of.
+  until it's ruled. If the doubt is passed, so does its low score.
 - A ruling on a doubt is about one paper. To reopen it, mark the square with `?` again. A letter
   that's typed over a doubt, open or passed, on the marking grid is a correction, and the slip doesn't
   call it a ruling.

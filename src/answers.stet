@@ -12,7 +12,7 @@ pub fn wrong_answers(desk: Desk) -> List<WrongAnswer> {
   words = desk.key.puzzle.grid.words
   var counts = Map<(Size, List<Char>), Int>()
   for paper in desk.papers {
-    wrong = desk.key.wrong_squares(paper.value, :worst)
+    wrong = desk.key.wrong_squares(paper.value, :low)
     for index, word in words {
       if not word.squares.any(square => wrong[square]) { continue }
       letters = word.squares.filter_map(square => letter_in(desk.key, paper.value, square))

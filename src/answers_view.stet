@@ -101,7 +101,7 @@ fn answer_row(app: App, row: Size) {
 }
 
 fn papers_with(desk: Desk, alternative: Alternative) -> Size {
-  desk.papers.count(paper => desk.key.credits(paper.value, alternative, :worst))
+  desk.papers.count(paper => desk.key.credits(paper.value, alternative, :low))
 }
 
 fn marks_of(alternative: Alternative) -> Map<Square, Mark> {

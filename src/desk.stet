@@ -145,7 +145,7 @@ pub fn Desk.after(self, change: Change) -> Desk {
   // Accepting an alternative leaves the papers as they were, and costs none of them points.
   claim if succeeds and change is :accept(_) {
     identical(result.papers, @papers) and every paper in @papers {
-      scoring.worth(@key, paper.value, :worst) <= scoring.worth(result.key, paper.value, :worst)
+      scoring.worth(@key, paper.value, :low) <= scoring.worth(result.key, paper.value, :low)
     }
   }
 
@@ -187,9 +187,9 @@ pub fn Desk.after(self, change: Change) -> Desk {
       })
 
       prove every paper in papers {
-        scoring.worth(@key, paper.value, :worst) <= scoring.worth(key, paper.value, :worst)
+        scoring.worth(@key, paper.value, :low) <= scoring.worth(key, paper.value, :low)
       } by {
-        scoring.accepting_never_costs(@key, key, paper.value, :worst)
+        scoring.accepting_never_costs(@key, key, paper.value, :low)
       }
     }
     :withdraw(index) => key.alternatives.remove(index)

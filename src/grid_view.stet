@@ -107,7 +107,7 @@ fn background(look: Look, is_in_word: Bool, is_shaded: Bool) -> Color {
 fn look_of(key: AnswerKey, paper: Paper, square: Square) -> Look {
   if not paper.marks.has(square) { return :plain }
   if paper.has_open_doubt(square) { return :open_doubt }
-  if key.is_wrong(paper, square, :worst) { :wrong } else { :accepted }
+  if key.is_wrong(paper, square, :low) { :wrong } else { :accepted }
 }
 
 fn symbol(key: AnswerKey, paper: Paper, square: Square) -> Char {

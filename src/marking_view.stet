@@ -125,11 +125,11 @@ pub fn show(edit app: App) {
     ui.panel("Marking", width: :fixed(30), () => {
       grid_view.show_position(key, sheet.cursor)
       ui.separator()
-      worst = key.score(paper, :worst)
-      ui.label("{worst.complete_words} of {grid.words.size} words")
-      ui.label("{worst.letter_errors.with_noun("letter error")}")
+      low = key.score(paper, :low)
+      ui.label("{low.complete_words} of {grid.words.size} words")
+      ui.label("{low.letter_errors.with_noun("letter error")}")
       ui.label(
-        "{wording.range(worst.total(), key.score(paper, :best).total())} points",
+        "{wording.range(low.total(), key.score(paper, :best).total())} points",
         style: Style { bold: true },
       )
       ui.separator()

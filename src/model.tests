@@ -306,7 +306,7 @@ test "passing changes no prize, lowers no score, and leaves open only what's que
   expect after.lists.map(list => list.awards) == before.lists.map(list => list.awards)
   expect after.queue == before.queue and after.doubts_to_pass(passed).is_empty()
   for paper, standing in after.standings {
-    expect standing.worst.total() >= before.standings[paper].worst.total()
+    expect standing.low.total() >= before.standings[paper].low.total()
     expect standing.best.total() >= before.standings[paper].best.total()
   }
 
@@ -337,7 +337,7 @@ fn check_results(contest: Contest) {
   credited = credited_outcomes(contest)
   for paper, standing in found.standings {
     scores = credited.map(each => each.scores[paper])
-    expect standing.worst.total() == scores.min()
+    expect standing.low.total() == scores.min()
     expect scores.all(score => score <= standing.best.total())
     expect is_contested or standing.best.total() == scores.max()
   }

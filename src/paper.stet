@@ -33,15 +33,17 @@ pub fn solver_key(name: Str) -> Text {
   unicode.name_key(unicode.words(visible).join(" "))
 }
 
-// How to count a paper's doubts.
+// How to count a paper's doubts, which gives it three scores. The screens and slips show scores and
+// places from the low score to the best. The prizes and the queue go by the wider range from the
+// floor to the best, so passing a doubt never decides a prize.
 pub type Outlook =
-  // The open ones go against the solver, and the passed ones for them. Scores and places are shown
-  // from this to `best`.
-  | worst
+  // They all go against the solver, passed or not. No ruling can take a paper below its floor.
+  | floor
+  // The open ones go against the solver, and the passed ones for them. So a ruling on a passed
+  // doubt can still lower a low score.
+  | low
   // They all go for the solver.
   | best
-  // They all go against the solver, passed or not. Prizes are decided from this to `best`.
-  | floor
 
 // Whether a square counts as holding `wanted`, given the solution's letter there.
 pub fn Paper.shows(self, square: Square, solution: Char?, wanted: Char?, outlook: Outlook) -> Bool {

@@ -52,7 +52,7 @@ fn paper_list(edit app: App) {
   papers = app.store.desk.papers
   selected = ui.table_list("papers", columns, papers.size, app.paper, (row, column) => {
     standing = app.store.results.standings[row]
-    has_range = standing.best.letter_errors < standing.worst.letter_errors
+    has_range = standing.best.letter_errors < standing.low.letter_errors
     match column {
       0 => ui.label(papers[row].solver)
       1 => ui.label(time_text(papers[row].seconds), align: :right)

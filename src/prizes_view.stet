@@ -123,7 +123,7 @@ fn standings(edit app: App, list: PrizeList) {
       0 => wording.place(list.places_of(ranking[row]))
       1 => paper.solver
       2 => time_text(paper.seconds)
-      3 => wording.range(standing.best.letter_errors, standing.worst.letter_errors)
+      3 => wording.range(standing.best.letter_errors, standing.low.letter_errors)
       else => wording.points(standing)
     }
 

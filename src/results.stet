@@ -31,7 +31,7 @@ pub fn Results.doubts_to_pass(self, desk: Desk) -> List<(Size, Square)> {
     .map(doubt => (doubt.paper, doubt.square))
 }
 
-pub data Standing { worst: Score, best: Score }
+pub data Standing { low: Score, best: Score }
 
 // Some prizes, and how the papers stand in the contest for them.
 pub data PrizeList {
@@ -44,7 +44,7 @@ pub data PrizeList {
   places: List<Places?>,
   // The same, if passed doubts could go either way too. The awards and the queue follow from these.
   reach: List<Places?>,
-  // The list's own papers, best first by the points that each paper is sure of.
+  // The list's own papers, best first by low score and then by time.
   ranking: List<Size>,
 }
 
@@ -77,13 +77,13 @@ pub fn Results.of(desk: Desk) -> Results {
   // Every paper is scored by the answers that are accepted now.
   claim result.standings.size == desk.papers.size
   claim every index, standing in result.standings {
-    standing.worst.total() == scoring.worth(desk.key, desk.papers[index].value, :worst)
+    standing.low.total() == scoring.worth(desk.key, desk.papers[index].value, :low)
       and standing.best.total() == scoring.worth(desk.key, desk.papers[index].value, :best)
   }
 
   // Its words, its letter errors and each part of its score are right too.
   claim every index, standing in result.standings {
-    scoring.is_account_of(standing.worst, desk.key, desk.papers[index].value, :worst)
+    scoring.is_account_of(standing.low, desk.key, desk.papers[index].value, :low)
       and scoring.is_account_of(standing.best, desk.key, desk.papers[index].value, :best)
   }
 
@@ -93,7 +93,7 @@ pub fn Results.of(desk: Desk) -> Results {
   // A paper with no open doubts has a single score.
   claim every index, standing in result.standings {
     if has_no_open_doubts(desk.papers[index].value) {
-      standing.worst.total() == standing.best.total()
+      standing.low.total() == standing.best.total()
     }
   }
 
@@ -104,7 +104,7 @@ pub fn Results.of(desk: Desk) -> Results {
 
   claim every list in result.lists { are_places_borne_out(desk, list) }
 
-  // A list's standings have each of its papers once, and never below one that's sure of less.
+  // A list's standings have each of its papers once, by low score and then by time.
   claim every list in result.lists { is_ranked(desk, list) }
 
   // A settled or provisional prize has the same winners however the doubts are ruled, passed ones
@@ -136,11 +136,11 @@ pub fn Results.of(desk: Desk) -> Results {
   claim lists_every_doubt(desk, result.queue, result.other_doubts)
   claim are_doubts(desk, result.queue) and are_doubts(desk, result.other_doubts)
 
-  worst = desk.papers.map(paper => desk.key.score(paper.value, :worst))
+  low = desk.papers.map(paper => desk.key.score(paper.value, :low))
   best = desk.papers.map(paper => desk.key.score(paper.value, :best))
   shown = List.filled_by(
     desk.papers.size,
-    index => prospect(worst[index], best[index], desk.papers[index].seconds),
+    index => prospect(low[index], best[index], desk.papers[index].seconds),
   )
   field = List.filled_by(
     desk.papers.size,
@@ -152,7 +152,7 @@ pub fn Results.of(desk: Desk) -> Results {
   )
   (queue, other_doubts) = sort_doubts(desk, field, lists)
   standings =
-    List.filled_by(desk.papers.size, index => Standing { worst: worst[index], best: best[index] })
+    List.filled_by(desk.papers.size, index => Standing { low: low[index], best: best[index] })
 
   prove every index in 0..desk.papers.size {
     if has_no_open_doubts(desk.papers[index].value) { shown[index].worst == shown[index].best }
@@ -274,9 +274,9 @@ fn positions(count: Size) -> List<Size> {
   List.filled_by(count, index => Size(index))
 }
 
-fn prospect(worst: Score, best: Score, seconds: u32) -> Prospect {
+fn prospect(low: Score, best: Score, seconds: u32) -> Prospect {
   Prospect {
-    worst: Finish { points: worst.total(), seconds },
+    worst: Finish { points: low.total(), seconds },
     best: Finish { points: best.total(), seconds },
   }
 }
@@ -286,7 +286,7 @@ fn full_prospect(key: AnswerKey, paper: Paper, shown: Prospect) -> Prospect {
   claim if is_prospect_of(key, paper, :kept, shown) {
     is_prospect_of(key, paper, :reopened, result)
   } by {
-    scoring.range_without_passes(key, paper)
+    scoring.floor_is_low_without_passes(key, paper)
   }
 
   if not paper.marks.any((_, mark) => mark is :passed) { return shown }
@@ -322,7 +322,7 @@ pub proof fn passing_is_harmless(
 
   claim have_same_awards(was.lists, now.lists)
   claim every paper, standing in was.standings {
-    scoring.sum_of(standing.worst) <= scoring.sum_of(now.standings[paper].worst)
+    scoring.sum_of(standing.low) <= scoring.sum_of(now.standings[paper].low)
       and scoring.sum_of(standing.best) <= scoring.sum_of(now.standings[paper].best)
   }
 
@@ -370,7 +370,7 @@ spec fn is_outcome(desk: Desk, list: PrizeList, ruled: [Paper], finishes: [Finis
       desk.papers[i].value.may_become(ruled[i])
         and (finishes[i] is not none) == competes(desk, list, i)
         and if finishes[i] is some(finish) {
-          finish.points == scoring.worth(desk.key, ruled[i], :worst)
+          finish.points == scoring.worth(desk.key, ruled[i], :low)
             and finish.seconds == ruled[i].seconds
         }
     }
@@ -448,8 +448,8 @@ spec fn is_sure_to_beat(desk: Desk, a: Int, b: Int) -> Bool {
 spec fn is_borne_out(key: AnswerKey, paper: Paper, standing: Standing) -> Bool {
   every ruled: Paper {
     if paper.may_become(ruled) and paper.keeps_passes(ruled) {
-      scoring.sum_of(standing.worst)
-        <= scoring.worth(key, ruled, :worst)
+      scoring.sum_of(standing.low)
+        <= scoring.worth(key, ruled, :low)
         <= scoring.sum_of(standing.best)
     }
   }
@@ -553,7 +553,7 @@ spec fn is_ranked(desk: Desk, list: PrizeList) -> Bool {
 }
 
 spec fn is_no_worse(key: AnswerKey, a: Paper, b: Paper) -> Bool {
-  lead = scoring.worth(key, a, :worst) - scoring.worth(key, b, :worst)
+  lead = scoring.worth(key, a, :low) - scoring.worth(key, b, :low)
   lead > 0 or (lead == 0 and a.seconds <= b.seconds)
 }
 

@@ -4,7 +4,7 @@ import ./puzzle { Puzzle }
 
 fn results_after(changes: [Change]) -> Results { Results.of(desk_after(changes)) }
 
-fn Results.totals(self) -> List<Int> { @standings.map(standing => standing.worst.total()) }
+fn Results.totals(self) -> List<Int> { @standings.map(standing => standing.low.total()) }
 
 fn Results.certainties(self) -> List<Certainty> { @overall().awards.map(each => each.certainty) }
 
@@ -98,7 +98,7 @@ test "a division's prize that a doubt can't change doesn't move it up the queue"
 test "a passed doubt is the solution's letter in scores, places and the standings" {
   results =
     results_after([add("Ann", "X", 300), add("Bo", "~", 480), add("Cy", "~... .... .... ...?")])
-  expect results.standings.map(each => (each.worst.total(), each.best.total()))
+  expect results.standings.map(each => (each.low.total(), each.best.total()))
     == [(285, 285), (405, 405), (160, 355)]
   expect results.overall().ranking == [1, 0, 2]
   expect results.overall().places.map(each => each?.highest) == [2, 1, 2]

@@ -163,7 +163,7 @@ spec fn has_or_hides(key: AnswerKey, paper: Paper, square: Square, letter: Char?
 pub proof fn alternatives_count_only_whole(key: AnswerKey, paper: Paper, square: Square) {
   require key.puzzle.grid.is_open(square)
 
-  claim key.is_wrong(paper, square, :worst)
+  claim key.is_wrong(paper, square, :low)
     == (not has_or_hides(key, paper, square, key.puzzle.grid.letters[square])
       and every alternative in key.alternatives {
         (every entry in alternative.entries { entry.square != square })
@@ -205,39 +205,38 @@ pub proof fn rulings_stay_in_range(key: AnswerKey, paper: Paper, later: Paper, o
   fewer_errors_are_worth_no_less(key, later, outlook, key, paper, :best)
 }
 
-// If only its open doubts are ruled or passed, it stays between its worst and its best.
+// If only its open doubts are ruled or passed, it stays between its low score and its best.
 pub proof fn open_rulings_stay_in_range(key: AnswerKey, paper: Paper, later: Paper) {
   require paper.may_become(later), paper.keeps_passes(later)
 
-  claim worth(key, paper, :worst) <= worth(key, later, :worst) <= worth(key, paper, :best)
+  claim worth(key, paper, :low) <= worth(key, later, :low) <= worth(key, paper, :best)
 
-  fewer_errors_are_worth_no_less(key, paper, :worst, key, later, :worst)
-  fewer_errors_are_worth_no_less(key, later, :worst, key, paper, :best)
+  fewer_errors_are_worth_no_less(key, paper, :low, key, later, :low)
+  fewer_errors_are_worth_no_less(key, later, :low, key, paper, :best)
 }
 
 pub proof fn no_open_doubts_no_range(key: AnswerKey, paper: Paper) {
   require every square: Square { paper.marks.get(square) is not some(:doubtful) }
 
-  claim worth(key, paper, :worst) == worth(key, paper, :best)
+  claim worth(key, paper, :low) == worth(key, paper, :best)
 
-  fewer_errors_are_worth_no_less(key, paper, :worst, key, paper, :best)
-  fewer_errors_are_worth_no_less(key, paper, :best, key, paper, :worst)
+  fewer_errors_are_worth_no_less(key, paper, :low, key, paper, :best)
+  fewer_errors_are_worth_no_less(key, paper, :best, key, paper, :low)
 }
 
-// Only a passed doubt sets a paper's floor apart from its worst.
-pub proof fn range_without_passes(key: AnswerKey, paper: Paper) {
+// Only a passed doubt sets a paper's floor apart from its low score.
+pub proof fn floor_is_low_without_passes(key: AnswerKey, paper: Paper) {
   claim if every square: Square { paper.marks.get(square) is not some(:passed) } {
-    worth(key, paper, :floor) == worth(key, paper, :worst)
+    worth(key, paper, :floor) == worth(key, paper, :low)
   }
 
   if every square: Square { paper.marks.get(square) is not some(:passed) } {
-    fewer_errors_are_worth_no_less(key, paper, :floor, key, paper, :worst)
-    fewer_errors_are_worth_no_less(key, paper, :worst, key, paper, :floor)
+    fewer_errors_are_worth_no_less(key, paper, :floor, key, paper, :low)
+    fewer_errors_are_worth_no_less(key, paper, :low, key, paper, :floor)
   }
 }
 
-// Passing doubts never lowers the points that a paper is sure of, and leaves its floor and its
-// best.
+// Passing doubts never lowers a paper's low score, and leaves its floor and its best.
 pub proof fn passing_never_costs(key: AnswerKey, paper: Paper, later: Paper) {
   require later.seconds == paper.seconds
   require every square: Square {
@@ -245,7 +244,7 @@ pub proof fn passing_never_costs(key: AnswerKey, paper: Paper, later: Paper) {
       or (paper.marks.get(square) is some(:doubtful) and later.marks.get(square) is some(:passed))
   }
 
-  claim worth(key, paper, :worst) <= worth(key, later, :worst)
+  claim worth(key, paper, :low) <= worth(key, later, :low)
   claim worth(key, paper, :floor) == worth(key, later, :floor)
   claim worth(key, paper, :best) == worth(key, later, :best)
 

@@ -9,7 +9,7 @@ fn marked(
   picture: Str,
   accepted: [Str] = [],
   seconds: u32 = 600,
-  outlook: Outlook = :worst,
+  outlook: Outlook = :low,
 ) -> (Int, Int, Int) {
   score = key_with(accepted).score(paper_of(picture, seconds), outlook)
   (score.complete_words, score.letter_errors, score.total())
@@ -25,7 +25,7 @@ test "two wrong squares in a word spoil it once" { expect marked("XX") == (5, 2,
 
 test "a square that's in one word spoils just that one" {
   key = AnswerKey { puzzle: Puzzle.parse("minutes: 10\nCAT\nU#O\nPOP") }
-  score = key.score(paper_of(".O."), :worst)
+  score = key.score(paper_of(".O."), :low)
   expect score.complete_words == 3 and score.letter_errors == 1
 }
 
@@ -43,7 +43,7 @@ test "letter errors use up the time bonus, and no more" {
 test "a ruling on a doubt counts as what was ruled" {
   var ruled = paper_of("")
   ruled.marks[0] = :read_as('C')
-  expect key_with([]).score(ruled, :worst).total() == 355
+  expect key_with([]).score(ruled, :low).total() == 355
   ruled.marks[0] = each(:read_as('G'), :illegible)
   expect key_with([]).score(ruled, :best).total() == 160
 }
@@ -63,7 +63,7 @@ test "two alternatives can't be mixed into a third" {
 }
 
 test "a passed doubt is the solution's letter, and any that an alternative needs" {
-  outlook: Outlook = each(:worst, :best)
+  outlook: Outlook = each(:low, :best)
   expect marked("~", outlook: outlook) == (8, 0, 355)
   expect marked("~O.", ["COT"], outlook: outlook) == (8, 0, 355)
   expect marked(".O~", ["COG"], outlook: outlook) == (8, 0, 355)
@@ -76,6 +76,6 @@ test "a passed doubt's floor and best are an open one's" {
 }
 
 test "a doubt that could complete an alternative carries all of it" {
-  expect marked(".O?", [".OG"], outlook: :worst) == (5, 2, 125)
+  expect marked(".O?", [".OG"], outlook: :low) == (5, 2, 125)
   expect marked(".O?", [".OG"], outlook: :best) == (8, 0, 355)
 }

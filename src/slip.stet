@@ -20,7 +20,7 @@ pub fn lines(desk: Desk, results: Results, index: Size) -> List<Text> {
     "{puzzle.title}, handed in at {wording.time_taken(puzzle, paper.seconds)}",
     "",
   ]
-  slip.extend(score_table(puzzle, standing.worst, standing.best))
+  slip.extend(score_table(puzzle, standing.low, standing.best))
 
   for section in [
     results.lists.flat_map(list => place_lines(desk, list, index)),
@@ -79,12 +79,12 @@ fn items(puzzle: Puzzle, score: Score) -> List<Item> {
   ]
 }
 
-pub fn score_table(puzzle: Puzzle, worst: Score, best: Score) -> List<Text> {
-  var rows: List<List<Text>> = items(puzzle, worst).map(item => [item.reason, "{item.points}"])
-  if best.total() == worst.total() {
-    rows.push(["Total", "{worst.total()}"])
+pub fn score_table(puzzle: Puzzle, low: Score, best: Score) -> List<Text> {
+  var rows: List<List<Text>> = items(puzzle, low).map(item => [item.reason, "{item.points}"])
+  if best.total() == low.total() {
+    rows.push(["Total", "{low.total()}"])
   } else {
-    rows.push(["Total so far", "{worst.total()}"])
+    rows.push(["Total so far", "{low.total()}"])
     rows.push(["At most, after rulings", "{best.total()}"])
   }
 
@@ -119,7 +119,7 @@ fn alternative_lines(key: AnswerKey, paper: Paper) -> List<Text> {
     accepted = "The editor accepted {wording.alternative_name(key, alternative)}"
     if key.has_whole(paper, alternative, :floor) {
       section.push("{accepted}, which you have.")
-    } else if key.credits(paper, alternative, :worst) {
+    } else if key.credits(paper, alternative, :low) {
       section.push("{accepted}. It counts for you, with the benefit of the doubt.")
     } else if key.credits(paper, alternative, :best) {
       section.push("{accepted}. Whether you have all of it depends on a ruling.")
@@ -128,8 +128,8 @@ fn alternative_lines(key: AnswerKey, paper: Paper) -> List<Text> {
     }
   }
 
-  without = AnswerKey { puzzle: key.puzzle }.score(paper, :worst).total()
-  total = key.score(paper, :worst).total()
+  without = AnswerKey { puzzle: key.puzzle }.score(paper, :low).total()
+  total = key.score(paper, :low).total()
   if total > without {
     section.push("Accepted answers raised your score from {without} to {total}.")
   }
@@ -141,7 +141,7 @@ fn alternative_lines(key: AnswerKey, paper: Paper) -> List<Text> {
 // Another alternative may have made that square right.
 fn explains_an_error(key: AnswerKey, paper: Paper, alternative: Alternative) -> Bool {
   key.changes_in(alternative).any(entry => {
-    key.has_entry(paper, entry, :worst) and key.is_wrong(paper, entry.square, :worst)
+    key.has_entry(paper, entry, :low) and key.is_wrong(paper, entry.square, :low)
   })
 }
 
@@ -155,7 +155,7 @@ fn square_line(key: AnswerKey, paper: Paper, square: Square) -> Text? {
   mark = paper.marks[square]
   start = "At {grid.position_name(square)}: {describe(mark)}"
   if mark is :passed { return "{start}, and given the benefit of the doubt." }
-  if not key.is_wrong(paper, square, :worst) {
+  if not key.is_wrong(paper, square, :low) {
     return if mark is :read_as(_) { "{start}, which is right." } else { none }
   }
 

@@ -121,7 +121,7 @@ test "the printed points add up to the score in the standings" (marks: [u8; 3], 
   found = Results.of(desk)
   printed =
     lines(desk, found, 0)[3..8].map(line => line.words().last()?.to_int() else panic("no points"))
-  expect printed[..4].sum() == printed[4] and printed[4] == found.standings[0].worst.total()
+  expect printed[..4].sum() == printed[4] and printed[4] == found.standings[0].low.total()
 }
 
 // What the slip says after the name of each alternative that it mentions.

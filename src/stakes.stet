@@ -55,7 +55,7 @@ pub fn stake(key: AnswerKey, paper: Paper, doubt: Square) -> Int {
 pub spec fn is_worth_at_most(key: AnswerKey, paper: Paper, doubt: Square, points: Int) -> Bool {
   every a: Paper, b: Paper {
     if paper.may_become(a) and paper.may_become(b) and a.agrees_except(b, doubt) {
-      worth(key, a, :worst) - worth(key, b, :worst) <= points
+      worth(key, a, :low) - worth(key, b, :low) <= points
     }
   }
 }
@@ -67,7 +67,7 @@ pub proof fn sure_square_is_worth_nothing(key: AnswerKey, paper: Paper, square: 
 
   prove every a: Paper, b: Paper {
     if paper.may_become(a) and paper.may_become(b) and a.agrees_except(b, square) {
-      worth(key, a, :worst) <= worth(key, b, :worst)
+      worth(key, a, :low) <= worth(key, b, :low)
     }
   } by {
     scoring.open_rulings_stay_in_range(key, a, b)
@@ -117,7 +117,7 @@ proof fn stake_is_enough(key: AnswerKey, paper: Paper, doubt: Square) {
 
   prove every a: Paper, b: Paper {
     if paper.may_become(a) and paper.may_become(b) and a.agrees_except(b, doubt) {
-      worth(key, a, :worst) - worth(key, b, :worst)
+      worth(key, a, :low) - worth(key, b, :low)
         <= worth(key, paper, :best) - worth_if_lost(key, paper, doubt)
     }
   } by {
@@ -128,28 +128,27 @@ proof fn stake_is_enough(key: AnswerKey, paper: Paper, doubt: Square) {
 proof fn ruling_costs_no_more(key: AnswerKey, paper: Paper, doubt: Square, a: Paper, b: Paper) {
   require paper.may_become(a), paper.may_become(b), a.agrees_except(b, doubt)
 
-  claim worth(key, a, :worst) - worth(key, b, :worst)
+  claim worth(key, a, :low) - worth(key, b, :low)
     <= worth(key, paper, :best) - worth_if_lost(key, paper, doubt)
 
   prove every square: Square {
     if key.is_wrong(paper, square, :best) {
-      key.is_wrong(a, square, :worst) and key.is_wrong(b, square, :worst)
+      key.is_wrong(a, square, :low) and key.is_wrong(b, square, :low)
     }
   }
 
   // A square that the ruling can spoil is one that `stake` counts as lost.
   prove every square: Square {
-    if key.is_wrong(b, square, :worst) and not key.is_wrong(a, square, :worst) {
+    if key.is_wrong(b, square, :low) and not key.is_wrong(a, square, :low) {
       is_lost(key, key.alternatives, paper, doubt, square)
     }
   }
 
-  prove scoring.unspoiled_word_count(key, a, :worst) + words_if_lost(key, paper, doubt)
-    <= scoring.unspoiled_word_count(key, b, :worst)
-      + scoring.unspoiled_word_count(key, paper, :best)
-  prove scoring.wrong_square_count(key, b, :worst) + scoring.wrong_square_count(key, paper, :best)
-    <= scoring.wrong_square_count(key, a, :worst) + errors_if_lost(key, paper, doubt)
-  prove scoring.wrong_square_count(key, paper, :best) <= scoring.wrong_square_count(key, a, :worst)
+  prove scoring.unspoiled_word_count(key, a, :low) + words_if_lost(key, paper, doubt)
+    <= scoring.unspoiled_word_count(key, b, :low) + scoring.unspoiled_word_count(key, paper, :best)
+  prove scoring.wrong_square_count(key, b, :low) + scoring.wrong_square_count(key, paper, :best)
+    <= scoring.wrong_square_count(key, a, :low) + errors_if_lost(key, paper, doubt)
+  prove scoring.wrong_square_count(key, paper, :best) <= scoring.wrong_square_count(key, a, :low)
   prove scoring.wrong_square_count(key, paper, :best) <= errors_if_lost(key, paper, doubt)
 
   later_errors_cost_no_more(
@@ -157,8 +156,8 @@ proof fn ruling_costs_no_more(key: AnswerKey, paper: Paper, doubt: Square, a: Pa
     paper.seconds,
     scoring.wrong_square_count(key, paper, :best),
     errors_if_lost(key, paper, doubt),
-    scoring.wrong_square_count(key, a, :worst),
-    scoring.wrong_square_count(key, b, :worst),
+    scoring.wrong_square_count(key, a, :low),
+    scoring.wrong_square_count(key, b, :low),
   )
 }
 

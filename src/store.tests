@@ -40,7 +40,7 @@ test "passed doubts are kept across runs, and one undo takes them all back" {
 test "undo goes back a change at a time, and is saved too" {
   var store = busy_store()
   expect store.undo() == "change 5" and store.undo() == "change 4"
-  expect store.results.standings[1].worst.total() == 125
+  expect store.results.standings[1].low.total() == 125
   expect Store.open("cup").desk.value == store.desk.value
 
   for _ in 0..4 { expect store.undo() is not none }
@@ -85,7 +85,7 @@ test "slips that are out of date can't be printed" {
 test "the terms can change after papers are marked, but the grid can't" {
   _ = busy_store()
   io.save("cup/puzzle.txt", puzzle_text.replace("15", "16"))
-  expect Store.open("cup").results.standings[1].worst.total() == 380
+  expect Store.open("cup").results.standings[1].low.total() == 380
 
   io.save("cup/puzzle.txt", puzzle_text.replace("CAT", "BAT"))
   expect complaint().contains("marked against another grid")

@@ -22,7 +22,7 @@ pub fn time_taken(puzzle: Puzzle, seconds: u32) -> Text {
   time_text(seconds) + if is_late { " (over the limit)" } else { "" }
 }
 
-pub fn points(standing: Standing) -> Text { range(standing.worst.total(), standing.best.total()) }
+pub fn points(standing: Standing) -> Text { range(standing.low.total(), standing.best.total()) }
 
 // As in "2", "2=" for a tie, or "2–5" if it depends on doubts.
 pub fn place(places: Places) -> Text {

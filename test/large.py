@@ -96,15 +96,15 @@ def check_slips(papers):
     assert [int(total) for total in totals] == [expected_score(paper) for paper in papers]
 
     # A smaller finish is a better one.
-    worst = [(-expected_score(paper), paper["seconds"]) for paper in papers]
+    low = [(-expected_score(paper), paper["seconds"]) for paper in papers]
     best = [(-expected_score(paper, "doubtful"), paper["seconds"]) for paper in papers]
     expected = [[] for _ in papers]
     for name in [""] + DIVISIONS:
         own = [at for at, paper in enumerate(papers) if not name or name in paper["divisions"]]
-        worsts, bests = sorted(worst[at] for at in own), sorted(best[at] for at in own)
+        lows, bests = sorted(low[at] for at in own), sorted(best[at] for at in own)
         for at in own:
-            highest = 1 + bisect.bisect_left(worsts, best[at])
-            expected[at].append((name, highest, bisect.bisect_right(bests, worst[at]), len(own)))
+            highest = 1 + bisect.bisect_left(lows, best[at])
+            expected[at].append((name, highest, bisect.bisect_right(bests, low[at]), len(own)))
 
     shown = re.findall(r"^(?:Place|(.+): place) (\d+)(=?)(?:–(\d+))? of (\d+)\.$", slips, re.MULTILINE)
     lines = [line for of_paper in expected for line in of_paper]

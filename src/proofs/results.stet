@@ -9,7 +9,7 @@ spec fn is_prospect_of(key: AnswerKey, paper: Paper, passes: Passes, own: Prospe
     and own.best.seconds == paper.seconds
     and own.best.points == scoring.worth(key, paper, :best)
     and match passes {
-      :kept => own.worst.points == scoring.worth(key, paper, :worst)
+      :kept => own.worst.points == scoring.worth(key, paper, :low)
       :reopened => own.worst.points == scoring.worth(key, paper, :floor)
     }
 }
@@ -61,7 +61,7 @@ proof fn outcome_is_possible(
   } by {
     match passes {
       :kept => scoring.open_rulings_stay_in_range(desk.key, desk.papers[i].value, ruled[i])
-      :reopened => scoring.rulings_stay_in_range(desk.key, desk.papers[i].value, ruled[i], :worst)
+      :reopened => scoring.rulings_stay_in_range(desk.key, desk.papers[i].value, ruled[i], :low)
     }
   }
 }
@@ -111,7 +111,7 @@ proof fn awards_go_by_merit(desk: Desk, list: PrizeList, rivals: [Prospect?]) {
   prove every i in 0..rivals.size {
     if rivals[i] is some(own) { not own.worst.beats(own.best) }
   } by {
-    scoring.rulings_stay_in_range(desk.key, desk.papers[i].value, desk.papers[i].value, :worst)
+    scoring.rulings_stay_in_range(desk.key, desk.papers[i].value, desk.papers[i].value, :low)
   }
 
   prove every index in 0..list.awards.size, named in 0..rivals.size, other in 0..rivals.size {
@@ -162,7 +162,7 @@ proof fn no_doubts_exact_reach(desk: Desk, list: PrizeList, rivals: [Prospect?])
       if rivals[i] is some(own) { own.worst == own.best }
     } by {
       scoring.no_open_doubts_no_range(desk.key, desk.papers[i].value)
-      scoring.range_without_passes(desk.key, desk.papers[i].value)
+      scoring.floor_is_low_without_passes(desk.key, desk.papers[i].value)
     }
   }
 }
@@ -310,13 +310,13 @@ proof fn passing_keeps_field(before: Desk, doubts: [(Size, Square)], after: Desk
 
   claim have_same_field(before, after)
   claim every i in 0..before.papers.size {
-    scoring.worth(before.key, before.papers[i].value, :worst)
-      <= scoring.worth(after.key, after.papers[i].value, :worst)
+    scoring.worth(before.key, before.papers[i].value, :low)
+      <= scoring.worth(after.key, after.papers[i].value, :low)
   }
 
   prove every i in 0..before.papers.size {
-    scoring.worth(before.key, before.papers[i].value, :worst)
-        <= scoring.worth(after.key, after.papers[i].value, :worst)
+    scoring.worth(before.key, before.papers[i].value, :low)
+        <= scoring.worth(after.key, after.papers[i].value, :low)
       and scoring.worth(before.key, before.papers[i].value, :floor)
         == scoring.worth(after.key, after.papers[i].value, :floor)
       and scoring.worth(before.key, before.papers[i].value, :best)
