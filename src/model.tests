@@ -291,7 +291,8 @@ test "a passed doubt is just the solution's letter, if no alternative needs anot
   unmarked = Contest { ..contest, grids: contest.grids.map(grid => grid.replace("~", ".")) }
   (found, plain) = (Results.of(desk_of(contest)), Results.of(desk_of(unmarked)))
   expect found.standings == plain.standings
-  expect found.lists.map(list => list.places) == plain.lists.map(list => list.places)
+  expect found.lists.map(list => list.places_from_low)
+    == plain.lists.map(list => list.places_from_low)
 }
 
 test "passing changes no prize, lowers no score, and leaves open only what's queued" (seed: u64) {

@@ -9,16 +9,17 @@ pub fn Finish.beats(self, other: Finish) -> Bool {
   @points > other.points or (@points == other.points and @seconds < other.seconds)
 }
 
-// How a paper finishes if all of its doubts go against it, and if they all go its way.
-pub data Prospect { worst: Finish, best: Finish }
+// The range in which a paper could finish. Its top is the paper's best score, and its bottom is the
+// low score or the floor, as the caller chooses (see Outlook).
+pub data Prospect { bottom: Finish, top: Finish }
 
-pub fn Prospect.is_open(self) -> Bool { @best.beats(@worst) }
+pub fn Prospect.has_range(self) -> Bool { @top.beats(@bottom) }
 
 // The places that a paper could take. Papers that tie share all the places that they cover.
 pub data Places {
   highest: Int,
   lowest: Int,
-  // It takes these whatever is ruled. The range is empty if there are no such places.
+  // It takes these wherever each paper finishes in its range. There may be no such places.
   highest_sure: Int,
   lowest_sure: Int,
 }
@@ -29,16 +30,16 @@ pub fn Places.must_take(self, place: Int) -> Bool { @highest_sure <= place <= @l
 
 // `field` has each paper on the desk, including this one, or none for a paper that isn't competing.
 pub fn places_of(own: Prospect, field: [Prospect?]) -> Places {
-  // An open paper's best beats its own worst, which mustn't count as a rival.
-  itself = Int(own.is_open())
+  // A paper's top may beat its own bottom, which mustn't count as a rival.
+  itself = Int(own.has_range())
 
   Places {
-    highest: 1 + field.count(each => each is some(other) and other.worst.beats(own.best)),
-    lowest: field.count(each => each is some(other) and not own.worst.beats(other.best)),
+    highest: 1 + field.count(each => each is some(other) and other.bottom.beats(own.top)),
+    lowest: field.count(each => each is some(other) and not own.bottom.beats(other.top)),
     highest_sure: 1
-      + field.count(each => each is some(other) and other.best.beats(own.worst))
+      + field.count(each => each is some(other) and other.top.beats(own.bottom))
       - itself,
-    lowest_sure: field.count(each => each is some(other) and not own.best.beats(other.worst))
+    lowest_sure: field.count(each => each is some(other) and not own.top.beats(other.bottom))
       + itself,
   }
 }
@@ -47,28 +48,28 @@ pub fn places_of(own: Prospect, field: [Prospect?]) -> Places {
 pub fn places_in(field: [Prospect?]) -> List<Places?> {
   claim are_places_of(field, result)
 
-  worsts = best_first(field.filter_map(each => each?.worst))
-  bests = best_first(field.filter_map(each => each?.best))
-  prove are_finishes_of(field, worsts, bests)
-  field.map(each => places_among(try each, worsts, bests))
+  bottoms = best_first(field.filter_map(each => each?.bottom))
+  tops = best_first(field.filter_map(each => each?.top))
+  prove are_finishes_of(field, bottoms, tops)
+  field.map(each => places_among(try each, bottoms, tops))
 }
 
-fn places_among(own: Prospect, worsts: [Finish], bests: [Finish]) -> Places {
-  proved require is_best_first(worsts), is_best_first(bests)
+fn places_among(own: Prospect, bottoms: [Finish], tops: [Finish]) -> Places {
+  proved require is_best_first(bottoms), is_best_first(tops)
 
   claim every field: List<Prospect?> {
-    if are_finishes_of(field, worsts, bests) { result == places_of(own, field) }
+    if are_finishes_of(field, bottoms, tops) { result == places_of(own, field) }
   } by {
-    counts_agree(field, worsts, bests, own.worst)
-    counts_agree(field, worsts, bests, own.best)
+    counts_agree(field, bottoms, tops, own.bottom)
+    counts_agree(field, bottoms, tops, own.top)
   }
 
-  itself = Int(own.is_open())
+  itself = Int(own.has_range())
   Places {
-    highest: 1 + count_ahead(worsts, own.best),
-    lowest: count_level_or_ahead(bests, own.worst),
-    highest_sure: 1 + count_ahead(bests, own.worst) - itself,
-    lowest_sure: count_level_or_ahead(worsts, own.best) + itself,
+    highest: 1 + count_ahead(bottoms, own.top),
+    lowest: count_level_or_ahead(tops, own.bottom),
+    highest_sure: 1 + count_ahead(tops, own.bottom) - itself,
+    lowest_sure: count_level_or_ahead(bottoms, own.top) + itself,
   }
 }
 
@@ -104,7 +105,7 @@ pub fn is_decided(field: [Places?], place: Int) -> Bool {
 
 // Whether a ruling on this paper could move it past a rival, into a prize or out of one.
 pub fn could_change_a_prize(own: Prospect, places: Places, prize_count: Size) -> Bool {
-  own.is_open() and places.highest < places.lowest and places.highest <= prize_count
+  own.has_range() and places.highest < places.lowest and places.highest <= prize_count
 }
 
 // The rest of this file shows that those answers hold however the doubts are ruled.
@@ -119,29 +120,29 @@ spec fn is_best_first(finishes: [Finish]) -> Bool {
   every i in 0..finishes.size, j in 0..i { not is_ahead(finishes[i], finishes[j]) }
 }
 
-spec fn are_finishes_of(field: [Prospect?], worsts: [Finish], bests: [Finish]) -> Bool {
-  is_permutation(worsts, field.filter_map(each => each?.worst))
-    and is_permutation(bests, field.filter_map(each => each?.best))
+spec fn are_finishes_of(field: [Prospect?], bottoms: [Finish], tops: [Finish]) -> Bool {
+  is_permutation(bottoms, field.filter_map(each => each?.bottom))
+    and is_permutation(tops, field.filter_map(each => each?.top))
 }
 
-proof fn counts_agree(field: [Prospect?], worsts: [Finish], bests: [Finish], own: Finish) {
-  require are_finishes_of(field, worsts, bests)
+proof fn counts_agree(field: [Prospect?], bottoms: [Finish], tops: [Finish], own: Finish) {
+  require are_finishes_of(field, bottoms, tops)
 
-  claim worsts.count(other => is_ahead(other, own))
-    == field.count(each => each is some(other) and other.worst.beats(own))
-  claim bests.count(other => is_ahead(other, own))
-    == field.count(each => each is some(other) and other.best.beats(own))
-  claim worsts.count(other => not is_ahead(own, other))
-    == field.count(each => each is some(other) and not own.beats(other.worst))
-  claim bests.count(other => not is_ahead(own, other))
-    == field.count(each => each is some(other) and not own.beats(other.best))
+  claim bottoms.count(other => is_ahead(other, own))
+    == field.count(each => each is some(other) and other.bottom.beats(own))
+  claim tops.count(other => is_ahead(other, own))
+    == field.count(each => each is some(other) and other.top.beats(own))
+  claim bottoms.count(other => not is_ahead(own, other))
+    == field.count(each => each is some(other) and not own.beats(other.bottom))
+  claim tops.count(other => not is_ahead(own, other))
+    == field.count(each => each is some(other) and not own.beats(other.top))
 
   if not field.is_empty() {
     rest = field[..field.size - 1]
     counts_agree(
       rest,
-      rest.filter_map(each => each?.worst),
-      rest.filter_map(each => each?.best),
+      rest.filter_map(each => each?.bottom),
+      rest.filter_map(each => each?.top),
       own,
     )
   }
@@ -166,8 +167,8 @@ pub spec fn is_possible(finishes: [Finish?], field: [Prospect?]) -> Bool {
   finishes.size == field.size and every i in 0..field.size {
     if field[i] is some(own) {
       finishes[i] is some(finish)
-        and not is_ahead(own.worst, finish)
-        and not is_ahead(finish, own.best)
+        and not is_ahead(own.bottom, finish)
+        and not is_ahead(finish, own.top)
     } else {
       finishes[i] is none
     }
@@ -209,9 +210,9 @@ pub proof fn better_reaches_higher(
   better: Prospect,
   worse: Prospect,
 ) {
-  require paper < field.size, field[paper] == some(better), better.worst.beats(worse.best)
+  require paper < field.size, field[paper] == some(better), better.bottom.beats(worse.top)
   require every each in field {
-    if each is some(own) { not own.worst.beats(own.best) }
+    if each is some(own) { not own.bottom.beats(own.top) }
   }
 
   claim places_of(better, field).highest < places_of(worse, field).highest
@@ -247,19 +248,19 @@ pub proof fn others_change_no_prize(
   in_a = a[paper] else return
   in_b = b[paper] else return
 
-  if not own.is_open() {
+  if not own.has_range() {
     // Its score is already known, so the two outcomes are the same.
     prove a[changed] == b[changed]
   } else if places_of(own, field).highest <= prize_count {
     // Every other paper is sure to be above the changed one, or sure to be below it.
     prove every i in 0..field.size {
       if i != changed and field[i] is some(other) {
-        other.worst.beats(own.best) or own.worst.beats(other.best)
+        other.bottom.beats(own.top) or own.bottom.beats(other.top)
       }
     }
 
     same_rivals_same_place(a, b, paper, place)
-  } else if in_a.beats(own.best) {
+  } else if in_a.beats(own.top) {
     // This paper is out of the changed one's reach.
     same_rivals_same_place(a, b, paper, place)
   } else {

@@ -1,5 +1,5 @@
-fn between(worst: Int, best: Int, seconds: u32 = 600) -> Prospect? {
-  Prospect { worst: Finish { points: worst, seconds }, best: Finish { points: best, seconds } }
+fn between(bottom: Int, top: Int, seconds: u32 = 600) -> Prospect? {
+  Prospect { bottom: Finish { points: bottom, seconds }, top: Finish { points: top, seconds } }
 }
 
 fn exactly(points: Int, seconds: u32 = 600) -> Prospect? { between(points, points, seconds) }
@@ -56,14 +56,14 @@ test "a doubt that could only make a tie still holds up the prize" {
 type Few = Int where 0 <= it <= 3
 
 test "the queue is empty exactly when every prize is decided" (ranges: [(Few, Few, Bool)]) {
-  field = ranges.map(((worst, gain, is_late)) => between(worst, worst + gain, u32(Int(is_late))))
+  field = ranges.map(((bottom, gain, is_late)) => between(bottom, bottom + gain, u32(Int(is_late))))
   expect matters(field).has(true) == podium(field).has(none)
 }
 
 test "sorting finds the same places as comparing every two papers" (ranges: [(Few, Few, Bool)?]) {
   field = ranges.map(each => {
-    (worst, gain, is_late) = try each
-    between(worst, worst + gain, u32(Int(is_late)))
+    (bottom, gain, is_late) = try each
+    between(bottom, bottom + gain, u32(Int(is_late)))
   })
 
   expect places_in(field) == field.map(each => each.map(own => places_of(own, field)))

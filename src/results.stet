@@ -4,7 +4,7 @@ part proofs/results
 import ./answers { WrongAnswer }
 import ./desk { Desk, are_open, are_passed }
 import ./grid { Square }
-import ./paper { Paper }
+import ./paper { Outlook, Paper }
 import ./prizes { Finish, Places, Prospect }
 import ./puzzle { Puzzle, overall_name }
 import ./scoring { AnswerKey, Score }
@@ -40,18 +40,20 @@ pub data PrizeList {
   prizes: List<Text>,
   // One for each prize.
   awards: List<Award>,
-  // One for each paper on the desk, or none for a paper that isn't in this list.
-  places: List<Places?>,
-  // The same, if passed doubts could go either way too. The awards and the queue follow from these.
-  reach: List<Places?>,
+  // The places that each paper on the desk could take, if every paper finishes between its low
+  // score and its best. They're none for a paper that isn't in this list.
+  places_from_low: List<Places?>,
+  // The same, if each could fall to its floor. The awards and the queue follow from these.
+  places_from_floor: List<Places?>,
   // The list's own papers, best first by low score and then by time.
   ranking: List<Size>,
 }
 
 pub fn PrizeList.name(self) -> Str { @division else overall_name }
 
+// Returns the places that the screens and slips show for a paper.
 pub fn PrizeList.places_of(self, paper: Size) -> Places {
-  @places[paper] else panic("the paper is in this list")
+  @places_from_low[paper] else panic("the paper is in this list")
 }
 
 pub table Certainty | title: Str {
@@ -114,7 +116,7 @@ pub fn Results.of(desk: Desk) -> Results {
   // A division's prize never names a paper that isn't in it, even as one that could win.
   claim every list in result.lists { names_no_outsider(desk, list) }
 
-  // No paper is passed over for one that's sure to have done worse.
+  // No paper is passed over for one whose best score is worse than its floor.
   claim every list in result.lists { passes_nobody_over(desk, list) }
 
   // Once every doubt is ruled, no prize is held up. Once none is open, each paper's places are
@@ -138,24 +140,26 @@ pub fn Results.of(desk: Desk) -> Results {
 
   low = desk.papers.map(paper => desk.key.score(paper.value, :low))
   best = desk.papers.map(paper => desk.key.score(paper.value, :best))
-  shown = List.filled_by(
+  from_low = List.filled_by(
     desk.papers.size,
-    index => prospect(low[index], best[index], desk.papers[index].seconds),
+    index => prospect_from_low(low[index], best[index], desk.papers[index].seconds),
   )
-  field = List.filled_by(
+  from_floor = List.filled_by(
     desk.papers.size,
-    index => full_prospect(desk.key, desk.papers[index].value, shown[index]),
+    index => prospect_from_floor(desk.key, desk.papers[index].value, from_low[index]),
   )
   puzzle = desk.key.puzzle
-  lists = [prize_list(desk, shown, field, none, puzzle.prizes)] + puzzle.divisions.map(
-    division => prize_list(desk, shown, field, division.name, division.prizes)
+  lists = [prize_list(desk, from_low, from_floor, none, puzzle.prizes)] + puzzle.divisions.map(
+    division => prize_list(desk, from_low, from_floor, division.name, division.prizes)
   )
-  (queue, other_doubts) = sort_doubts(desk, field, lists)
+  (queue, other_doubts) = sort_doubts(desk, from_floor, lists)
   standings =
     List.filled_by(desk.papers.size, index => Standing { low: low[index], best: best[index] })
 
   prove every index in 0..desk.papers.size {
-    if has_no_open_doubts(desk.papers[index].value) { shown[index].worst == shown[index].best }
+    if has_no_open_doubts(desk.papers[index].value) {
+      from_low[index].bottom == from_low[index].top
+    }
   } by {
     scoring.no_open_doubts_no_range(desk.key, desk.papers[index].value)
   }
@@ -165,21 +169,20 @@ pub fn Results.of(desk: Desk) -> Results {
       changes_no_prize(desk, lists[list], paper, square)
     }
   } by {
-    unqueued_changes_no_prize(desk, field, lists, queue, other_doubts, list, paper, square)
+    unqueued_changes_no_prize(desk, from_floor, lists, queue, other_doubts, list, paper, square)
   }
 
   Results { standings, lists, queue, other_doubts, wrong_answers: answers.wrong_answers(desk) }
 }
 
-// In `shown`, a passed doubt goes the solver's way. In `field`, it could go either way.
 fn prize_list(
   desk: Desk,
-  shown: [Prospect],
-  field: [Prospect],
+  from_low: [Prospect],
+  from_floor: [Prospect],
   take division: Text?,
   names: [Text],
 ) -> PrizeList {
-  proved require is_field_of(desk, :kept, shown), is_field_of(desk, :reopened, field)
+  proved require is_field_of(desk, :low, from_low), is_field_of(desk, :floor, from_floor)
 
   claim result.division == old division and result.prizes == names and has_own_awards(desk, result)
   claim are_places_borne_out(desk, result) and is_ranked(desk, result)
@@ -187,26 +190,34 @@ fn prize_list(
   claim passes_nobody_over(desk, result)
   claim is_certain_in_the_end(desk, result)
 
-  shown_rivals = in_division(desk, shown, division)
-  rivals = in_division(desk, field, division)
-  places = prizes.places_in(shown_rivals)
-  reach = if rivals == shown_rivals { places } else { prizes.places_in(rivals) }
-  awards = List.filled_by(names.size, index => award_for(reach, index + 1, desk.has_every_paper))
-  ranking = positions(field.size)
-    .filter(paper => rivals[paper] is not none)
-    .sorted_by(paper => (-shown[paper].worst.points, shown[paper].worst.seconds))
+  rivals_from_low = in_division(desk, from_low, division)
+  rivals_from_floor = in_division(desk, from_floor, division)
+  places_from_low = prizes.places_in(rivals_from_low)
+  places_from_floor = if rivals_from_floor == rivals_from_low {
+    places_from_low
+  } else {
+    prizes.places_in(rivals_from_floor)
+  }
 
-  list = PrizeList { division, prizes: names, awards, places, reach, ranking }
+  awards = List.filled_by(
+    names.size,
+    index => award_for(places_from_floor, index + 1, desk.has_every_paper),
+  )
+  ranking = positions(from_floor.size)
+    .filter(paper => rivals_from_floor[paper] is not none)
+    .sorted_by(paper => (-from_low[paper].bottom.points, from_low[paper].bottom.seconds))
+
+  list = PrizeList { division, prizes: names, awards, places_from_low, places_from_floor, ranking }
   prove every index, award in list.awards {
     names_every_contender(desk, list, award, index + 1)
       and (award.certainty is :in_doubt or is_final(desk, list, award, index + 1))
   } by {
-    award_is_sound(desk, list, rivals, award, index + 1)
+    award_is_sound(desk, list, rivals_from_floor, award, index + 1)
   }
 
-  proof places_are_sound(desk, list, shown_rivals)
-  proof no_doubts_exact_reach(desk, list, rivals)
-  proof awards_go_by_merit(desk, list, rivals)
+  proof places_are_sound(desk, list, rivals_from_low)
+  proof no_doubts_exact_places(desk, list, rivals_from_floor)
+  proof awards_go_by_merit(desk, list, rivals_from_floor)
   list
 }
 
@@ -221,22 +232,26 @@ fn in_division(desk: Desk, field: [Prospect], division: Text?) -> List<Prospect?
 }
 
 // Returns the doubts that could change a prize, and the rest.
-fn sort_doubts(desk: Desk, field: [Prospect], lists: [PrizeList]) -> (List<Doubt>, List<Doubt>) {
-  proved require field.size == desk.papers.size
+fn sort_doubts(
+  desk: Desk,
+  from_floor: [Prospect],
+  lists: [PrizeList],
+) -> (List<Doubt>, List<Doubt>) {
+  proved require from_floor.size == desk.papers.size
 
   claim are_doubts(desk, result.0) and are_doubts(desk, result.1)
   claim lists_every_doubt(desk, result.0, result.1)
-  claim every doubt in result.0 { has_lists_at_stake(field, lists, doubt) }
+  claim every doubt in result.0 { has_lists_at_stake(from_floor, lists, doubt) }
   claim every doubt in result.1 {
-    has_lists_at_stake(field, lists, doubt) and doubt.lists.is_empty()
+    has_lists_at_stake(from_floor, lists, doubt) and doubt.lists.is_empty()
   }
 
   var queue = List<Doubt>(), others = List<Doubt>()
   for index, paper in desk.papers {
     invariant are_doubts(desk, queue) and are_doubts(desk, others)
 
-    in_reach =
-      positions(lists.size).filter(list => lists[list].is_within_reach(index, field[index]))
+    at_stake =
+      positions(lists.size).filter(list => lists[list].has_prize_at_stake(index, from_floor[index]))
     squares = paper.value.doubts()
     for at, square in squares {
       invariant every i in 0..index { lists_doubts_of(desk, i, queue, others) }
@@ -245,7 +260,7 @@ fn sort_doubts(desk: Desk, field: [Prospect], lists: [PrizeList]) -> (List<Doubt
       }
 
       stake = stakes.stake(desk.key, paper.value, square)
-      doubt = Doubt { paper: index, square, stake, lists: if stake > 0 { in_reach } else { [] } }
+      doubt = Doubt { paper: index, square, stake, lists: if stake > 0 { at_stake } else { [] } }
       if doubt.lists.is_empty() { others.push(doubt) } else { queue.push(doubt) }
     }
   }
@@ -259,13 +274,14 @@ fn sort_doubts(desk: Desk, field: [Prospect], lists: [PrizeList]) -> (List<Doubt
 fn queue_order(lists: [PrizeList], doubt: Doubt) -> (Bool, Int, Int) {
   is_overall = doubt.lists[0] == 0
   deciding = if is_overall { doubt.lists[..1] } else { doubt.lists[..] }
-  highest = deciding.filter_map(list => lists[list].reach[doubt.paper]?.highest).min()
+  highest = deciding.filter_map(list => lists[list].places_from_floor[doubt.paper]?.highest).min()
   (not is_overall, highest else panic("it's queued for some list"), -doubt.stake)
 }
 
 // Whether a ruling on this paper could change one of the list's prizes.
-fn PrizeList.is_within_reach(self, paper: Size, own: Prospect) -> Bool {
-  @reach[paper] is some(places) and prizes.could_change_a_prize(own, places, @prizes.size)
+fn PrizeList.has_prize_at_stake(self, paper: Size, own: Prospect) -> Bool {
+  @places_from_floor[paper] is some(places)
+    and prizes.could_change_a_prize(own, places, @prizes.size)
 }
 
 fn positions(count: Size) -> List<Size> {
@@ -274,23 +290,26 @@ fn positions(count: Size) -> List<Size> {
   List.filled_by(count, index => Size(index))
 }
 
-fn prospect(low: Score, best: Score, seconds: u32) -> Prospect {
+fn prospect_from_low(low: Score, best: Score, seconds: u32) -> Prospect {
   Prospect {
-    worst: Finish { points: low.total(), seconds },
-    best: Finish { points: best.total(), seconds },
+    bottom: Finish { points: low.total(), seconds },
+    top: Finish { points: best.total(), seconds },
   }
 }
 
 // Returns how the paper could finish if its passed doubts were ruled on too.
-fn full_prospect(key: AnswerKey, paper: Paper, shown: Prospect) -> Prospect {
-  claim if is_prospect_of(key, paper, :kept, shown) {
-    is_prospect_of(key, paper, :reopened, result)
+fn prospect_from_floor(key: AnswerKey, paper: Paper, from_low: Prospect) -> Prospect {
+  claim if is_prospect_of(key, paper, :low, from_low) {
+    is_prospect_of(key, paper, :floor, result)
   } by {
     scoring.floor_is_low_without_passes(key, paper)
   }
 
-  if not paper.marks.any((_, mark) => mark is :passed) { return shown }
-  Prospect { ..shown, worst: Finish { ..shown.worst, points: key.score(paper, :floor).total() } }
+  if not paper.marks.any((_, mark) => mark is :passed) { return from_low }
+  Prospect {
+    ..from_low,
+    bottom: Finish { ..from_low.bottom, points: key.score(paper, :floor).total() },
+  }
 }
 
 fn award_for(field: [Places?], place: Int, has_every_paper: Bool) -> Award {
@@ -421,12 +440,12 @@ spec fn names_no_outsider(desk: Desk, list: PrizeList) -> Bool {
   }
 }
 
-// Whether each paper that's sure to beat one that's named for a prize is named for a better prize.
+// Whether each paper that has to beat one that's named for a prize is named for a better prize.
 spec fn passes_nobody_over(desk: Desk, list: PrizeList) -> Bool {
   every index, award in list.awards {
     every named in award.papers {
       every other in 0..desk.papers.size {
-        if competes(desk, list, other) and is_sure_to_beat(desk, other, named) {
+        if competes(desk, list, other) and floor_beats_best(desk, other, named) {
           is_named_before(list, other, index)
         }
       }
@@ -438,7 +457,7 @@ spec fn is_named_before(list: PrizeList, paper: Int, prize: Int) -> Bool {
   any index, award in list.awards { index < prize and award.papers.has(paper) }
 }
 
-spec fn is_sure_to_beat(desk: Desk, a: Int, b: Int) -> Bool {
+spec fn floor_beats_best(desk: Desk, a: Int, b: Int) -> Bool {
   first = desk.papers.get(a) else return false
   second = desk.papers.get(b) else return false
   lead = scoring.worth(desk.key, first.value, :floor) - scoring.worth(desk.key, second.value, :best)
@@ -456,16 +475,16 @@ spec fn is_borne_out(key: AnswerKey, paper: Paper, standing: Standing) -> Bool {
 }
 
 spec fn are_places_borne_out(desk: Desk, list: PrizeList) -> Bool {
-  list.places.size == desk.papers.size and every paper, each in list.places {
+  list.places_from_low.size == desk.papers.size and every paper, each in list.places_from_low {
     (each is not none) == competes(desk, list, paper)
-      and if each is some(shown) { holds_every_place(desk, list, shown, paper) }
+      and if each is some(places) { holds_every_place(desk, list, places, paper) }
   }
 }
 
-spec fn holds_every_place(desk: Desk, list: PrizeList, shown: Places, paper: Int) -> Bool {
+spec fn holds_every_place(desk: Desk, list: PrizeList, places: Places, paper: Int) -> Bool {
   every ruled: List<Paper>, finishes: List<Finish?>, place: Int {
     if is_outcome(desk, list, ruled, finishes) and keep_passes(desk, ruled) {
-      fits(shown, finishes, paper, place)
+      fits(places, finishes, paper, place)
     }
   }
 }
@@ -475,11 +494,11 @@ spec fn keep_passes(desk: Desk, ruled: [Paper]) -> Bool {
     and every i in 0..ruled.size { desk.papers[i].value.keeps_passes(ruled[i]) }
 }
 
-spec fn fits(shown: Places, finishes: [Finish?], paper: Int, place: Int) -> Bool {
+spec fn fits(places: Places, finishes: [Finish?], paper: Int, place: Int) -> Bool {
   if prizes.takes_place(finishes, paper, place) {
-    shown.highest <= place <= shown.lowest
+    places.highest <= place <= places.lowest
   } else {
-    place < shown.highest_sure or place > shown.lowest_sure
+    place < places.highest_sure or place > places.lowest_sure
   }
 }
 
@@ -571,7 +590,9 @@ spec fn is_certain_in_the_end(desk: Desk, list: PrizeList) -> Bool {
   (if has_no_doubts(desk) {
     every award in list.awards { award.certainty is not :in_doubt }
   })
-    and if every paper in desk.papers { has_no_open_doubts(paper.value) } { are_exact(list.places) }
+    and if every paper in desk.papers { has_no_open_doubts(paper.value) } {
+      are_exact(list.places_from_low)
+    }
 }
 
 spec fn are_exact(field: [Places?]) -> Bool {

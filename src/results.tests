@@ -101,8 +101,8 @@ test "a passed doubt is the solution's letter in scores, places and the standing
   expect results.standings.map(each => (each.low.total(), each.best.total()))
     == [(285, 285), (405, 405), (160, 355)]
   expect results.overall().ranking == [1, 0, 2]
-  expect results.overall().places.map(each => each?.highest) == [2, 1, 2]
-  expect results.overall().places.map(each => each?.lowest) == [3, 1, 3]
+  expect results.overall().places_from_low.map(each => each?.highest) == [2, 1, 2]
+  expect results.overall().places_from_low.map(each => each?.lowest) == [3, 1, 3]
 }
 
 test "a passed doubt that comes to matter is queued, and holds up the prize until it's ruled" {

@@ -93,7 +93,7 @@ pub fn score_table(puzzle: Puzzle, low: Score, best: Score) -> List<Text> {
 
 // There are none for a division that the paper isn't in.
 fn place_lines(desk: Desk, list: PrizeList, index: Size) -> List<Text> {
-  places = list.places[index] else return []
+  places = list.places_from_low[index] else return []
   lead: Text = if list.division is some(division) { "{division}: place" } else { "Place" }
   so_far = if desk.has_every_paper { "" } else { " marked so far" }
   var section: List<Text> = ["{lead} {wording.place(places)} of {list.ranking.size}{so_far}."]

@@ -1,67 +1,63 @@
 // Why the results hold however the doubts are ruled.
 part of results
 
-// Whether passed doubts stay passed, as for places, or may be ruled on, as for prizes.
-type Passes = kept | reopened
-
-spec fn is_prospect_of(key: AnswerKey, paper: Paper, passes: Passes, own: Prospect) -> Bool {
-  own.worst.seconds == paper.seconds
-    and own.best.seconds == paper.seconds
-    and own.best.points == scoring.worth(key, paper, :best)
-    and match passes {
-      :kept => own.worst.points == scoring.worth(key, paper, :low)
-      :reopened => own.worst.points == scoring.worth(key, paper, :floor)
-    }
+// Whether `own` runs from the paper's score by this outlook to its best.
+spec fn is_prospect_of(key: AnswerKey, paper: Paper, from: Outlook, own: Prospect) -> Bool {
+  own.bottom.seconds == paper.seconds
+    and own.top.seconds == paper.seconds
+    and own.top.points == scoring.worth(key, paper, :best)
+    and own.bottom.points == scoring.worth(key, paper, from)
 }
 
-spec fn is_field_of(desk: Desk, passes: Passes, field: [Prospect]) -> Bool {
+spec fn is_field_of(desk: Desk, from: Outlook, field: [Prospect]) -> Bool {
   field.size == desk.papers.size and every i in 0..field.size {
-    is_prospect_of(desk.key, desk.papers[i].value, passes, field[i])
+    is_prospect_of(desk.key, desk.papers[i].value, from, field[i])
   }
 }
 
 // Whether `rivals` is the field without the papers that aren't in the list.
-spec fn is_field_in(desk: Desk, list: PrizeList, passes: Passes, rivals: [Prospect?]) -> Bool {
+spec fn is_field_in(desk: Desk, list: PrizeList, from: Outlook, rivals: [Prospect?]) -> Bool {
   rivals.size == desk.papers.size and every i in 0..rivals.size {
     (rivals[i] is not none) == competes(desk, list, i)
-      and if rivals[i] is some(own) { is_prospect_of(desk.key, desk.papers[i].value, passes, own) }
+      and if rivals[i] is some(own) { is_prospect_of(desk.key, desk.papers[i].value, from, own) }
   }
 }
 
 spec fn has_own_awards(desk: Desk, list: PrizeList) -> Bool {
-  has_own_reach(desk, list) and every index, award in list.awards {
+  has_own_places_from_floor(desk, list) and every index, award in list.awards {
     names_who_may_take(list, award, index + 1)
-      and (award.certainty is :in_doubt) != prizes.is_decided(list.reach, index + 1)
+      and (award.certainty is :in_doubt) != prizes.is_decided(list.places_from_floor, index + 1)
   }
 }
 
-spec fn has_own_reach(desk: Desk, list: PrizeList) -> Bool {
+spec fn has_own_places_from_floor(desk: Desk, list: PrizeList) -> Bool {
   any rivals: List<Prospect?> {
-    is_field_in(desk, list, :reopened, rivals) and prizes.are_places_of(rivals, list.reach)
+    is_field_in(desk, list, :floor, rivals) and prizes.are_places_of(rivals, list.places_from_floor)
   }
 }
 
 proof fn outcome_is_possible(
   desk: Desk,
   list: PrizeList,
-  passes: Passes,
+  from: Outlook,
   rivals: [Prospect?],
   ruled: [Paper],
   finishes: [Finish?],
 ) {
-  require is_field_in(desk, list, passes, rivals), is_outcome(desk, list, ruled, finishes)
-  require passes is :reopened or keep_passes(desk, ruled)
+  require is_field_in(desk, list, from, rivals), is_outcome(desk, list, ruled, finishes)
+  require from is :floor or (from is :low and keep_passes(desk, ruled))
 
   claim prizes.is_possible(finishes, rivals)
 
   prove every i in 0..rivals.size {
     if rivals[i] is some(own) and finishes[i] is some(finish) {
-      own.worst.points <= finish.points <= own.best.points
+      own.bottom.points <= finish.points <= own.top.points
     }
   } by {
-    match passes {
-      :kept => scoring.open_rulings_stay_in_range(desk.key, desk.papers[i].value, ruled[i])
-      :reopened => scoring.rulings_stay_in_range(desk.key, desk.papers[i].value, ruled[i], :low)
+    if from is :floor {
+      scoring.rulings_stay_in_range(desk.key, desk.papers[i].value, ruled[i], :low)
+    } else {
+      scoring.open_rulings_stay_in_range(desk.key, desk.papers[i].value, ruled[i])
     }
   }
 }
@@ -69,7 +65,9 @@ proof fn outcome_is_possible(
 spec fn names_who_may_take(list: PrizeList, award: Award, place: Int) -> Bool {
   every paper: Size {
     award.papers.has(paper)
-      == (paper < list.reach.size and list.reach[paper] is some(own) and own.may_take(place))
+      == (paper < list.places_from_floor.size
+        and list.places_from_floor[paper] is some(own)
+        and own.may_take(place))
   }
 }
 
@@ -80,22 +78,23 @@ proof fn award_is_sound(
   award: Award,
   place: Int,
 ) {
-  require is_field_in(desk, list, :reopened, rivals), prizes.are_places_of(rivals, list.reach)
+  require is_field_in(desk, list, :floor, rivals),
+    prizes.are_places_of(rivals, list.places_from_floor)
   require names_who_may_take(list, award, place)
 
   claim names_every_contender(desk, list, award, place)
-  claim if prizes.is_decided(list.reach, place) { is_final(desk, list, award, place) }
+  claim if prizes.is_decided(list.places_from_floor, place) { is_final(desk, list, award, place) }
 
   prove every ruled: List<Paper>, finishes: List<Finish?>, paper: Size {
     if is_outcome(desk, list, ruled, finishes) {
       if prizes.takes_place(finishes, paper, place) {
         award.papers.has(paper)
       } else {
-        not (award.papers.has(paper) and prizes.is_decided(list.reach, place))
+        not (award.papers.has(paper) and prizes.is_decided(list.places_from_floor, place))
       }
     }
   } by {
-    outcome_is_possible(desk, list, :reopened, rivals, ruled, finishes)
+    outcome_is_possible(desk, list, :floor, rivals, ruled, finishes)
     if paper < rivals.size and rivals[paper] is some(own) {
       prizes.places_are_sound(rivals, finishes, paper, own, place)
     }
@@ -103,13 +102,14 @@ proof fn award_is_sound(
 }
 
 proof fn awards_go_by_merit(desk: Desk, list: PrizeList, rivals: [Prospect?]) {
-  require is_field_in(desk, list, :reopened, rivals), prizes.are_places_of(rivals, list.reach)
+  require is_field_in(desk, list, :floor, rivals),
+    prizes.are_places_of(rivals, list.places_from_floor)
   require every index, award in list.awards { names_who_may_take(list, award, index + 1) }
 
   claim passes_nobody_over(desk, list)
 
   prove every i in 0..rivals.size {
-    if rivals[i] is some(own) { not own.worst.beats(own.best) }
+    if rivals[i] is some(own) { not own.bottom.beats(own.top) }
   } by {
     scoring.rulings_stay_in_range(desk.key, desk.papers[i].value, desk.papers[i].value, :low)
   }
@@ -117,7 +117,7 @@ proof fn awards_go_by_merit(desk: Desk, list: PrizeList, rivals: [Prospect?]) {
   prove every index in 0..list.awards.size, named in 0..rivals.size, other in 0..rivals.size {
     if list.awards[index].papers.has(named)
         and competes(desk, list, other)
-        and is_sure_to_beat(desk, other, named) {
+        and floor_beats_best(desk, other, named) {
       is_named_before(list, other, index)
     }
   } by {
@@ -130,10 +130,12 @@ proof fn awards_go_by_merit(desk: Desk, list: PrizeList, rivals: [Prospect?]) {
 }
 
 proof fn places_are_sound(desk: Desk, list: PrizeList, rivals: [Prospect?]) {
-  require is_field_in(desk, list, :kept, rivals), prizes.are_places_of(rivals, list.places)
+  require is_field_in(desk, list, :low, rivals), prizes.are_places_of(rivals, list.places_from_low)
 
   claim are_places_borne_out(desk, list)
-  claim if every paper in desk.papers { has_no_open_doubts(paper.value) } { are_exact(list.places) }
+  claim if every paper in desk.papers { has_no_open_doubts(paper.value) } {
+    are_exact(list.places_from_low)
+  }
 
   prove every paper, each in rivals {
     if each is some(own) {
@@ -145,21 +147,22 @@ proof fn places_are_sound(desk: Desk, list: PrizeList, rivals: [Prospect?]) {
 
   if every paper in desk.papers { has_no_open_doubts(paper.value) } {
     prove every i in 0..rivals.size {
-      if rivals[i] is some(own) { own.worst == own.best }
+      if rivals[i] is some(own) { own.bottom == own.top }
     } by {
       scoring.no_open_doubts_no_range(desk.key, desk.papers[i].value)
     }
   }
 }
 
-proof fn no_doubts_exact_reach(desk: Desk, list: PrizeList, rivals: [Prospect?]) {
-  require is_field_in(desk, list, :reopened, rivals), prizes.are_places_of(rivals, list.reach)
+proof fn no_doubts_exact_places(desk: Desk, list: PrizeList, rivals: [Prospect?]) {
+  require is_field_in(desk, list, :floor, rivals),
+    prizes.are_places_of(rivals, list.places_from_floor)
 
-  claim if has_no_doubts(desk) { are_exact(list.reach) }
+  claim if has_no_doubts(desk) { are_exact(list.places_from_floor) }
 
   if has_no_doubts(desk) {
     prove every i in 0..rivals.size {
-      if rivals[i] is some(own) { own.worst == own.best }
+      if rivals[i] is some(own) { own.bottom == own.top }
     } by {
       scoring.no_open_doubts_no_range(desk.key, desk.papers[i].value)
       scoring.floor_is_low_without_passes(desk.key, desk.papers[i].value)
@@ -174,7 +177,7 @@ proof fn paper_is_placed(
   paper: Size,
   own: Prospect,
 ) {
-  require is_field_in(desk, list, :kept, rivals), paper < rivals.size, rivals[paper] == some(own)
+  require is_field_in(desk, list, :low, rivals), paper < rivals.size, rivals[paper] == some(own)
 
   claim holds_every_place(desk, list, prizes.places_of(own, rivals), paper)
 
@@ -183,25 +186,25 @@ proof fn paper_is_placed(
       fits(prizes.places_of(own, rivals), finishes, paper, place)
     }
   } by {
-    outcome_is_possible(desk, list, :kept, rivals, ruled, finishes)
+    outcome_is_possible(desk, list, :low, rivals, ruled, finishes)
     prizes.places_are_sound(rivals, finishes, paper, own, place)
   }
 }
 
-// Whether each list that the doubt isn't queued for is out of its paper's reach, unless the doubt
-// is worth nothing.
-spec fn has_lists_at_stake(field: [Prospect], lists: [PrizeList], doubt: Doubt) -> Bool {
-  doubt.paper < field.size and every index, list in lists {
-    doubt.paper < list.reach.size
+// Whether the doubt is queued for each list in which its paper has a prize at stake, unless it's
+// worth nothing.
+spec fn has_lists_at_stake(from_floor: [Prospect], lists: [PrizeList], doubt: Doubt) -> Bool {
+  doubt.paper < from_floor.size and every index, list in lists {
+    doubt.paper < list.places_from_floor.size
       and (doubt.lists.has(index)
         or doubt.stake <= 0
-        or not list.is_within_reach(doubt.paper, field[doubt.paper]))
+        or not list.has_prize_at_stake(doubt.paper, from_floor[doubt.paper]))
   }
 }
 
 proof fn unqueued_changes_no_prize(
   desk: Desk,
-  field: [Prospect],
+  from_floor: [Prospect],
   lists: [PrizeList],
   queue: [Doubt],
   others: [Doubt],
@@ -210,11 +213,11 @@ proof fn unqueued_changes_no_prize(
   square: Square,
 ) {
   require index < lists.size, paper < desk.papers.size
-  require is_field_of(desk, :reopened, field), has_own_reach(desk, lists[index])
+  require is_field_of(desk, :floor, from_floor), has_own_places_from_floor(desk, lists[index])
   require lists_every_doubt(desk, queue, others), are_doubts(desk, queue), are_doubts(desk, others)
-  require every doubt in queue { has_lists_at_stake(field, lists, doubt) }
+  require every doubt in queue { has_lists_at_stake(from_floor, lists, doubt) }
   require every doubt in others {
-    has_lists_at_stake(field, lists, doubt) and doubt.lists.is_empty()
+    has_lists_at_stake(from_floor, lists, doubt) and doubt.lists.is_empty()
   }
 
   require not is_queued_for(queue, index, paper, square)
@@ -227,10 +230,11 @@ proof fn unqueued_changes_no_prize(
   }
 
   prove stakes.is_worth_at_most(desk.key, desk.papers[paper].value, square, 0)
-    or not list.is_within_reach(paper, field[paper])
+    or not list.has_prize_at_stake(paper, from_floor[paper])
 
   prove every rivals: List<Prospect?> {
-    if is_field_in(desk, list, :reopened, rivals) and prizes.are_places_of(rivals, list.reach) {
+    if is_field_in(desk, list, :floor, rivals)
+        and prizes.are_places_of(rivals, list.places_from_floor) {
       changes_no_prize(desk, list, paper, square)
     }
   } by {
@@ -245,7 +249,7 @@ proof fn idle_changes_no_prize(
   paper: Size,
   square: Square,
 ) {
-  require is_field_in(desk, list, :reopened, rivals), paper < desk.papers.size
+  require is_field_in(desk, list, :floor, rivals), paper < desk.papers.size
   require stakes.is_worth_at_most(desk.key, desk.papers[paper].value, square, 0)
     or prizes.is_bystander(rivals, paper, list.prizes.size)
 
@@ -266,8 +270,8 @@ proof fn idle_changes_no_prize(
       prove in_a[paper] == in_b[paper]
     } else {
       // Both outcomes are within the ranges by which the paper was found to be out of contention.
-      outcome_is_possible(desk, list, :reopened, rivals, a, in_a)
-      outcome_is_possible(desk, list, :reopened, rivals, b, in_b)
+      outcome_is_possible(desk, list, :floor, rivals, a, in_a)
+      outcome_is_possible(desk, list, :floor, rivals, b, in_b)
       bystander_changes_no_prize(rivals, in_a, in_b, paper, list.prizes.size)
     }
   }
@@ -335,10 +339,8 @@ proof fn same_field_same_awards(a: Desk, in_a: PrizeList, b: Desk, in_b: PrizeLi
   claim has_same_awards(in_a, in_b)
 
   prove every of_a: List<Prospect?>, of_b: List<Prospect?> {
-    if is_field_in(a, in_a, :reopened, of_a) and is_field_in(b, in_b, :reopened, of_b) {
-      of_a == of_b
-    }
+    if is_field_in(a, in_a, :floor, of_a) and is_field_in(b, in_b, :floor, of_b) { of_a == of_b }
   }
 
-  prove in_a.reach == in_b.reach
+  prove in_a.places_from_floor == in_b.places_from_floor
 }
