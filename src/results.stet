@@ -1,5 +1,5 @@
 // All that follows from a desk: the standings, the prizes and the queue of doubts.
-part proofs/results
+part proofs/results, results/passing
 
 import ./answers { WrongAnswer }
 import ./desk { Desk, are_open, are_passed }
@@ -328,41 +328,6 @@ fn award_for(field: [Places?], place: Int, has_every_paper: Bool) -> Award {
   }
 }
 
-// Passing doubts changes no prize in any list, and lowers neither end of any range of scores.
-pub proof fn passing_is_harmless(
-  before: Desk,
-  was: Results,
-  doubts: List<(Size, Square)>,
-  after: Desk,
-  now: Results,
-) {
-  require before.after(:pass(doubts)) succeeds, identical(before.after(:pass(doubts)), after)
-  require identical(was, Results.of(before)), identical(now, Results.of(after))
-
-  claim have_same_awards(was.lists, now.lists)
-  claim every paper, standing in was.standings {
-    scoring.sum_of(standing.low) <= scoring.sum_of(now.standings[paper].low)
-      and scoring.sum_of(standing.best) <= scoring.sum_of(now.standings[paper].best)
-  }
-
-  passing_keeps_field(before, doubts, after)
-  prove every i in 0..was.lists.size { has_same_awards(was.lists[i], now.lists[i]) } by {
-    same_field_same_awards(before, was.lists[i], after, now.lists[i])
-  }
-}
-
-// `b` leaves no doubt open outside the queue, and the desk never refuses it.
-pub proof fn passing_takes_the_rest(desk: Desk, results: Results, doubts: List<(Size, Square)>) {
-  require identical(results, Results.of(desk)), doubts == results.doubts_to_pass(desk)
-
-  claim are_open(desk.papers, doubts)
-  claim every paper: Size, square: Square {
-    if paper < desk.papers.size and desk.papers[paper].marks.get(square) is some(:doubtful) {
-      is_listed(results.queue, paper, square) or doubts.has((paper, square))
-    }
-  }
-}
-
 // The rest of this file defines the terms of the claims above. proofs/results.stet has the lemmas.
 
 spec fn are_lists_of(puzzle: Puzzle, lists: [PrizeList]) -> Bool {
@@ -418,18 +383,6 @@ spec fn names_every_contender(desk: Desk, list: PrizeList, award: Award, place: 
   every ruled: List<Paper>, finishes: List<Finish?>, paper: Size {
     if is_outcome(desk, list, ruled, finishes) and prizes.takes_place(finishes, paper, place) {
       award.papers.has(paper)
-    }
-  }
-}
-
-spec fn have_same_awards(a: [PrizeList], b: [PrizeList]) -> Bool {
-  a.size == b.size and every i in 0..a.size { has_same_awards(a[i], b[i]) }
-}
-
-spec fn has_same_awards(a: PrizeList, b: PrizeList) -> Bool {
-  a.awards.size == b.awards.size and every i in 0..a.awards.size {
-    a.awards[i].certainty == b.awards[i].certainty and every paper: Size {
-      a.awards[i].papers.has(paper) == b.awards[i].papers.has(paper)
     }
   }
 }

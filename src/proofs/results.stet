@@ -296,51 +296,3 @@ proof fn bystander_changes_no_prize(
     prizes.others_change_no_prize(field, a, b, changed, prize_count, paper, place)
   }
 }
-
-// Whether the two desks have the same papers, as far as the prizes can tell.
-spec fn have_same_field(a: Desk, b: Desk) -> Bool {
-  a.papers.size == b.papers.size and every i in 0..a.papers.size {
-    a.papers[i].seconds == b.papers[i].seconds
-      and a.papers[i].divisions == b.papers[i].divisions
-      and scoring.worth(a.key, a.papers[i].value, :floor)
-        == scoring.worth(b.key, b.papers[i].value, :floor)
-      and scoring.worth(a.key, a.papers[i].value, :best)
-        == scoring.worth(b.key, b.papers[i].value, :best)
-  }
-}
-
-proof fn passing_keeps_field(before: Desk, doubts: [(Size, Square)], after: Desk) {
-  require identical(after.key, before.key), are_passed(before.papers, doubts, after.papers)
-
-  claim have_same_field(before, after)
-  claim every i in 0..before.papers.size {
-    scoring.worth(before.key, before.papers[i].value, :low)
-      <= scoring.worth(after.key, after.papers[i].value, :low)
-  }
-
-  prove every i in 0..before.papers.size {
-    scoring.worth(before.key, before.papers[i].value, :low)
-        <= scoring.worth(after.key, after.papers[i].value, :low)
-      and scoring.worth(before.key, before.papers[i].value, :floor)
-        == scoring.worth(after.key, after.papers[i].value, :floor)
-      and scoring.worth(before.key, before.papers[i].value, :best)
-        == scoring.worth(after.key, after.papers[i].value, :best)
-  } by {
-    scoring.passing_never_costs(before.key, before.papers[i].value, after.papers[i].value)
-  }
-}
-
-proof fn same_field_same_awards(a: Desk, in_a: PrizeList, b: Desk, in_b: PrizeList) {
-  require have_same_field(a, b), a.has_every_paper == b.has_every_paper
-  require in_a.division == in_b.division, in_a.prizes == in_b.prizes
-  require has_own_awards(a, in_a), has_own_awards(b, in_b)
-  require are_awards_borne_out(a, in_a), are_awards_borne_out(b, in_b)
-
-  claim has_same_awards(in_a, in_b)
-
-  prove every of_a: List<Prospect?>, of_b: List<Prospect?> {
-    if is_field_in(a, in_a, :floor, of_a) and is_field_in(b, in_b, :floor, of_b) { of_a == of_b }
-  }
-
-  prove in_a.places_from_floor == in_b.places_from_floor
-}
