@@ -1,41 +1,6 @@
 // Why the results hold however the doubts are ruled.
 part of results
 
-// Whether `own` runs from the paper's score by this outlook to its best.
-spec fn is_prospect_of(key: AnswerKey, paper: Paper, from: Outlook, own: Prospect) -> Bool {
-  own.bottom.seconds == paper.seconds
-    and own.top.seconds == paper.seconds
-    and own.top.points == scoring.worth(key, paper, :best)
-    and own.bottom.points == scoring.worth(key, paper, from)
-}
-
-spec fn is_field_of(desk: Desk, from: Outlook, field: [Prospect]) -> Bool {
-  field.size == desk.papers.size and every i in 0..field.size {
-    is_prospect_of(desk.key, desk.papers[i].value, from, field[i])
-  }
-}
-
-// Whether `rivals` is the field without the papers that aren't in the list.
-spec fn is_field_in(desk: Desk, list: PrizeList, from: Outlook, rivals: [Prospect?]) -> Bool {
-  rivals.size == desk.papers.size and every i in 0..rivals.size {
-    (rivals[i] is not none) == competes(desk, list, i)
-      and if rivals[i] is some(own) { is_prospect_of(desk.key, desk.papers[i].value, from, own) }
-  }
-}
-
-spec fn has_own_awards(desk: Desk, list: PrizeList) -> Bool {
-  has_own_places_from_floor(desk, list) and every index, award in list.awards {
-    names_who_may_take(list, award, index + 1)
-      and (award.certainty is :in_doubt) != prizes.is_decided(list.places_from_floor, index + 1)
-  }
-}
-
-spec fn has_own_places_from_floor(desk: Desk, list: PrizeList) -> Bool {
-  any rivals: List<Prospect?> {
-    is_field_in(desk, list, :floor, rivals) and prizes.are_places_of(rivals, list.places_from_floor)
-  }
-}
-
 proof fn outcome_is_possible(
   desk: Desk,
   list: PrizeList,
@@ -59,15 +24,6 @@ proof fn outcome_is_possible(
     } else {
       scoring.open_rulings_stay_in_range(desk.key, desk.papers[i].value, ruled[i])
     }
-  }
-}
-
-spec fn names_who_may_take(list: PrizeList, award: Award, place: Int) -> Bool {
-  every paper: Size {
-    award.papers.has(paper)
-      == (paper < list.places_from_floor.size
-        and list.places_from_floor[paper] is some(own)
-        and own.may_take(place))
   }
 }
 
@@ -188,17 +144,6 @@ proof fn paper_is_placed(
   } by {
     outcome_is_possible(desk, list, :low, rivals, ruled, finishes)
     prizes.places_are_sound(rivals, finishes, paper, own, place)
-  }
-}
-
-// Whether the doubt is queued for each list in which its paper has a prize at stake, unless it's
-// worth nothing.
-spec fn has_lists_at_stake(from_floor: [Prospect], lists: [PrizeList], doubt: Doubt) -> Bool {
-  doubt.paper < from_floor.size and every index, list in lists {
-    doubt.paper < list.places_from_floor.size
-      and (doubt.lists.has(index)
-        or doubt.stake <= 0
-        or not list.has_prize_at_stake(doubt.paper, from_floor[doubt.paper]))
   }
 }
 
