@@ -1,9 +1,10 @@
-// The folder that a desk was opened in. Its files are written only while they're the desk's own.
+// The folder that a desk was opened in, and the bytes of its files. It writes them only while
+// they're the desk's own. store.stet says what goes in them.
 import file_changes { Snapshot }
 import io
 
 pub type Folder {
-  pub readonly path: Path,
+  path: Path,
   // The lock that main holds keeps another folder from ever being given this identity.
   opened: io.Stat,
   // What desk.json held when it was last read or saved, and what each failed save may have left.
@@ -28,6 +29,23 @@ pub fn Folder.open(path: Path) -> Folder {
   Folder { path, opened: io.stat(path) else fail io.error(path, :missing) }
 }
 
+// The names are written into the paths, since one that's interpolated would count as data, which
+// has its own rule for links.
+fn Folder.desk_file(self) -> Path { "{@path}/desk.json" }
+
+fn Folder.slips_file(self) -> Path { "{@path}/slips.txt" }
+
+// Returns none if the file is missing.
+fn contents_of(file: Path) -> List<u8>? {
+  claim if succeeds and result is some(contents) {
+    last io.read returned found and found == contents
+  }
+
+  io.read(file) catch io.Error { reason: :missing, .. } { none }
+}
+
+pub fn Folder.read_puzzle(self) -> Text { io.read_text("{@path}/puzzle.txt") }
+
 // Returns none if nothing has been saved.
 pub fn Folder.read_desk(edit self) -> List<u8>? {
   // It knows only what it has read, and handed on.
@@ -38,10 +56,10 @@ pub fn Folder.read_desk(edit self) -> List<u8>? {
     }
   }
 
-  contents = io.read("{@path}/desk.json") catch io.Error { reason: :missing, .. } { return none }
+  contents = try contents_of(@desk_file())
 
   // A run that crashed as it saved may have left a file that a power cut would still undo.
-  io.sync_parent("{@path}/desk.json")
+  io.sync_parent(@desk_file())
   @known = [Frozen.of(contents)]
   contents
 }
@@ -63,7 +81,7 @@ pub fn Folder.save_desk(edit self, contents: [u8]) {
   // A save can fail once the new file is in place.
   saved = Frozen.of(copy contents)
   @known.push(saved)
-  seen.replace_if_unchanged("{@path}/desk.json", contents, new_file_mode) catch e {
+  seen.replace_if_unchanged(@desk_file(), contents, new_file_mode) catch e {
     if e.reason is :changed { fail ChangedOutside {} }
     fail e
   }
@@ -72,22 +90,25 @@ pub fn Folder.save_desk(edit self, contents: [u8]) {
 }
 
 pub fn Folder.may_hold(self, contents: [u8]) -> Bool {
-  found = io.read("{@path}/desk.json") catch e { return e.reason is not :missing }
+  found = contents_of(@desk_file()) catch _ { return true }
   found == contents
 }
+
+// Returns none if there are no slips.
+pub fn Folder.read_slips(self) -> List<u8>? { contents_of(@slips_file()) }
 
 pub fn Folder.save_slips(self, slips: Str) {
   claim before io.save(_, _, _) { Folder.check returned _ }
 
   _ = @check()
-  io.save("{@path}/slips.txt", slips)
+  io.save(@slips_file(), slips)
 }
 
 pub fn Folder.remove_slips(self) {
   claim before io.remove(_, _) { Folder.check returned _ }
 
   _ = @check()
-  io.remove("{@path}/slips.txt")
+  io.remove(@slips_file())
 }
 
 // Returns desk.json as it is now. One that's missing has no papers to lose.
@@ -103,7 +124,7 @@ fn Folder.check(self) -> Snapshot {
   now = io.stat(@path) else fail ChangedOutside {}
   if not now.is_same_file(@opened) { fail ChangedOutside {} }
 
-  seen = file_changes.snapshot("{@path}/desk.json")
+  seen = file_changes.snapshot(@desk_file())
   if seen.bytes is some(found) and not @known.any(each => each.value == found) {
     fail ChangedOutside {}
   }

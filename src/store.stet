@@ -1,4 +1,5 @@
-// A desk's folder. A change is saved there before it's shown.
+// The open desk, with its results and its history for undo. A change is saved before it's shown.
+// This says what's saved and when, and folder.stet reads and writes the files.
 import io
 import json { Json }
 import ./desk { Change, Desk }
@@ -40,7 +41,7 @@ Saved is Json { is_saved = true }
 
 pub fn Store.open(path: Path) -> Store {
   var folder = Folder.open(path)
-  puzzle = Puzzle.parse(io.read_text("{path}/puzzle.txt")) catch puzzle.BadPuzzle { message } {
+  puzzle = Puzzle.parse(folder.read_puzzle()) catch puzzle.BadPuzzle { message } {
     fail Unusable { message: "puzzle.txt: {message}" }
   }
 
@@ -157,8 +158,7 @@ pub fn Store.write_slips(self) { @folder.save_slips(slip.all(@desk.value, @resul
 pub fn Store.remove_stale_slips(self) -> Bool {
   claim never uses files except [files.read, Folder.remove_slips]
 
-  file: Path = "{@folder.path}/slips.txt"
-  written = io.read(file) catch io.Error { reason: :missing, .. } { return false }
+  written = @folder.read_slips() else return false
   if written == slip.all(@desk.value, @results.value).bytes { return false }
 
   @folder.remove_slips()
