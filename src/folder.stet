@@ -67,7 +67,7 @@ pub fn Folder.read_desk(edit self) -> List<u8>? {
 pub fn Folder.save_desk(edit self, contents: [u8]) {
   // It never writes over papers that it hasn't read.
   claim before Snapshot.replace_if_unchanged(seen, _, _, _) {
-    Folder.check returned _ and (old self).knows(seen)
+    Folder.snapshot_if_unchanged returned _ and (old self).knows(seen)
   }
 
   claim if succeeds {
@@ -76,7 +76,7 @@ pub fn Folder.save_desk(edit self, contents: [u8]) {
 
   claim every each in @known { each.value == contents or (old @known).has(each) }
 
-  seen = @check()
+  seen = @snapshot_if_unchanged()
 
   // A save can fail once the new file is in place.
   saved = Frozen.of(copy contents)
@@ -89,6 +89,9 @@ pub fn Folder.save_desk(edit self, contents: [u8]) {
   @known = [saved]
 }
 
+// Whether a save that failed may have left `contents` in desk.json. If the file can't be read, it
+// may have. A needless yes costs only an attempt to put the earlier desk back, but a wrong no would
+// leave a change on the disk that the judge was told wasn't saved.
 pub fn Folder.may_hold(self, contents: [u8]) -> Bool {
   found = contents_of(@desk_file()) catch _ { return true }
   found == contents
@@ -98,21 +101,29 @@ pub fn Folder.may_hold(self, contents: [u8]) -> Bool {
 pub fn Folder.read_slips(self) -> List<u8>? { contents_of(@slips_file()) }
 
 pub fn Folder.save_slips(self, slips: Str) {
-  claim before io.save(_, _, _) { Folder.check returned _ }
+  claim before io.save(_, _, _) { Folder.snapshot_if_unchanged returned _ }
 
-  _ = @check()
+  @fail_if_changed()
   io.save(@slips_file(), slips)
 }
 
 pub fn Folder.remove_slips(self) {
-  claim before io.remove(_, _) { Folder.check returned _ }
+  claim before io.remove(_, _) { Folder.snapshot_if_unchanged returned _ }
 
-  _ = @check()
+  @fail_if_changed()
   io.remove(@slips_file())
 }
 
-// Returns desk.json as it is now. One that's missing has no papers to lose.
-fn Folder.check(self) -> Snapshot {
+// Once the desk was changed from outside, the slips in the folder may be another desk's.
+fn Folder.fail_if_changed(self) {
+  claim if succeeds { Folder.snapshot_if_unchanged returned _ }
+
+  _ = @snapshot_if_unchanged()
+}
+
+// Returns desk.json as it is now, or fails if the desk was changed from outside. A desk.json that's
+// missing isn't such a change, since it has no papers to lose.
+fn Folder.snapshot_if_unchanged(self) -> Snapshot {
   claim if succeeds { @knows(result) }
   claim if succeeds {
     last io.stat(asked) returned some(now)
