@@ -1,4 +1,4 @@
-// The wrong answers that solvers gave. One that many of them share may be a fair alternative.
+// How many solvers gave each answer. A wrong one that many of them share may be a fair alternative.
 import ./desk { Desk }
 import ./grid { Word }
 import ./paper { Paper }
@@ -29,6 +29,11 @@ pub fn wrong_answers(desk: Desk) -> List<WrongAnswer> {
 
   found.sort_by(each => (-each.paper_count, each.word.number))
   found
+}
+
+// Returns how many papers the alternative counts for, or would if it were accepted.
+pub fn credited_count(desk: Desk, alternative: Alternative) -> Size {
+  desk.papers.count(paper => desk.key.credits(paper.value, alternative, :low))
 }
 
 fn letter_in(key: AnswerKey, paper: Paper, square: Size) -> Char? {

@@ -26,6 +26,11 @@ pub data Paper {
   divisions: List<Text> = [],
 }
 
+// Returns a paper that's nobody's, for drawing these marks on a grid.
+pub fn Paper.of_marks(take marks: Map<Square, Mark>) -> Paper {
+  Paper { solver: "", seconds: 0, marks }
+}
+
 // Two names are the same solver if their keys are equal, and an empty key is no name. It ignores
 // case, spacing, invisible characters and how an accent is stored.
 pub fn solver_key(name: Str) -> Text {

@@ -1,6 +1,6 @@
 // Which squares of a paper are wrong, and what the paper is worth.
 import ./grid { Square, Word }
-import ./paper { Outlook, Paper }
+import ./paper { Mark, Outlook, Paper }
 import ./puzzle { Puzzle }
 
 // A paper is judged by the puzzle, and by the other answers that the editor has accepted.
@@ -17,6 +17,11 @@ pub fn Alternative.spans(self, square: Square) -> Bool {
 
 pub fn Alternative.spans_word(self, word: Word) -> Bool {
   word.squares.all(square => @spans(square))
+}
+
+// Returns its letters as marks, to be drawn or typed over on a grid.
+pub fn Alternative.marks(self) -> Map<Square, Mark> {
+  Map.of(@entries, entry => (entry.square, Mark.written(entry.letter)))
 }
 
 // Returns the solution's letter, or none for a block.

@@ -7,6 +7,8 @@ import ./doubts_view
 import ./marking_view
 import ./papers_view
 import ./prizes_view
+import ./proposal_view
+import ./rescoring_view
 
 // This runs several times for each key, so the state may change only inside a handler.
 pub fn show(edit app: App) {
@@ -20,7 +22,7 @@ pub fn show(edit app: App) {
   heading(app)
   match app.mode {
     :marking(_) => marking_view.show(edit app)
-    :proposing(_) => answers_view.show_proposal(edit app)
+    :proposing(_) => proposal_view.show(edit app)
     else => browse(edit app)
   }
 
@@ -31,7 +33,7 @@ pub fn show(edit app: App) {
     :removing => papers_view.removal_dialog(edit app)
     :naming(_) => marking_view.details_dialog(edit app)
     :ruling(doubt) => doubts_view.ruling_dialog(edit app, doubt)
-    :rescored(report) => answers_view.rescoring_dialog(edit app, report)
+    :rescored(report) => rescoring_view.dialog(edit app, report)
     :browsing | :marking(_) | :proposing(_) => {}
   }
 }
