@@ -1,8 +1,9 @@
 // The list of accepted alternatives, and of the wrong answers that might become some.
 import extra/term_ui as ui
 import extra/tui { Style }
-import ./answers
+import ./answers { WrongAnswer }
 import ./app { App }
+import ./desk { Desk }
 import ./grid_view
 import ./paper { Paper }
 import ./proposal_view
@@ -10,12 +11,26 @@ import ./rescoring_view
 import ./scoring { Alternative, AnswerKey }
 import ./wording
 
+// `index` is the alternative's position on the desk.
+type Row = accepted(index: Size, Alternative) | wrong(WrongAnswer)
+
 // The list has the accepted alternatives, and then the wrong answers.
+fn row_at(app: App, position: Size) -> Row {
+  accepted = app.store.desk.key.alternatives
+  if position < accepted.size { return :accepted(position, accepted[position]) }
+  :wrong(app.store.results.wrong_answers[position - accepted.size])
+}
+
+fn Row.answer(self) -> Alternative {
+  match self {
+    :accepted(_, alternative) => alternative
+    :wrong(wrong) => wrong.answer
+  }
+}
+
 pub fn show(edit app: App) {
   desk = copy app.store.desk
-  results = copy app.store.results
-  accepted = desk.key.alternatives
-  count = accepted.size + results.wrong_answers.size
+  count = desk.key.alternatives.size + app.store.results.wrong_answers.size
 
   if ui.is_pressed(:char('n'), help: "new alternative") {
     proposal_view.start(edit app, desk.key.puzzle.grid.words[0], Alternative { entries: [] })
@@ -31,35 +46,38 @@ pub fn show(edit app: App) {
 
   ui.row(height: :fill, () => {
     ui.panel("Answers, and papers", width: :fixed(30), () => {
-      app.answer = ui.list("answers", count, app.answer, row => answer_row(app, row))
+      app.answer =
+        ui.list("answers", count, app.answer, at => show_row(desk.value, row_at(app, at)))
       ui.separator()
-      describe(desk.key, answer_at(app, app.answer))
+      describe(desk.key, row_at(app, app.answer).answer())
     })
 
-    ui.panel(
-      if app.answer < accepted.size { "Accepted" } else { "Not accepted" },
-      width: :fill,
-      () => {
-        answer = answer_at(app, app.answer)
-        grid_view.show(
-          desk.key,
-          Paper.of_marks(answer.marks()),
-          answer.entries[0].square,
-          has_cursor: false,
-        )
-      },
-    )
+    show_on_grid(desk.key, row_at(app, app.answer))
   })
 
-  if app.answer < accepted.size {
-    if ui.is_pressed(:char('x'), help: "withdraw") {
-      name = wording.alternative_name(desk.key, accepted[app.answer])
-      rescoring_view.rescore(edit app, :withdraw(app.answer), "Withdrew {name}.")
+  match row_at(app, app.answer) {
+    :accepted(index, alternative) => if ui.is_pressed(:char('x'), help: "withdraw") {
+      name = wording.alternative_name(desk.key, alternative)
+      rescoring_view.rescore(edit app, :withdraw(index), "Withdrew {name}.")
     }
-  } else if ui.is_pressed(:enter, help: "consider") {
-    wrong = results.wrong_answers[app.answer - accepted.size]
-    proposal_view.start(edit app, wrong.word, wrong.answer)
+    :wrong(wrong) => if ui.is_pressed(:enter, help: "consider") {
+      proposal_view.start(edit app, wrong.word, wrong.answer)
+    }
   }
+}
+
+fn show_row(desk: Desk, row: Row) {
+  ui.row(gap: 1, () => match row {
+    :accepted(_, alternative) => {
+      name = wording.alternative_name(desk.key, alternative)
+      ui.label("✓ {name}", style: Style { color: :green }, width: :fill)
+      ui.label("{answers.credited_count(desk, alternative)}")
+    }
+    :wrong(wrong) => {
+      ui.label("  {wording.word_at_clue(desk.key, wrong.word, wrong.answer)}", width: :fill)
+      ui.label("{wrong.paper_count}")
+    }
+  })
 }
 
 fn describe(key: AnswerKey, answer: Alternative) {
@@ -72,29 +90,9 @@ fn describe(key: AnswerKey, answer: Alternative) {
   }
 }
 
-fn answer_at(app: App, row: Size) -> Alternative {
-  accepted = app.store.desk.key.alternatives
-  if row < accepted.size {
-    accepted[row]
-  } else {
-    app.store.results.wrong_answers[row - accepted.size].answer
-  }
-}
-
-fn answer_row(app: App, row: Size) {
-  key = app.store.desk.key
-  ui.row(gap: 1, () => {
-    if key.alternatives.get(row) is some(accepted) {
-      ui.label(
-        "✓ {wording.alternative_name(key, accepted)}",
-        style: Style { color: :green },
-        width: :fill,
-      )
-      ui.label("{answers.credited_count(app.store.desk.value, accepted)}")
-    } else {
-      wrong = app.store.results.wrong_answers[row - key.alternatives.size]
-      ui.label("  {wording.word_at_clue(key, wrong.word, wrong.answer)}", width: :fill)
-      ui.label("{wrong.paper_count}")
-    }
+fn show_on_grid(key: AnswerKey, row: Row) {
+  answer = row.answer()
+  ui.panel(if row is :accepted(_, _) { "Accepted" } else { "Not accepted" }, width: :fill, () => {
+    grid_view.show(key, Paper.of_marks(answer.marks()), answer.entries[0].square, has_cursor: false)
   })
 }
