@@ -66,8 +66,7 @@ fn affected_prizes(prizes: [Text], has_divisions: Bool) {
   }
 
   // There can be more than fit on the screen, and each has to stay beside its division's name.
-  var parts = copy prizes
-  parts[0].insert(0, "It affects ")
-  parts[parts.size - 1].add(".")
-  ui.scroll("prizes", height: :at_most(max_prize_rows), () => names_view.show(parts, style))
+  ui.scroll("prizes", height: :at_most(max_prize_rows), () => {
+    names_view.show(prizes, style, opening: "It affects ", closing: ".")
+  })
 }
