@@ -22,6 +22,7 @@ const max_names = 3
 const short_prize_width = 30
 const certainty_width = 11
 const gap = 2
+const prize_style = Style { bold: true }
 
 // As in "shared by " and two names.
 data Winners { lead: Text, names: List<Text> }
@@ -69,22 +70,18 @@ fn prize_list(app: App, list: PrizeList) {
   ui.with_size(height: :fit, (room, _) => {
     // A name that would crowd out the winners goes above its row.
     limit = max(room - certainty_width - winners_width - 2 * gap, short_prize_width)
-    beside = list.prizes.map(name => if tui.display_width(name) <= limit { name[..] } else { "" })
-    width = beside.map(name => tui.display_width(name)).max() else 0
+    widths = list.prizes.map(name => tui.display_width(name))
+    name_width = widths.filter(width => width <= limit).max() else 0
 
-    for index, award in list.awards {
-      if beside[index].is_empty() { ui.text(list.prizes[index], style: Style { bold: true }) }
+    for index, name in list.prizes {
+      is_above = widths[index] > limit
+      if is_above { ui.text(name, style: prize_style) }
       ui.row(gap: gap, () => {
-        ui.label(beside[index], style: Style { bold: true }, width: :fixed(width))
-        ui.label(
-          award.certainty.title,
-          style: Style { color: color_of(award.certainty) },
-          width: :fixed(certainty_width),
-        )
-        ui.row(width: :fill, () => {
-          ui.label(winners[index].lead, width: :fixed(winners[index].lead.size))
-          names_view.show(winners[index].names)
+        ui.row(width: :fixed(name_width), () => if not is_above {
+          ui.label(name, style: prize_style)
         })
+
+        show_award(list.awards[index].certainty, winners[index])
       })
     }
   })
@@ -94,6 +91,18 @@ fn prize_list(app: App, list: PrizeList) {
       dim: true,
     })
   }
+}
+
+fn show_award(certainty: Certainty, winners: Winners) {
+  ui.label(
+    certainty.title,
+    style: Style { color: color_of(certainty) },
+    width: :fixed(certainty_width),
+  )
+  ui.row(width: :fill, () => {
+    ui.label(winners.lead, width: :fixed(winners.lead.size))
+    names_view.show(winners.names)
+  })
 }
 
 fn winners_of(app: App, list: PrizeList, award: Award) -> Winners {
