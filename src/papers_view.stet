@@ -76,7 +76,10 @@ pub fn removal_dialog(edit app: App) {
         :key(:char('y'), :plain) => {
           _ = app.change(:remove_paper(app.paper), "Removed the paper of {solver}.")
         }
-        :key(:char('c'), :ctrl) | :mouse(_) => return false
+        // Ctrl-C is left to the library, which quits here as it does everywhere.
+        :key(:char('c'), :ctrl) => return false
+        // The mouse isn't a key, so it doesn't answer the question.
+        :mouse(_) => return false
         else => {}
       }
 

@@ -2,7 +2,7 @@
 import extra/term_ui as ui
 import extra/tui { Style }
 import ./answers_view
-import ./app { App, Tab }
+import ./app { App, Mode, Tab }
 import ./doubts_view
 import ./marking_view
 import ./papers_view
@@ -16,7 +16,7 @@ pub fn show(edit app: App) {
     app.notice = none
 
     // Ctrl-Z would suspend the program, wherever nothing else takes it.
-    event is :key(:char('z'), :ctrl) and app.mode is not :browsing | :removing
+    event is :key(:char('z'), :ctrl) and not handles_ctrl_z(app.mode)
   })
 
   heading(app)
@@ -35,6 +35,16 @@ pub fn show(edit app: App) {
     :ruling(doubt) => doubts_view.ruling_dialog(edit app, doubt)
     :rescored(report) => rescoring_view.dialog(edit app, report)
     :browsing | :marking(_) | :proposing(_) => {}
+  }
+}
+
+fn handles_ctrl_z(mode: Mode) -> Bool {
+  match mode {
+    // It undoes the latest change.
+    :browsing => true
+    // It closes the question, as any key but y does.
+    :removing => true
+    :finding(_) | :naming(_) | :marking(_) | :ruling(_) | :proposing(_) | :rescored(_) => false
   }
 }
 
