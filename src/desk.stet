@@ -2,7 +2,8 @@
 // kept here, so no ruling can leave one behind.
 import unicode
 import ./grid { Grid, Square }
-import ./paper { Paper, solver_key }
+import ./name_rules { is_renamed, match_key, old_rule_key }
+import ./paper { Paper }
 import ./puzzle { Puzzle }
 import ./scoring { Alternative, AnswerKey }
 
@@ -45,8 +46,8 @@ pub fn Desk.empty(puzzle: Puzzle) -> Desk {
   Desk { key: AnswerKey { puzzle }, papers: [], has_every_paper: false }
 }
 
-// Each change and each saved desk comes through here, so they all meet the same checks. The check
-// on names is weaker than `check_name`, since a desk may have been saved with a solver in it twice.
+// Each change and each saved desk comes through here, so they all meet the same checks. Names are
+// held only to the old rule, since a desk may have been saved with a solver in it twice.
 pub fn Desk.new(
   take key: AnswerKey,
   take papers: List<Frozen<Paper>>,
@@ -69,7 +70,7 @@ pub fn Desk.new(
       names.has(name) == any i in 0..index { unicode.name_key(papers[i].solver) == name }
     }
 
-    name = unicode.name_key(paper.solver)
+    name = old_rule_key(paper.solver)
     if name.is_empty() { fail Refusal.no_name }
     if not names.add(name) { fail Refusal.name_taken }
     if paper.marks.any((square, _) => not grid.is_open(square)) { fail Refusal.not_a_square }
@@ -110,7 +111,7 @@ pub fn Desk.after(self, change: Change) -> Desk {
   claim if succeeds and change is :add_paper(_) | :correct_paper(_, _) {
     every i, a in result.papers {
       every j, b in result.papers {
-        if i != j and solver_key(a.solver) == solver_key(b.solver) {
+        if i != j and is_same_solver(a.solver, b.solver) {
           i < @papers.size
             and j < @papers.size
             and keeps_name(@papers[i].value, a.value)
@@ -128,11 +129,11 @@ pub fn Desk.after(self, change: Change) -> Desk {
     :add_paper(paper) => succeeds
       == (is_valid_paper(@key.puzzle, paper)
         and is_free_name(@papers, paper.solver, none)
-        and every other in @papers { not is_same_name(other.value, paper) })
+        and every other in @papers { not clash_by_old_rule(other.value, paper) })
     :correct_paper(index, paper) => succeeds
       == (is_valid_paper(@key.puzzle, paper)
         and (keeps_name(@papers[index].value, paper) or is_free_name(@papers, paper.solver, index))
-        and every i, other in @papers { i == index or not is_same_name(other.value, paper) })
+        and every i, other in @papers { i == index or not clash_by_old_rule(other.value, paper) })
     :accept(alternative) => if is_valid_alternative(@key.puzzle.grid, alternative)
         and every other in @key.alternatives {
           not is_permutation(other.entries, alternative.entries)
@@ -159,17 +160,14 @@ pub fn Desk.after(self, change: Change) -> Desk {
   var key = @key, papers = @papers, has_every_paper = @has_every_paper
   match change {
     :add_paper(paper) => {
-      @check_name(paper.solver, none)
+      @check_new_name(paper.solver, none)
       papers.push(Frozen.of(paper))
 
       // If one paper was overlooked, there may be more.
       has_every_paper = false
     }
     :correct_paper(index, paper) => {
-      // The name and time are edited together, which trims a name that's left alone.
-      if unicode.trim(paper.solver) != unicode.trim(@papers[index].solver) {
-        @check_name(paper.solver, index)
-      }
+      if is_renamed(@papers[index].solver, paper.solver) { @check_new_name(paper.solver, index) }
 
       papers[index] = Frozen.of(paper)
     }
@@ -223,13 +221,13 @@ fn Desk.papers_after_passing(self, doubts: [(Size, Square)]) -> List<Frozen<Pape
 }
 
 // Refuses a name that's empty, or whose solver has a paper other than the one at `own`.
-fn Desk.check_name(self, name: Str, own: Size?) {
+fn Desk.check_new_name(self, name: Str, own: Size?) {
   claim succeeds == is_free_name(@papers, name, own)
 
-  wanted = solver_key(name)
+  wanted = match_key(name)
   if wanted.is_empty() { fail Refusal.no_name }
   for index, paper in @papers {
-    if own != some(index) and solver_key(paper.solver) == wanted { fail Refusal.name_taken }
+    if own != some(index) and match_key(paper.solver) == wanted { fail Refusal.name_taken }
   }
 }
 
@@ -238,7 +236,7 @@ fn Desk.check_name(self, name: Str, own: Size?) {
 spec fn are_valid_papers(puzzle: Puzzle, papers: [Frozen<Paper>]) -> Bool {
   every i in 0..papers.size {
     is_valid_paper(puzzle, papers[i].value)
-      and every j in 0..i { not is_same_name(papers[j].value, papers[i].value) }
+      and every j in 0..i { not clash_by_old_rule(papers[j].value, papers[i].value) }
   }
 }
 
@@ -250,7 +248,10 @@ spec fn is_valid_paper(puzzle: Puzzle, paper: Paper) -> Bool {
     }
 }
 
-spec fn is_same_name(a: Paper, b: Paper) -> Bool {
+spec fn is_same_solver(a: Str, b: Str) -> Bool { match_key(a) == match_key(b) }
+
+// No desk has two papers that clash, but an old one may have two of the same solver.
+spec fn clash_by_old_rule(a: Paper, b: Paper) -> Bool {
   unicode.name_key(a.solver) == unicode.name_key(b.solver)
 }
 
@@ -259,9 +260,8 @@ spec fn keeps_name(before: Paper, after: Paper) -> Bool {
 }
 
 spec fn is_free_name(papers: [Frozen<Paper>], name: Str, own: Size?) -> Bool {
-  not solver_key(name).is_empty() and every i, paper in papers {
-    own == some(i) or solver_key(paper.solver) != solver_key(name)
-  }
+  not match_key(name).is_empty()
+    and every i, paper in papers { own == some(i) or not is_same_solver(paper.solver, name) }
 }
 
 spec fn are_valid_alternatives(grid: Grid, alternatives: [Alternative]) -> Bool {

@@ -1,6 +1,6 @@
 // Finds the divisions that are meant by the names that were typed or saved for a paper.
 import unicode
-import ./paper { solver_key }
+import ./name_rules { match_key }
 import ./puzzle { Division }
 
 // A puzzle's divisions, with the keys that their names are compared by.
@@ -14,25 +14,25 @@ pub data SeveralDivisions { start: Text, count: Size }
 pub fn DivisionNames.new(divisions: [Division]) -> DivisionNames {
   DivisionNames {
     names: divisions.map(division => division.name),
-    keys: divisions.map(division => solver_key(division.name)),
+    keys: divisions.map(division => match_key(division.name)),
   }
 }
 
 // Returns these divisions as the puzzle now spells and orders them. Only a whole name counts, or a
 // paper could be moved to another division when its own is taken out.
 pub fn DivisionNames.respell(self, saved: [Text]) -> List<Text> {
-  @names_at(saved.map(name => @keys.find(solver_key(name)) else fail NoSuchDivision { name }))
+  @names_at(saved.map(name => @keys.find(match_key(name)) else fail NoSuchDivision { name }))
 }
 
 // Reads names or their starts, with commas between them. Returns the divisions as the puzzle spells
 // and orders them.
 pub fn DivisionNames.parse(self, typed: Str) -> List<Text> {
-  items = typed.split(',').filter(item => not solver_key(item).is_empty())
+  items = typed.split(',').filter(item => not match_key(item).is_empty())
   @names_at(items.map(item => @position_of(unicode.trim(item))))
 }
 
 fn DivisionNames.position_of(self, item: Str) -> Int {
-  wanted = solver_key(item)
+  wanted = match_key(item)
   if @keys.find(wanted) is some(position) { return position }
 
   count = @keys.count(key => key.starts_with(wanted))

@@ -1,5 +1,4 @@
 // One solver's paper, as a judge has typed it in.
-import unicode
 import ./grid { Square }
 
 // What a square holds in place of the solution's letter. A doubt is a square that the judge
@@ -29,13 +28,6 @@ pub data Paper {
 // Returns a paper that's nobody's, for drawing these marks on a grid.
 pub fn Paper.of_marks(take marks: Map<Square, Mark>) -> Paper {
   Paper { solver: "", seconds: 0, marks }
-}
-
-// Two names are the same solver if their keys are equal, and an empty key is no name. It ignores
-// case, spacing, invisible characters and how an accent is stored.
-pub fn solver_key(name: Str) -> Text {
-  visible = unicode.split_where(name, unicode.is_default_ignorable).join("")
-  unicode.name_key(unicode.words(visible).join(" "))
 }
 
 // How to count a paper's doubts, which gives it three scores. The screens and slips show scores and

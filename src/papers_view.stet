@@ -4,7 +4,8 @@ import extra/tui { Style }
 import ./app { App, Details, Search }
 import ./desk { Desk }
 import ./marking_view
-import ./paper { solver_key, time_text }
+import ./name_rules { match_key }
+import ./paper { time_text }
 import ./slip
 import ./wording
 
@@ -120,8 +121,8 @@ pub fn search_dialog(edit app: App) {
 // The solver who's named in full comes first, and then the shortest names, so that a search for 12
 // finds solver 12 before solver 112.
 fn matching(desk: Desk, text: Str) -> List<Size> {
-  wanted = solver_key(text)
-  keys = desk.papers.map(paper => solver_key(paper.solver))
+  wanted = match_key(text)
+  keys = desk.papers.map(paper => match_key(paper.solver))
   List
     .filled_by(desk.papers.size, index => Size(index))
     .filter(index => keys[index].contains(wanted))

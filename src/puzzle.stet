@@ -1,7 +1,7 @@
 // The puzzle file, which has the solution and the terms of the contest.
 import unicode
 import ./grid { BadGrid, Grid }
-import ./paper { solver_key }
+import ./name_rules { match_key }
 
 // What each thing is worth, in points.
 pub data Rates {
@@ -111,12 +111,12 @@ fn division_name(setting: Str) -> Str? {
 }
 
 fn check_division_name(name: Str, earlier: [Division]) {
-  key = solver_key(name)
+  key = match_key(name)
   if key.is_empty() {
     fail BadPuzzle { message: "a division needs a name, as in \"division Rookie: Gold\"" }
   }
 
-  if key == solver_key(overall_name) {
+  if key == match_key(overall_name) {
     fail BadPuzzle { message: "a division can't be named \"{name}\", which is every paper's list" }
   }
 
@@ -125,7 +125,7 @@ fn check_division_name(name: Str, earlier: [Division]) {
     fail BadPuzzle { message: "the division \"{name}\" has a comma in its name" }
   }
 
-  if earlier.any(other => solver_key(other.name) == key) {
+  if earlier.any(other => match_key(other.name) == key) {
     fail BadPuzzle { message: "the division \"{name}\" is set twice" }
   }
 }
