@@ -77,10 +77,7 @@ fn prize_list(app: App, list: PrizeList) {
       is_above = widths[index] > limit
       if is_above { ui.text(name, style: prize_style) }
       ui.row(gap: gap, () => {
-        ui.row(width: :fixed(name_width), () => if not is_above {
-          ui.label(name, style: prize_style)
-        })
-
+        ui.label(if is_above { "" } else { name }, style: prize_style, width: :fixed(name_width))
         show_award(list.awards[index].certainty, winners[index])
       })
     }
